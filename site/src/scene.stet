@@ -1,6 +1,7 @@
 // A scene is all that the keeper has entered. Everything else on the page is worked out from it.
 import json { Json }
 import unicode
+import ./lineups { distinct }
 import ./stints { Stint }
 
 pub data Entry { key id: Int, stint: Stint }
@@ -66,5 +67,3 @@ fn known_spelling(typed: Str, known: [Text]) -> Text {
   wanted = unicode.name_key(typed)
   known.first_where(name => unicode.name_key(name) == wanted) else typed
 }
-
-fn distinct(names: [Text]) -> List<Text> { Set.of(names).keys() }

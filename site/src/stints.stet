@@ -32,6 +32,10 @@ pub fn Stint.covers(self, month: Month) -> Bool {
   @from.first_month() <= month and month <= (@to?.last_month() else month)
 }
 
+pub fn Stint.last_month(self, today: Month) -> Month {
+  @to?.last_month() else max(today, @from.first_month())
+}
+
 // A stint as it's typed, in the form or in a spreadsheet.
 pub data Typed {
   player: Text = "",

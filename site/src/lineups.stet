@@ -1,0 +1,159 @@
+// Who was in each band at each date. The chart, the stages and the story all start from here.
+import ./dates { Month }
+import ./stints { Stint }
+
+pub data Lineup { band: Text, players: List<Text> }
+
+// Some months of one year, in which no lineup changes. Each is a column of the chart.
+pub data Period { first: Month, last: Month, lineups: List<Lineup> }
+
+// This is worded from the typed years and months, so that it shares no code with `Stint.covers`.
+spec fn is_entered_for(stint: Stint, month: Month) -> Bool {
+  has_joined = stint.from.year * 12 + (stint.from.month else 1) <= month + 1
+  has_left = stint.to is some(to) and to.year * 12 + (to.month else 12) < month + 1
+  has_joined and not has_left
+}
+
+// Everyone who was entered for the month is in their band's lineup, and nobody else is.
+spec fn are_exact(lineups: [Lineup], entered: [Stint], month: Month) -> Bool {
+  has_all = every stint in entered {
+    if is_entered_for(stint, month) {
+      any lineup in lineups {
+        lineup.band == stint.band and lineup.players.has(stint.player)
+      }
+    }
+  }
+
+  has_no_others = every lineup in lineups {
+    every player in lineup.players {
+      any stint in entered {
+        stint.band == lineup.band and stint.player == player and is_entered_for(stint, month)
+      }
+    }
+  }
+
+  has_all and has_no_others
+}
+
+// No band is listed twice, and nor is anyone within a band.
+spec fn have_no_repeats(lineups: [Lineup]) -> Bool {
+  every i in 0..lineups.size {
+    are_distinct(lineups[i].players) and every j in 0..i { lineups[i].band != lineups[j].band }
+  }
+}
+
+spec fn are_distinct(names: [Text]) -> Bool {
+  every i in 0..names.size {
+    every j in 0..i { names[i] != names[j] }
+  }
+}
+
+spec fn are_faithful(periods: [Period], entered: [Stint]) -> Bool {
+  every period in periods {
+    have_no_repeats(period.lineups)
+      and every month in period.first..=period.last { are_exact(period.lineups, entered, month) }
+  }
+}
+
+// No month is skipped, and none is in two periods.
+spec fn are_unbroken(periods: [Period]) -> Bool {
+  every i in 0..periods.size {
+    periods[i].first <= periods[i].last and (i == 0 or periods[i].first == periods[i - 1].last + 1)
+  }
+}
+
+pub fn distinct(names: [Text]) -> List<Text> {
+  claim every name: Text { result.has(name) == names.has(name) }
+  claim are_distinct(result)
+
+  var found = List<Text>()
+  for name in names {
+    if not found.has(name) { found.push(name) }
+  }
+
+  found
+}
+
+// Names are sorted, so that a lineup equals itself whichever stints it comes from.
+fn bands_playing(entered: [Stint], month: Month) -> List<Text> {
+  claim are_distinct(result)
+  claim every stint in entered {
+    if is_entered_for(stint, month) { result.has(stint.band) }
+  }
+
+  claim every band in result {
+    any stint in entered { stint.band == band and is_entered_for(stint, month) }
+  }
+
+  distinct(entered.filter(stint => stint.covers(month)).map(stint => stint.band).sorted())
+}
+
+fn members(entered: [Stint], band: Str, month: Month) -> List<Text> {
+  claim are_distinct(result)
+  claim every stint in entered {
+    if stint.band == band and is_entered_for(stint, month) { result.has(stint.player) }
+  }
+
+  claim every player in result {
+    any stint in entered {
+      stint.band == band and stint.player == player and is_entered_for(stint, month)
+    }
+  }
+
+  current = entered.filter(stint => stint.band == band and stint.covers(month))
+  distinct(current.map(stint => stint.player).sorted())
+}
+
+fn lineups_in(entered: [Stint], month: Month) -> List<Lineup> {
+  claim are_exact(result, entered, month)
+  claim have_no_repeats(result)
+
+  bands_playing(entered, month).map(band => Lineup { band, players: members(entered, band, month) })
+}
+
+// Cuts the months from `first` to `last` at every new year, and wherever a lineup changes.
+fn periods_between(entered: [Stint], first: Month, last: Month) -> List<Period> {
+  require first <= last
+  claim are_faithful(result, entered) and are_unbroken(result)
+  claim result.size > 0 and result[0].first == first and result[result.size - 1].last == last
+
+  var periods: List<Period> = [Period { first, last: first, lineups: lineups_in(entered, first) }]
+  for month in first + 1..last + 1 {
+    invariant are_faithful(periods, entered) and are_unbroken(periods)
+    invariant periods.size > 0 and periods[0].first == first
+    invariant periods[periods.size - 1].last == month - 1
+
+    lineups = lineups_in(entered, month)
+    if dates.is_january(month) or lineups != periods[periods.size - 1].lineups {
+      periods.push(Period { first: month, last: month, lineups })
+    } else {
+      periods[periods.size - 1].last = month
+    }
+  }
+
+  periods
+}
+
+// The whole history, which reaches `today` if anyone is still playing. It opens with the silent
+// month before the first stint, so that every band has a period before its own first one.
+pub fn history(entered: [Stint], today: Month) -> List<Period> {
+  claim are_faithful(result, entered) and are_unbroken(result)
+  claim every stint in entered {
+    result.size > 0
+      and result[0].first < stint.from.first_month()
+      and result[result.size - 1].last >= stint.last_month(today)
+  }
+
+  first = entered.map(stint => stint.from.first_month()).min() else return []
+  last = entered.map(stint => stint.last_month(today)).max() else return []
+  periods_between(entered, first - 1, last)
+}
+
+// The players in a band during this period, or none if it wasn't playing.
+pub fn Period.players_in(self, band: Str) -> List<Text>? {
+  @lineups.first_where(lineup => lineup.band == band)?.players
+}
+
+pub fn Period.bands_of(self, player: Str) -> List<Text> {
+  @lineups.filter(lineup => lineup.players.has(player)).map(lineup => lineup.band)
+}
