@@ -1,0 +1,48 @@
+import ./shorthand { month, stints_of }
+
+fn told(lore: Str) -> List<Text> {
+  events_in(lineups.history(stints_of(lore), month("2000"))).map(event => {
+    "{dates.year_of(event.month)} {event.kind.label}: {event.text}"
+  })
+}
+
+const gulls = "Gulls: A B C, 1980, 1984"
+
+test "a band splits when its last lineup founds different bands within a year" {
+  start = each("1984", "1985", "Dec 1985")
+  expect told("{gulls}; Auks: A B, 1984, 1988; Terns: C X, {start}, 1988")
+    == ["1984 Split: Gulls split into Auks (A, B) and Terns (C)."]
+}
+
+test "what only looks like a split" {
+  other = each(
+    "Terns: C, 1986, 1988",                        // Too long after.
+    "Terns: X, 1982, 1988; Terns: C, 1985, 1988",  // C only joined.
+    "Terns: A, 1985, 1988",                        // A is just in two bands.
+    "Terns: C, Mar 1984, Jun 1984",                // A side project.
+  )
+
+  expect told("{gulls}; Auks: A B, 1985, 1988; {other}") == []
+}
+
+test "bands merge when at least half of each founds a new one" {
+  both = "{gulls}; Auks: W X Y Z, 1981, 1984"
+  expect told("{both}; Terns: A B X Y, 1985, 1988")
+    == ["1985 Merger: Gulls (A, B) and Auks (X, Y) merged into Terns."]
+  expect told("{both}; Terns: A B X, 1985, 1988") == []
+  expect told("{gulls}; Auks: X Y, 1981, 1990; Terns: A B X Y, 1985, 1988") == []
+}
+
+test "two who leave a living band together have broken away" {
+  going_on = "{gulls}; Gulls: D, 1980, 1990"
+  expect told("{going_on}; Auks: A B, 1985, 1988")
+    == ["1985 Breakaway: A and B broke away from Gulls to form Auks."]
+  expect told("{going_on}; Auks: A X, 1985, 1988") == []
+}
+
+test "each return is judged by the lineup before it" {
+  expect told("{gulls}; Gulls: A B X Y, 1990, 1991; Gulls: A B C, 1995, 1996") == [
+    "1990 Reunion: Gulls reunited with 2 of the last 3: A and B.",
+    "1995 Revival: Gulls returned in name, with 2 of the last 4.",
+  ]
+}
