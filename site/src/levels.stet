@@ -1,0 +1,73 @@
+// Finds heights for things that are stacked in a known order and tied together by springs. They're
+// numbered from the top. The first is the ceiling, and the last is the floor.
+
+// The level of `to` less the level of `from`.
+pub data Distance { from: Int, to: Int, pixels: Int }
+
+const relaxing_rounds = 30
+
+// Each of the `gaps` is kept to at least its size, under the highest floor that allows that. What
+// slack is left goes to bringing each of the `springs` close to its own.
+pub fn settle(count: Size, gaps: [Distance], springs: [Distance]) -> List<Int> {
+  require every gap in gaps { 0 <= gap.from < gap.to < count }
+
+  var levels = centered(count, gaps)
+  (gaps_at, springs_at) = (by_end(count, gaps), by_end(count, springs))
+  for _ in 0..relaxing_rounds {
+    for item in 1..count - 1 {
+      if springs_at[item].is_empty() { continue }
+      var level = springs_at[item].sum(it => it.exact_level(item, levels)) / springs_at[item].size
+      for gap in gaps_at[item] {
+        limit = gap.exact_level(item, levels)
+        level = if gap.to == item { max(level, limit) } else { min(level, limit) }
+      }
+
+      levels[item] = level
+    }
+  }
+
+  levels
+}
+
+// Puts each item halfway between the highest and the lowest that it could be.
+fn centered(count: Size, gaps: [Distance]) -> List<Int> {
+  downward = gaps.sorted_by(gap => gap.to)
+  var highest = List.filled(count, 0)
+  for gap in downward {
+    highest[gap.to] = max(highest[gap.to], highest[gap.from] + gap.pixels)
+  }
+
+  var lowest = List.filled(count, highest[count - 1])
+  for gap in reverse downward {
+    lowest[gap.from] = min(lowest[gap.from], lowest[gap.to] - gap.pixels)
+  }
+
+  List.filled_by(count, item => (highest[item] + lowest[item]) / 2)
+}
+
+// The level at which one end would be just this far from the other.
+fn Distance.exact_level(self, end: Int, levels: [Int]) -> Int {
+  if end == @to { levels[@from] + @pixels } else { levels[@to] - @pixels }
+}
+
+fn by_end(count: Size, distances: [Distance]) -> List<List<Distance>> {
+  var found = List.filled(count, List<Distance>())
+  for distance in distances {
+    found[distance.from].push(distance)
+    found[distance.to].push(distance)
+  }
+
+  found
+}
+
+test "a spring pulls as far as the gaps allow" {
+  (wanted, reached) = each((5, 15), (500, 90), (-500, 10))
+  gaps = [
+    Distance { from: 0, to: 1, pixels: 10 },
+    Distance { from: 1, to: 3, pixels: 90 },
+    Distance { from: 0, to: 2, pixels: 10 },
+    Distance { from: 2, to: 3, pixels: 10 },
+  ]
+
+  expect settle(4, gaps, [Distance { from: 1, to: 2, pixels: wanted }]) == [0, 10, reached, 100]
+}

@@ -1,0 +1,85 @@
+// The only code that rearranges a column. The searches for a good order and for good heights just
+// make suggestions, and whatever they suggest, each bundle keeps its members and its own room.
+import ./braid { Bundle, Place, is_bundled }
+
+// From the middle of one cable to the middle of the next, in pixels.
+pub const cable_pitch = 13
+const offstage_pitch = 5
+
+pub fn pitch_of(place: Place) -> Int {
+  if place.is_offstage { offstage_pitch } else { cable_pitch }
+}
+
+// A band needs room above it for its name, and below for the tags of its turning points.
+pub fn room_above(bundle: Bundle) -> Int {
+  if bundle.place.is_offstage { 4 } else { 28 }
+}
+
+// This is measured from the bundle's first cable, so it takes in all the others.
+pub fn room_below(bundle: Bundle) -> Int {
+  bundle.players.size * pitch_of(bundle.place) + if bundle.place.is_offstage { 0 } else { 10 }
+}
+
+pub fn height_of(bundle: Bundle, player: Str) -> Int {
+  bundle.top + seat_of(bundle, player) * pitch_of(bundle.place)
+}
+
+pub fn seat_of(bundle: Bundle, player: Str) -> Int {
+  bundle.players.find(player) else panic("the player isn't in this bundle")
+}
+
+pub spec fn have_same_members(one: [Bundle], other: [Bundle]) -> Bool {
+  every band: Text {
+    every player: Text {
+      is_bundled(one, band, player) == is_bundled(other, band, player)
+    }
+  }
+}
+
+// Sorts the bundles, and the players within each.
+pub fn reorder(
+  bundles: [Bundle],
+  bundle_rank: fn(Place) -> Int,
+  seat_rank: fn(Place, Text) -> Int,
+) -> List<Bundle> {
+  claim have_same_members(result, bundles)
+
+  seated = bundles.map(bundle => Bundle {
+    ..bundle,
+    players: bundle.players.sorted_by(player => seat_rank(bundle.place, player)),
+  })
+
+  seated.sorted_by(bundle => bundle_rank(bundle.place))
+}
+
+// Puts each bundle at the height that's suggested for it, or lower if it would touch the one above.
+pub fn stack(bundles: [Bundle], tops: [Int]) -> List<Bundle> {
+  require tops.size == bundles.size
+  claim have_same_members(result, bundles)
+  claim are_apart(result)
+
+  var stacked = List<Bundle>(), free_from = 0
+  for i, bundle in bundles {
+    invariant stacked.size == i and are_apart(stacked)
+    invariant every j in 0..i {
+      stacked[j].place == bundles[j].place and stacked[j].players == bundles[j].players
+    }
+
+    invariant every above in stacked { bottom(above) <= free_from }
+
+    top = max(tops[i], free_from + room_above(bundle))
+    stacked.push(Bundle { ..bundle, top })
+    free_from = top + room_below(bundle)
+  }
+
+  stacked
+}
+
+// All of a bundle's cables are above all of the next one's, so no stranger runs through a band.
+pub spec fn are_apart(bundles: [Bundle]) -> Bool {
+  every i in 0..bundles.size {
+    every j in 0..i { bottom(bundles[j]) < bundles[i].top }
+  }
+}
+
+spec fn bottom(bundle: Bundle) -> Int { bundle.top + bundle.players.size * pitch_of(bundle.place) }
