@@ -27,3 +27,20 @@ pub fn scene_of(lore: Str) -> Scene {
 pub fn month(typed: Str) -> Month {
   When.parse(typed)?.first_month() else panic("that's no date")
 }
+
+// A stint for generated tests. There are few players, bands and years, so that they often collide.
+pub data Sketch { player: u8, band: u8, start: u8, length: u8 }
+
+pub fn sketched(sketches: [Sketch]) -> List<Stint> {
+  sketches.map(it => Stint {
+    player: "P{it.player % 7}",
+    band: "B{it.band % 5}",
+    instrument: :guitar,
+    from: half_year(it.start % 12, 1),
+    to: half_year(it.start % 12 + it.length % 6, 6),
+  })
+}
+
+fn half_year(count: Int, month_in_half: Int) -> When {
+  When { year: 1980 + count / 2, month: count % 2 * 6 + month_in_half }
+}
