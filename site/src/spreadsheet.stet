@@ -1,0 +1,63 @@
+// A scene as a CSV file, which is how it's backed up, passed on, or typed in bulk.
+import csv
+import ./scene { Scene }
+import ./stints { Instrument, Typed }
+
+const headings: List<Text> = ["Player", "Band", "Instrument", "From", "To"]
+const example_file: [u8] = embed "example.csv"
+
+pub data Unreadable { reason: Text }
+
+// A made-up town, so that a first visit has something to look at.
+pub fn example() -> Scene {
+  read("Port Merrow", example_file.utf8_lossy()) catch _ { panic("the example has a mistake") }
+}
+
+pub fn write(kept: Scene) -> Text {
+  var writer = csv.Writer.for_people(',', [:words, :words, :general, :words, :words])
+  writer.write_row(headings)
+  for stint in kept.stints() {
+    typed = stint.to_typed()
+    writer.write_row([typed.player, typed.band, typed.instrument.label, typed.from, typed.to])
+  }
+
+  // Excel needs this mark to read the file as UTF-8.
+  "\u{feff}{writer.take_text()}"
+}
+
+// One bad row refuses the whole file, since a chart with a row missing would look complete.
+pub fn read(title: Str, file: Str) -> Scene fails Unreadable {
+  read_rows(title, file) catch csv.ParseError(e) { fail Unreadable { reason: "{e}." } }
+}
+
+fn read_rows(title: Str, file: Str) -> Scene {
+  var rows = csv.named_reader(file, csv.guess_separator(file))
+  rows.rename_columns(name => name.trim().lower_ascii())
+  if not ["player", "band", "from", "to"].all(name => rows.names.has(name)) {
+    fail Unreadable { reason: "its first row has to name the columns Player, Band, From and To." }
+  }
+
+  var found = Scene { title }
+  while rows.next() {
+    if rows.row.all(it => it.is_blank()) { continue }
+    stint = typed_in(rows).to_stint() catch mistake {
+      fail Unreadable { reason: "see line {rows.line}. {mistake.advice}" }
+    }
+
+    _ = found.add(stint)
+  }
+
+  found
+}
+
+fn typed_in(rows: csv.Reader) -> Typed {
+  Typed {
+    player: cell(rows, "player"),
+    band: cell(rows, "band"),
+    instrument: Instrument.from_name(cell(rows, "instrument").trim().lower_ascii()) else :other,
+    from: cell(rows, "from"),
+    to: cell(rows, "to"),
+  }
+}
+
+fn cell(rows: csv.Reader, heading: Str) -> Text { csv.unescape_formula(rows.get(heading) else "") }

@@ -1,0 +1,29 @@
+import ./shorthand { stints_of }
+
+test "the example reads back from its own file" {
+  expect example().entries.size == 40
+  expect read("Port Merrow", write(example())) == example()
+}
+
+test "a name that a spreadsheet would meddle with reads back as it was" {
+  name = each("=1+1", "'Til Tuesday", "+44", "007", `Earth, "Wind"; Fire`, "Motörhead", "'68")
+  var kept = Scene {}
+  _ = kept.add(Typed { player: name, band: name, from: "Jun 1984" }.to_stint())
+  expect read("", write(kept)) == kept
+}
+
+test "columns may be in any order, and the instrument may be left out" {
+  found = read("", "band; PLAYER;to;from\nGulls;Ann;;1984-06\n;;;\n").stints()
+  expect found == [stints.Stint { ..stints_of("Gulls: Ann, Jun 1984,")[0], instrument: :other }]
+}
+
+test "a file with a mistake is refused, and says where it is" {
+  expect read("", "Player,Band,From,To\nAnn,Gulls,1980,\nBo,Gulls,1984,1982") fails Unreadable {
+    reason: "see line 3. They can't have left before they joined.",
+  }
+
+  expect read(
+    "",
+    each("", "Name,Group\nAnn,Gulls", "Player,Band,From,To\n\"Ann"),
+  ) fails Unreadable { .. }
+}
