@@ -8,7 +8,7 @@ pub fn arrange(columns: [Column]) -> List<Column> {
   claim is_rearrangement(result, columns)
   claim every column in result { are_apart(column.bundles) }
 
-  ranks = parts.ranks_of(parts.present_order(columns))
+  ranks = parts.ranks_of(parts.first_order(columns))
   ordered = in_order(columns, ranks)
   at_heights(ordered, heights.suggest(ordered, ranks))
 }

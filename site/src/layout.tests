@@ -18,7 +18,7 @@ test "those who stay in a band run level while others come and go" {
 
 test "the suggested heights never need correcting" (sketches: List<Sketch>) {
   columns = threaded(sketched(sketches))
-  ranks = parts.ranks_of(parts.present_order(columns))
+  ranks = parts.ranks_of(parts.first_order(columns))
   tops = arrange(columns).map(column => column.bundles.map(bundle => bundle.top))
   expect tops == heights.suggest(in_order(columns, ranks), ranks)
 }

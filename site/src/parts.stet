@@ -13,15 +13,19 @@ pub fn ranks_of(order: [Part]) -> Ranks {
   ranks
 }
 
-// Every part, in the order in which they first appear.
-pub fn present_order(columns: [Column]) -> List<Part> {
-  var found = Set<Part>()
+// Every part, in an order that takes no account of tangles. Each new bundle takes the highest lane
+// that's free, which stops the chart from sliding down the page like a staircase.
+pub fn first_order(columns: [Column]) -> List<Part> {
+  var lanes = Map<Part, Int>()
   for column in columns {
+    var taken = column.bundles.filter_map(bundle => lanes.get(:track(bundle.place)))
     for bundle in column.bundles {
-      found.add(:track(bundle.place))
-      for player in bundle.players { found.add(:seat(bundle.place, player)) }
+      var free = 0
+      while taken.has(free) { free += 1 }
+      taken.push(lanes.get_or_insert(:track(bundle.place), free))
+      for player in bundle.players { lanes[:seat(bundle.place, player)] = 0 }
     }
   }
 
-  found.keys()
+  lanes.keys().sorted_by(part => lanes[part])
 }

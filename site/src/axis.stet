@@ -1,0 +1,75 @@
+// Where each period lies across the page. A cable needs room to swing at every change, so a year
+// with many changes is wider than a quiet one.
+import ./dates
+import ./lineups { Period }
+
+const margin = 14.0
+const least_year = 36.0
+const least_flat = 6.0
+const least_swing = 40.0
+const widest_swing = 84.0
+
+// Cables run level from `flat_left` to `flat_right`, and swing between there and the next flat.
+pub data Slot { left: F64, flat_left: F64, flat_right: F64, right: F64 }
+
+pub data Tick { key year: Int, left: F64, right: F64 }
+
+pub data Axis { slots: List<Slot>, ticks: List<Tick>, width: F64 }
+
+// The periods from `first` to `last` have to hold a label that's this wide.
+pub data Need { first: Int, last: Int, width: F64 }
+
+// The axis is stretched to fill `available`, and runs past it if it has to.
+pub fn measure(periods: [Period], needs: [Need], available: F64) -> Axis {
+  if periods.is_empty() { return Axis { slots: [], ticks: [], width: available } }
+  swings = List.filled_by(periods.size + 1, at => swing_before(periods, at))
+  widths = least_widths(swings, needs)
+  stretch = max(1.0, (available - 2.0 * margin - widths[0]) / widths[1..].sum())
+
+  var slots = List<Slot>(), left = margin
+  for at, least in widths {
+    // The first period is only a stub before the first band, so it isn't stretched.
+    right = left + if at == 0 { least } else { least * stretch }
+    flat_left = left + half_swing(swings, at, stretch)
+    flat_right = right - half_swing(swings, at + 1, stretch)
+    slots.push(Slot { left, flat_left, flat_right, right })
+    left = right
+  }
+
+  Axis { slots, ticks: ticks_for(periods, slots), width: left + margin }
+}
+
+fn swing_before(periods: [Period], at: Int) -> F64 {
+  is_change = 0 < at < periods.size and periods[at - 1].lineups != periods[at].lineups
+  if is_change { least_swing } else { 0.0 }
+}
+
+fn half_swing(swings: [F64], at: Int, stretch: F64) -> F64 {
+  if at <= 1 { swings[at] / 2.0 } else { min(swings[at] * stretch, widest_swing) / 2.0 }
+}
+
+// No swing reaches the middle of a period, so the bundles under a year's number are that year's.
+fn least_widths(swings: [F64], needs: [Need]) -> List<F64> {
+  var widths = List.filled_by(swings.size - 1, at => {
+    max(least_year, least_flat + max(swings[at], swings[at + 1]))
+  })
+
+  for need in needs {
+    room =
+      widths[need.first..need.last + 1].sum() - (swings[need.first] + swings[need.last + 1]) / 2.0
+    share = max(0.0, need.width - room) / F64(need.last - need.first + 1)
+    for at in need.first..=need.last { widths[at] += share }
+  }
+
+  widths
+}
+
+fn ticks_for(periods: [Period], slots: [Slot]) -> List<Tick> {
+  var ticks = Map<Int, Tick>()
+  for at in 1..periods.size {
+    (year, slot) = (dates.year_of(periods[at].first), slots[at])
+    ticks.get_or_insert(year, Tick { year, left: slot.left, right: slot.right }).right = slot.right
+  }
+
+  ticks.values()
+}

@@ -1,0 +1,95 @@
+// Turns a braid that has been laid out into shapes: a sleeve for each band, and strands of cable.
+import ./braid { Bundle, Column, Link, Place }
+import ./ribbons { Ribbon }
+import ./stacking { height_of, room_below }
+import ./axis
+
+const cable_radius = 5.0
+
+// A sleeve reaches this far above its first cable, which leaves room for the band's name.
+const sleeve_head = 20
+const sleeve_hem = 7
+
+pub data Sleeve { band: Text, ribbon: Ribbon }
+
+pub type Kind = playing | waiting | moving | forking
+
+pub data Strand { player: Text, kind: Kind, ribbon: Ribbon }
+
+pub data Drawing { height: F64 = 0.0, sleeves: List<Sleeve> = [], strands: List<Strand> = [] }
+
+pub fn draw(columns: [Column]) -> Drawing {
+  bottoms = columns.flat_map(column => column.bundles.map(it => it.top + room_below(it)))
+  strands = stays(columns, :waiting) + stays(columns, :playing) + swings(columns)
+  Drawing { height: F64(bottoms.max() else 0), sleeves: sleeves(columns), strands }
+}
+
+fn sleeves(columns: [Column]) -> List<Sleeve> {
+  var found = Map<Place, Ribbon>()
+  for at, column in columns {
+    for bundle in column.bundles {
+      if bundle.place.is_offstage { continue }
+      lowest = bundle.top + (bundle.players.size - 1) * stacking.cable_pitch
+      edit ribbon = found.get_or_insert(bundle.place, Ribbon { first: at })
+      ribbon.extend(F64(bundle.top - sleeve_head), F64(lowest + sleeve_hem))
+    }
+  }
+
+  found.map((place, ribbon) => Sleeve { band: place.band, ribbon })
+}
+
+// The strands along which a player stays in one band, or stays offstage.
+fn stays(columns: [Column], kind: Kind) -> List<Strand> {
+  var found = List<Strand>(), latest = Map<(Place, Text), Int>()
+  for at, column in columns {
+    for bundle in column.bundles {
+      if bundle.place.is_offstage != (kind == :waiting) { continue }
+      for player in bundle.players {
+        seat = (bundle.place, player)
+        if not (latest.get(seat) is some(index) and found[index].ribbon.last() == at - 1) {
+          latest[seat] = found.size
+          found.push(Strand { player, kind, ribbon: Ribbon { first: at } })
+        }
+
+        found[latest[seat]].pass_through(bundle)
+      }
+    }
+  }
+
+  found
+}
+
+fn swings(columns: [Column]) -> List<Strand> {
+  var found = List<Strand>()
+  for at, column in columns {
+    for link in column.links {
+      if link.from == link.to { continue }
+      kind = swing_kind(link, column.links)
+      var strand = Strand { player: link.player, kind, ribbon: Ribbon { first: at - 1 } }
+      strand.pass_through(columns[at - 1].bundle_at(link.from))
+      strand.pass_through(column.bundle_at(link.to))
+      found.push(strand)
+    }
+  }
+
+  found
+}
+
+fn swing_kind(link: Link, links: [Link]) -> Kind {
+  branches = links.count(other => other.player == link.player and other.from == link.from)
+  if branches > 1 { :forking } else { :moving }
+}
+
+// Offstage, a cable thins to a thread.
+fn Strand.pass_through(edit self, bundle: Bundle) {
+  middle = F64(height_of(bundle, @player))
+  radius = if bundle.place.is_offstage { 0.0 } else { cable_radius }
+  @ribbon.extend(middle - radius, middle + radius)
+}
+
+pub fn Strand.outline(self, slots: [axis.Slot]) -> Text {
+  match @kind {
+    :playing | :waiting => @ribbon.outline(slots)
+    :moving | :forking => @ribbon.swing_outline(slots)
+  }
+}

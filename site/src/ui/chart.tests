@@ -1,0 +1,44 @@
+import test_tabs { css, open_tab }
+import ./reading { open_scene, picture, x_of }
+
+with test_tabs
+
+test "each sleeve holds the cables of exactly those who were entered for that date" {
+  tab = open_scene(
+    "Gulls: Ann Bo, 1980, 1983; Gulls: Cy, 1980, Jun 1981; Gulls: Di, Jul 1981, 1983;"
+      + "Terns: Cy Ed, 1983, 1984"
+  )
+
+  seen = picture(tab)
+  expect tab.texts(css(".tick")) == ["1980", "1981", "1982", "1983", "1984"]
+  expect seen.bundles(x_of(tab, 1981, share: 0.25)) == ["Gulls: Ann, Bo, Cy"]
+  expect seen.bundles(x_of(tab, 1981, share: 0.75)) == ["Gulls: Ann, Bo, Di"]
+  expect seen.bundles(x_of(tab, 1983)) == ["Gulls: Ann, Bo, Di", "Terns: Cy, Ed"]
+  expect seen.bundles(x_of(tab, 1984)) == ["Terns: Cy, Ed"]
+
+  // Cy's cable goes on between bands, outside every sleeve.
+  expect seen.heights("Cy", x_of(tab, 1982)).size == 1
+  expect seen.bundles(x_of(tab, 1982)) == ["Gulls: Ann, Bo, Di"]
+}
+
+test "someone in two bands forks, and each branch meets the cable at both ends" {
+  tab = open_scene("Gulls: Ann Bo, 1980, 1984; Terns: Ann Cy, 1982, 1982")
+  seen = picture(tab)
+  expect [1981, 1982, 1983].map(year => seen.heights("Ann", x_of(tab, year)).size) == [1, 2, 1]
+  expect tab.attribute(css(".strand.forking"), "data-name") == "Ann"
+
+  [fork, join, trunk, branch] = seen.strands.filter(it => it.name == "Ann") else panic("four")
+  for swing in [fork, join] {
+    expect swing.points.any(it => trunk.points.has(it))
+    expect swing.points.any(it => branch.points.has(it))
+  }
+}
+
+test "a first visit shows the example" {
+  tab = open_tab("/")
+  expect picture(tab).bundles(x_of(tab, 1988)) == [
+    "Ferry Dogs: Cal Moreno, Dez Okafor, Lou Pike, Otis Bell, Ruth Adler",
+    "Glass Harbor: Bea Lind, Ines Roca, Mara Quinn, Sam Achebe",
+    "Two Sugars: Ines Roca, June Park",
+  ]
+}

@@ -1,0 +1,72 @@
+// Reads the chart back as an eye would, from nothing but where its shapes lie.
+import json
+import test_tabs { BrowserTab, css, open_blank_tab }
+import ../shorthand { scene_of }
+
+pub data Shape { name: Text, points: List<(F64, F64)> }
+
+pub data Picture { sleeves: List<Shape>, strands: List<Shape> }
+
+pub fn open_scene(lore: Str) -> BrowserTab {
+  tab = open_blank_tab()
+  tab.store(:local, "scene", json.encode(scene_of(lore)))
+  tab.visit("/")
+  tab
+}
+
+pub fn picture(tab: BrowserTab) -> Picture {
+  Picture { sleeves: shapes(tab, "#sleeves"), strands: shapes(tab, "#strands") }
+}
+
+fn shapes(tab: BrowserTab, group: Str) -> List<Shape> {
+  List.filled_by(tab.count(css("{group} > path")), i => {
+    path = css("{group} > path:nth-child({i + 1})")
+    steps = tab.attribute(path, "d") else panic("a path has steps")
+    name = tab.attribute(path, "data-name") else panic("a shape has a name")
+    Shape { name, points: steps.words().list().filter_map(word => point_in(word)) }
+  })
+}
+
+fn point_in(word: Str) -> (F64, F64)? {
+  (x, some(y)) = word.cut(',') else return none
+  (try x.to_float(), try y.to_float())
+}
+
+pub fn number(tab: BrowserTab, selector: Str, name: Str) -> F64 {
+  tab.attribute(css(selector), name)?.to_float() else panic("that attribute isn't a number")
+}
+
+// Where the ruler puts the middle of a year, or some other share of the way through it.
+pub fn x_of(tab: BrowserTab, year: Int, share: F64 = 0.5) -> F64 {
+  tick = ".tick[data-year='{year}'] rect"
+  number(tab, tick, "x") + share * number(tab, tick, "width")
+}
+
+// The top and bottom of a shape where it crosses `x`, if it runs level there.
+fn Shape.extent(self, x: F64) -> (F64, F64)? {
+  var heights = List<F64>()
+  for i in 1..@points.size {
+    ((x1, y1), (x2, y2)) = (@points[i - 1], @points[i])
+    if y1 == y2 and min(x1, x2) <= x <= max(x1, x2) { heights.push(y1) }
+  }
+
+  (try heights.min(), try heights.max())
+}
+
+// Each sleeve at `x`, with the cables that lie inside it, as in "Gulls: Ann, Bo".
+pub fn Picture.bundles(self, x: F64) -> List<Text> {
+  found = @sleeves.filter_map(sleeve => {
+    (top, bottom) = try sleeve.extent(x)
+    inside =
+      @strands.filter(it => it.extent(x) is some((high, low)) and top < low and high < bottom)
+    some("{sleeve.name}: {inside.map(it => it.name).sorted().join(", ")}")
+  })
+
+  found.sorted()
+}
+
+// The middle of each of a player's strands at `x`.
+pub fn Picture.heights(self, player: Str, x: F64) -> List<F64> {
+  extents = @strands.filter(it => it.name == player).filter_map(it => it.extent(x))
+  extents.map(((top, bottom)) => (top + bottom) / 2.0)
+}
