@@ -3,12 +3,14 @@ import ./braid { Column }
 import ./heights
 import ./parts { Ranks }
 import ./stacking { are_apart, have_same_members }
+import ./tangles
 
-pub fn arrange(columns: [Column]) -> List<Column> {
+pub fn arrange(columns: [Column], untangles: Bool) -> List<Column> {
   claim is_rearrangement(result, columns)
   claim every column in result { are_apart(column.bundles) }
 
-  ranks = parts.ranks_of(parts.first_order(columns))
+  order = parts.first_order(columns)
+  ranks = parts.ranks_of(if untangles { tangles.combed(columns, order) } else { order })
   ordered = in_order(columns, ranks)
   at_heights(ordered, heights.suggest(ordered, ranks))
 }

@@ -12,13 +12,36 @@ fn heights_of(player: Str, column: Column) -> List<Int> {
 }
 
 test "those who stay in a band run level while others come and go" {
-  columns = arrange(threaded(stints_of("Gulls: Ann, 1980, 1981; Gulls: Bo Cy, 1980, 1983")))
+  columns = arrange(
+    threaded(stints_of("Gulls: Ann, 1980, 1981; Gulls: Bo Cy, 1980, 1983")),
+    untangles: false,
+  )
   expect columns.flat_map(column => heights_of("Bo", column)) == [41, 41, 41, 41]
 }
 
 test "the suggested heights never need correcting" (sketches: List<Sketch>) {
   columns = threaded(sketched(sketches))
   ranks = parts.ranks_of(parts.first_order(columns))
-  tops = arrange(columns).map(column => column.bundles.map(bundle => bundle.top))
+  tops = arrange(columns, untangles: false).map(column => column.bundles.map(bundle => bundle.top))
   expect tops == heights.suggest(in_order(columns, ranks), ranks)
+}
+
+// The crossings before and after untangling.
+fn crossings(entered: [Stint]) -> List<Int> {
+  [false, true].map(untangles => tangles.crossings(arrange(threaded(entered), untangles)))
+}
+
+test "a band is moved out from between two that share a player" {
+  lore = "A: Bo, 1980, 1981; B: Cy Di, 1980, 1981; C: Ed, 1980, 1981"
+  expect crossings(stints_of("{lore}; A: Ann, 1980, 1980; C: Ann, 1981, 1981")) == [4, 0]
+}
+
+test "a straight swap leaves the one crossing that it must" {
+  lore = "A: Bo, 1980, 1981; B: Cy, 1980, 1981; A: Ann, 1980, 1980; B: Di, 1980, 1980"
+  expect crossings(stints_of("{lore}; B: Ann, 1981, 1981; A: Di, 1981, 1981")) == [4, 1]
+}
+
+test "untangling never adds a crossing" (sketches: List<Sketch>) {
+  found = crossings(sketched(sketches))
+  expect found[1] <= found[0]
 }

@@ -5,7 +5,7 @@ import ../drawing { Strand }
 import ../layout
 import ./archive
 
-live arranged = layout.arrange(braid.thread(archive.periods))
+live arranged = layout.arrange(braid.thread(archive.periods), untangles: true)
 live shown = drawing.draw(@arranged)
 live across = axis.measure(archive.periods, [], 1240.0)
 
