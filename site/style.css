@@ -15,3 +15,11 @@
 .tinted {
   --cable: oklch(calc(0.77 + 0.11 * sin(var(--tint) * 120deg)) 0.15 calc(25 + var(--tint) * 137.5));
 }
+
+.kind-split { --kind: #ff8f80 }
+.kind-breakaway { --kind: #f5a9e1 }
+.kind-merger { --kind: #7fe0c3 }
+.kind-reunion { --kind: var(--lamp) }
+.kind-revival { --kind: #b3b9d6 }
+
+body { background: var(--night) }

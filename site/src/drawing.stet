@@ -4,11 +4,11 @@ import ./ribbons { Ribbon }
 import ./stacking { height_of, room_below }
 import ./axis
 
-const cable_radius = 5.0
+const cable_radius = 5.5
 
 // A sleeve reaches this far above its first cable, which leaves room for the band's name.
-const sleeve_head = 20
-const sleeve_hem = 7
+const sleeve_head = 23
+const sleeve_hem = 10
 
 pub data Sleeve { band: Text, ribbon: Ribbon }
 

@@ -16,7 +16,7 @@ test "those who stay in a band run level while others come and go" {
     threaded(stints_of("Gulls: Ann, 1980, 1981; Gulls: Bo Cy, 1980, 1983")),
     untangles: false,
   )
-  expect columns.flat_map(column => heights_of("Bo", column)) == [41, 41, 41, 41]
+  expect columns.flat_map(column => heights_of("Bo", column)) == [53, 53, 53, 53]
 }
 
 test "the suggested heights never need correcting" (sketches: List<Sketch>) {

@@ -3,8 +3,8 @@
 import ./braid { Bundle, Place, is_bundled }
 
 // From the middle of one cable to the middle of the next, in pixels.
-pub const cable_pitch = 13
-const offstage_pitch = 5
+pub const cable_pitch = 15
+const offstage_pitch = 6
 
 pub fn pitch_of(place: Place) -> Int {
   if place.is_offstage { offstage_pitch } else { cable_pitch }
@@ -12,7 +12,7 @@ pub fn pitch_of(place: Place) -> Int {
 
 // A band needs room above it for its name, and below for the tags of its turning points.
 pub fn room_above(bundle: Bundle) -> Int {
-  if bundle.place.is_offstage { 4 } else { 28 }
+  if bundle.place.is_offstage { 4 } else { 38 }
 }
 
 // This is measured from the bundle's first cable, so it takes in all the others.

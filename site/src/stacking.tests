@@ -11,5 +11,5 @@ test "bundles and their players follow their ranks" {
 test "a suggested height is followed unless bundles would collide" {
   bundles = [bundle("Gulls", ["Ann", "Bo"]), bundle("Auks", ["Cy"])]
   expect stack(bundles, [40, 200]).map(it => it.top) == [40, 200]
-  expect stack(bundles, [40, 41]).map(it => it.top) == [40, 104]
+  expect stack(bundles, [40, 41]).map(it => it.top) == [40, 118]
 }

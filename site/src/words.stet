@@ -7,3 +7,28 @@ pub fn listed(names: [Text]) -> Text {
 
 expect listed(["Ann"]) == "Ann"
 expect listed(["Ann", "Bo", "Cy"]) == "Ann, Bo and Cy"
+
+pub fn first_name(name: Str) -> Text { name.cut(' ').0 }
+
+pub fn initials(name: Str) -> Text {
+  name.words().list().map(word => first_letters(word, 1)).join("")
+}
+
+expect initials("Émile de Roca") == "ÉdR"
+
+pub fn shortened(name: Str, most: Int) -> Text {
+  if name.char_count() <= most { name } else { "{first_letters(name, most - 1)}…" }
+}
+
+expect shortened("Motörhead", 9) == "Motörhead"
+expect shortened("Motörhead", 5) == "Motö…"
+
+fn first_letters(text: Str, count: Int) -> Text {
+  var start = ""
+  for letter in text.chars {
+    if start.char_count() == count { break }
+    start.push_char(letter)
+  }
+
+  start
+}

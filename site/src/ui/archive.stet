@@ -4,6 +4,7 @@ import storage
 import ../dates { Month }
 import ../lineups
 import ../spreadsheet
+import ../story
 
 live store = storage.slot("scene", spreadsheet.example())
 
@@ -13,6 +14,7 @@ pub live kept = @store.value
 pub live stints = @kept.stints()
 pub live players = @kept.players()
 pub live periods = lineups.history(@stints, @today)
+pub live events = story.events_in(@periods)
 
 fn this_month() -> Month {
   date = locale.local_date(Clock.now()) else panic("the clock is outside the calendar")

@@ -6,3 +6,23 @@
 svg { display: block; max-width: none }
 .tick rect { fill: var(--night) }
 .tick text { fill: var(--muted-foreground); font-size: 11px; text-anchor: middle }
+
+.labels { pointer-events: none }
+.player-name { fill: var(--night); font-size: 10px; font-weight: 600 }
+.band-name {
+  fill: var(--chalk);
+  font: italic 700 13px var(--font-heading);
+  stroke: var(--sleeve);
+  stroke-width: 3;
+  stroke-linejoin: round;
+  paint-order: stroke;
+}
+.tag rect { fill: var(--night); stroke: var(--kind) }
+.tag text {
+  fill: var(--kind);
+  font-size: 9px;
+  font-weight: 700;
+  letter-spacing: 0.04em;
+  text-anchor: middle;
+  text-transform: uppercase;
+}

@@ -1,13 +1,32 @@
 // The braid itself, under a ruler of years.
 import ../axis
 import ../braid
-import ../drawing { Strand }
+import ../drawing { Sleeve, Strand }
+import ../labels
 import ../layout
+import ../story
 import ./archive
+
+// The chart is as wide as the window, less room for the page's scroll bar and its own.
+const scroll_bars = 32.0
+
+var window_width = Window.size().0
 
 live arranged = layout.arrange(braid.thread(archive.periods), untangles: true)
 live shown = drawing.draw(@arranged)
-live across = axis.measure(archive.periods, [], 1240.0)
+live needs = @shown.sleeves.map(sleeve => labels.need_of(sleeve, kinds_on(sleeve)))
+live across = axis.measure(archive.periods, @needs, F64(@window_width) - scroll_bars)
+
+task follow_window {
+  loop {
+    await Window.wait_for(["resize"])
+    @window_width = Window.size().0
+  }
+}
+
+fn kinds_on(sleeve: Sleeve) -> List<story.Kind> {
+  labels.kinds_on(sleeve, archive.periods, archive.events)
+}
 
 pub view Chart() {
   <div id="chart">
@@ -43,6 +62,10 @@ view Braid() {
     <g id="strands">
       for i, strand in @shown.strands key i { <Cable strand={strand}/> }
     </g>
+    <g class="labels">
+      for i, strand in @shown.strands key i { <CableLabel strand={strand}/> }
+      for i, sleeve in @shown.sleeves key i { <SleeveLabels sleeve={sleeve}/> }
+    </g>
   </svg>
 }
 
@@ -53,4 +76,22 @@ view Cable(strand: Strand) {
     data-name={strand.player}
     d={strand.outline(@across.slots)}
   />
+}
+
+view CableLabel(strand: Strand) {
+  name = labels.player_name(strand, @across.slots) else return
+
+  <text class="player-name" x={name.x} y={name.y} dx="3" dy="9">{name.text}</text>
+}
+
+view SleeveLabels(sleeve: Sleeve) {
+  name = labels.band_name(sleeve, @across.slots)
+
+  <text class="band-name" x={name.x} y={name.y} dy="11">{name.text}</text>
+  for tag in labels.tags(sleeve, kinds_on(sleeve), @across.slots) key tag.kind {
+    <g class="tag kind-{tag.kind.name}" transform="translate({tag.x} {tag.y})">
+      <rect width={tag.width} height="14" rx="7"/>
+      <text x={tag.width / 2.0} y="10.2">{tag.kind.label}</text>
+    </g>
+  }
 }

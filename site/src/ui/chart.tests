@@ -42,3 +42,18 @@ test "a first visit shows the example" {
     "Two Sugars: Ines Roca, June Park",
   ]
 }
+
+test "a cable carries as much of its player's name as fits" {
+  tab = open_tab("/")
+  names = tab.texts(css(".player-name"))
+  expect names.count(it => it == "Mara Quinn") == 3 and names.count(it => it == "Hank Osei") == 1
+  expect tab.texts(css(".band-name")).count(it => it == "The Wet Matches") == 2
+}
+
+test "a return is tagged where it happens, and as a reunion only if it is one" {
+  tab = open_scene("Gulls: A B C, 1980, 1981; Gulls: A B X Y, 1983, 1983; Gulls: A B C, 1985, 1985")
+  expect tab.texts(css(".tag")) == ["Reunion", "Revival"]
+  place = tab.attribute(css(".tag.kind-reunion"), "transform") else ""
+  x = place.replace("translate(", "").cut(' ').0.to_float() else panic("that's no number")
+  expect x_of(tab, 1983, share: 0.0) < x < x_of(tab, 1983)
+}

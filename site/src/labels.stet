@@ -1,0 +1,73 @@
+// Finds room on the chart for the names of bands and players, and for the tags of turning points.
+import ./axis { Need, Slot }
+import ./drawing { Sleeve, Strand }
+import ./lineups { Period }
+import ./ribbons { Stretch }
+import ./story { Event, Kind }
+import ./words
+
+// Text isn't measured. These are generous widths for a letter in each of the chart's styles.
+const band_letter = 7.4
+const player_letter = 5.8
+const tag_letter = 6.6
+const longest_band_name = 30
+
+pub data Label { text: Text, x: F64, y: F64 }
+
+pub data Tag { kind: Kind, x: F64, y: F64, width: F64 }
+
+// The kinds of turning point that a sleeve has, with any split last.
+pub fn kinds_on(sleeve: Sleeve, periods: [Period], events: [Event]) -> List<Kind> {
+  (from, to) = (periods[sleeve.ribbon.first].first, periods[sleeve.ribbon.last()].last)
+  own = events.filter(event => event.band == sleeve.band and from <= event.month <= to)
+  Set.of(own.map(event => event.kind)).keys().sorted_by(kind => kind == :split)
+}
+
+pub fn need_of(sleeve: Sleeve, kinds: [Kind]) -> Need {
+  width = max(name_width(sleeve), kinds.sum(kind => tag_width(kind)))
+  Need { first: sleeve.ribbon.first, last: sleeve.ribbon.last(), width }
+}
+
+pub fn band_name(sleeve: Sleeve, slots: [Slot]) -> Label {
+  stretch = roomiest(sleeve.ribbon.stretches(slots), name_width(sleeve))
+  x = min(stretch.left, slots[sleeve.ribbon.last()].flat_right - name_width(sleeve))
+  Label { text: words.shortened(sleeve.band, longest_band_name), x, y: stretch.top }
+}
+
+// As much of the player's name as there's room to print along the strand.
+pub fn player_name(strand: Strand, slots: [Slot]) -> Label? {
+  if strand.kind != :playing { return none }
+  stretch = roomiest(strand.ribbon.stretches(slots), width_of(strand.player, player_letter))
+  names = [strand.player, words.first_name(strand.player), words.initials(strand.player)]
+  room = stretch.right - stretch.left
+  text = try names.first_where(name => width_of(name, player_letter) <= room)
+  Label { text, x: stretch.left, y: stretch.top }
+}
+
+// Tags hang from the sleeve's lower edge: a split at its end, and the others at its start.
+pub fn tags(sleeve: Sleeve, kinds: [Kind], slots: [Slot]) -> List<Tag> {
+  bottoms = sleeve.ribbon.bottoms
+  List.filled_by(kinds.size, i => {
+    (kind, width) = (kinds[i], tag_width(kinds[i]))
+    if kind == :split {
+      x = slots[sleeve.ribbon.last()].flat_right - width
+      Tag { kind, x, y: bottoms[bottoms.size - 1], width }
+    } else {
+      x = slots[sleeve.ribbon.first].flat_left + kinds[..i].sum(earlier => tag_width(earlier))
+      Tag { kind, x, y: bottoms[0], width }
+    }
+  })
+}
+
+// The first stretch that's wide enough, or else the widest.
+fn roomiest(stretches: [Stretch], width: F64) -> Stretch {
+  stretches.min_by(it => max(0.0, width - (it.right - it.left))) else panic("a ribbon has a column")
+}
+
+fn name_width(sleeve: Sleeve) -> F64 {
+  width_of(words.shortened(sleeve.band, longest_band_name), band_letter)
+}
+
+fn tag_width(kind: Kind) -> F64 { width_of(kind.label, tag_letter) + 10.0 }
+
+fn width_of(text: Str, letter: F64) -> F64 { F64(text.char_count()) * letter + 4.0 }
