@@ -1,46 +1,54 @@
 // Lays a braid out: which bundle goes above which, and how high each one is.
 import ./braid { Column }
 import ./heights
-import ./parts { Ranks }
+import ./parts { Part, Ranks }
+import ./spine { Spine }
 import ./stacking { are_apart, have_same_members }
 import ./tangles
 
 pub fn arrange(columns: [Column], untangles: Bool) -> List<Column> {
-  claim is_rearrangement(result, columns)
-  claim every column in result { are_apart(column.bundles) }
+  claim is_layout_of(result, columns)
 
-  order = parts.first_order(columns)
-  ranks = parts.ranks_of(if untangles { tangles.combed(columns, order) } else { order })
-  ordered = in_order(columns, ranks)
-  at_heights(ordered, heights.suggest(ordered, ranks))
+  lay_out(columns, Spine {}, parts.first_order(columns), untangles)
 }
 
-// Every band has the members that it had, and every cable is joined up as it was.
-pub spec fn is_rearrangement(after: [Column], before: [Column]) -> Bool {
+// Bends a braid that's been arranged until this player's cable is a straight line.
+pub fn straighten(columns: [Column], player: Str, untangles: Bool) -> List<Column> {
+  claim is_layout_of(result, columns)
+
+  straight = Spine.through(columns, player)
+  lay_out(columns, straight, parts.present_order(columns, straight), untangles)
+}
+
+// Every band has the members that it had, every cable is joined up as it was, and no two bundles
+// overlap.
+pub spec fn is_layout_of(after: [Column], before: [Column]) -> Bool {
   after.size == before.size and every at in 0..after.size {
-    have_same_members(after[at].bundles, before[at].bundles) and after[at].links == before[at].links
+    have_same_members(after[at].bundles, before[at].bundles)
+      and after[at].links == before[at].links
+      and are_apart(after[at].bundles)
   }
 }
 
-fn in_order(columns: [Column], ranks: Ranks) -> List<Column> {
-  claim is_rearrangement(result, columns)
+fn lay_out(columns: [Column], straight: Spine, start: [Part], untangles: Bool) -> List<Column> {
+  claim is_layout_of(result, columns)
 
-  columns.map(column => Column {
-    ..column,
-    bundles: stacking.reorder(
-      column.bundles,
-      place => ranks[:track(place)],
-      (place, player) => ranks[:seat(place, player)],
-    ),
+  ranks = parts.ranks_of(if untangles { tangles.combed(columns, straight, start) } else { start })
+  ordered = in_order(columns, straight, ranks)
+  tops = heights.suggest(ordered, straight, ranks)
+  List.filled_by(ordered.size, at => Column {
+    ..ordered[at],
+    bundles: stacking.stack(ordered[at].bundles, tops[at]),
   })
 }
 
-fn at_heights(columns: [Column], tops: [List<Int>]) -> List<Column> {
-  claim is_rearrangement(result, columns)
-  claim every column in result { are_apart(column.bundles) }
-
+fn in_order(columns: [Column], straight: Spine, ranks: Ranks) -> List<Column> {
   List.filled_by(columns.size, at => Column {
     ..columns[at],
-    bundles: stacking.stack(columns[at].bundles, tops[at]),
+    bundles: stacking.reorder(
+      columns[at].bundles,
+      place => ranks[parts.track_of(straight, at, place)],
+      (place, player) => ranks[:seat(place, player)],
+    ),
   })
 }

@@ -23,7 +23,7 @@ test "the suggested heights never need correcting" (sketches: List<Sketch>) {
   columns = threaded(sketched(sketches))
   ranks = parts.ranks_of(parts.first_order(columns))
   tops = arrange(columns, untangles: false).map(column => column.bundles.map(bundle => bundle.top))
-  expect tops == heights.suggest(in_order(columns, ranks), ranks)
+  expect tops == heights.suggest(in_order(columns, Spine {}, ranks), Spine {}, ranks)
 }
 
 // The crossings before and after untangling.
@@ -44,4 +44,25 @@ test "a straight swap leaves the one crossing that it must" {
 test "untangling never adds a crossing" (sketches: List<Sketch>) {
   found = crossings(sketched(sketches))
   expect found[1] <= found[0]
+}
+
+test "a chosen career is one level line from end to end" (sketches: List<Sketch>, untangles: Bool) {
+  entered = sketched(sketches)
+  player = entered.first()?.player else return
+  columns = straighten(arrange(threaded(entered), untangles), player, untangles)
+  career = columns.filter(column => not heights_of(player, column).is_empty())
+  expect heights_of(player, career[0]).any(level => is_unbroken_at(level, player, career))
+}
+
+fn is_unbroken_at(level: Int, player: Str, career: [Column]) -> Bool {
+  for at in 1..career.size {
+    ends = career[at].links.filter(link => link.player == player).map(link => {
+      leaving = stacking.height_of(career[at - 1].bundle_at(link.from), player)
+      (leaving, stacking.height_of(career[at].bundle_at(link.to), player))
+    })
+
+    if not ends.has((level, level)) { return false }
+  }
+
+  true
 }

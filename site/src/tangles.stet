@@ -1,21 +1,24 @@
 // Finds where a braid's cables could cross, for the search, and counts where they do.
-import ./braid { Column, Place }
-import ./parts { Part, Ranks }
+import ./braid { Column }
+import ./parts { Part, Ranks, track_of }
+import ./spine { Spine }
 import ./stacking { height_of }
 import ./untangle { Pair, Risk }
 
 // One end of a link, as the numbers of its parts.
 data End { track: Int, seat: Int }
 
-pub fn combed(columns: [Column], order: [Part]) -> List<Part> {
-  untangle.search(order.size, risks_in(columns, parts.ranks_of(order))).map(i => order[i])
+pub fn combed(columns: [Column], straight: Spine, order: [Part]) -> List<Part> {
+  risks = risks_in(columns, straight, parts.ranks_of(order))
+  untangle.search(order.size, risks).map(i => order[i])
 }
 
-fn risks_in(columns: [Column], ranks: Ranks) -> List<Risk> {
+fn risks_in(columns: [Column], straight: Spine, ranks: Ranks) -> List<Risk> {
   var weights = Map<(Pair, Pair), Int>()
-  for column in columns {
+  for at, column in columns {
     ends = column.links.map(link => {
-      (end_at(link.from, link.player, ranks), end_at(link.to, link.player, ranks))
+      leaving = end_at(track_of(straight, at - 1, link.from), :seat(link.from, link.player), ranks)
+      (leaving, end_at(track_of(straight, at, link.to), :seat(link.to, link.player), ranks))
     })
 
     for i, one in ends {
@@ -32,8 +35,8 @@ fn risks_in(columns: [Column], ranks: Ranks) -> List<Risk> {
   weights.map(((left, right), weight) => Risk { left, right, weight })
 }
 
-fn end_at(place: Place, player: Str, ranks: Ranks) -> End {
-  End { track: ranks[:track(place)] - 1, seat: ranks[:seat(place, player)] - 1 }
+fn end_at(track: Part, seat: Part, ranks: Ranks) -> End {
+  End { track: ranks[track] - 1, seat: ranks[seat] - 1 }
 }
 
 // The parts whose order decides which of two ends is the upper one.
