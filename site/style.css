@@ -1,10 +1,11 @@
 @import "stet/look";
 
-@palette { color: #f2b544; gray: warm }
+@palette { color: #8d6fd1; buttons: ink }
 
 :root {
   --font-heading: "Iowan Old Style", "Palatino Linotype", Georgia, serif;
-  --night: #14111a;
+  --gutter: clamp(0.75rem, 2.5vw, 2rem);
+  --night: var(--background);
   --sleeve: #322b40;
   --chalk: #f4ecdc;
   --lamp: #f2b544;
@@ -22,4 +23,3 @@
 .kind-reunion { --kind: var(--lamp) }
 .kind-revival { --kind: #b3b9d6 }
 
-body { background: var(--night) }

@@ -5,6 +5,7 @@ import ./lineups { Period }
 // What makes a bundle the same one from column to column: its band, and the column that it began
 // in. Players who are between bands wait offstage, with whoever left the same band when they did.
 pub data Place { band: Text, since: Int, is_offstage: Bool = false }
+pub Place is Ordered
 
 // The players are in order from the top. `top` is the height of the first one's cable.
 pub data Bundle { place: Place, players: List<Text>, top: Int = 0 }

@@ -18,6 +18,7 @@ pub data Strand { player: Text, kind: Kind, ribbon: Ribbon }
 
 pub data Drawing { height: F64 = 0.0, sleeves: List<Sleeve> = [], strands: List<Strand> = [] }
 
+// Shapes are listed by name and not by height, so two layouts of one braid match shape for shape.
 pub fn draw(columns: [Column]) -> Drawing {
   bottoms = columns.flat_map(column => column.bundles.map(it => it.top + room_below(it)))
   strands = stays(columns, :waiting) + stays(columns, :playing) + swings(columns)
@@ -27,7 +28,7 @@ pub fn draw(columns: [Column]) -> Drawing {
 fn sleeves(columns: [Column]) -> List<Sleeve> {
   var found = Map<Place, Ribbon>()
   for at, column in columns {
-    for bundle in column.bundles {
+    for bundle in column.bundles.sorted_by(it => it.place) {
       if bundle.place.is_offstage { continue }
       lowest = bundle.top + (bundle.players.size - 1) * stacking.cable_pitch
       edit ribbon = found.get_or_insert(bundle.place, Ribbon { first: at })
@@ -42,9 +43,9 @@ fn sleeves(columns: [Column]) -> List<Sleeve> {
 fn stays(columns: [Column], kind: Kind) -> List<Strand> {
   var found = List<Strand>(), latest = Map<(Place, Text), Int>()
   for at, column in columns {
-    for bundle in column.bundles {
+    for bundle in column.bundles.sorted_by(it => it.place) {
       if bundle.place.is_offstage != (kind == :waiting) { continue }
-      for player in bundle.players {
+      for player in bundle.players.sorted() {
         seat = (bundle.place, player)
         if not (latest.get(seat) is some(index) and found[index].ribbon.last() == at - 1) {
           latest[seat] = found.size
@@ -92,4 +93,17 @@ pub fn Strand.outline(self, slots: [axis.Slot]) -> Text {
     :playing | :waiting => @ribbon.outline(slots)
     :moving | :forking => @ribbon.swing_outline(slots)
   }
+}
+
+// A frame on the way to another layout of the same braid. A different braid is shown at once.
+pub fn Drawing.toward(self, take target: Drawing, share: F64) -> Drawing {
+  if share >= 1.0 or @footprints() != target.footprints() { return target }
+  for i, sleeve in @sleeves { target.sleeves[i].ribbon.pull_back(sleeve.ribbon, share) }
+  for i, strand in @strands { target.strands[i].ribbon.pull_back(strand.ribbon, share) }
+  target.height = ribbons.between(@height, target.height, share)
+  target
+}
+
+fn Drawing.footprints(self) -> (List<(Int, Int)>, List<(Int, Int)>) {
+  (@sleeves.map(it => it.ribbon.columns()), @strands.map(it => it.ribbon.columns()))
 }

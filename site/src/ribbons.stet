@@ -9,6 +9,8 @@ pub data Stretch { left: F64, right: F64, top: F64 }
 
 pub fn Ribbon.last(self) -> Int { @first + @tops.size - 1 }
 
+pub fn Ribbon.columns(self) -> (Int, Int) { (@first, @last()) }
+
 pub fn Ribbon.extend(edit self, top: F64, bottom: F64) {
   @tops.push(top)
   @bottoms.push(bottom)
@@ -63,3 +65,13 @@ pub fn Ribbon.stretches(self, slots: [Slot]) -> List<Stretch> {
 
   found
 }
+
+// Puts the ribbon only this share of the way here from `start`, which has the same columns.
+pub fn Ribbon.pull_back(edit self, start: Ribbon, share: F64) {
+  for i in 0..@tops.size {
+    @tops[i] = between(start.tops[i], @tops[i], share)
+    @bottoms[i] = between(start.bottoms[i], @bottoms[i], share)
+  }
+}
+
+pub fn between(start: F64, end: F64, share: F64) -> F64 { start + (end - start) * share }

@@ -1,7 +1,17 @@
 .sleeve { fill: var(--sleeve); stroke: var(--sleeve); stroke-width: 9; stroke-linejoin: round }
 
-.strand { fill: var(--cable); stroke: var(--cable); stroke-width: 1.6; stroke-linejoin: round }
-.strand.waiting { fill: none; stroke-dasharray: 0.5 4.5; stroke-linecap: round }
+.strand {
+  --shade: color-mix(in oklab, var(--cable) var(--strength, 100%), var(--sleeve));
+  fill: var(--shade);
+  stroke: var(--shade);
+  stroke-width: 1.6;
+  stroke-linejoin: round;
+  cursor: pointer;
+  transition: fill 0.4s, stroke 0.4s;
+}
+.strand.waiting { fill: none; stroke-dasharray: 0.5 5; stroke-linecap: round; stroke-width: 2 }
+.following .strand { --strength: 55% }
+.following .strand.chosen { --strength: 100%; stroke-width: 3.5 }
 
 svg { display: block; max-width: none }
 .tick rect { fill: var(--night) }

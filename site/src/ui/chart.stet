@@ -1,20 +1,17 @@
 // The braid itself, under a ruler of years.
 import ../axis
-import ../braid
 import ../drawing { Sleeve, Strand }
 import ../labels
-import ../layout
 import ../story
 import ./archive
+import ./pose
 
 // The chart is as wide as the window, less room for the page's scroll bar and its own.
 const scroll_bars = 32.0
 
 var window_width = Window.size().0
 
-live arranged = layout.arrange(braid.thread(archive.periods), untangles: true)
-live shown = drawing.draw(@arranged)
-live needs = @shown.sleeves.map(sleeve => labels.need_of(sleeve, kinds_on(sleeve)))
+live needs = pose.target.sleeves.map(sleeve => labels.need_of(sleeve, kinds_on(sleeve)))
 live across = axis.measure(archive.periods, @needs, F64(@window_width) - scroll_bars)
 
 task follow_window {
@@ -49,22 +46,23 @@ view Ruler() {
 view Braid() {
   <svg
     id="braid"
+    class.following={pose.chosen is not none}
     width={@across.width}
-    height={@shown.height}
+    height={pose.shown.height}
     role="img"
     aria-label="Each player's career as a cable, bundled with their bandmates'"
   >
     <g id="sleeves">
-      for i, sleeve in @shown.sleeves key i {
+      for i, sleeve in pose.shown.sleeves key i {
         <path class="sleeve" data-name={sleeve.band} d={sleeve.ribbon.outline(@across.slots)}/>
       }
     </g>
     <g id="strands">
-      for i, strand in @shown.strands key i { <Cable strand={strand}/> }
+      for i, strand in pose.shown.strands key i { <Cable strand={strand}/> }
     </g>
     <g class="labels">
-      for i, strand in @shown.strands key i { <CableLabel strand={strand}/> }
-      for i, sleeve in @shown.sleeves key i { <SleeveLabels sleeve={sleeve}/> }
+      for i, strand in pose.shown.strands key i { <CableLabel strand={strand}/> }
+      for i, sleeve in pose.shown.sleeves key i { <SleeveLabels sleeve={sleeve}/> }
     </g>
   </svg>
 }
@@ -75,7 +73,11 @@ view Cable(strand: Strand) {
     style.--tint={archive.players.find(strand.player)}
     data-name={strand.player}
     d={strand.outline(@across.slots)}
-  />
+    class.chosen={pose.chosen == strand.player}
+    on.click={pose.toggle(strand.player)}
+  >
+    <title>{strand.player}</title>
+  </path>
 }
 
 view CableLabel(strand: Strand) {

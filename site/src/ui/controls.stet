@@ -1,0 +1,50 @@
+// The row of controls above the chart.
+import locale
+import ./archive
+import ./pose
+
+live roster = alphabetical(archive.players)
+
+fn alphabetical(take names: List<Text>) -> List<Text> {
+  locale.sort_by(edit names, name => name)
+  names
+}
+
+pub view Controls() {
+  <div class="controls row">
+    <select
+      aria-label="Pull a career straight"
+      value={pose.chosen else ""}
+      on.change={pose.choose(value)}
+    >
+      <option value="">
+        if pose.chosen is none { "Choose a player…" } else { "Everyone" }
+      </option>
+      for player in @roster { <option value={player}>{player}</option> }
+    </select>
+    if pose.chosen is none {
+      <span class="muted wide-only">"or click a cable, to pull that career straight."</span>
+    } else {
+      <button class="ghost small" on.click={pose.choose(none)}>"Let go"</button>
+    }
+    <Untangler/>
+  </div>
+}
+
+view Untangler() {
+  <span id="crossings" class="muted end">
+    {pose.crossings.with_noun("crossing", "crossings")}
+    if pose.chosen is none and pose.crossings < pose.tangled_crossings {
+      ", down from {pose.tangled_crossings.with_commas()}"
+    }
+  </span>
+  <label>
+    <input
+      type="checkbox"
+      role="switch"
+      checked={pose.untangles}
+      on.change={pose.set_untangles(checked)}
+    />
+    "Untangle"
+  </label>
+}

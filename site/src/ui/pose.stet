@@ -1,0 +1,63 @@
+// How the braid is posed: whether it's untangled, and whose career is pulled straight.
+import ../braid
+import ../drawing { Drawing }
+import ../layout
+import ../tangles
+import ./archive
+
+const glide_ms = 700.0
+
+pub var untangles = true
+var picked: Text? = none
+
+// The chart glides from `departure` to `target` as `progress` goes from 0 to 1.
+var departure = Drawing {}
+var progress = 1.0
+
+// A player who has been removed or renamed is no longer chosen.
+pub live chosen: Text? = archive.players.first_where(player => @picked == player)
+
+live threaded = braid.thread(archive.periods)
+live tangled = layout.arrange(@threaded, untangles: false)
+live untangled = layout.arrange(@threaded, untangles: true)
+live relaxed = if @untangles { @untangled } else { @tangled }
+
+live posed = match @chosen {
+  some(player) => layout.straighten(@relaxed, player, @untangles)
+  none => @relaxed
+}
+
+pub live crossings = tangles.crossings(@posed)
+pub live tangled_crossings = tangles.crossings(@tangled)
+pub live target = drawing.draw(@posed)
+pub live shown = @departure.toward(@target, eased(@progress))
+
+pub fn choose(player: Text?) {
+  glide()
+  @picked = player
+}
+
+// Choosing a player a second time lets them go.
+pub fn toggle(player: Text) {
+  choose(if @chosen == player { none } else { some(player) })
+}
+
+pub fn set_untangles(is_on: Bool) {
+  glide()
+  @untangles = is_on
+}
+
+// Call this before a change, so that it sets out from whatever is on the screen.
+action glide() {
+  restart if running
+
+  @departure = @shown
+  @progress = if Window.matches_media("(prefers-reduced-motion: reduce)") { 1.0 } else { 0.0 }
+  start = await Window.next_frame()
+  while @progress < 1.0 {
+    now = await Window.next_frame()
+    @progress = min(1.0, (now - start) / glide_ms)
+  }
+}
+
+fn eased(share: F64) -> F64 { share * share * (3.0 - 2.0 * share) }

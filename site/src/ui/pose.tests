@@ -1,0 +1,71 @@
+import test_tabs { BrowserTab, css, open_tab, wait }
+import ./reading { open_scene, picture, x_of }
+
+with test_tabs
+
+// Ann starts above the four others and ends below them, unless something is done about it.
+const lore = """
+  Auks: Bo, 1980, 1981; Gulls: Cy Di, 1980, 1981; Terns: Ed, 1980, 1981;
+  Auks: Ann, 1980, 1980; Terns: Ann, 1981, 1981
+  """
+
+fn climb(tab: BrowserTab) -> F64 {
+  seen = picture(tab)
+  seen.heights("Ann", x_of(tab, 1981))[0] - seen.heights("Ann", x_of(tab, 1980))[0]
+}
+
+fn every_bundle(tab: BrowserTab) -> List<List<Text>> {
+  seen = picture(tab)
+  List.filled_by(20, i => seen.bundles(x_of(tab, 1981 + i)))
+}
+
+test "choosing a player glides their cable straight, and letting go puts it back" {
+  tab = open_scene(lore)
+  before = picture(tab)
+  bend = climb(tab).abs()
+  tab.type("Pull a career straight", "Ann")
+  wait(300ms)
+  expect 0.0 < climb(tab).abs() < bend
+  wait(1s)
+  expect climb(tab) == 0.0
+  tab.click("Let go")
+  wait(1s)
+  expect picture(tab) == before
+}
+
+test "a click on a cable chooses it even in the middle of a glide, and a second one lets go" {
+  tab = open_scene(lore)
+  tab.type("Pull a career straight", "Cy")
+  wait(200ms)
+  tab.fire_event(css(".strand.moving"), "click")
+  wait(1s)
+  expect tab.value("Pull a career straight") == "Ann" and climb(tab) == 0.0
+  tab.fire_event(css(".strand.moving"), "click")
+  expect tab.value("Pull a career straight") == ""
+}
+
+test "someone who asks for less motion gets no glide" {
+  tab = open_scene(lore)
+  tab.set_reduced_motion(true)
+  tab.type("Pull a career straight", "Ann")
+  expect climb(tab) == 0.0
+}
+
+test "the count of crossings follows the switch" {
+  tab = open_scene(lore)
+  expect tab.texts(css("#crossings")) == ["0 crossings, down from 4"]
+  tab.click("Untangle")
+  expect tab.texts(css("#crossings")) == ["4 crossings"]
+}
+
+test "no pose changes who is in a bundle" {
+  tab = open_tab("/")
+  before = every_bundle(tab)
+  expect before.all(year => not year.is_empty())
+  tab.type("Pull a career straight", each("Bea Lind", "Pia Novak", ""))
+  wait(1s)
+  expect every_bundle(tab) == before
+  tab.click("Untangle")
+  wait(1s)
+  expect every_bundle(tab) == before
+}
