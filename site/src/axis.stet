@@ -73,3 +73,7 @@ fn ticks_for(periods: [Period], slots: [Slot]) -> List<Tick> {
 
   ticks.values()
 }
+
+pub fn Axis.year_at(self, x: F64) -> Int? {
+  @ticks.first_where(it => it.left <= x < it.right)?.year
+}

@@ -13,7 +13,16 @@
 .following .strand { --strength: 55% }
 .following .strand.chosen { --strength: 100%; stroke-width: 3.5 }
 
-svg { display: block; max-width: none }
+#chart { overflow: auto; height: max(18rem, 100dvh - 20.5rem) }
+svg { display: block; max-width: none; user-select: none }
+#braid { min-height: calc(100% - 28px) }
+#ruler { position: sticky; top: 0; background: var(--night) }
+
+.year { fill: transparent }
+.year:nth-child(odd) { fill: #ffffff05 }
+.year.lit { fill: color-mix(in srgb, var(--lamp) 16%, transparent) }
+.tick.lit rect { fill: var(--lamp) }
+.tick.lit text { fill: var(--night); font-weight: 700 }
 .tick rect { fill: var(--night) }
 .tick text { fill: var(--muted-foreground); font-size: 11px; text-anchor: middle }
 

@@ -5,6 +5,7 @@ import ../labels
 import ../story
 import ./archive
 import ./pose
+import ./spotlight
 
 // The chart is as wide as the window, less room for the page's scroll bar and its own.
 const scroll_bars = 32.0
@@ -25,6 +26,12 @@ fn kinds_on(sleeve: Sleeve) -> List<story.Kind> {
   labels.kinds_on(sleeve, archive.periods, archive.events)
 }
 
+fn light_year(pointer: PointerEvent) {
+  if @across.year_at(pointer.x * @across.width / pointer.width) is some(year) {
+    spotlight.point_at(year)
+  }
+}
+
 pub view Chart() {
   <div id="chart">
     <Ruler/>
@@ -35,7 +42,12 @@ pub view Chart() {
 view Ruler() {
   <svg id="ruler" width={@across.width} height="28" aria-hidden="true">
     for tick in @across.ticks {
-      <g class="tick" data-year={tick.year}>
+      <g
+        class="tick"
+        data-year={tick.year}
+        class.lit={tick.year == spotlight.year}
+        on.pointerenter={spotlight.point_at(tick.year)}
+      >
         <rect x={tick.left} width={tick.right - tick.left} height="28"/>
         <text x={(tick.left + tick.right) / 2.0} y="18">"{tick.year}"</text>
       </g>
@@ -48,10 +60,21 @@ view Braid() {
     id="braid"
     class.following={pose.chosen is not none}
     width={@across.width}
-    height={pose.shown.height}
+    height={pose.shown.height + 12.0}
     role="img"
     aria-label="Each player's career as a cable, bundled with their bandmates'"
+    on.pointermove={light_year(event)}
+    on.pointerup={light_year(event)}
   >
+    for tick in @across.ticks {
+      <rect
+        class="year"
+        class.lit={tick.year == spotlight.year}
+        x={tick.left}
+        width={tick.right - tick.left}
+        height="100%"
+      />
+    }
     <g id="sleeves">
       for i, sleeve in pose.shown.sleeves key i {
         <path class="sleeve" data-name={sleeve.band} d={sleeve.ribbon.outline(@across.slots)}/>

@@ -1,0 +1,47 @@
+.venue {
+  display: flex;
+  align-items: center;
+  gap: 0.5rem 2rem;
+  padding: 0.9rem var(--gutter) 0.5rem;
+  background: var(--sidebar);
+  border-block: 1px solid var(--border);
+}
+
+.marquee { display: grid; flex: none; gap: 0.4rem; width: 9rem }
+h2 { color: var(--lamp); font-size: 3.25rem; line-height: 1; font-variant-numeric: lining-nums }
+h2 small { display: block; color: var(--muted-foreground); font: 0.8rem/1.6 var(--font-sans) }
+input { min-width: 0; accent-color: var(--lamp) }
+
+.stages { display: flex; flex: 1; gap: 1.1rem; min-width: 0; min-height: 11rem; overflow-x: auto }
+.stages > p { align-self: center }
+.stage { flex: 0 1 calc(var(--width) * 1.2); min-width: calc(var(--width) * 0.9); margin: 0 }
+.stage svg { display: block; width: 100%; height: auto; border-radius: 6px }
+figcaption { padding-top: 0.35rem; color: var(--chalk); font: italic 700 1rem var(--font-heading); text-align: center; overflow-wrap: anywhere }
+figcaption small { color: var(--lamp); font: 0.75rem var(--font-sans); white-space: nowrap }
+
+.backdrop { fill: #201a2e }
+.boards { fill: #6e4b31 }
+.apron { fill: #35241b }
+.curtain { fill: #7d1f35 }
+.bulbs { stroke: var(--lamp); stroke-width: 3; stroke-linecap: round; stroke-dasharray: 0 12 }
+
+.performer { cursor: pointer; outline: none }
+.performer text { fill: var(--chalk); font-size: 10px; text-anchor: middle }
+.beam { fill: var(--cable); opacity: 0.08; transition: opacity 0.2s }
+.performer:is(:hover, [aria-pressed="true"]) .beam { fill: var(--chalk); opacity: 0.28 }
+.performer:focus-visible .beam { stroke: white; stroke-width: 2; opacity: 0.45 }
+
+@media (prefers-reduced-motion: no-preference) {
+  .performer { transition: translate 0.3s }
+  .entrance { animation: walk-on 0.35s calc(var(--cue) * 60ms) cubic-bezier(0.3, 1.5, 0.6, 1) backwards }
+}
+
+@keyframes walk-on {
+  from { opacity: 0; translate: 0 -26px }
+}
+
+@media (max-width: 40rem) {
+  .venue { flex-direction: column; align-items: stretch }
+  .marquee { grid-template-columns: auto 1fr auto; align-items: center; gap: 1rem; width: auto }
+  h2 { font-size: 2rem }
+}

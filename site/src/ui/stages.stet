@@ -1,0 +1,99 @@
+// The lit year's lineups, each on a tiny stage.
+import ../bill { Act }
+import ../words
+import ./archive
+import ./figure { Figure }
+import ./pose
+import ./spotlight
+
+const elbow_room = 48
+const wings = 20
+
+live acts = bill.acts_in(archive.periods, spotlight.year)
+
+pub view Stages() {
+  <section class="venue" aria-label="The year's lineups">
+    <Marquee/>
+    <div class="stages">
+      // A stage that's the same next year keeps its key, so only those who are new walk on.
+      for act in @acts key (act.lineup.band, act.span.from % 12) { <Stage act={act}/> }
+      if @acts.is_empty() {
+        <p class="muted">"Nobody was playing in {spotlight.year}."</p>
+      }
+    </div>
+  </section>
+}
+
+view Marquee() {
+  <div class="marquee">
+    <h2><small>"On stage in "</small>"{spotlight.year}"</h2>
+    <input
+      type="range"
+      aria-label="Year"
+      min={spotlight.first_year}
+      max={spotlight.last_year}
+      value={spotlight.year}
+      on.input={spotlight.point_at(value)}
+    />
+  </div>
+}
+
+view Stage(act: Act) {
+  players = act.lineup.players
+  width = max(players.size, 3) * elbow_room + 2 * wings
+
+  <figure class="stage" style.--width="{width}px">
+    <svg
+      viewBox="0 0 {width} 116"
+      width={width}
+      height="116"
+      role="group"
+      aria-label={act.lineup.band}
+    >
+      <Scenery width={width}/>
+      for i, player in players key player {
+        x = width / 2 + (2 * i + 1 - players.size) * elbow_room / 2
+        <Performer act={act} player={player} x={x} cue={i}/>
+      }
+    </svg>
+    <figcaption>
+      {act.lineup.band}
+      if act.months() is some(months) { <small>" {months}"</small> }
+    </figcaption>
+  </figure>
+}
+
+view Scenery(width: Int) {
+  curtain = "M0 0 H30 Q26 44 8 58 Q14 74 14 92 H0 Z"
+
+  <rect class="backdrop" width={width} height="116"/>
+  <path class="boards" d="M12 82 H{width - 12} L{width} 98 H0 Z"/>
+  <rect class="apron" y="98" width={width} height="18"/>
+  <path class="curtain" d={curtain}/>
+  <path class="curtain" d={curtain} transform="translate({width} 0) scale(-1 1)"/>
+  <rect class="curtain" width={width} height="10"/>
+  <path class="bulbs" d="M8 5 H{width}"/>
+}
+
+view Performer(act: Act, player: Text, x: Int, cue: Int) {
+  instrument = act.instrument_of(player, archive.stints)
+
+  <g
+    class="performer tinted"
+    style.--tint={archive.players.find(player)}
+    style.--cue={cue}
+    style.translate="{x}px 92px"
+    role="button"
+    tabindex="0"
+    aria-label="{player}, {instrument.label}, {act.lineup.band}"
+    aria-pressed={pose.chosen == player}
+    data-tip="{player} · {instrument.label}"
+    on.click={pose.toggle(player)}
+    on.keydown.enter={pose.toggle(player)}
+    on.keydown.space.prevent={pose.toggle(player)}
+  >
+    <path class="beam" d="M-4 -82 H4 L23 0 A23 4 0 0 1 -23 0 Z"/>
+    <g class="entrance"><Figure instrument={instrument}/></g>
+    <text y="18.5">{words.shortened(words.first_name(player), 8)}</text>
+  </g>
+}
