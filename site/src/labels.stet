@@ -28,20 +28,24 @@ pub fn need_of(sleeve: Sleeve, kinds: [Kind]) -> Need {
   Need { first: sleeve.ribbon.first, last: sleeve.ribbon.last(), width }
 }
 
-pub fn band_name(sleeve: Sleeve, slots: [Slot]) -> Label {
-  stretch = roomiest(sleeve.ribbon.stretches(slots), name_width(sleeve))
-  x = min(stretch.left, slots[sleeve.ribbon.last()].flat_right - name_width(sleeve))
-  Label { text: words.shortened(sleeve.band, longest_band_name), x, y: stretch.top }
+pub fn band_names(sleeve: Sleeve, slots: [Slot]) -> List<Label> {
+  text = words.shortened(sleeve.band, longest_band_name)
+  latest_start = slots[sleeve.ribbon.last()].flat_right - name_width(sleeve)
+  with_room(sleeve.ribbon.stretches(slots), name_width(sleeve)).map(stretch => {
+    Label { text, x: min(stretch.left, latest_start), y: stretch.top }
+  })
 }
 
 // As much of the player's name as there's room to print along the strand.
-pub fn player_name(strand: Strand, slots: [Slot]) -> Label? {
-  if strand.kind != :playing { return none }
-  stretch = roomiest(strand.ribbon.stretches(slots), width_of(strand.player, player_letter))
+pub fn player_names(strand: Strand, slots: [Slot]) -> List<Label> {
+  if strand.kind != :playing { return [] }
+  stretches = with_room(strand.ribbon.stretches(slots), width_of(strand.player, player_letter))
   names = [strand.player, words.first_name(strand.player), words.initials(strand.player)]
-  room = stretch.right - stretch.left
-  text = try names.first_where(name => width_of(name, player_letter) <= room)
-  Label { text, x: stretch.left, y: stretch.top }
+  stretches.filter_map(stretch => {
+    room = stretch.right - stretch.left
+    text = try names.first_where(name => width_of(name, player_letter) <= room)
+    some(Label { text, x: stretch.left, y: stretch.top })
+  })
 }
 
 // Tags hang from the sleeve's lower edge: a split at its end, and the others at its start.
@@ -59,9 +63,11 @@ pub fn tags(sleeve: Sleeve, kinds: [Kind], slots: [Slot]) -> List<Tag> {
   })
 }
 
-// The first stretch that's wide enough, or else the widest.
-fn roomiest(stretches: [Stretch], width: F64) -> Stretch {
-  stretches.min_by(it => max(0.0, width - (it.right - it.left))) else panic("a ribbon has a column")
+// The stretches that are wide enough, or else just the widest.
+fn with_room(stretches: [Stretch], width: F64) -> List<Stretch> {
+  wide = stretches.filter(it => it.right - it.left >= width)
+  if not wide.is_empty() { return wide }
+  [stretches.max_by(it => it.right - it.left) else panic("a ribbon has a column")]
 }
 
 fn name_width(sleeve: Sleeve) -> F64 {

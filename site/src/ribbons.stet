@@ -2,6 +2,9 @@
 // Ribbons that swing side by side never overlap, however steep they get, as thick strokes would.
 import ./axis { Slot }
 
+// A long level run is cut up, so that its labels are repeated and some are always in view.
+const longest_stretch = 440.0
+
 pub data Ribbon { first: Int, tops: List<F64> = [], bottoms: List<F64> = [] }
 
 // A part of a ribbon whose top edge is level.
@@ -56,7 +59,7 @@ pub fn Ribbon.stretches(self, slots: [Slot]) -> List<Stretch> {
   var found = List<Stretch>()
   for i, top in @tops {
     slot = slots[@first + i]
-    if found.last()?.top == top {
+    if found.last() is some(it) and it.top == top and it.right - it.left < longest_stretch {
       found[found.size - 1].right = slot.flat_right
     } else {
       found.push(Stretch { left: slot.flat_left, right: slot.flat_right, top })

@@ -104,15 +104,15 @@ view Cable(strand: Strand) {
 }
 
 view CableLabel(strand: Strand) {
-  name = labels.player_name(strand, @across.slots) else return
-
-  <text class="player-name" x={name.x} y={name.y} dx="3" dy="9">{name.text}</text>
+  for i, name in labels.player_names(strand, @across.slots) key i {
+    <text class="player-name" x={name.x} y={name.y} dx="3" dy="9">{name.text}</text>
+  }
 }
 
 view SleeveLabels(sleeve: Sleeve) {
-  name = labels.band_name(sleeve, @across.slots)
-
-  <text class="band-name" x={name.x} y={name.y} dy="11">{name.text}</text>
+  for i, name in labels.band_names(sleeve, @across.slots) key i {
+    <text class="band-name" x={name.x} y={name.y} dy="11">{name.text}</text>
+  }
   for tag in labels.tags(sleeve, kinds_on(sleeve), @across.slots) key tag.kind {
     <g class="tag kind-{tag.kind.name}" transform="translate({tag.x} {tag.y})">
       <rect width={tag.width} height="14" rx="7"/>

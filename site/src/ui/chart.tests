@@ -50,6 +50,11 @@ test "a cable carries as much of its player's name as fits" {
   expect tab.texts(css(".band-name")).count(it => it == "The Wet Matches") == 2
 }
 
+test "names are repeated along a band that outlasts the window" {
+  tab = open_scene("Gulls: Ann, 1950, 1999")
+  expect tab.texts(css(".labels text")).join(" ") == "Ann Ann Ann Ann Gulls Gulls Gulls Gulls"
+}
+
 test "a return is tagged where it happens, and as a reunion only if it is one" {
   tab = open_scene("Gulls: A B C, 1980, 1981; Gulls: A B X Y, 1983, 1983; Gulls: A B C, 1985, 1985")
   expect tab.texts(css(".tag")) == ["Reunion", "Revival"]
