@@ -1,13 +1,32 @@
+import widgets/tooltips
+import ./ui/adding { AddingForm }
 import ./ui/archive
 import ./ui/chart { Chart }
 import ./ui/controls { Controls }
+import ./ui/masthead { Masthead }
 import ./ui/stages { Stages }
 
 view Page() {
   <main class="dark">
-    <h1>{archive.kept.title}</h1>
-    <Controls/>
-    <Chart/>
-    <Stages/>
+    <div class="first-screen">
+      <Masthead/>
+      if archive.is_unreadable {
+        <p role="alert" class="alert warning">
+          "The scene that was saved in this browser couldn't be read, so this is the example."
+        </p>
+      }
+      if adding.is_open { <AddingForm/> }
+      if archive.stints.is_empty() {
+        <div class="empty">
+          <h2>"The stage is empty"</h2>
+          <p>"Say who played in which band and when, and their cable will appear here."</p>
+        </div>
+      } else {
+        <Controls/>
+        <Chart/>
+        <Stages/>
+      }
+    </div>
+    <tooltips.Tooltips/>
   </main>
 }

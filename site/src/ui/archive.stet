@@ -1,20 +1,63 @@
 // The scene that's on the page, which is saved in the browser, and what follows from it.
 import locale
 import storage
+import extra/undo
 import ../dates { Month }
 import ../lineups
+import ../scene { Scene }
 import ../spreadsheet
 import ../story
+import ../stints { Stint, tidy }
 
-live store = storage.slot("scene", spreadsheet.example())
+var history = undo.History<Scene>.new()
+
+// Undoing past another tab's change would erase it.
+live store = storage.slot("scene", spreadsheet.example(), on.outside_change: @history.clear())
 
 pub var today = this_month()
 
 pub live kept = @store.value
 pub live stints = @kept.stints()
 pub live players = @kept.players()
+pub live bands = @kept.bands()
 pub live periods = lineups.history(@stints, @today)
 pub live events = story.events_in(@periods)
+
+pub live is_unreadable = @store.is_unreadable
+pub live can_undo = @history.can_undo()
+pub live can_redo = @history.can_redo()
+
+// Returns false if the very same stint is there already.
+pub fn add(stint: Stint) -> Bool {
+  var is_new = false
+  change(it => is_new = it.add(stint))
+  is_new
+}
+
+pub fn retitle(title: Str) { change(it => it.title = tidy(title)) }
+
+pub fn step_back() {
+  var next = latest()
+  if @history.undo(edit next) { @store.set(next) }
+}
+
+pub fn step_forward() {
+  var next = latest()
+  if @history.redo(edit next) { @store.set(next) }
+}
+
+// Each change is one step for Undo, and is saved at once.
+fn change(make_change: fn(edit Scene)) {
+  var next = latest()
+  @history.change(edit next, make_change)
+  @store.set(next)
+}
+
+// Another tab may have saved something that this one hasn't yet been told of.
+fn latest() -> Scene {
+  @store.read_again()
+  @store.value
+}
 
 fn this_month() -> Month {
   date = locale.local_date(Clock.now()) else panic("the clock is outside the calendar")

@@ -10,12 +10,12 @@
   transition: fill 0.4s, stroke 0.4s;
 }
 .strand.waiting { fill: none; stroke-dasharray: 0.5 5; stroke-linecap: round; stroke-width: 2 }
-.following .strand { --strength: 55% }
+.following .strand { --strength: 62% }
 .following .strand.chosen { --strength: 100%; stroke-width: 3.5 }
 
-#chart { overflow: auto; height: max(18rem, 100dvh - 20.5rem) }
+#chart { display: grid; flex: 1 0 18rem; grid-template-rows: auto 1fr; contain: size; overflow: auto }
 svg { display: block; max-width: none; user-select: none }
-#braid { min-height: calc(100% - 28px) }
+#braid { min-height: 100% }
 #ruler { position: sticky; top: 0; background: var(--night) }
 
 .year { fill: transparent }

@@ -1,0 +1,93 @@
+import json
+import test_tabs { BrowserTab, css, open_tab, role }
+import ../shorthand { scene_of }
+import ./reading { open_scene, picture, x_of }
+
+with test_tabs
+
+fn enter(tab: BrowserTab, player: Str, band: Str, from: Str, to: Str) {
+  tab.click("Add stints")
+  for (field, text) in [("player", player), ("band", band), ("from", from), ("to", to)] {
+    tab.type(css("#new-{field}"), text)
+  }
+
+  tab.click("Add")
+}
+
+fn bundles(tab: BrowserTab, year: Int) -> List<Text> { picture(tab).bundles(x_of(tab, year)) }
+
+test "a lineup is entered by changing just the name, and is still there after a reload" {
+  tab = open_scene("")
+  expect tab.is_visible("The stage is empty")
+  enter(tab, "Ann", "Gulls", "1980", "1982")
+  expect tab.is_focused(css("#new-player")) and not tab.is_visible("The stage is empty")
+  tab.type(css("#new-player"), "Bo")
+  tab.press("enter")
+  tab.type("The scene's name", "Oban")
+  tab.press("enter")
+  tab.reload()
+  expect bundles(tab, 1982) == ["Gulls: Ann, Bo"]
+  expect tab.texts(css("#census")) == ["2 players · 1 band · 1980–1982"]
+  expect tab.value("The scene's name") == "Oban"
+}
+
+test "a mistake is explained at its field, and nothing that was typed is lost" {
+  tab = open_scene("Gulls: Ann, 1980, 1982")
+  enter(tab, "Bo", "Gulls", "1982", "1981")
+  expect tab.is_visible("They can't have left before they joined.") and tab.is_focused("Left")
+  expect bundles(tab, 1982) == ["Gulls: Ann"]
+  tab.click("Close")
+  tab.click("Add stints")
+  tab.type("Left", "1982")
+  tab.click("Add")
+  expect bundles(tab, 1982) == ["Gulls: Ann, Bo"]
+}
+
+test "a stint that's entered twice is kept once" {
+  tab = open_scene("Gulls: Ann, 1980, 1982")
+  enter(tab, "ann", " GULLS", "1980", "1982")
+  expect tab.is_visible("That stint is already here.") and tab.is_disabled("Undo")
+}
+
+test "known names are offered" {
+  tab = open_tab("/")
+  tab.click("Add stints")
+  tab.type(css("#new-band"), "ferry")
+  expect tab.texts(css("[role=option]")) == ["Night Ferry", "Ferry Dogs"]
+  tab.click(role(:option, "Ferry Dogs"))
+  expect tab.value(css("#new-band")) == "Ferry Dogs"
+}
+
+test "undoing the chosen player's only stint lets them go" {
+  tab = open_scene("Gulls: Ann, 1980, 1982")
+  enter(tab, "Bo", "Gulls", "1981", "1990")
+  tab.type("Year", "1990")
+  tab.type("Pull a career straight", "Bo")
+  tab.click("Undo")
+  expect bundles(tab, 1982) == ["Gulls: Ann"]
+  expect tab.value("Pull a career straight") == "" and tab.value("Year") == "1982"
+  tab.click("Redo")
+  expect bundles(tab, 1982) == ["Gulls: Ann, Bo"]
+}
+
+test "two tabs add to one scene, and neither can undo the other's work" {
+  first = open_scene("Gulls: Ann, 1980, 1982")
+  second = open_tab("/")
+  enter(first, "Bo", "Gulls", "1980", "1982")
+  enter(second, "Cy", "Gulls", "1980", "1982")
+  expect bundles(first, 1981) == ["Gulls: Ann, Bo, Cy"] and first.is_disabled("Undo")
+}
+
+test "a save by another tab survives even before this one has heard of it" {
+  tab = open_scene("Gulls: Ann, 1980, 1982")
+  tab.store(:local, "scene", json.encode(scene_of("Gulls: Ann Bo, 1980, 1982")), is_heard: false)
+  enter(tab, "Cy", "Gulls", "1980", "1982")
+  expect bundles(tab, 1981) == ["Gulls: Ann, Bo, Cy"]
+}
+
+test "a damaged save is owned up to" {
+  tab = open_tab("/")
+  tab.store(:local, "scene", "\{\"entries\": 7")
+  tab.reload()
+  expect tab.has_text(css(".alert"), "couldn't be read")
+}

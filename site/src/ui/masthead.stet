@@ -1,0 +1,52 @@
+// The top of the page: the scene's name and size, and the buttons that change it.
+import icons { Icon }
+import ./adding
+import ./archive
+import ./spotlight
+
+pub view Masthead() {
+  <header class="row">
+    <div class="naming">
+      <h1>"Who played with whom in"</h1>
+      <input
+        aria-label="The scene's name"
+        placeholder="Your town"
+        autocomplete="off"
+        value={archive.kept.title}
+        on.change={archive.retitle(value)}
+      />
+    </div>
+    if not archive.stints.is_empty() { <Census/> }
+    <div class="row end">
+      <button
+        class="ghost icon"
+        aria-label="Undo"
+        data-tip="Undo"
+        disabled={not archive.can_undo}
+        on.click={archive.step_back()}
+      >
+        <Icon name={icons.undo_2}/>
+      </button>
+      <button
+        class="ghost icon"
+        aria-label="Redo"
+        data-tip="Redo"
+        disabled={not archive.can_redo}
+        on.click={archive.step_forward()}
+      >
+        <Icon name={icons.redo_2}/>
+      </button>
+      <button id="add-stints" class="primary" on.click={adding.open()}>
+        <Icon name={icons.plus}/>"Add stints"
+      </button>
+    </div>
+  </header>
+}
+
+view Census() {
+  <p id="census" class="muted wide-only">
+    "{archive.players.size.with_noun("player", "players")} · "
+    "{archive.bands.size.with_noun("band", "bands")} · {spotlight.first_year}"
+    if spotlight.last_year > spotlight.first_year { "–{spotlight.last_year}" }
+  </p>
+}
