@@ -1,8 +1,10 @@
+import widgets/toasts
 import widgets/tooltips
 import ./ui/adding { AddingForm }
 import ./ui/archive
 import ./ui/chart { Chart }
 import ./ui/controls { Controls }
+import ./ui/ledger { Ledger }
 import ./ui/masthead { Masthead }
 import ./ui/stages { Stages }
 
@@ -27,6 +29,12 @@ view Page() {
         <Stages/>
       }
     </div>
+    if not archive.stints.is_empty() {
+      <div class="liner-notes">
+        <Ledger/>
+      </div>
+    }
+    <toasts.ToastList/>
     <tooltips.Tooltips/>
   </main>
 }

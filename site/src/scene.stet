@@ -24,29 +24,38 @@ pub fn Scene.add(edit self, typed: Stint) -> Bool {
   true
 }
 
+// Which of a correction's names are to change in every other stint too.
+pub data Renaming { player: Bool = false, band: Bool = false }
+
+// A name has only one spelling, so a change of capitals always reaches every stint.
+pub fn Scene.correct(edit self, former: Entry, typed: Stint, renaming: Renaming = Renaming {}) {
+  @rewrite(former, typed)
+  (player, band) = (former.stint.player, former.stint.band)
+  if renaming.player or is_same_name(player, typed.player) { @rename_player(player, typed.player) }
+  if renaming.band or is_same_name(band, typed.band) { @rename_band(band, typed.band) }
+}
+
 // If another tab has changed or removed the entry meanwhile, the correction becomes a new one.
-pub fn Scene.correct(edit self, former: Entry, typed: Stint) {
+fn Scene.rewrite(edit self, former: Entry, typed: Stint) {
   place = @entries.find(former) else {
     _ = @add(typed)
     return
   }
 
-  // The entry goes first, so that its own spelling doesn't overrule the corrected one.
-  @remove(former.id)
-  @entries.insert(place, Entry { id: former.id, stint: @with_known_spellings(typed) })
+  @entries[place].stint = @with_known_spellings(typed)
 }
 
 pub fn Scene.remove(edit self, id: Int) { @entries.retain(entry => entry.id != id) }
 
 // Taking a name that someone else has makes one person of the two.
-pub fn Scene.rename_player(edit self, former: Str, typed: Str) {
+fn Scene.rename_player(edit self, former: Str, typed: Str) {
   name = known_spelling(typed, @players().filter(player => player != former))
   for edit entry in @entries {
     if entry.stint.player == former { entry.stint.player = name }
   }
 }
 
-pub fn Scene.rename_band(edit self, former: Str, typed: Str) {
+fn Scene.rename_band(edit self, former: Str, typed: Str) {
   name = known_spelling(typed, @bands().filter(band => band != former))
   for edit entry in @entries {
     if entry.stint.band == former { entry.stint.band = name }
@@ -64,6 +73,9 @@ fn Scene.with_known_spellings(self, stint: Stint) -> Stint {
 
 fn known_spelling(typed: Str, known: [Text]) -> Text {
   if known.has(typed) { return typed }
-  wanted = unicode.name_key(typed)
-  known.first_where(name => unicode.name_key(name) == wanted) else typed
+  known.first_where(name => is_same_name(name, typed)) else typed
+}
+
+pub fn is_same_name(one: Str, other: Str) -> Bool {
+  unicode.name_key(one) == unicode.name_key(other)
 }

@@ -7,7 +7,7 @@ test "a name in other capitals is the same name, and a stint isn't entered twice
 
 test "a correction changes one entry, where it is" {
   var made = scene_of("Gulls: Ann bo Cy, 1980, 1981")
-  made.correct(copy made.entries[1], stints_of("gulls: Bo, 1979, 1981")[0])
+  made.correct(copy made.entries[1], stints_of("Gulls: Bo, 1979, 1981")[0])
   made.remove(1)
   expect made.stints() == stints_of("Gulls: Bo, 1979, 1981; Gulls: Cy, 1980, 1981")
 }
@@ -22,8 +22,8 @@ test "a correction to an entry that has gone isn't lost" {
 
 test "renaming reaches every entry, and can join two spellings" {
   var made = scene_of("gulls: Ann Bo, 1980, 1981; Terns: Anne, 1982, 1983; Auks: Anne, 1984,")
-  made.rename_band("gulls", "Gulls")
-  made.rename_player("Anne", "ann")
+  made.correct(copy made.entries[0], stints_of("Gulls: Ann, 1980, 1981")[0])
+  made.correct(copy made.entries[3], stints_of("Auks: ann, 1984,")[0], Renaming { player: true })
   expect made.bands() == ["Gulls", "Terns", "Auks"]
   expect made.players() == ["Ann", "Bo"]
 }

@@ -34,11 +34,12 @@ test "a lineup is entered by changing just the name, and is still there after a 
 test "a mistake is explained at its field, and nothing that was typed is lost" {
   tab = open_scene("Gulls: Ann, 1980, 1982")
   enter(tab, "Bo", "Gulls", "1982", "1981")
-  expect tab.is_visible("They can't have left before they joined.") and tab.is_focused("Left")
+  expect tab.is_visible("They can't have left before they joined.")
+    and tab.is_focused(css("#new-to"))
   expect bundles(tab, 1982) == ["Gulls: Ann"]
   tab.click("Close")
   tab.click("Add stints")
-  tab.type("Left", "1982")
+  tab.type(css("#new-to"), "1982")
   tab.click("Add")
   expect bundles(tab, 1982) == ["Gulls: Ann, Bo"]
 }

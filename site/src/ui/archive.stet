@@ -4,7 +4,7 @@ import storage
 import extra/undo
 import ../dates { Month }
 import ../lineups
-import ../scene { Scene }
+import ../scene { Entry, Renaming, Scene }
 import ../spreadsheet
 import ../story
 import ../stints { Stint, tidy }
@@ -33,6 +33,12 @@ pub fn add(stint: Stint) -> Bool {
   change(it => is_new = it.add(stint))
   is_new
 }
+
+pub fn correct(former: Entry, stint: Stint, renaming: Renaming) {
+  change(it => it.correct(former, stint, renaming))
+}
+
+pub fn remove(id: Int) { change(it => it.remove(id)) }
 
 pub fn retitle(title: Str) { change(it => it.title = tidy(title)) }
 

@@ -1,0 +1,54 @@
+import test_tabs { BrowserTab, css }
+import ./reading { open_scene, picture, x_of }
+
+with test_tabs
+
+const lore = "Gulls: Ann, Oct 1980, 1982; Gulls: Bo, 1980, Mar 1982; Terns: Ann, 1981,"
+
+fn bundles(tab: BrowserTab) -> List<Text> { picture(tab).bundles(x_of(tab, 1981)) }
+
+test "the ledger lists the stints as they were typed, earliest first" {
+  tab = open_scene(lore)
+  expect tab.texts(css("tbody td")).filter(cell => cell != "").join("|")
+    == "Bo|Gulls|Guitar|1980|Mar 1982|Ann|Gulls|Guitar|Oct 1980|1982|Ann|Terns|Guitar|1981|still playing"
+}
+
+test "putting a stint back doesn't undo a later removal" {
+  tab = open_scene(lore)
+  tab.click("Remove Bo in Gulls from 1980")
+  tab.click("Remove Ann in Terns from 1981")
+  expect bundles(tab) == ["Gulls: Ann"]
+
+  // The oldest toast is the last.
+  tab.click(css(".toast:last-child button", text: "Put back"))
+  expect bundles(tab) == ["Gulls: Ann, Bo"]
+}
+
+test "a double click removes one stint" {
+  test_tabs.browser_only()
+  tab = open_scene(lore)
+  tab.double_click("Remove Bo in Gulls from 1980")
+  expect bundles(tab) == ["Gulls: Ann", "Terns: Ann"]
+}
+
+test "a new name goes to one stint, unless it's asked for everywhere" {
+  (everywhere, in_terns) = each((false, "Ann"), (true, "Zoe"))
+  tab = open_scene(lore)
+  tab.click("Correct Ann in Gulls from Oct 1980")
+  tab.type(css("#fix-player"), "Zoe")
+  if everywhere { tab.click("Rename Ann in every stint") }
+  tab.click("Save")
+  expect bundles(tab) == ["Gulls: Bo, Zoe", "Terns: {in_terns}"]
+}
+
+test "a correction that's refused and then abandoned leaves no trace" {
+  tab = open_scene(lore)
+  tab.click("Correct Bo in Gulls from 1980")
+  tab.type(css("#fix-from"), "1990")
+  tab.click("Save")
+  expect tab.is_visible("They can't have left before they joined.")
+  tab.press("escape")
+  expect tab.is_disabled("Undo")
+  tab.click("Correct Ann in Terns from 1981")
+  expect tab.value(css("#fix-from")) == "1981" and tab.value(css("#fix-to")) == ""
+}
