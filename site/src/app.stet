@@ -6,11 +6,12 @@ import ./ui/chart { Chart }
 import ./ui/controls { Controls }
 import ./ui/ledger { Ledger }
 import ./ui/masthead { Masthead }
+import ./ui/players { Players }
 import ./ui/stages { Stages }
 
 view Page() {
   <main class="dark">
-    <div class="first-screen">
+    <div id="top" class="first-screen">
       <Masthead/>
       if archive.is_unreadable {
         <p role="alert" class="alert warning">
@@ -31,6 +32,7 @@ view Page() {
     </div>
     if not archive.stints.is_empty() {
       <div class="liner-notes">
+        <Players/>
         <Ledger/>
       </div>
     }

@@ -36,6 +36,11 @@ pub fn Stint.last_month(self, today: Month) -> Month {
   @to?.last_month() else max(today, @from.first_month())
 }
 
+pub fn Stint.dates(self) -> Text {
+  end = @to else return "since {@from.label()}"
+  if end == @from { end.label() } else { "{@from.label()} to {end.label()}" }
+}
+
 // A stint as it's typed, in the form or in a spreadsheet.
 pub data Typed {
   player: Text = "",

@@ -32,3 +32,11 @@ fn first_letters(text: Str, count: Int) -> Text {
 
   start
 }
+
+pub fn length_of_time(months: Int) -> Text {
+  years = (months / 12).with_noun("year", "years")
+  rest = (months % 12).with_noun("month", "months")
+  if months < 12 { rest } else if months % 12 == 0 { years } else { "{years} {rest}" }
+}
+
+expect [1, 12, 26].map(length_of_time) == ["1 month", "1 year", "2 years 2 months"]

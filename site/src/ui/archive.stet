@@ -19,6 +19,7 @@ pub var today = this_month()
 pub live kept = @store.value
 pub live stints = @kept.stints()
 pub live players = @kept.players()
+pub live roster = alphabetical(@players)
 pub live bands = @kept.bands()
 pub live periods = lineups.history(@stints, @today)
 pub live events = story.events_in(@periods)
@@ -63,6 +64,11 @@ fn change(make_change: fn(edit Scene)) {
 fn latest() -> Scene {
   @store.read_again()
   @store.value
+}
+
+fn alphabetical(take names: List<Text>) -> List<Text> {
+  locale.sort_by(edit names, name => name)
+  names
 }
 
 fn this_month() -> Month {

@@ -10,7 +10,8 @@
   transition: fill 0.4s, stroke 0.4s;
 }
 .strand.waiting { fill: none; stroke-dasharray: 0.5 5; stroke-linecap: round; stroke-width: 2 }
-.following .strand { --strength: 62% }
+.following .strand { --strength: 72% }
+.following .strand.stranger { --strength: 18% }
 .following .strand.chosen { --strength: 100%; stroke-width: 3.5 }
 
 #chart { display: grid; flex: 1 0 18rem; grid-template-rows: auto 1fr; contain: size; overflow: auto }
@@ -28,6 +29,7 @@ svg { display: block; max-width: none; user-select: none }
 
 .labels { pointer-events: none }
 .player-name { fill: var(--night); font-size: 10px; font-weight: 600 }
+.player-name.stranger { fill: #c9c3d6; font-weight: 400 }
 .band-name {
   fill: var(--chalk);
   font: italic 700 13px var(--font-heading);

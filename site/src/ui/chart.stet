@@ -12,6 +12,7 @@ const scroll_bars = 32.0
 
 var window_width = Window.size().0
 
+live mates = Set.of(pose.bandmates.map(mate => mate.name))
 live needs = pose.target.sleeves.map(sleeve => labels.need_of(sleeve, kinds_on(sleeve)))
 live across = axis.measure(archive.periods, @needs, F64(@window_width) - scroll_bars)
 
@@ -24,6 +25,11 @@ task follow_window {
 
 fn kinds_on(sleeve: Sleeve) -> List<story.Kind> {
   labels.kinds_on(sleeve, archive.periods, archive.events)
+}
+
+// Those who never played with the chosen player fade into the background.
+fn is_stranger(player: Text) -> Bool {
+  pose.chosen is some(chosen) and player != chosen and not @mates.has(player)
 }
 
 fn light_year(pointer: PointerEvent) {
@@ -96,6 +102,7 @@ view Cable(strand: Strand) {
     style.--tint={archive.players.find(strand.player)}
     data-name={strand.player}
     d={strand.outline(@across.slots)}
+    class.stranger={is_stranger(strand.player)}
     class.chosen={pose.chosen == strand.player}
     on.click={pose.toggle(strand.player)}
   >
@@ -105,7 +112,16 @@ view Cable(strand: Strand) {
 
 view CableLabel(strand: Strand) {
   for i, name in labels.player_names(strand, @across.slots) key i {
-    <text class="player-name" x={name.x} y={name.y} dx="3" dy="9">{name.text}</text>
+    <text
+      class="player-name"
+      class.stranger={is_stranger(strand.player)}
+      x={name.x}
+      y={name.y}
+      dx="3"
+      dy="9"
+    >
+      {name.text}
+    </text>
   }
 }
 

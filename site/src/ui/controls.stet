@@ -1,14 +1,6 @@
 // The row of controls above the chart.
-import locale
 import ./archive
 import ./pose
-
-live roster = alphabetical(archive.players)
-
-fn alphabetical(take names: List<Text>) -> List<Text> {
-  locale.sort_by(edit names, name => name)
-  names
-}
 
 pub view Controls() {
   <div class="controls row">
@@ -20,12 +12,15 @@ pub view Controls() {
       <option value="">
         if pose.chosen is none { "Choose a player…" } else { "Everyone" }
       </option>
-      for player in @roster { <option value={player}>{player}</option> }
+      for player in archive.roster { <option value={player}>{player}</option> }
     </select>
     if pose.chosen is none {
       <span class="muted wide-only">"or click a cable, to pull that career straight."</span>
     } else {
-      <button class="ghost small" on.click={pose.choose(none)}>"Let go"</button>
+      <button class="small" on.click={pose.choose(none)}>"Let go"</button>
+      <button class="link wide-only" on.click={Window.scroll_to("players")}>
+        "See {pose.bandmates.size.with_noun("bandmate", "bandmates")}"
+      </button>
     }
     <Untangler/>
   </div>

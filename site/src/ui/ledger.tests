@@ -25,9 +25,10 @@ test "putting a stint back doesn't undo a later removal" {
 }
 
 test "a double click removes one stint" {
-  test_tabs.browser_only()
   tab = open_scene(lore)
+  pressed = tab.bounding_box("Remove Bo in Gulls from 1980")
   tab.double_click("Remove Bo in Gulls from 1980")
+  expect tab.bounding_box("Remove Ann in Gulls from Oct 1980").x == pressed.x
   expect bundles(tab) == ["Gulls: Ann", "Terns: Ann"]
 }
 

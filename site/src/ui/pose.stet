@@ -1,5 +1,6 @@
 // How the braid is posed: whether it's untangled, and whose career is pulled straight.
 import ../braid
+import ../career
 import ../drawing { Drawing }
 import ../layout
 import ../tangles
@@ -16,6 +17,7 @@ var progress = 1.0
 
 // A player who has been removed or renamed is no longer chosen.
 pub live chosen: Text? = archive.players.first_where(player => @picked == player)
+pub live bandmates = @chosen.map(player => career.bandmates(archive.periods, player)) else []
 
 live threaded = braid.thread(archive.periods)
 live tangled = layout.arrange(@threaded, untangles: false)

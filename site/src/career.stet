@@ -1,0 +1,22 @@
+// Who a player played with, and for how long.
+import ./lineups { Period, distinct }
+
+pub data Bandmate { key name: Text, months: Int = 0, bands: List<Text> = [] }
+
+// The longest-standing bandmates come first. A month together counts once, even if it was spent in
+// two bands.
+pub fn bandmates(periods: [Period], player: Str) -> List<Bandmate> {
+  var found = Map<Text, Bandmate>()
+  for period in periods {
+    own = period.lineups.filter(lineup => lineup.players.has(player))
+    for name in distinct(own.flat_map(lineup => lineup.players)) {
+      if name == player { continue }
+      shared = own.filter(lineup => lineup.players.has(name)).map(lineup => lineup.band)
+      edit mate = found.get_or_insert(name, Bandmate { name })
+      mate.months += period.last - period.first + 1
+      mate.bands = distinct(mate.bands + shared)
+    }
+  }
+
+  found.values().sorted_by(mate => -mate.months)
+}
