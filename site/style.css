@@ -17,6 +17,13 @@
   --cable: oklch(calc(0.77 + 0.11 * sin(var(--tint) * 120deg)) 0.15 calc(25 + var(--tint) * 137.5));
 }
 
+.kind {
+  color: var(--kind);
+  font-size: 0.72rem;
+  font-weight: 700;
+  letter-spacing: 0.08em;
+  text-transform: uppercase;
+}
 .kind-split { --kind: #ff8f80 }
 .kind-breakaway { --kind: #f5a9e1 }
 .kind-merger { --kind: #7fe0c3 }

@@ -11,3 +11,9 @@
   padding: 0.9rem var(--gutter) 4rem;
 }
 .liner-notes :global(h2) { color: var(--chalk); font: italic 700 1.5rem var(--font-heading) }
+
+.side-by-side { display: grid; grid-template-columns: minmax(0, 1fr); align-items: start; gap: 3rem }
+
+@media (min-width: 56rem) {
+  .side-by-side { grid-template-columns: minmax(0, 2fr) minmax(0, 3fr) }
+}

@@ -3,6 +3,7 @@ import widgets/tooltips
 import ./ui/adding { AddingForm }
 import ./ui/archive
 import ./ui/chart { Chart }
+import ./ui/chronicle { Chronicle }
 import ./ui/controls { Controls }
 import ./ui/ledger { Ledger }
 import ./ui/masthead { Masthead }
@@ -32,7 +33,7 @@ view Page() {
     </div>
     if not archive.stints.is_empty() {
       <div class="liner-notes">
-        <Players/>
+        <div class="side-by-side"><Chronicle/><Players/></div>
         <Ledger/>
       </div>
     }

@@ -36,7 +36,7 @@ pub view AddingForm() {
     // The band and the dates stay, since a lineup is usually entered all at once.
     @typed.player = ""
     @mistake = none
-    spotlight.point_at(stint.from.year)
+    spotlight.go_to(stint.from.year)
     open()
   }
 

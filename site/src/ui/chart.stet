@@ -40,8 +40,10 @@ fn light_year(pointer: PointerEvent) {
 
 pub view Chart() {
   <div id="chart">
-    <Ruler/>
-    <Braid/>
+    <div id="canvas">
+      <Ruler/>
+      <Braid/>
+    </div>
   </div>
 }
 

@@ -5,6 +5,7 @@ import ../drawing { Drawing }
 import ../layout
 import ../tangles
 import ./archive
+import ./scrolling
 
 const glide_ms = 700.0
 
@@ -60,6 +61,8 @@ action glide() {
     now = await Window.next_frame()
     @progress = min(1.0, (now - start) / glide_ms)
   }
+
+  if @chosen is not none { scrolling.bring_into_view(".strand.chosen.playing") }
 }
 
 fn eased(share: F64) -> F64 { share * share * (3.0 - 2.0 * share) }

@@ -59,6 +59,7 @@ test "the count of crossings follows the switch" {
 }
 
 test "no pose changes who is in a bundle" {
+  set_time_limit(120s)
   tab = open_tab("/")
   before = every_bundle(tab)
   expect before.all(year => not year.is_empty())

@@ -1,6 +1,9 @@
 // The year whose lineups are on the stages.
 import ../dates
 import ./archive
+import ./scrolling
+
+const year_on_show = 1.2s
 
 var pointed: Int? = none
 
@@ -14,4 +17,33 @@ live busiest_month =
 // A year stays lit when the pointer leaves, so that its stages can be reached and clicked.
 pub live year = (@pointed else dates.year_of(@busiest_month)).clamp(@first_year, @last_year)
 
-pub fn point_at(year: Int) { @pointed = year }
+// The pointer is ignored while the years are playing, so that passing over the chart doesn't make
+// them jump.
+pub fn point_at(year: Int) {
+  if not play.running { @pointed = year }
+}
+
+pub fn go_to(year: Int) {
+  play.stop()
+  show(year)
+}
+
+pub fn play_or_pause() {
+  if play.running { play.stop() } else { play() }
+}
+
+// Carries on from the lit year, unless that's the last or nobody has chosen one yet.
+pub action play() {
+  skip if running
+
+  if @pointed is none or @year == @last_year { show(@first_year) }
+  while @year < @last_year {
+    await sleep(year_on_show)
+    show(@year + 1)
+  }
+}
+
+fn show(year: Int) {
+  @pointed = year
+  scrolling.show_year(year)
+}

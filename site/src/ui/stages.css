@@ -1,18 +1,21 @@
 .venue {
-  display: flex;
+  display: grid;
+  grid-template-columns: 9rem minmax(0, 1fr);
   align-items: center;
-  gap: 0.5rem 2rem;
+  gap: 0.25rem 2rem;
   padding: 0.9rem var(--gutter) 0.5rem;
   background: var(--sidebar);
   border-block: 1px solid var(--border);
 }
 
-.marquee { display: grid; flex: none; gap: 0.4rem; width: 9rem }
-h2 { color: var(--lamp); font-size: 3.25rem; line-height: 1; font-variant-numeric: lining-nums }
+.headlines { margin: 0; overflow: hidden; font-size: 0.85rem; text-overflow: ellipsis; white-space: nowrap }
+
+.marquee { display: grid; grid-row: span 2; grid-template-columns: 1fr auto; align-items: center; gap: 0.4rem }
+h2 { grid-column: span 2; color: var(--lamp); font-size: 3.25rem; line-height: 1; font-variant-numeric: lining-nums }
 h2 small { display: block; color: var(--muted-foreground); font: 0.8rem/1.6 var(--font-sans) }
 input { min-width: 0; accent-color: var(--lamp) }
 
-.stages { display: flex; flex: 1; gap: 1.1rem; min-width: 0; min-height: 11rem; overflow-x: auto }
+.stages { display: flex; gap: 1.1rem; min-height: 11rem; overflow-x: auto }
 .stages > p { align-self: center }
 .stage { flex: 0 1 calc(var(--width) * 1.2); min-width: calc(var(--width) * 0.9); margin: 0 }
 .stage svg { display: block; width: 100%; height: auto; border-radius: 6px }
@@ -41,7 +44,7 @@ figcaption small { color: var(--lamp); font: 0.75rem var(--font-sans); white-spa
 }
 
 @media (max-width: 40rem) {
-  .venue { flex-direction: column; align-items: stretch }
-  .marquee { grid-template-columns: auto 1fr auto; align-items: center; gap: 1rem; width: auto }
-  h2 { font-size: 2rem }
+  .venue { grid-template-columns: minmax(0, 1fr) }
+  .marquee { grid-template-columns: auto 1fr auto; gap: 1rem }
+  h2 { grid-column: auto; font-size: 2rem }
 }

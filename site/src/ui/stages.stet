@@ -1,5 +1,7 @@
 // The lit year's lineups, each on a tiny stage.
+import icons { Icon }
 import ../bill { Act }
+import ../dates
 import ../words
 import ./archive
 import ./figure { Figure }
@@ -21,7 +23,21 @@ pub view Stages() {
         <p class="muted">"Nobody was playing in {spotlight.year}."</p>
       }
     </div>
+    <Headlines/>
   </section>
+}
+
+view Headlines() {
+  turns = archive.events.filter(turn => dates.year_of(turn.month) == spotlight.year)
+
+  <p class="headlines">
+    for i, turn in turns key i {
+      <span class="kind kind-{turn.kind.name}">"{turn.kind.label} "</span>"{turn.text} "
+    }
+    if turns.is_empty() {
+      <span class="muted">"Point at any year on the chart to see its lineups."</span>
+    }
+  </p>
 }
 
 view Marquee() {
@@ -33,8 +49,15 @@ view Marquee() {
       min={spotlight.first_year}
       max={spotlight.last_year}
       value={spotlight.year}
-      on.input={spotlight.point_at(value)}
+      on.input={spotlight.go_to(value)}
     />
+    <button
+      class="ghost icon small"
+      aria-label={if spotlight.play.running { "Pause" } else { "Play the years" }}
+      on.click={spotlight.play_or_pause()}
+    >
+      <Icon name={if spotlight.play.running { icons.pause } else { icons.play }}/>
+    </button>
   </div>
 }
 

@@ -1,4 +1,4 @@
-import test_tabs { BrowserTab, css, open_tab }
+import test_tabs { BrowserTab, css, open_tab, wait }
 import ./reading { open_scene, x_of }
 
 with test_tabs
@@ -48,4 +48,18 @@ test "a figure holds its instrument, and can be chosen from the keyboard" {
   tab.press_in("June Park, Strings, Two Sugars", "enter")
   expect tab.value("Pull a career straight") == "June Park"
   expect tab.attribute(css("[aria-pressed=true] .figure"), "data-instrument") == "strings"
+}
+
+test "the years play from the first, can be paused, and stop at the last" {
+  tab = open_scene(lore)
+  tab.click("Play the years")
+  expect tab.value("Year") == "1980"
+  tab.hover(css(".tick", text: "1984"))
+  wait(3s)
+  tab.click("Pause")
+  wait(3s)
+  expect tab.value("Year") == "1982"
+  tab.click("Play the years")
+  wait(4s)
+  expect on_stage(tab) == ["Auks: Bo"] and tab.is_visible("Play the years")
 }

@@ -1,0 +1,28 @@
+// Scrolls a chart that's larger than its box, without moving the page.
+import page
+
+const margin = 60.0
+
+pub fn show_year(year: Int) {
+  bring_into_view(".tick[data-year='{year}']", moves_down: false)
+}
+
+// Brings the first shape that matches to the middle, unless it's in view already.
+pub action bring_into_view(selector: Text, moves_down: Bool = true) {
+  overlap if running
+
+  await next_draw()
+  frame = page.rect("#chart") else return
+  whole = page.rect("#canvas") else return
+  shape = page.rect(selector) else return
+  across = shift(shape.x - frame.x, shape.width, frame.width)
+  down = if moves_down { shift(shape.y - frame.y, shape.height, frame.height) } else { 0.0 }
+  Window.scroll("chart", pixels(frame.x - whole.x + across), pixels(frame.y - whole.y + down))
+}
+
+fn shift(start: F64, size: F64, room: F64) -> F64 {
+  is_in_view = start + size > margin and start < room - margin
+  if is_in_view { 0.0 } else { start - max(margin, (room - size) / 2.0) }
+}
+
+fn pixels(distance: F64) -> Int { distance.round().to_int_clamped(0, Int.max_value()) }
