@@ -15,9 +15,9 @@ h2 { grid-column: span 2; color: var(--lamp); font-size: 3.25rem; line-height: 1
 h2 small { display: block; color: var(--muted-foreground); font: 0.8rem/1.6 var(--font-sans) }
 input { min-width: 0; accent-color: var(--lamp) }
 
-.stages { display: flex; gap: 1.1rem; min-height: 11rem; overflow-x: auto }
+.stages { display: flex; gap: 1.1rem; min-height: 9.9rem; overflow-x: auto }
 .stages > p { align-self: center }
-.stage { flex: 0 1 calc(var(--width) * 1.2); min-width: calc(var(--width) * 0.9); margin: 0 }
+.stage { flex: 0 1 calc(var(--width) * 1.08); min-width: calc(var(--width) * 0.9); margin: 0 }
 .stage svg { display: block; width: 100%; height: auto; border-radius: 6px }
 figcaption { padding-top: 0.35rem; color: var(--chalk); font: italic 700 1rem var(--font-heading); text-align: center; overflow-wrap: anywhere }
 figcaption small { color: var(--lamp); font: 0.75rem var(--font-sans); white-space: nowrap }
