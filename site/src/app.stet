@@ -1,3 +1,4 @@
+import widgets/dialog
 import widgets/toasts
 import widgets/tooltips
 import ./ui/adding { AddingForm }
@@ -37,6 +38,7 @@ view Page() {
         <Ledger/>
       </div>
     }
+    <dialog.ConfirmDialog/>
     <toasts.ToastList/>
     <tooltips.Tooltips/>
   </main>

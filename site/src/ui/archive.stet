@@ -43,6 +43,8 @@ pub fn remove(id: Int) { change(it => it.remove(id)) }
 
 pub fn retitle(title: Str) { change(it => it.title = tidy(title)) }
 
+pub fn replace_with(next: Scene) { change(it => it = copy next) }
+
 pub fn step_back() {
   var next = latest()
   if @history.undo(edit next) { @store.set(next) }

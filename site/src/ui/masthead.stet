@@ -2,6 +2,7 @@
 import icons { Icon }
 import ./adding
 import ./archive
+import ./filing { SceneMenu }
 import ./spotlight
 
 pub view Masthead() {
@@ -17,6 +18,12 @@ pub view Masthead() {
       />
     </div>
     if not archive.stints.is_empty() { <Census/> }
+    if filing.is_example {
+      <p class="muted">
+        "A made-up town. "
+        <button class="link" on.click={filing.start_afresh()}>"Chart your own"</button>
+      </p>
+    }
     <div class="row end">
       <button
         class="ghost icon"
@@ -36,6 +43,7 @@ pub view Masthead() {
       >
         <Icon name={icons.redo_2}/>
       </button>
+      <SceneMenu/>
       <button id="add-stints" class="primary" on.click={adding.open()}>
         <Icon name={icons.plus}/>"Add stints"
       </button>

@@ -1,0 +1,104 @@
+// Starting a scene, and moving one in or out as a file.
+import browser
+import icons { Icon }
+import uploads
+import widgets/dialog
+import widgets/menus
+import widgets/toasts
+import ../scene { Scene }
+import ../spreadsheet
+import ./adding
+import ./archive
+
+pub live is_example = archive.kept == spreadsheet.example()
+
+// Undo doesn't outlast a reload, so a keeper's own work is only replaced once they've agreed.
+fn replace_scene(next: Scene) -> Bool {
+  if not @is_example and not archive.stints.is_empty() {
+    count = archive.stints.size.with_noun("stint", "stints")
+    detail = "Its {count} will go from this browser. Download it first to keep a copy."
+    agreed = await dialog.confirm(
+      "Replace this scene?",
+      detail: detail,
+      accept: "Replace",
+      is_destructive: true,
+    )
+    if not agreed { return false }
+  }
+
+  archive.replace_with(next)
+  true
+}
+
+pub action start_afresh() {
+  skip if running
+
+  if await replace_scene(Scene {}) { adding.open() }
+}
+
+action show_example() {
+  skip if running
+
+  _ = await replace_scene(spreadsheet.example())
+}
+
+action open_file(file: File) {
+  queue if running
+
+  name = Files.name(file)
+  text = await Files.read_text(file) else return refuse(name, "it isn't CSV in UTF-8.")
+  next = spreadsheet.read(name.cut_last('.').0, text) catch e { return refuse(name, e.reason) }
+  if await replace_scene(next) { toasts.show("Opened {name}.", kind: :success) }
+}
+
+fn refuse(name: Str, reason: Str) {
+  toasts.show("{name} wasn't opened: {reason}", kind: :error, duration: 20s)
+}
+
+fn download() {
+  name = if archive.kept.title.is_empty() { "Scene" } else { archive.kept.title }
+  Files.download(File([spreadsheet.write(archive.kept)], "{name}.csv"))
+}
+
+pub view SceneMenu() {
+  <menus.Popover class="ghost" popup_label="Scene">
+    view label() { "Scene" <Icon name={icons.chevron_down}/> }
+    <div class="stack">
+      <small class="muted">"Your scene is saved in this browser, and nowhere else."</small>
+      <button
+        on.click={
+          menus.close_popover()
+          download()
+        }
+      >
+        "Download as CSV"
+      </button>
+      <uploads.FileButton
+        accept=".csv,text/csv"
+        multiple={false}
+        on.files={
+          for file in value { open_file(file) }
+          menus.close_popover()
+        }
+      >
+        "Open a CSV file"
+      </uploads.FileButton>
+      <button
+        on.click={
+          menus.close_popover()
+          start_afresh()
+        }
+      >
+        "Start a new scene"
+      </button>
+      <button
+        on.click={
+          menus.close_popover()
+          show_example()
+        }
+      >
+        "Show the example"
+      </button>
+    </div>
+  </menus.Popover>
+}

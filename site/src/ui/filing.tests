@@ -1,0 +1,52 @@
+import test_tabs { BrowserTab, css, open_tab }
+import ./reading { open_scene, picture, x_of }
+
+with test_tabs
+
+fn open_csv(tab: BrowserTab, name: Str, contents: [u8]) {
+  tab.add_file(name, "text/csv", contents)
+  tab.click("Scene")
+  tab.type(css("input[type=file]"), name)
+}
+
+test "the example makes way without a question, and can be brought back" {
+  tab = open_tab("/")
+  tab.click("Chart your own")
+  expect tab.is_visible("The stage is empty") and tab.is_focused(css("#new-player"))
+  tab.click("Scene")
+  tab.click("Show the example")
+  expect tab.texts(css("#census")) == ["15 players · 8 bands · 1978–2000"]
+}
+
+test "a keeper's own scene is replaced only after a yes, and Undo still brings it back" {
+  tab = open_scene("Gulls: Ann, 1980, 1982")
+  for answer in ["Cancel", "Replace"] {
+    tab.click("Scene")
+    tab.click("Start a new scene")
+    tab.click(answer)
+    expect tab.is_visible("The stage is empty") == (answer == "Replace")
+  }
+
+  tab.click("Undo")
+  expect picture(tab).bundles(x_of(tab, 1981)) == ["Gulls: Ann"]
+}
+
+test "a friend who opens the download sees the same chart" {
+  tab = open_scene("Gulls: Ann Bo, 1980, Jun 1982; Terns: Ann, 1981, 1984")
+  tab.click("Scene")
+  tab.click("Download as CSV")
+  file = tab.downloads()[0]
+  friend = open_tab("/", browser: "friend")
+  open_csv(friend, file.name, file.body)
+  expect friend.value("The scene's name") == "Testville"
+  expect picture(friend) == picture(tab)
+}
+
+test "a bad file changes nothing, and says what's wrong" {
+  tab = open_scene("Gulls: Ann, 1980, 1982")
+  open_csv(tab, "a.csv", "Player,Band,From,To\nBo,,1980,".bytes)
+  expect tab.is_visible("a.csv wasn't opened: see line 2. Say which band it was.")
+  open_csv(tab, "b.csv", [0xff, 0xfe, 0x80])
+  expect tab.is_visible("b.csv wasn't opened: it isn't CSV in UTF-8.")
+  expect tab.is_disabled("Undo")
+}
