@@ -48,3 +48,8 @@ svg { display: block; max-width: none; user-select: none }
   text-anchor: middle;
   text-transform: uppercase;
 }
+
+#overview { flex: 1 0 24rem; container-type: size }
+#overview > :global(*) { height: 100cqh }
+#overview #canvas { display: block; width: min(100cqw, 100cqh * var(--shape)) }
+#overview :is(#ruler, #braid) { position: static; width: 100%; height: auto; min-height: 0 }

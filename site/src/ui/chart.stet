@@ -1,4 +1,5 @@
 // The braid itself, under a ruler of years.
+import extra/zoomable { Zoomable }
 import ../axis
 import ../drawing { Sleeve, Strand }
 import ../labels
@@ -9,12 +10,18 @@ import ./spotlight
 
 // The chart is as wide as the window, less room for the page's scroll bar and its own.
 const scroll_bars = 32.0
+const ruler_height = 28.0
+
+// A short braid is centered in its box, so the years' stripes run on past it to fill that.
+const overhang = 2000.0
 
 var window_width = Window.size().0
+pub var shows_whole = false
 
 live mates = Set.of(pose.bandmates.map(mate => mate.name))
 live needs = pose.target.sleeves.map(sleeve => labels.need_of(sleeve, kinds_on(sleeve)))
 live across = axis.measure(archive.periods, @needs, F64(@window_width) - scroll_bars)
+live height = pose.shown.height + 12.0
 
 task follow_window {
   loop {
@@ -38,17 +45,37 @@ fn light_year(pointer: PointerEvent) {
   }
 }
 
+pub fn set_shows_whole(is_on: Bool) { @shows_whole = is_on }
+
+// The chart usually scrolls at a size that can be read, but it can be shrunk to be seen all at
+// once.
 pub view Chart() {
-  <div id="chart">
-    <div id="canvas">
-      <Ruler/>
-      <Braid/>
+  if @shows_whole {
+    <div id="overview">
+      <Zoomable label="The whole scene" fills={true} most={max(4.0, @across.width / 200.0)}>
+        <Canvas/>
+      </Zoomable>
     </div>
+  } else {
+    <div id="chart"><Canvas/></div>
+  }
+}
+
+view Canvas() {
+  <div id="canvas" style.--shape={@across.width / (@height + ruler_height)}>
+    <Ruler/>
+    <Braid/>
   </div>
 }
 
 view Ruler() {
-  <svg id="ruler" width={@across.width} height="28" aria-hidden="true">
+  <svg
+    id="ruler"
+    width={@across.width}
+    height={ruler_height}
+    viewBox="0 0 {@across.width} {ruler_height}"
+    aria-hidden="true"
+  >
     for tick in @across.ticks {
       <g
         class="tick"
@@ -56,7 +83,7 @@ view Ruler() {
         class.lit={tick.year == spotlight.year}
         on.pointerenter={spotlight.point_at(tick.year)}
       >
-        <rect x={tick.left} width={tick.right - tick.left} height="28"/>
+        <rect x={tick.left} width={tick.right - tick.left} height={ruler_height}/>
         <text x={(tick.left + tick.right) / 2.0} y="18">"{tick.year}"</text>
       </g>
     }
@@ -68,7 +95,8 @@ view Braid() {
     id="braid"
     class.following={pose.chosen is not none}
     width={@across.width}
-    height={pose.shown.height + 12.0}
+    height={@height}
+    viewBox="0 0 {@across.width} {@height}"
     role="img"
     aria-label="Each player's career as a cable, bundled with their bandmates'"
     on.pointermove={light_year(event)}
@@ -80,7 +108,8 @@ view Braid() {
         class.lit={tick.year == spotlight.year}
         x={tick.left}
         width={tick.right - tick.left}
-        height="100%"
+        y={-overhang}
+        height={@height + 2.0 * overhang}
       />
     }
     <g id="sleeves">
@@ -106,6 +135,7 @@ view Cable(strand: Strand) {
     d={strand.outline(@across.slots)}
     class.stranger={is_stranger(strand.player)}
     class.chosen={pose.chosen == strand.player}
+    role="presentation"
     on.click={pose.toggle(strand.player)}
   >
     <title>{strand.player}</title>

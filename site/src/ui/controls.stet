@@ -1,5 +1,6 @@
 // The row of controls above the chart.
 import ./archive
+import ./chart
 import ./pose
 
 pub view Controls() {
@@ -23,6 +24,10 @@ pub view Controls() {
       </button>
     }
     <Untangler/>
+    <label>
+      <input type="checkbox" role="switch" checked={chart.shows_whole} on.change={chart.set_shows_whole(checked)}/>
+      "Fit"
+    </label>
   </div>
 }
 
