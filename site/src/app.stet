@@ -6,13 +6,14 @@ import ./ui/archive
 import ./ui/chart { Chart }
 import ./ui/chronicle { Chronicle }
 import ./ui/controls { Controls }
+import ./ui/keys
 import ./ui/ledger { Ledger }
 import ./ui/masthead { Masthead }
 import ./ui/players { Players }
 import ./ui/stages { Stages }
 
 view Page() {
-  <main class="dark">
+  <main class="dark" on.keydown={keys.press(event)}>
     <div id="top" class="first-screen">
       <Masthead/>
       if archive.is_unreadable {
