@@ -10,7 +10,7 @@ import ./ui/keys
 import ./ui/ledger { Ledger }
 import ./ui/masthead { Masthead }
 import ./ui/players { Players }
-import ./ui/stages { Stages }
+import ./ui/stages { EmptyStage, Stages }
 
 view Page() {
   <main class="dark" on.keydown={keys.press(event)}>
@@ -24,6 +24,7 @@ view Page() {
       if adding.is_open { <AddingForm/> }
       if archive.stints.is_empty() {
         <div class="empty">
+          <EmptyStage/>
           <h2>"The stage is empty"</h2>
           <p>"Say who played in which band and when, and their cable will appear here."</p>
         </div>

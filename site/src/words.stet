@@ -23,6 +23,15 @@ pub fn shortened(name: Str, most: Int) -> Text {
 expect shortened("Motörhead", 9) == "Motörhead"
 expect shortened("Motörhead", 5) == "Motö…"
 
+// A name that fits under a figure, and tells apart two bandmates with the same first name.
+pub fn stage_name(name: Str, lineup: [Text]) -> Text {
+  is_shared = lineup.any(other => other != name and first_name(other) == first_name(name))
+  shortened(if is_shared { name.cut_last(' ').1 else name } else { first_name(name) }, 8)
+}
+
+expect stage_name("Cy Hart", ["Cy Hart", "Bo Hart"]) == "Cy"
+expect stage_name("Cy Hart", ["Cy Hart", "Cy Moss"]) == "Hart"
+
 fn first_letters(text: Str, count: Int) -> Text {
   var start = ""
   for letter in text.chars {

@@ -12,3 +12,4 @@ form {
 }
 
 p { flex-basis: 100%; margin: 0; font-size: 0.85rem }
+button { align-self: end }

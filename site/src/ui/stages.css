@@ -22,6 +22,9 @@ input { min-width: 0; accent-color: var(--lamp) }
 figcaption { padding-top: 0.35rem; color: var(--chalk); font: italic 700 1rem var(--font-heading); text-align: center; overflow-wrap: anywhere }
 figcaption small { color: var(--lamp); font: 0.75rem var(--font-sans); white-space: nowrap }
 
+.empty-stage { width: 17rem; height: auto; margin-bottom: 1rem; border-radius: 8px }
+.empty-stage .beam { fill: var(--chalk); opacity: 0.25 }
+
 .backdrop { fill: #201a2e }
 .boards { fill: #6e4b31 }
 .apron { fill: #35241b }

@@ -10,6 +10,7 @@ import ./spotlight
 
 const elbow_room = 48
 const wings = 20
+const beam = "M-4 -82 H4 L23 0 A23 4 0 0 1 -23 0 Z"
 
 live acts = bill.acts_in(archive.periods, spotlight.year)
 
@@ -35,7 +36,9 @@ view Headlines() {
       <span class="kind kind-{turn.kind.name}">"{turn.kind.label} "</span>"{turn.text} "
     }
     if turns.is_empty() {
-      <span class="muted">"Point at any year on the chart to see its lineups."</span>
+      <span class="muted">
+        "Point at any year on the chart to see its lineups. A dotted cable is someone between bands."
+      </span>
     }
   </p>
 }
@@ -86,6 +89,13 @@ view Stage(act: Act) {
   </figure>
 }
 
+pub view EmptyStage() {
+  <svg class="empty-stage" viewBox="0 0 200 116" aria-hidden="true">
+    <Scenery width={200}/>
+    <path class="beam" d={beam} transform="translate(100 92)"/>
+  </svg>
+}
+
 view Scenery(width: Int) {
   curtain = "M0 0 H30 Q26 44 8 58 Q14 74 14 92 H0 Z"
 
@@ -115,8 +125,8 @@ view Performer(act: Act, player: Text, x: Int, cue: Int) {
     on.keydown.enter={pose.toggle(player)}
     on.keydown.space.prevent={pose.toggle(player)}
   >
-    <path class="beam" d="M-4 -82 H4 L23 0 A23 4 0 0 1 -23 0 Z"/>
+    <path class="beam" d={beam}/>
     <g class="entrance"><Figure instrument={instrument}/></g>
-    <text y="18.5">{words.shortened(words.first_name(player), 8)}</text>
+    <text y="18.5">{words.stage_name(player, act.lineup.players)}</text>
   </g>
 }
