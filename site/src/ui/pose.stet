@@ -9,6 +9,9 @@ import ./scrolling
 
 const glide_ms = 700.0
 
+// A chart with more strands than this would stutter, so it changes at once.
+const most_gliding_strands = 400
+
 pub var untangles = true
 var picked: Text? = none
 
@@ -55,7 +58,13 @@ action glide() {
   restart if running
 
   @departure = @shown
-  @progress = if Window.matches_media("(prefers-reduced-motion: reduce)") { 1.0 } else { 0.0 }
+  prefers_still = Window.matches_media("(prefers-reduced-motion: reduce)")
+  @progress = if prefers_still or @departure.strands.size > most_gliding_strands {
+    1.0
+  } else {
+    0.0
+  }
+
   start = await Window.next_frame()
   while @progress < 1.0 {
     now = await Window.next_frame()
