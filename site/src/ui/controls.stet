@@ -25,7 +25,12 @@ pub view Controls() {
     }
     <Untangler/>
     <label>
-      <input type="checkbox" role="switch" checked={chart.shows_whole} on.change={chart.set_shows_whole(checked)}/>
+      <input
+        type="checkbox"
+        role="switch"
+        checked={chart.shows_whole}
+        on.change={chart.set_shows_whole(checked)}
+      />
       "Fit"
     </label>
   </div>
