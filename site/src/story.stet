@@ -81,10 +81,10 @@ fn merger_into(child: Run, all: [Run]) -> Event? {
   Event { kind: :merger, band: child.band, month: child.span.from, text }
 }
 
-// A split that the old band survives.
+// A split in which the old band goes on without those who left.
 fn breakaway(parent: Run, child: Run) -> Event? {
   leavers = movers(parent, child).filter(player => not parent.last_lineup().has(player))
-  if leavers.size < 2 or parent.span.to < child.span.from { return none }
+  if leavers.size < 2 { return none }
   text = "{listed(leavers)} broke away from {parent.band} to form {child.band}."
   Event { kind: :breakaway, band: child.band, month: child.span.from, text }
 }

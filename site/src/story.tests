@@ -46,3 +46,14 @@ test "each return is judged by the lineup before it" {
     "1995 Revival: Gulls returned in name, with 2 of the last 4.",
   ]
 }
+
+test "it's still a breakaway if the old band folds before the new one starts" {
+  expect told("{gulls}; Gulls: D, 1980, Feb 1985; Auks: A B, Jun 1985, 1988")
+    == ["1985 Breakaway: A and B broke away from Gulls to form Auks."]
+}
+
+test "going back to an old band isn't a merger" {
+  between = "Auks: A, 1987, 1989; Terns: B, 1987, 1989"
+  expect told("{gulls}; {between}; Gulls: A B, 1990, 1991")
+    == ["1990 Reunion: Gulls reunited with 2 of the last 3: A and B."]
+}

@@ -36,6 +36,7 @@ test "someone in two bands forks, and each branch meets the cable at both ends" 
 
 test "a first visit shows the example" {
   tab = open_tab("/")
+  expect tab.texts(css(".tag")).sorted() == ["Breakaway", "Merger", "Reunion", "Revival", "Split"]
   expect picture(tab).bundles(x_of(tab, 1988)) == [
     "Ferry Dogs: Cal Moreno, Dez Okafor, Lou Pike, Otis Bell, Ruth Adler",
     "Glass Harbor: Bea Lind, Ines Roca, Mara Quinn, Sam Achebe",

@@ -53,3 +53,12 @@ test "a correction that's refused and then abandoned leaves no trace" {
   tab.click("Correct Ann in Terns from 1981")
   expect tab.value(css("#fix-from")) == "1981" and tab.value(css("#fix-to")) == ""
 }
+
+test "a band can be renamed for all of its members" {
+  tab = open_scene(lore)
+  tab.click("Correct Bo in Gulls from 1980")
+  tab.type(css("#fix-band"), "Skuas")
+  tab.click("Rename Gulls in every stint")
+  tab.click("Save")
+  expect bundles(tab) == ["Skuas: Ann, Bo", "Terns: Ann"]
+}

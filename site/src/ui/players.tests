@@ -1,4 +1,5 @@
-import test_tabs { css }
+import test_tabs { BrowserTab, css }
+import time
 import ./reading { open_scene }
 
 with test_tabs
@@ -9,6 +10,12 @@ const lore = """
   Gulls: Di, Jul 1982, 1984; Solo: Ed, 2020,
   """
 
+fn style_of(tab: BrowserTab, selector: Str, property: Str) -> Text {
+  style = tab.attribute(css(selector), "style") else panic("it has no style")
+  rest = style.cut_text("{property}:").1 else panic("its style doesn't set that")
+  rest.cut(';').0.trim()
+}
+
 test "a career lists its stints, and everyone who shared one at the time" {
   tab = open_scene(lore)
   expect tab.texts(css(".roster button")) == ["Al", "Ann", "Bo", "Di", "Ed"]
@@ -16,6 +23,7 @@ test "a career lists its stints, and everyone who shared one at the time" {
   expect tab.texts(css(".chapters li")) == ["Gulls Guitar, 1980 to Jun 1982", "Terns Guitar, 1981"]
   expect tab.texts(css(".bandmates li"))
     == ["Bo 2 years 6 months in Gulls and Terns", "Al 5 months in Gulls"]
+  expect style_of(tab, ".bandmates li:last-child", "--share") == "16%"
   expect tab.is_visible("Played with 2 people") and tab.is_visible("See 2 bandmates")
   expect Set.of(tab.texts(css(".player-name.stranger"))).keys().sorted() == ["Di", "Ed"]
 }
@@ -25,4 +33,17 @@ test "a soloist has no bandmates" {
   tab.click(css(".roster button", text: "Ed"))
   expect tab.texts(css(".chapters li")) == ["Solo Guitar, since 2020"]
   expect tab.is_visible("Always played alone")
+}
+
+test "a player has one color on the chart, on stage and in the roster" {
+  tab = open_scene("Gulls: Zed Ann, 1980, 1980")
+  ann = each(".strand[data-name=Ann]", ".performer[aria-label^=Ann]", ".roster button:first-child")
+  expect style_of(tab, ann, "--tint") == "1"
+}
+
+test "time together in a band that's still going runs to this month" {
+  today = time.date(Clock.now())
+  tab = open_scene("Gulls: Ann Bo, {today.year - 2}-{today.month},")
+  tab.click(css(".roster button", text: "Ann"))
+  expect tab.texts(css(".bandmates li")) == ["Bo 2 years 1 month in Gulls"]
 }

@@ -70,3 +70,12 @@ test "no pose changes who is in a bundle" {
   wait(1s)
   expect every_bundle(tab) == before
 }
+
+test "a career that's off the edge is scrolled into view" {
+  tab = open_scene("Gulls: Ann, 1940, 1999; Gulls: Bo, 1996, 1999")
+  cable = css(".strand[data-name=Bo]")
+  expect tab.bounding_box(cable).x > 1280.0
+  tab.type("Pull a career straight", "Bo")
+  wait(1s)
+  expect 0.0 < tab.bounding_box(cable).x < 1200.0
+}
