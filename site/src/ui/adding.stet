@@ -16,6 +16,8 @@ pub fn open() {
   Window.focus("new-player")
 }
 
+pub fn put_away() { @was_opened = false }
+
 pub view AddingForm() {
   var mistake: Mistake? = none
   var news = "A year is enough. Add the month if you know it."
@@ -55,6 +57,6 @@ pub view AddingForm() {
 }
 
 fn close() {
-  @was_opened = false
+  put_away()
   Window.focus("add-stints")
 }

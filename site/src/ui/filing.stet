@@ -27,6 +27,7 @@ fn replace_scene(next: Scene) -> Bool {
   }
 
   archive.replace_with(next)
+  adding.put_away()
   true
 }
 

@@ -16,6 +16,7 @@ test "the example makes way without a question, and can be brought back" {
   tab.click("Scene")
   tab.click("Show the example")
   expect tab.texts(css("#census")) == ["15 players · 8 bands · 1978–2000"]
+  expect not tab.is_visible(css("#new-player"))
 }
 
 test "a keeper's own scene is replaced only after a yes, and Undo still brings it back" {

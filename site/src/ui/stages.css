@@ -49,5 +49,6 @@ figcaption small { color: var(--lamp); font: 0.75rem var(--font-sans); white-spa
 @media (max-width: 40rem) {
   .venue { grid-template-columns: minmax(0, 1fr) }
   .marquee { grid-template-columns: auto 1fr auto; gap: 1rem }
+  .headlines { min-height: 3lh; white-space: normal }
   h2 { grid-column: auto; font-size: 2rem }
 }

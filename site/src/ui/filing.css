@@ -1,0 +1,2 @@
+.stack { --gap: 0.5rem }
+.stack :global(button) { width: 100% }
