@@ -151,6 +151,11 @@ pub fn history(entered: [Stint], today: Month) -> List<Period> {
 
 // The players in a band during this period, or none if it wasn't playing.
 pub fn Period.players_in(self, band: Str) -> List<Text>? {
+  claim (result is none) == (every lineup in @lineups { lineup.band != band })
+  claim if result is some(players) {
+    any lineup in @lineups { lineup.band == band and lineup.players == players }
+  }
+
   @lineups.first_where(lineup => lineup.band == band)?.players
 }
 
