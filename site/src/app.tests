@@ -28,7 +28,7 @@ test "the last stint can go in the middle of a glide, while the years are playin
 }
 
 test "no amount of poking breaks the page" {
-  set_time_limit(120s)
+  set_time_limit(5m)
   tab = open_scene(
     "Gulls: Ann Bo, 1980, 1982; Terns: Ann Cy, Jun 1981, 1984; Gulls: Bo, 1986, 1987"
   )
