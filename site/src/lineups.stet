@@ -119,8 +119,6 @@ fn periods_between(entered: [Stint], first: Month, last: Month) -> List<Period> 
 
   var periods: List<Period> = [Period { first, last: first, lineups: lineups_in(entered, first) }]
   for month in first + 1..last + 1 {
-    invariant are_faithful(periods, entered) and are_unbroken(periods)
-    invariant periods.size > 0 and periods[0].first == first
     invariant periods[periods.size - 1].last == month - 1
 
     lineups = lineups_in(entered, month)

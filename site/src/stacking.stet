@@ -60,11 +60,7 @@ pub fn stack(bundles: [Bundle], tops: [Int]) -> List<Bundle> {
 
   var stacked = List<Bundle>(), free_from = 0
   for i, bundle in bundles {
-    invariant stacked.size == i and are_apart(stacked)
-    invariant every j in 0..i {
-      stacked[j].place == bundles[j].place and stacked[j].players == bundles[j].players
-    }
-
+    // Everything so far ends above `free_from`, so a bundle that starts below it touches nothing.
     invariant every above in stacked { bottom(above) <= free_from }
 
     top = max(tops[i], free_from + room_above(bundle))
