@@ -57,3 +57,38 @@ test "going back to an old band isn't a merger" {
   expect told("{gulls}; {between}; Gulls: A B, 1990, 1991")
     == ["1990 Reunion: Gulls reunited with 2 of the last 3: A and B."]
 }
+
+const lasting = "Gulls: Cy Di, 1980, 1995"
+const left_for_terns = "{lasting}; Gulls: Ann Bo, 1980, 1983; Terns: Ann Bo, 1984, 1988"
+
+test "a breakaway stands when one of those who left goes back" {
+  expect told("{left_for_terns}; Gulls: Ann, 1992, 1995")
+    == ["1984 Breakaway: Ann and Bo broke away from Gulls to form Terns."]
+}
+
+test "the same players can break away twice" {
+  expect told("{left_for_terns}; Gulls: Ann Bo, 1989, 1991; Auks: Ann Bo, 1992, 1994") == [
+    "1984 Breakaway: Ann and Bo broke away from Gulls to form Terns.",
+    "1992 Breakaway: Ann and Bo broke away from Gulls to form Auks.",
+  ]
+}
+
+test "going back to a side project doesn't make a breakaway of it" {
+  terns = "Terns: Ed, 1984, 1995; Terns: Ann Bo, 1984, Mar 1984; Terns: Ann Bo, 1992, 1995"
+  expect told("{lasting}; Gulls: Ann Bo, 1980, Oct 1984; {terns}") == []
+}
+
+test "stints that touch or overlap are one stay" {
+  expect told("{left_for_terns}; Gulls: Ann Bo, {each("1984", "1982")}, 1995") == []
+}
+
+test "those who came back before the end are in the split, and didn't break away" {
+  old_band = "Gulls: Cy, 1980, 1984; Gulls: Ann Bo, 1980, Mar 1984; Gulls: Ann Bo, Jul 1984, 1984"
+  expect told("{old_band}; Auks: Cy, 1985, 1988; Terns: Ann Bo, 1985, 1988")
+    == ["1984 Split: Gulls split into Auks (Cy) and Terns (Ann, Bo)."]
+}
+
+test "going back to a side project doesn't make a split of it" {
+  terns = "Terns: Ed, 1984, 1995; Terns: Ann, 1984, Mar 1984; Terns: Ann, 1992, 1995"
+  expect told("Gulls: Ann Bo, 1980, 1984; Auks: Bo, 1985, 1990; {terns}") == []
+}

@@ -29,3 +29,14 @@ test "a reunion stops being one when a removal leaves only half" {
   tab.click("Remove C in Gulls from 1985")
   expect tab.texts(css("#story .kind")) == ["Revival"] and tab.texts(css(".tag")) == ["Revival"]
 }
+
+test "a breakaway keeps its line and its tag when one of those who left goes back" {
+  tab = open_scene(
+    "Gulls: Cy Di, 1980, 1995; Gulls: Ann Bo, 1980, 1983; Terns: Ann Bo, 1984, 1988;"
+      + "Gulls: Ann, 1992, 1995"
+  )
+
+  expect tab.texts(css("#story li"))
+    == ["1984 Breakaway Ann and Bo broke away from Gulls to form Terns."]
+  expect tab.texts(css(".band-name, .tag")).join(" ").ends_with("Terns Breakaway")
+}
