@@ -29,9 +29,11 @@ It opens on a made-up town. Press **Chart your own** to start yours.
 | Someone in two bands visibly forks. | They're in both bundles. Given a player's places in two neighboring columns, each is linked to one in the other column (braid.stet). | Finding those places, and drawing the links as one joined cable. |
 | Untangling never changes membership. | Whatever order the search suggests, untangling and straightening keep each band's members and every link, and no bundle's cables run among another's within a column (layout.stet, stacking.stet). | That untangling adds no crossings, and that a chosen career comes out straight. |
 | A return is a reunion only when more than half of the last lineup comes back. | A lineup is a return just when its band has played before and had stopped. It's a reunion just when it has more than half of that band's latest lineup (comebacks.stet). | That every lineup is asked about, and that the answer reaches the story and the right tag. |
+| A founder's move is judged only by the stay that they left and the stay that they began. | Given their stays in the old band and the one that they began, it's a move just when the rule below says so. Adding a stay in the old band from the founding on never changes the answer (moves.stet). | Finding the founders and their stays, that it's their first stay in the new band, and whether the old band stopped. |
 
-Splits, mergers, the stages, time together, saving and files are only tested, as is the wiring
-between the proved parts. Page tests read the bundles back from where the SVG's shapes lie.
+Splits, mergers and breakaways are only tested, against a slow model. The stages, time together,
+saving and files are only tested too, as is the wiring between the proved parts.
+Page tests read the bundles back from where the SVG's shapes lie.
 
 ## Where the brief was silent
 
@@ -41,10 +43,17 @@ between the proved parts. Page tests read the bundles back from where the SVG's 
 - **A return** is the same band name after at least one silent month. Its first month's lineup is
   compared with the last month's before the gap, so those who rejoin later don't count, and a band
   that had dwindled to one person "reunites" with that one. Any other return is a **revival**.
+  Beware that mixing bare years with months can tip this: if one of four comes back in `1995` and
+  the rest in `Jun 1995`, it's a revival until the dates agree.
 - **A split** is when different people from a band's last lineup found two or more new bands.
   **A merger** is a new band founded by at least half of each of two bands' last lineups.
-  **A breakaway** is two or more who leave a band that goes on, and found a new one. In each, the
-  leaving and the founding are within twelve months of each other.
+  **A breakaway** is two or more who leave a band that goes on, and found a new one. Only
+  founders who moved count. If the old band stopped and came back, each of its lives is judged apart.
+- **A stay** is an unbroken run of months in one band, so stints that touch or overlap are one stay.
+- **A founder moved** from an old band when their latest stay there that began before the founding
+  ends within twelve months of the founding, either side, and their first stay in the new band
+  outlasts it. So a side project is no move, and going back to either band later changes nothing.
+  They're from the old band's last lineup only if it stopped when that stay ended.
 - **A forked career** is straight along the band that the player was in first, until they leave it.
 - **Names** that differ only in capitals or spacing are the same, so two Dave Smiths need nicknames.
 - **A busy year is wider** than a quiet one, to give each move room.

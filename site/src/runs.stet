@@ -5,7 +5,8 @@ import ./lineups { Period }
 // The first and the last month of something.
 pub data Span { from: Month, to: Month }
 
-pub data Run { band: Text, span: Span, is_debut: Bool, members: Map<Text, Span> = Map() }
+// A stay is an unbroken stretch of a player's time in the band. Each player's are in order.
+pub data Run { band: Text, span: Span, is_debut: Bool, stays: Map<Text, List<Span>> = Map() }
 
 pub fn runs_in(periods: [Period]) -> List<Run> {
   var runs = List<Run>()
@@ -27,9 +28,22 @@ pub fn runs_in(periods: [Period]) -> List<Run> {
 
 fn Run.extend(edit self, players: [Text], span: Span) {
   @span.to = span.to
-  for player in players { @members.get_or_insert(player, span).to = span.to }
+  for player in players {
+    edit own = @stays.get_or_insert(player, [])
+    if own.last()?.to == span.from - 1 { own[own.size - 1].to = span.to } else { own.push(span) }
+  }
 }
 
 pub fn Run.last_lineup(self) -> List<Text> {
-  @members.keys().filter(player => @members[player].to == @span.to)
+  @stays.keys().filter(player => @stays[player].last()?.to == @span.to)
+}
+
+// A player's stays in a band, through all of its runs.
+pub fn stays_in(all: [Run], band: Str, player: Str) -> List<Span> {
+  var found = List<Span>()
+  for run in all {
+    if run.band == band and run.stays.get(player) is some(own) { found += own }
+  }
+
+  found
 }

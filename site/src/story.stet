@@ -2,12 +2,9 @@
 import ./comebacks { Comeback }
 import ./dates { Month }
 import ./lineups { Period }
+import ./moves
 import ./runs { Run }
 import ./words { listed }
-
-// Leaving one band and founding another are one move if they're at most this many months apart.
-// They may overlap by as much, since "until 1984" and "from 1984" both take in that whole year.
-const move_window = 12
 
 pub table Kind | label: Str {
   split        | "Split"
@@ -20,6 +17,9 @@ pub table Kind | label: Str {
 // A split happens in its band's last month, and the others in their band's first.
 pub data Event { kind: Kind, band: Text, month: Month, text: Text }
 
+// `stayed_to_end` is true if the old band stopped when this player left it.
+data Mover { player: Text, stayed_to_end: Bool }
+
 // The players who went from one band to found another.
 data Handover { from: Text, to: Text, players: List<Text> }
 
@@ -27,26 +27,28 @@ pub fn events_in(periods: [Period]) -> List<Event> {
   all = runs.runs_in(periods)
   var events = all.filter_map(run => split_of(run, all))
   events += all.filter_map(run => merger_into(run, all))
-  events += all.flat_map(child => all.filter_map(parent => breakaway(parent, child)))
+  events += all.flat_map(child => all.filter_map(parent => breakaway(parent, child, all)))
   events += returns_in(periods)
   events.sorted_by(event => event.month)
 }
 
-// The founders of a new band who left `parent` for it. A side project doesn't count, since its
-// players have to outlast their time in the old band.
-fn movers(parent: Run, child: Run) -> List<Text> {
+// The founders of a new band who left `parent` for it.
+fn movers(parent: Run, child: Run, all: [Run]) -> List<Mover> {
   if not child.is_debut { return [] }
-  child.members.keys().filter(player => {
-    before = parent.members.get(player) else return false
-    after = child.members[player]
-    is_later = before.from < after.from and before.to < after.to
-    after.from == child.span.from and is_later and (after.from - before.to).abs() <= move_window
+  child.stays.keys().filter_map(player => {
+    begun = child.stays[player][0]
+    if begun.from != child.span.from or not parent.stays.has(player) { return none }
+
+    // If the old band stopped and came back, the stay that they left may be in another of its runs.
+    left = try moves.stay_left(runs.stays_in(all, parent.band, player), begun)
+    if not parent.stays[player].has(left) { return none }
+    some(Mover { player, stayed_to_end: left.to == parent.span.to })
   })
 }
 
 // Those of the movers who had stayed until the old band ended.
-fn inheritance(parent: Run, child: Run) -> Handover? {
-  players = movers(parent, child).filter(player => parent.last_lineup().has(player))
+fn inheritance(parent: Run, child: Run, all: [Run]) -> Handover? {
+  players = movers(parent, child, all).filter(it => it.stayed_to_end).map(it => it.player)
   if players.is_empty() { none } else { Handover { from: parent.band, to: child.band, players } }
 }
 
@@ -61,7 +63,7 @@ fn has_own(one: Handover, other: Handover) -> Bool {
 }
 
 fn split_of(parent: Run, all: [Run]) -> Event? {
-  heirs = all.filter_map(child => inheritance(parent, child))
+  heirs = all.filter_map(child => inheritance(parent, child, all))
   if not has_two_parties(heirs) { return none }
   parts = listed(heirs.map(heir => "{heir.to} ({heir.players.join(", ")})"))
   text = "{parent.band} split into {parts}."
@@ -71,7 +73,7 @@ fn split_of(parent: Run, all: [Run]) -> Event? {
 // A band has merged only if at least half of its last lineup came along.
 fn merger_into(child: Run, all: [Run]) -> Event? {
   sources = all.filter_map(parent => {
-    source = try inheritance(parent, child)
+    source = try inheritance(parent, child, all)
     if source.players.size * 2 >= parent.last_lineup().size { some(source) } else { none }
   })
 
@@ -82,8 +84,8 @@ fn merger_into(child: Run, all: [Run]) -> Event? {
 }
 
 // A split in which the old band goes on without those who left.
-fn breakaway(parent: Run, child: Run) -> Event? {
-  leavers = movers(parent, child).filter(player => not parent.last_lineup().has(player))
+fn breakaway(parent: Run, child: Run, all: [Run]) -> Event? {
+  leavers = movers(parent, child, all).filter(it => not it.stayed_to_end).map(it => it.player)
   if leavers.size < 2 { return none }
   text = "{listed(leavers)} broke away from {parent.band} to form {child.band}."
   Event { kind: :breakaway, band: child.band, month: child.span.from, text }
