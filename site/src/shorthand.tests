@@ -4,13 +4,15 @@ import ./scene { Scene }
 import ./stints { Stint, Typed }
 
 // In "Gulls: Ann Bo, 1980, Jun 1984", Ann and Bo each have that stint. Semicolons separate several.
+// Cy_Moss is the one player Cy Moss.
 pub fn stints_of(lore: Str) -> List<Stint> {
   var found = List<Stint>()
   for line in lore.split(';') {
     if line.is_blank() { continue }
     (band, some(rest)) = line.cut(':') else panic("a colon follows the band")
     [players, from, to] = rest.split(',').list() else panic("two dates follow the players")
-    for player in players.words() {
+    for word in players.words() {
+      player = word.replace("_", " ")
       found.push(Typed { player, band, from, to }.to_stint() catch _ { panic("that's no stint") })
     }
   }
