@@ -1,6 +1,6 @@
 // Finds room on the chart for the names of bands and players, and for the tags of turning points.
 import ./axis { Need, Slot }
-import ./drawing { Sleeve, Strand }
+import ./drawing { Drawing, Sleeve, Strand }
 import ./lineups { Period }
 import ./ribbons { Stretch }
 import ./story { Event, Kind }
@@ -23,7 +23,12 @@ pub fn kinds_on(sleeve: Sleeve, periods: [Period], events: [Event]) -> List<Kind
   Set.of(own.map(event => event.kind)).keys().sorted_by(kind => kind == :split)
 }
 
-pub fn need_of(sleeve: Sleeve, kinds: [Kind]) -> Need {
+// The room that the axis has to leave for all of a drawing's labels.
+pub fn needs_of(drawn: Drawing, periods: [Period], events: [Event]) -> List<Need> {
+  drawn.sleeves.map(sleeve => need_of(sleeve, kinds_on(sleeve, periods, events)))
+}
+
+fn need_of(sleeve: Sleeve, kinds: [Kind]) -> Need {
   width = max(name_width(sleeve), kinds.sum(kind => tag_width(kind)))
   Need { first: sleeve.ribbon.first, last: sleeve.ribbon.last(), width }
 }

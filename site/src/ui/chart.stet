@@ -19,7 +19,7 @@ var window_width = Window.size().0
 pub var shows_whole = false
 
 live mates = Set.of(pose.bandmates.map(mate => mate.name))
-live needs = pose.target.sleeves.map(sleeve => labels.need_of(sleeve, kinds_on(sleeve)))
+live needs = labels.needs_of(pose.target, archive.periods, archive.events)
 live across = axis.measure(archive.periods, @needs, F64(@window_width) - scroll_bars)
 live height = pose.shown.height + 12.0
 

@@ -1,0 +1,106 @@
+// Labels generated scenes, and judges where the labels lie. ui/naming.tests measures real print.
+import ./braid
+import ./layout
+import ./shorthand { Sketch, month, sketched }
+import ./stints { Stint }
+
+// Each player's name, first name and initials.
+const players: List<List<Text>> = [
+  ["Al", "Al", "A"],
+  ["Cy Moss", "Cy", "CM"],
+  ["Christopher Lee", "Christopher", "CL"],
+  ["Madonna", "Madonna", "M"],
+  ["Wilhelmina M W Moss", "Wilhelmina", "WMWM"],
+  ["Émile de la Roca y Cruz", "Émile", "ÉdlRyC"],
+  ["Bo Hart", "Bo", "BH"],
+]
+
+const bands: List<Text> = ["X", "Auks", "Glass Harbor", "WHAM", "The Incredible Auk Orchestra"]
+
+data Area { left: F64, right: F64, top: F64, bottom: F64 }
+
+data Chart { periods: List<Period>, events: List<Event>, drawn: Drawing, slots: List<Slot> }
+
+fn charted(sketches: [Sketch], untangles: Bool, chosen: u8?, is_wide: Bool) -> Chart {
+  plain = sketched(sketches)
+  entered = List.filled_by(plain.size, i => Stint {
+    ..plain[i],
+    player: players[sketches[i].player % 7][0],
+    band: bands[sketches[i].band % 5],
+  })
+
+  periods = lineups.history(entered, month("2000"))
+  events = story.events_in(periods)
+  var columns = layout.arrange(braid.thread(periods), untangles)
+  if chosen is some(i) {
+    columns = layout.straighten(columns, players[i % 7][0], untangles)
+  }
+
+  drawn = drawing.draw(columns)
+  window = if is_wide { 1440.0 } else { 390.0 }
+  slots = axis.measure(periods, needs_of(drawn, periods, events), window).slots
+  Chart { periods, events, drawn, slots }
+}
+
+test "every stay is named, on a level part of its own cable" (
+  sketches: List<Sketch>,
+  untangles: Bool,
+  chosen: u8?,
+  is_wide: Bool,
+) {
+  chart = charted(sketches, untangles, chosen, is_wide)
+  for strand in chart.drawn.strands.filter(it => it.kind == :playing) {
+    names = player_names(strand, chart.slots)
+    expect names != []
+    for name in names {
+      expect players.any(forms => forms[0] == strand.player and forms.has(name.text))
+      expect lies_on(player_area(name), strand, chart.slots)
+    }
+  }
+}
+
+test "no name or tag covers another" (
+  sketches: List<Sketch>,
+  untangles: Bool,
+  chosen: u8?,
+  is_wide: Bool,
+) {
+  chart = charted(sketches, untangles, chosen, is_wide)
+  var areas = chart.drawn.strands.flat_map(it => player_names(it, chart.slots).map(player_area))
+  for sleeve in chart.drawn.sleeves {
+    kinds = kinds_on(sleeve, chart.periods, chart.events)
+    areas += band_names(sleeve, chart.slots).map(it => area(it.x, it.y, name_width(sleeve), 15.0))
+    areas += tags(sleeve, kinds, chart.slots).map(it => area(it.x, it.y, it.width, 14.0))
+  }
+
+  for i, one in areas {
+    expect areas[..i].filter(other => do_overlap(one, other)) == []
+  }
+}
+
+test "no pose moves the years" (sketches: List<Sketch>, untangles: Bool, chosen: u8?) {
+  expect charted(sketches, untangles, chosen, false).slots
+    == charted(sketches, false, none, false).slots
+}
+
+fn player_area(name: Label) -> Area {
+  area(name.x, name.y, width_of(name.text, player_letter), 11.0)
+}
+
+// A hair is taken off, so that rounding can't make an overlap of two edges that meet.
+fn area(x: F64, y: F64, width: F64, height: F64) -> Area {
+  Area { left: x, right: x + width - 0.001, top: y, bottom: y + height }
+}
+
+// It starts and ends on the strand's flats, and the strand is at its height all the way between.
+fn lies_on(name: Area, strand: Strand, slots: [Slot]) -> Bool {
+  own = slots[strand.ribbon.first..strand.ribbon.last() + 1]
+  first = own.find_last_where(slot => slot.flat_left <= name.left) else return false
+  last = own.find_where(slot => name.right <= slot.flat_right) else return false
+  strand.ribbon.tops[first..last + 1].all(top => top == name.top)
+}
+
+fn do_overlap(one: Area, other: Area) -> Bool {
+  max(one.left, other.left) < min(one.right, other.right)
+    and max(one.top, other.top) < min(one.bottom, other.bottom)
+}
