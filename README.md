@@ -30,6 +30,7 @@ It opens on a made-up town. Press **Chart your own** to start yours.
 | Untangling never changes membership. | Whatever order the search suggests, untangling and straightening keep each band's members and every link, and no bundle's cables run among another's within a column (layout.stet, stacking.stet). | That untangling adds no crossings, and that a chosen career comes out straight. |
 | A return is a reunion only when more than half of the last lineup comes back. | A lineup is a return just when its band has played before and had stopped. It's a reunion just when it has more than half of that band's latest lineup (comebacks.stet). | That every lineup is asked about, and that the answer reaches the story and the right tag. |
 | A founder's move is judged only by the stay that they left and the stay that they began. | Given their stays in the old band and the one that they began, it's a move just when the rule below says so. Adding a stay in the old band from the founding on never changes the answer (moves.stet). | Finding the founders and their stays, that it's their first stay in the new band, and whether the old band stopped. |
+| Every stay is named on the chart. | Each strand of cable in a band is given at least one label (labels.stet). | That the label has the player's name, first name or initials, that it fits on the cable, and that no name or tag covers another. |
 
 Splits, mergers and breakaways are only tested, against a slow model. The stages, time together,
 saving and files are only tested too, as is the wiring between the proved parts.
@@ -56,7 +57,8 @@ Page tests read the bundles back from where the SVG's shapes lie.
   They're from the old band's last lineup only if it stopped when that stay ended.
 - **A forked career** is straight along the band that the player was in first, until they leave it.
 - **Names** that differ only in capitals or spacing are the same, so two Dave Smiths need nicknames.
-- **A busy year is wider** than a quiet one, to give each move room.
+- **A busy year is wider** than a quiet one, to give each move and each name room. Every stay
+  carries its player's name, or else their first name, or at least their initials.
 
 The search finds few crossings, and not always the fewest. A trial scene of 485 stints took about a
 second to lay out, which happens again at each change. A scene that large changes pose without the

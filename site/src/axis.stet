@@ -16,7 +16,11 @@ pub data Tick { key year: Int, left: F64, right: F64 }
 
 pub data Axis { slots: List<Slot>, ticks: List<Tick>, width: F64 }
 
-// The periods from `first` to `last` have to hold a label that's this wide.
+// The periods between one swing and the next. However the braid is posed, it all runs level there,
+// so a label that fits in a lull stays on its own shape, and clear of the others.
+data Lull { first: Int, last: Int }
+
+// One of the lulls that the periods from `first` to `last` are in has to hold a label this wide.
 pub data Need { first: Int, last: Int, width: F64 }
 
 // The axis is stretched to fill `available`, and runs past it if it has to.
@@ -54,14 +58,30 @@ fn least_widths(swings: [F64], needs: [Need]) -> List<F64> {
     max(least_year, least_flat + max(swings[at], swings[at + 1]))
   })
 
-  for need in needs {
-    room =
-      widths[need.first..need.last + 1].sum() - (swings[need.first] + swings[need.last + 1]) / 2.0
-    share = max(0.0, need.width - room) / F64(need.last - need.first + 1)
-    for at in need.first..=need.last { widths[at] += share }
+  // Those with the least choice go first, since the others can often share the room that they make.
+  lulls = lulls_between(swings)
+  for need in needs.sorted_by(it => it.last - it.first) {
+    choices = lulls.filter(it => it.first <= need.last and need.first <= it.last)
+    lull = choices.max_by(it => it.room(widths, swings)) else panic("every period is in a lull")
+    share = max(0.0, need.width - lull.room(widths, swings)) / F64(lull.last - lull.first + 1)
+    for at in lull.first..=lull.last { widths[at] += share }
   }
 
   widths
+}
+
+fn lulls_between(swings: [F64]) -> List<Lull> {
+  var lulls = List<Lull>()
+  for at in 0..swings.size - 1 {
+    if at == 0 or swings[at] > 0.0 { lulls.push(Lull { first: at, last: at }) }
+    lulls[lulls.size - 1].last = at
+  }
+
+  lulls
+}
+
+fn Lull.room(self, widths: [F64], swings: [F64]) -> F64 {
+  widths[@first..@last + 1].sum() - (swings[@first] + swings[@last + 1]) / 2.0
 }
 
 fn ticks_for(periods: [Period], slots: [Slot]) -> List<Tick> {

@@ -12,6 +12,9 @@ const player_letter = 5.8
 const tag_letter = 6.6
 const longest_band_name = 30
 
+// The shortest stay still has room for a name such as Ann, since a lone initial says little.
+const least_stay = 26.0
+
 pub data Label { text: Text, x: F64, y: F64 }
 
 pub data Tag { kind: Kind, x: F64, y: F64, width: F64 }
@@ -25,32 +28,51 @@ pub fn kinds_on(sleeve: Sleeve, periods: [Period], events: [Event]) -> List<Kind
 
 // The room that the axis has to leave for all of a drawing's labels.
 pub fn needs_of(drawn: Drawing, periods: [Period], events: [Event]) -> List<Need> {
-  drawn.sleeves.map(sleeve => need_of(sleeve, kinds_on(sleeve, periods, events)))
+  stays = drawn.strands.filter(strand => strand.kind == :playing)
+  drawn.sleeves.flat_map(sleeve => sleeve_needs(sleeve, kinds_on(sleeve, periods, events)))
+    + stays.map(stay_need)
 }
 
-fn need_of(sleeve: Sleeve, kinds: [Kind]) -> Need {
-  width = max(name_width(sleeve), kinds.sum(kind => tag_width(kind)))
-  Need { first: sleeve.ribbon.first, last: sleeve.ribbon.last(), width }
+// A name can go anywhere along its sleeve. Tags go at its two ends, which may be in the same lull.
+fn sleeve_needs(sleeve: Sleeve, kinds: [Kind]) -> List<Need> {
+  (first, last) = sleeve.ribbon.columns()
+  opening = kinds.filter(kind => kind != :split).sum(tag_width)
+  closing = kinds.filter(kind => kind == :split).sum(tag_width)
+  [
+    Need { first, last: first, width: opening },
+    Need { first: last, last, width: closing },
+    Need { first, last, width: max(name_width(sleeve), opening + closing) },
+  ]
+}
+
+fn stay_need(strand: Strand) -> Need {
+  (first, last) = strand.ribbon.columns()
+  width = max(least_stay, width_of(words.initials(strand.player), player_letter))
+  Need { first, last, width }
 }
 
 pub fn band_names(sleeve: Sleeve, slots: [Slot]) -> List<Label> {
   text = words.shortened(sleeve.band, longest_band_name)
-  latest_start = slots[sleeve.ribbon.last()].flat_right - name_width(sleeve)
-  with_room(sleeve.ribbon.stretches(slots), name_width(sleeve)).map(stretch => {
-    Label { text, x: min(stretch.left, latest_start), y: stretch.top }
-  })
+  with_room(sleeve.ribbon.stretches(slots), name_width(sleeve))
+    .map(stretch => { Label { text, x: stretch.left, y: stretch.top } })
 }
 
 // As much of the player's name as there's room to print along the strand.
 pub fn player_names(strand: Strand, slots: [Slot]) -> List<Label> {
+  claim result.is_empty() == (strand.kind != :playing)
+
   if strand.kind != :playing { return [] }
   stretches = with_room(strand.ribbon.stretches(slots), width_of(strand.player, player_letter))
-  names = [strand.player, words.first_name(strand.player), words.initials(strand.player)]
-  stretches.filter_map(stretch => {
-    room = stretch.right - stretch.left
-    text = try names.first_where(name => width_of(name, player_letter) <= room)
-    some(Label { text, x: stretch.left, y: stretch.top })
+  stretches.map(stretch => {
+    text = name_within(strand.player, stretch.right - stretch.left)
+    Label { text, x: stretch.left, y: stretch.top }
   })
+}
+
+// The axis has left room for the initials.
+fn name_within(player: Text, room: F64) -> Text {
+  names = [player, words.first_name(player)]
+  names.first_where(name => width_of(name, player_letter) <= room) else words.initials(player)
 }
 
 // Tags hang from the sleeve's lower edge: a split at its end, and the others at its start.
