@@ -6,9 +6,11 @@ import ./ribbons { Stretch }
 import ./story { Event, Kind }
 import ./words
 
-// Text isn't measured. These are generous widths for a letter in each of the chart's styles.
-const band_letter = 7.4
-const player_letter = 5.8
+// The sizes of type in ui/chart.css. A band's is a little over, since its typeface runs wider.
+const band_size = 13.5
+const player_size = 10.0
+
+// A tag is in spaced capitals, each about this wide.
 const tag_letter = 6.6
 const longest_band_name = 30
 
@@ -47,7 +49,7 @@ fn sleeve_needs(sleeve: Sleeve, kinds: [Kind]) -> List<Need> {
 
 fn stay_need(strand: Strand) -> Need {
   (first, last) = strand.ribbon.columns()
-  width = max(least_stay, width_of(words.initials(strand.player), player_letter))
+  width = max(least_stay, width_of(words.initials(strand.player), player_size))
   Need { first, last, width }
 }
 
@@ -62,7 +64,7 @@ pub fn player_names(strand: Strand, slots: [Slot]) -> List<Label> {
   claim result.is_empty() == (strand.kind != :playing)
 
   if strand.kind != :playing { return [] }
-  stretches = with_room(strand.ribbon.stretches(slots), width_of(strand.player, player_letter))
+  stretches = with_room(strand.ribbon.stretches(slots), width_of(strand.player, player_size))
   stretches.map(stretch => {
     text = name_within(strand.player, stretch.right - stretch.left)
     Label { text, x: stretch.left, y: stretch.top }
@@ -72,7 +74,7 @@ pub fn player_names(strand: Strand, slots: [Slot]) -> List<Label> {
 // The axis has left room for the initials.
 fn name_within(player: Text, room: F64) -> Text {
   names = [player, words.first_name(player)]
-  names.first_where(name => width_of(name, player_letter) <= room) else words.initials(player)
+  names.first_where(name => width_of(name, player_size) <= room) else words.initials(player)
 }
 
 // Tags hang from the sleeve's lower edge: a split at its end, and the others at its start.
@@ -98,9 +100,23 @@ fn with_room(stretches: [Stretch], width: F64) -> List<Stretch> {
 }
 
 fn name_width(sleeve: Sleeve) -> F64 {
-  width_of(words.shortened(sleeve.band, longest_band_name), band_letter)
+  width_of(words.shortened(sleeve.band, longest_band_name), band_size)
 }
 
-fn tag_width(kind: Kind) -> F64 { width_of(kind.label, tag_letter) + 10.0 }
+fn tag_width(kind: Kind) -> F64 { F64(kind.label.size) * tag_letter + 14.0 }
 
-fn width_of(text: Str, letter: F64) -> F64 { F64(text.char_count()) * letter + 4.0 }
+fn width_of(text: Str, size: F64) -> F64 {
+  var ems = 0.0
+  for letter in text.chars { ems += letter_width(letter) }
+  ems * size + 4.0
+}
+
+// Text isn't measured. These are generous widths for bold letters, as shares of the type's size.
+table letter_width(letter: Char) -> F64 {
+  ' ' or 'i' or 'j' or 'l' or 'I' or '.' => 0.32
+  'f' or 'r' or 't' or '-'               => 0.42
+  'm' or 'w' or 'M' or 'W'               => 0.96
+  'a'..='z' or '0'..='9' or 'à'..='ÿ'    => 0.62
+  '!'..='~' or 'α'..='ω' or 'а'..='я'    => 0.78
+  else                                   => 1.05
+}

@@ -83,9 +83,7 @@ test "no pose moves the years" (sketches: List<Sketch>, untangles: Bool, chosen:
     == charted(sketches, false, none, false).slots
 }
 
-fn player_area(name: Label) -> Area {
-  area(name.x, name.y, width_of(name.text, player_letter), 11.0)
-}
+fn player_area(name: Label) -> Area { area(name.x, name.y, width_of(name.text, player_size), 11.0) }
 
 // A hair is taken off, so that rounding can't make an overlap of two edges that meet.
 fn area(x: F64, y: F64, width: F64, height: F64) -> Area {
