@@ -5,6 +5,9 @@ import ./reading { open_scene }
 with test_tabs
 
 const onward = "Show stages to the right"
+const back = "Show stages to the left"
+
+type Means = mouse | finger | keyboard
 
 // Each band has four players of its own.
 fn bands(count: Size) -> Text {
@@ -32,4 +35,55 @@ test "a year with eight lineups says so, and its eighth stage can be brought int
   expect tab.is_visible("8 lineups") and not in_view(tab).has(8)
   for _ in 0..presses { tab.click(onward) }
   expect in_view(tab).has(8) and tab.value("Year") == "1990"
+}
+
+// Also expects the page to say how many stages it's hiding, and to say nothing if there are none.
+fn accounted_for(tab: BrowserTab) -> List<Int> {
+  whole = in_view(tab)
+  hidden = tab.count(css(".stage")) - whole.size
+  expect tab.texts(css(".pager")) == if hidden == 0 { [] } else { ["{hidden} out of view"] }
+  whole
+}
+
+test "a mouse, a finger and the keyboard each reach every stage, there and back" {
+  set_time_limit(120s)
+  (count, width) = each((6, 1440), (9, 800), (3, 390))
+  means = each(Means.mouse, :finger, :keyboard)
+  tab = open_scene(bands(count), has_touch: means == :finger)
+  tab.resize(width, 900)
+  for button in [onward, back] {
+    var seen = Set.of(accounted_for(tab))
+    if means == :keyboard { tab.focus(button) }
+    while tab.attribute(button, "aria-disabled") != "true" {
+      match means {
+        :mouse => tab.click(button)
+        :finger => tab.tap(button)
+        :keyboard => tab.press("enter")
+      }
+
+      fresh = accounted_for(tab).filter(stage => not seen.has(stage))
+      expect fresh != [] and tab.value("Year") == "1990"
+      for stage in fresh { seen.add(stage) }
+    }
+
+    expect seen.size == count and (means != :keyboard or tab.is_focused(button))
+  }
+}
+
+test "the counts follow the year, the window and the wheel" {
+  tab = open_scene("{bands(7)}; Auks: Ann, 1993, 1993")
+  tab.resize(1440, 900)
+  expect accounted_for(tab) == [1, 2, 3, 4, 5] and tab.is_visible("7 lineups")
+  tab.scroll_by(css(".stages"), 20.0, 0.0)
+  expect accounted_for(tab) == [2, 3, 4, 5]
+  tab.hover(css(".tick", text: "1992"))
+  expect tab.is_visible("0 lineups") and tab.count(css(".pager")) == 0
+  tab.hover(css(".tick", text: "1993"))
+  expect accounted_for(tab) == [1] and tab.is_visible("1 lineup")
+  tab.hover(css(".tick", text: "1991"))
+  expect accounted_for(tab).size == 5
+  tab.resize(1650, 900)
+  expect accounted_for(tab).size == 6
+  tab.resize(2000, 900)
+  expect accounted_for(tab).size == 7
 }

@@ -7,8 +7,9 @@ pub data Shape { name: Text, points: List<(F64, F64)> }
 
 pub data Picture { sleeves: List<Shape>, strands: List<Shape> }
 
-pub fn open_scene(lore: Str) -> BrowserTab {
+pub fn open_scene(lore: Str, has_touch: Bool = false) -> BrowserTab {
   tab = open_blank_tab()
+  if has_touch { tab.add_touch_screen() }
   tab.store(:local, "scene", json.encode(scene_of(lore)))
   tab.visit("/")
   tab
