@@ -6,11 +6,16 @@ import ./runs { Span }
 const move_window = 12
 
 // Which of a founder's stays in an old band they left for `begun`, their first in the new one. It's
-// none if that was no move, as with a side project, which doesn't outlast their time in the old band.
+// none if that was no move, as with a side project, which doesn't outlast the old stay.
 pub fn stay_left(stays: [Span], begun: Span) -> Span? {
-  claim if result is some(left) { is_latest_before(left, stays, begun) and gives_way(left, begun) }
+  claim if result is some(left) {
+    is_latest_before(left, stays, begun) and gives_way(left, begun)
+  }
+
   claim if result is none and stays.any(stay => stay.from < begun.from) {
-    any stay in stays { is_latest_before(stay, stays, begun) and not gives_way(stay, begun) }
+    any stay in stays {
+      is_latest_before(stay, stays, begun) and not gives_way(stay, begun)
+    }
   }
 
   left = try stays.filter(stay => stay.from < begun.from).max_by(stay => stay.from)
