@@ -14,7 +14,9 @@ are experimental, and it has been tried only in Chromium.
 It opens on a made-up town. Press **Chart your own** to start yours.
 
 - **Add stints:** who played, in which band, and when. Write `1984`, or `Jun 1984` if you know it.
-- **Point at a year** to see its lineups on tiny stages, or play through the years.
+- **Point at a year** to see its lineups on tiny stages, or play through the years. The number of
+  lineups is beside the year, and a band that changed counts once for each stage. If any stage isn't
+  wholly in view, arrows under the stages say how many, and scroll to them.
 - **Click a cable,** a figure or a name to pull that career straight and list their bandmates.
 - **Untangle** can be switched off, to compare. **Fit** shows a large scene whole, with zoom.
 - **The story** lists the turning points, and **the ledger** corrects, renames or removes stints.

@@ -87,3 +87,24 @@ test "the counts follow the year, the window and the wheel" {
   tab.resize(2000, 900)
   expect accounted_for(tab).size == 7
 }
+
+test "a stage that's wider than a phone is shown a part at a time, and the next isn't skipped" {
+  tab = open_scene("Auks: A B C D E F G H I J K L, 1990, 1990; Gulls: Ann, 1990, 1990")
+  tab.resize(390, 900)
+  expect accounted_for(tab) == []
+  tab.click(onward)
+  last = tab.bounding_box("L, Guitar, Auks")
+  expect accounted_for(tab) == [] and 0.0 < last.x < 378.0 - last.width
+  tab.click(onward)
+  expect accounted_for(tab) == [2]
+}
+
+test "a swipe moves the stages, and not the year" {
+  tab = open_scene(bands(2), has_touch: true)
+  tab.resize(390, 1000)
+  expect accounted_for(tab) == [1]
+  tab.finger_down(css(".stages"), 300.0, 130.0)
+  tab.finger_move(css(".stages"), 50.0, 130.0)
+  tab.finger_up()
+  expect accounted_for(tab) == [2] and tab.value("Year") == "1990"
+}

@@ -14,7 +14,7 @@
 .following .strand.stranger { --strength: 18% }
 .following .strand.chosen { --strength: 100%; stroke-width: 3.5 }
 
-#chart { display: grid; flex: auto; max-height: max(24rem, 100svh - 21rem); overflow: auto }
+#chart { display: grid; flex: auto; max-height: max(24rem, 100svh - 21.75rem); overflow: auto }
 #canvas { display: grid; grid-template-rows: auto 1fr }
 svg { display: block; max-width: none; user-select: none }
 #braid { min-height: 100% }

@@ -25,4 +25,4 @@ fn shift(start: F64, size: F64, room: F64) -> F64 {
   if is_in_view { 0.0 } else { start - max(margin, (room - size) / 2.0) }
 }
 
-fn pixels(distance: F64) -> Int { distance.round().to_int_clamped(0, Int.max_value()) }
+pub fn pixels(distance: F64) -> Int { distance.round().to_int_clamped(0, Int.max_value()) }

@@ -5,6 +5,7 @@ import ../dates
 import ../words
 import ./archive
 import ./figure { Figure }
+import ./pager { Pager }
 import ./pose
 import ./spotlight
 
@@ -15,9 +16,13 @@ const beam = "M-4 -82 H4 L23 0 A23 4 0 0 1 -23 0 Z"
 live acts = bill.acts_in(archive.periods, spotlight.year)
 
 pub view Stages() {
+  var scrolled = 0.0
+
   <section class="venue" aria-label="The year's lineups">
     <Marquee/>
-    <div class="stages">
+    // This shows under the stages, but comes first so that Tab reaches it before the figures.
+    <div class="footlights"><Pager acts={@acts} scrolled={@scrolled}/></div>
+    <div id="stages" class="stages" on.scroll={@scrolled = event.left}>
       // A stage that's the same next year keeps its key, so only those who are new walk on.
       for act in @acts key (act.lineup.band, act.span.from % 12) { <Stage act={act}/> }
       if @acts.is_empty() {
@@ -45,7 +50,11 @@ view Headlines() {
 
 view Marquee() {
   <div class="marquee">
-    <h2><small>"On stage in "</small>"{spotlight.year}"</h2>
+    <h2>
+      <small>"On stage in "</small>
+      "{spotlight.year} "
+      <small class="count">{@acts.size.with_noun("lineup", "lineups")}</small>
+    </h2>
     <input
       type="range"
       aria-label="Year"

@@ -26,6 +26,8 @@ test "hovering over a year gives each of its lineups a stage" {
     "Gulls Jul–Dec: Ann Bo Di",
     "Terns: Ann Ed",
   ]
+
+  expect tab.texts(css(".marquee h2")) == ["On stage in 1981 4 lineups"]
 }
 
 test "the year under the pointer is lit, even when the chart has been scrolled" {
