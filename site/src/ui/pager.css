@@ -2,8 +2,8 @@
   display: flex;
   align-items: center;
   justify-content: space-between;
-  gap: 0.5rem
-  min-width: 11.5rem;
+  gap: 0.5rem;
+  min-width: 12.5rem;
   color: var(--lamp);
   font-size: 0.85rem;
   font-weight: 700;
