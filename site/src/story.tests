@@ -92,3 +92,8 @@ test "going back to a side project doesn't make a split of it" {
   terns = "Terns: Ed, 1984, 1995; Terns: Ann, 1984, Mar 1984; Terns: Ann, 1992, 1995"
   expect told("Gulls: Ann Bo, 1980, 1984; Auks: Bo, 1985, 1990; {terns}") == []
 }
+
+test "a band that stopped and came back can't merge with itself" {
+  expect told("Gulls: A, 1980, Mar 1984; Gulls: B, Jul 1984, 1984; Terns: A B, 1985, 1988")
+    == ["1984 Revival: Gulls returned in name, with 0 of the last 1."]
+}
