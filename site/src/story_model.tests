@@ -88,7 +88,7 @@ fn modeled(entered: [Stint]) -> List<Turn> {
   heirs = parties.filter(it => it.stayed_to_end)
   for (band, stop) in Set.of(heirs.map(it => (it.from, it.stop))) {
     parts = heirs.filter(it => it.from == band and it.stop == stop)
-    if not are_different_people(parts) { continue }
+    if not has_two_sides(parts) { continue }
     names = (parts.flat_map(it => it.players + [it.to]) + [band]).sorted()
     turns.push(Turn { month: stop, kind: :split, band, names })
   }
@@ -99,7 +99,7 @@ fn modeled(entered: [Stint]) -> List<Turn> {
       it.to == band and 2 * it.players.size >= last_size
     })
 
-    if not are_different_people(parts) { continue }
+    if not has_two_sides(parts) { continue }
     names = (parts.flat_map(it => it.players + [it.from]) + [band]).sorted()
     turns.push(Turn { month: founding(entered, band), kind: :merger, band, names })
   }
@@ -107,14 +107,13 @@ fn modeled(entered: [Stint]) -> List<Turn> {
   in_order(turns)
 }
 
-// False if each party is just some of the next larger one.
-fn are_different_people(parties: [Party]) -> Bool {
-  growing = parties.map(it => it.players).sorted_by(it => it.size)
-  for i in 1..growing.size {
-    if not growing[i - 1].all(player => growing[i].has(player)) { return true }
-  }
-
-  false
+// Two of the parties differ in their bands, and neither is just some of the other.
+fn has_two_sides(parties: [Party]) -> Bool {
+  parties.any(one => parties.any(other => {
+    everyone = Set.of(one.players + other.players)
+    Set.of([one.from, one.to, other.from, other.to]).size > 2
+      and everyone.size > max(one.players.size, other.players.size)
+  }))
 }
 
 fn parties_in(entered: [Stint]) -> List<Party> {
