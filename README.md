@@ -36,7 +36,8 @@ It opens on a made-up town. Press **Chart your own** to start yours.
 
 Splits, mergers and breakaways are only tested, against a slow model. The stages, time together,
 saving and files are only tested too, as is the wiring between the proved parts.
-Page tests read the bundles back from where the SVG's shapes lie.
+Page tests read the bundles back from where the SVG's shapes lie. A name's width is estimated from
+its letters, so in an unusually wide typeface it could run a little past its cable.
 
 ## Where the brief was silent
 

@@ -53,9 +53,11 @@ fn inheritance(parent: Run, child: Run, all: [Run]) -> Handover? {
 }
 
 // One player who's in two bands makes neither a split nor a merger. It takes two parties, each of
-// which has someone that the other lacks.
+// which has someone that the other lacks. Two runs of one band aren't two parties.
 fn has_two_parties(handovers: [Handover]) -> Bool {
-  handovers.any(one => handovers.any(other => has_own(one, other) and has_own(other, one)))
+  handovers.any(one => handovers.any(other => {
+    (one.from, one.to) != (other.from, other.to) and has_own(one, other) and has_own(other, one)
+  }))
 }
 
 fn has_own(one: Handover, other: Handover) -> Bool {
