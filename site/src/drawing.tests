@@ -1,7 +1,7 @@
 // Goes all the way from generated stints to shapes, and judges those by their geometry alone.
 import ./layout
 import ./lineups
-import ./shorthand { Sketch, month, sketched }
+import ./shorthand { Sketch, sketched, today }
 
 fn extent(ribbon: Ribbon, at: Int) -> (F64, F64)? {
   if not ribbon.first <= at <= ribbon.last() { return none }
@@ -34,7 +34,7 @@ test "in every month, a sleeve has one cable for each member and no other" (
   chosen: u8?,
 ) {
   entered = sketched(sketches)
-  periods = lineups.history(entered, month("2000"))
+  periods = lineups.history(entered, today)
   drawn = posed(periods, untangles, chosen)
   for at, period in periods {
     seen = seen_in(drawn, at)
@@ -46,7 +46,7 @@ test "in every month, a sleeve has one cable for each member and no other" (
 }
 
 test "each player's strands join up into one cable" (sketches: List<Sketch>, chosen: u8?) {
-  drawn = posed(lineups.history(sketched(sketches), month("2000")), true, chosen)
+  drawn = posed(lineups.history(sketched(sketches), today), true, chosen)
   for number in 0..7 {
     var loose = drawn.strands.filter(it => it.player == "P{number}").map(it => it.ribbon)
     var reached: List<Ribbon> = [loose.pop() else continue]

@@ -1,7 +1,7 @@
 // Labels generated scenes, and judges where the labels lie. ui/naming.tests measures real print.
 import ./braid
 import ./layout
-import ./shorthand { Sketch, month, sketched }
+import ./shorthand { Sketch, sketched, today }
 import ./stints { Stint }
 
 // Each player's name, first name and initials.
@@ -29,7 +29,7 @@ fn charted(sketches: [Sketch], untangles: Bool, chosen: u8?, is_wide: Bool) -> C
     band: bands[sketches[i].band % 5],
   })
 
-  periods = lineups.history(entered, month("2000"))
+  periods = lineups.history(entered, today)
   events = story.events_in(periods)
   var columns = layout.arrange(braid.thread(periods), untangles)
   if chosen is some(i) {

@@ -1,10 +1,8 @@
 import ./lineups
-import ./shorthand { Sketch, month, sketched, stints_of }
+import ./shorthand { Sketch, sketched, stints_of, today }
 import ./stints { Stint }
 
-fn threaded(entered: [Stint]) -> List<Column> {
-  braid.thread(lineups.history(entered, month("2000")))
-}
+fn threaded(entered: [Stint]) -> List<Column> { braid.thread(lineups.history(entered, today)) }
 
 fn heights_of(player: Str, column: Column) -> List<Int> {
   theirs = column.bundles.filter(bundle => bundle.players.has(player))

@@ -31,18 +31,65 @@ pub fn month(typed: Str) -> Month {
 }
 
 // A stint for generated tests. There are few players, bands and years, so that they often collide.
-pub data Sketch { player: u8, band: u8, start: u8, length: u8 }
+pub data Sketch { player: u8, band: u8, start: u8, length: u8, opening: Opening, ending: Ending }
+
+// How each end of the stint is dated. `as_opened` makes it a single month, or a single bare year.
+pub type Opening = half_year | bare_year | any_month
+pub type Ending = half_year | bare_year | months_later | as_opened | open
+
+// This is March 1985, so a sketch may end before it, run past it, or not yet have begun.
+pub const today: Month = 1985 * 12 + 2
 
 pub fn sketched(sketches: [Sketch]) -> List<Stint> {
   sketches.map(it => Stint {
     player: "P{it.player % 7}",
     band: "B{it.band % 5}",
     instrument: :guitar,
-    from: half_year(it.start % 12, 1),
-    to: half_year(it.start % 12 + it.length % 6, 6),
+    from: it.from(),
+    to: it.to(),
   })
 }
 
-fn half_year(count: Int, month_in_half: Int) -> When {
-  When { year: 1980 + count / 2, month: count % 2 * 6 + month_in_half }
+fn Sketch.from(self) -> When {
+  half_year = month("1980") + 6 * Int(@start % 12)
+  match @opening {
+    :half_year => exactly(half_year)
+    :bare_year => roughly(half_year)
+    :any_month => exactly(month("1980") + @start % 72)
+  }
+}
+
+fn Sketch.to(self) -> When? {
+  first = @from().first_month()
+  half_year_end = (first / 6 + @length % 6) * 6 + 5
+  match @ending {
+    :half_year => some(exactly(half_year_end))
+    :bare_year => some(roughly(half_year_end))
+    :months_later => some(exactly(first + @length % 14))
+    :as_opened => some(@from())
+    :open => none
+  }
+}
+
+pub fn exactly(date: Month) -> When { When { year: date / 12, month: date % 12 + 1 } }
+pub fn roughly(date: Month) -> When { When { year: date / 12 } }
+
+test "sketches have bare years, single months and open ends" {
+  dated = [
+    (Opening.half_year, Ending.half_year), (:bare_year, :bare_year), (:bare_year, :as_opened),
+    (:bare_year, :months_later), (:any_month, :as_opened), (:any_month, :open),
+  ]
+
+  sketches = dated.map(((opening, ending)) => {
+    Sketch { player: 0, band: 0, start: 3, length: 2, opening, ending }
+  })
+
+  expect sketched(sketches).map(it => it.dates()) == [
+    "Jul 1981 to Dec 1982",
+    "1981 to 1982",
+    "1981",
+    "1981 to Mar 1981",
+    "Apr 1980",
+    "since Apr 1980",
+  ]
 }
