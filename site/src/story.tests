@@ -97,3 +97,12 @@ test "a band that stopped and came back can't merge with itself" {
   expect told("Gulls: A, 1980, Mar 1984; Gulls: B, Jul 1984, 1984; Terns: A B, 1985, 1988")
     == ["1984 Revival: Gulls returned in name, with 0 of the last 1."]
 }
+
+test "a stay with no end outlasts the old one only once that month has passed" {
+  entered = stints_of("Gulls: A B, 1995, 2000; Auks: A, 2000,; Terns: B, Jun 2000,")
+  kinds = ["Dec 2000", "Jan 2001"].map(today => {
+    events_in(lineups.history(entered, month(today))).map(event => event.kind)
+  })
+
+  expect kinds == [[], [:split]]
+}

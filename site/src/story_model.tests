@@ -1,8 +1,8 @@
 // Compares the story with README.md's rules, worked out slowly from the stints, a month at a time.
 import random
-import ./dates { Month, When }
+import ./dates { Month }
 import ./lineups
-import ./shorthand { month }
+import ./shorthand { exactly, month, roughly, today }
 import ./stints { Stint }
 import ./story { Kind }
 
@@ -15,19 +15,40 @@ data Turn { month: Month, kind: Kind, band: Text, names: List<Text> }
 // Those who went from one band to found another. `stop` is when the old band next fell silent.
 data Party { from: Text, to: Text, stop: Month, stayed_to_end: Bool, players: List<Text> }
 
-test "splits, mergers and breakaways follow the rules" (seed: u32) {
-  entered = restless_scene(seed, month("1980"))
-  expect told(entered) == modeled(entered)
+test "every turning point follows the rules" (seed: u32) {
+  exact = restless_scene(seed, month("1980"))
+  for entered in [exact, as_remembered(exact, seed)] {
+    expect told(entered, today) == modeled(with_ends(entered))
+  }
+}
+
+// Agreeing with the model would show little if the scenes had nothing to tell.
+test "each kind of turning point comes up in roughly dated scenes" {
+  var seen = Set<Kind>()
+  for seed in 0..200 {
+    entered = as_remembered(restless_scene(seed, month("1980")), seed)
+    turns = told(entered, today)
+    expect turns == modeled(with_ends(entered))
+    for turn in turns { seen.add(turn.kind) }
+  }
+
+  expect seen == Set.of(Kind.all)
 }
 
 test "what's entered for later years changes nothing that was told before" (seed: u32, cut: u8) {
   entered = restless_scene(seed, month("1980"))
   later = month("1982") + cut % 60
+  more = restless_scene(Int(seed) + 1, later)
+  expect settled(entered + more, later) == settled(entered, later)
 
-  // A turning point rests on whether stays and bands went on past the twelve months after it.
-  settled = told(entered).filter(it => it.month < later - 14)
-  with_later = told(entered + restless_scene(Int(seed) + 1, later))
-  expect with_later.filter(it => it.month < later - 14) == settled
+  // A bare year reaches back to its January.
+  (rough, january) = (as_remembered(entered, seed), roughly(later).first_month())
+  expect settled(rough + as_remembered(more, seed), january) == settled(rough, january)
+}
+
+// A turning point rests on whether stays and bands went on past the twelve months after it.
+fn settled(entered: [Stint], later: Month) -> List<Turn> {
+  told(entered, month("2000")).filter(it => it.month < later - 14)
 }
 
 // A few people keep leaving and rejoining a few bands, often together, while Ed keeps some of those
@@ -54,15 +75,35 @@ fn restless_scene(seed: Int, start: Month) -> List<Stint> {
   entered
 }
 
-fn stint(player: Str, band: Str, from: Month, months: Int) -> Stint {
-  Stint { player, band, instrument: :guitar, from: when(from), to: when(from + months - 1) }
+// The same scene as lore would give it: largely in bare years, with single gigs, short spells and
+// open ends. Those who joined and left together are usually dated alike, but not always.
+fn as_remembered(exact: [Stint], seed: Int) -> List<Stint> {
+  var rng = random.new(seed), usual = Map<(Text, Month), Int>(), entered = List<Stint>()
+  for it in exact {
+    (first, last) = (it.from.first_month(), it.last_month(today))
+    alike = copy usual.get_or_insert((it.band, first), rng.below(12))
+    dating = if rng.below(6) == 0 { rng.below(12) } else { alike }
+    entered.push(match dating {
+      0..=4 => Stint { ..it, from: roughly(first), to: roughly(last) }
+      5 => Stint { ..it, from: roughly(first) }
+      6 => Stint { ..it, to: roughly(last) }
+      7 => Stint { ..it, to: it.from }
+      8 => Stint { ..it, to: exactly(first + 1 + last % 4) }
+      9 => Stint { ..it, from: roughly(first), to: none }
+      10 => Stint { ..it, to: none }
+      else => it
+    })
+  }
+
+  entered
 }
 
-fn when(date: Month) -> When { When { year: date / 12, month: date % 12 + 1 } }
+fn stint(player: Str, band: Str, from: Month, months: Int) -> Stint {
+  Stint { player, band, instrument: :guitar, from: exactly(from), to: exactly(from + months - 1) }
+}
 
-fn told(entered: [Stint]) -> List<Turn> {
-  events = story.events_in(lineups.history(entered, month("2000")))
-  turns = events.filter(it => it.kind is :split | :merger | :breakaway).map(event => {
+fn told(entered: [Stint], now: Month) -> List<Turn> {
+  turns = story.events_in(lineups.history(entered, now)).map(event => {
     names = (bands + players).flat_map(name => {
       List.filled(event.text.split_text(name).list().size - 1, name)
     })
@@ -77,9 +118,19 @@ fn in_order(turns: [Turn]) -> List<Turn> {
   turns.sorted_by(it => (it.month, Int(it.kind), it.band, it.names))
 }
 
+// A stint with no end runs to this month, or to the scene's latest date if that's later.
+fn with_ends(entered: [Stint]) -> List<Stint> {
+  var latest = today
+  for it in entered {
+    latest = max(latest, it.to?.last_month() else it.from.first_month())
+  }
+
+  entered.map(it => Stint { ..it, to: it.to else exactly(latest) })
+}
+
 fn modeled(entered: [Stint]) -> List<Turn> {
   parties = parties_in(entered)
-  var turns = List<Turn>()
+  var turns = bands.flat_map(band => returns_of(entered, band))
   for party in parties.filter(it => not it.stayed_to_end and it.players.size >= 2) {
     names = (party.players + [party.from, party.to]).sorted()
     turns.push(Turn { month: founding(entered, party.to), kind: :breakaway, band: party.to, names })
@@ -105,6 +156,28 @@ fn modeled(entered: [Stint]) -> List<Turn> {
   }
 
   in_order(turns)
+}
+
+fn returns_of(entered: [Stint], band: Text) -> List<Turn> {
+  var turns = List<Turn>(), latest = List<Text>(), was_playing = false
+  for date in month("1980")..month("2000") {
+    lineup = players.filter(player => is_in(entered, player, band, date))
+    if lineup != [] and latest != [] and not was_playing {
+      back = latest.filter(player => lineup.has(player))
+      turns.push(
+        if back.size > latest.size - back.size {
+          Turn { month: date, kind: :reunion, band, names: (back + [band]).sorted() }
+        } else {
+          Turn { month: date, kind: :revival, band, names: [band] }
+        }
+      )
+    }
+
+    was_playing = lineup != []
+    if was_playing { latest = lineup }
+  }
+
+  turns
 }
 
 // Two of the parties differ in their bands, and neither is just some of the other.
