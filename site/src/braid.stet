@@ -1,6 +1,7 @@
 // Threads each player's cable through the periods. This settles what is bundled and what is joined
 // to what, and leaves the order and the heights to layout.stet.
-import ./lineups { Period }
+import ./extents { Extents, are_enough_for, cable_extents, reaches }
+import ./lineups { Period, are_distinct, have_no_repeats, is_in_two_bands, is_member, is_playing }
 
 // What makes a bundle the same one from column to column: its band, and the column that it began
 // in. Players who are between bands wait offstage, with whoever left the same band when they did.
@@ -25,47 +26,155 @@ pub spec fn is_bundled(bundles: [Bundle], band: Text, player: Text) -> Bool {
 pub spec fn shows(bundles: [Bundle], period: Period) -> Bool {
   every band: Text {
     every player: Text {
-      is_bundled(bundles, band, player)
-        == (any lineup in period.lineups { lineup.band == band and lineup.players.has(player) })
+      is_bundled(bundles, band, player) == is_member(period, band, player)
     }
   }
+}
+
+pub spec fn is_at(bundles: [Bundle], player: Text, place: Place) -> Bool {
+  any bundle in bundles { bundle.place == place and bundle.players.has(player) }
+}
+
+pub spec fn are_joined(before: [Bundle], after: [Bundle], links: [Link]) -> Bool {
+  has_no_strays(before, after, links)
+    and every player: Text { has_no_loose_end(player, before, after, links) }
+}
+
+// Every link runs between two places of its own player.
+spec fn has_no_strays(before: [Bundle], after: [Bundle], links: [Link]) -> Bool {
+  every link in links {
+    is_at(before, link.player, link.from) and is_at(after, link.player, link.to)
+  }
+}
+
+// Someone who's in both columns is linked at each of their places, and runs on wherever they stay.
+spec fn has_no_loose_end(player: Text, before: [Bundle], after: [Bundle], links: [Link]) -> Bool {
+  every from: Place {
+    every to: Place {
+      if is_at(before, player, from) and is_at(after, player, to) {
+        (any link in links { link.player == player and link.from == from })
+          and (any link in links { link.player == player and link.to == to })
+          and (from != to or links.has(Link { player, from, to }))
+      }
+    }
+  }
+}
+
+pub spec fn has_cable(bundles: [Bundle], player: Text) -> Bool {
+  any bundle in bundles { bundle.players.has(player) }
+}
+
+// No two bundles are at one place, nobody is twice in a bundle, and nobody who's waiting offstage
+// is anywhere else as well.
+pub spec fn have_no_doubles(bundles: [Bundle]) -> Bool {
+  every i in 0..bundles.size {
+    are_distinct(bundles[i].players)
+      and every j in 0..bundles.size { i == j or are_separate(bundles[i], bundles[j]) }
+  }
+}
+
+spec fn are_separate(one: Bundle, other: Bundle) -> Bool {
+  one.place != other.place
+    and if one.place.is_offstage {
+      every player in one.players { not other.players.has(player) }
+    } else {
+      other.place.is_offstage or one.place.band != other.place.band
+    }
 }
 
 pub fn thread(periods: [Period]) -> List<Column> {
   claim result.size == periods.size
   claim every at in 0..result.size { shows(result[at].bundles, periods[at]) }
+  claim every at in 0..result.size {
+    if have_no_repeats(periods[at].lineups) { have_no_doubles(result[at].bundles) }
+  }
+
+  claim result.size == 0 or result[0].links.is_empty()
+  claim every at in 1..result.size {
+    are_joined(result[at - 1].bundles, result[at].bundles, result[at].links)
+  }
+
+  // A cable is in every column between its two ends, whether or not its player is in a band.
+  claim every player: Text {
+    every last in 0..result.size {
+      every at in 0..last {
+        every first in 0..at {
+          if has_cable(result[first].bundles, player) and has_cable(result[last].bundles, player) {
+            has_cable(result[at].bundles, player)
+          }
+        }
+      }
+    }
+  }
+
+  // It never starts as two.
+  claim every player: Text {
+    every at in 1..result.size {
+      if is_in_two_bands(periods[at], player) { has_cable(result[at - 1].bundles, player) }
+    }
+  }
 
   extents = cable_extents(periods)
   var columns = List<Column>()
   for at, period in periods {
-    before = columns.last()?.bundles else []
-    bundles = on_stage(period, before, at) + offstage(period, before, at, extents)
-    links = extents.keys().flat_map(player => {
-      connect(player, places_of(player, before), places_of(player, bundles))
-    })
+    invariant columns.size == at
+    invariant at == 0 or columns[0].links.is_empty()
+    invariant every done in 0..at { shows(columns[done].bundles, periods[done]) }
+    invariant every done in 0..at {
+      if have_no_repeats(periods[done].lineups) { have_no_doubles(columns[done].bundles) }
+    }
 
-    columns.push(Column { bundles, links })
+    invariant every done in 1..at {
+      are_joined(columns[done - 1].bundles, columns[done].bundles, columns[done].links)
+    }
+
+    invariant every done in 0..at { has_cables_for(columns[done].bundles, extents, done) }
+
+    columns.push(column_after(columns.last()?.bundles else [], period, at, extents))
   }
 
   columns
 }
 
-// The first and last column of each player's cable. Someone who starts in two bands at once gets a
-// column more, so that their cable has a stem to fork from.
-fn cable_extents(periods: [Period]) -> Map<Text, (Int, Int)> {
-  var extents = Map<Text, (Int, Int)>()
-  for at, period in periods {
-    for player in period.lineups.flat_map(lineup => lineup.players) {
-      first = extents.get(player)?.0 else if period.bands_of(player).size > 1 { at - 1 } else { at }
-      extents[player] = (first, at)
-    }
+spec fn has_cables_for(bundles: [Bundle], extents: Extents, at: Int) -> Bool {
+  every player: Text { has_cable(bundles, player) == reaches(extents, player, at) }
+}
+
+fn column_after(before: [Bundle], period: Period, at: Int, extents: Extents) -> Column {
+  proved require are_enough_for(extents, period, at)
+  claim shows(result.bundles, period)
+  claim if have_no_repeats(period.lineups) { have_no_doubles(result.bundles) }
+  claim has_cables_for(result.bundles, extents, at)
+  claim are_joined(before, result.bundles, result.links)
+  claim if before.is_empty() { result.links.is_empty() }
+
+  bundles = on_stage(period, before, at) + offstage(period, before, at, extents)
+  prove has_cables_for(bundles, extents, at)
+  Column { bundles, links: links_between(before, bundles, extents.keys()) }
+}
+
+fn links_between(before: [Bundle], after: [Bundle], players: [Text]) -> List<Link> {
+  proved require every player: Text {
+    if has_cable(after, player) { players.has(player) }
   }
 
-  extents
+  claim are_joined(before, after, result)
+
+  var links = List<Link>()
+  for i, player in players {
+    invariant has_no_strays(before, after, links)
+    invariant every done in players[..i] { has_no_loose_end(done, before, after, links) }
+
+    links += connect(player, places_of(player, before), places_of(player, after))
+  }
+
+  links
 }
 
 fn on_stage(period: Period, before: [Bundle], at: Int) -> List<Bundle> {
   claim shows(result, period)
+  claim if have_no_repeats(period.lineups) { have_no_doubles(result) }
+  claim every player: Text { has_cable(result, player) == is_playing(period, player) }
 
   period.lineups.map(lineup => Bundle {
     place: Place { band: lineup.band, since: playing_since(lineup.band, before) else at },
@@ -77,16 +186,27 @@ fn playing_since(band: Str, bundles: [Bundle]) -> Int? {
   bundles.first_where(it => it.place.band == band and not it.place.is_offstage)?.place.since
 }
 
-fn offstage(
-  period: Period,
-  before: [Bundle],
-  at: Int,
-  extents: Map<Text, (Int, Int)>,
-) -> List<Bundle> {
+fn offstage(period: Period, before: [Bundle], at: Int, extents: Extents) -> List<Bundle> {
   claim every bundle in result { bundle.place.is_offstage }
+  claim have_no_doubles(result)
+  claim every player: Text {
+    has_cable(result, player) == (reaches(extents, player, at) and not is_playing(period, player))
+  }
 
   var waiting = Map<(Text, Int), List<Text>>()
   for player, (first, last) in extents {
+    invariant every _, group in waiting { are_distinct(group) }
+    invariant every key, group in waiting {
+      every other, others in waiting {
+        key == other or every one in group { not others.has(one) }
+      }
+    }
+
+    invariant every one: Text {
+      (any _, group in waiting { group.has(one) })
+        == (not _rest.has(one) and reaches(extents, one, at) and not is_playing(period, one))
+    }
+
     if not first <= at <= last or not period.bands_of(player).is_empty() { continue }
     former = places_of(player, before).first() else Place { band: "", since: at }
     since = if former.is_offstage { former.since } else { at }
@@ -100,6 +220,8 @@ fn offstage(
 }
 
 pub fn places_of(player: Str, bundles: [Bundle]) -> List<Place> {
+  claim every place: Place { result.has(place) == is_at(bundles, player, place) }
+
   bundles.filter_map(bundle => if bundle.players.has(player) { some(bundle.place) } else { none })
 }
 

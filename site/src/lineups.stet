@@ -7,6 +7,22 @@ pub data Lineup { band: Text, players: List<Text> }
 // Some months of one year, in which no lineup changes. Each is a column of the chart.
 pub data Period { first: Month, last: Month, lineups: List<Lineup> }
 
+pub spec fn is_member(period: Period, band: Text, player: Text) -> Bool {
+  any lineup in period.lineups { lineup.band == band and lineup.players.has(player) }
+}
+
+pub spec fn is_playing(period: Period, player: Text) -> Bool {
+  any lineup in period.lineups { lineup.players.has(player) }
+}
+
+pub spec fn is_in_two_bands(period: Period, player: Text) -> Bool {
+  any one in period.lineups {
+    any other in period.lineups {
+      one.band != other.band and one.players.has(player) and other.players.has(player)
+    }
+  }
+}
+
 // This is worded from the typed years and months, so that it shares no code with `Stint.covers`.
 spec fn is_entered_for(stint: Stint, month: Month) -> Bool {
   has_joined = stint.from.year * 12 + (stint.from.month else 1) <= month + 1
@@ -36,13 +52,13 @@ spec fn are_exact(lineups: [Lineup], entered: [Stint], month: Month) -> Bool {
 }
 
 // No band is listed twice, and nor is anyone within a band.
-spec fn have_no_repeats(lineups: [Lineup]) -> Bool {
+pub spec fn have_no_repeats(lineups: [Lineup]) -> Bool {
   every i in 0..lineups.size {
     are_distinct(lineups[i].players) and every j in 0..i { lineups[i].band != lineups[j].band }
   }
 }
 
-spec fn are_distinct(names: [Text]) -> Bool {
+pub spec fn are_distinct(names: [Text]) -> Bool {
   every i in 0..names.size {
     every j in 0..i { names[i] != names[j] }
   }
@@ -158,5 +174,7 @@ pub fn Period.players_in(self, band: Str) -> List<Text>? {
 }
 
 pub fn Period.bands_of(self, player: Str) -> List<Text> {
+  claim every band: Text { result.has(band) == is_member(self, band, player) }
+
   @lineups.filter(lineup => lineup.players.has(player)).map(lineup => lineup.band)
 }

@@ -1,0 +1,62 @@
+// How far each player's cable reaches across the chart.
+import ./lineups { Period, is_in_two_bands, is_playing }
+
+// The first and last column of each player's cable.
+pub type Extents = Map<Text, (Int, Int)>
+
+pub spec fn reaches(extents: Extents, player: Text, at: Int) -> Bool {
+  extents.get(player) is some((first, last)) and first <= at <= last
+}
+
+// Everyone who's playing has a cable in this column, and those in two bands in the one before too.
+pub spec fn are_enough_for(extents: Extents, period: Period, at: Int) -> Bool {
+  every player: Text {
+    if is_playing(period, player) { is_long_enough(extents, period, at, player) }
+  }
+}
+
+spec fn is_long_enough(extents: Extents, period: Period, at: Int, player: Text) -> Bool {
+  reaches(extents, player, at)
+    and if is_in_two_bands(period, player) { reaches(extents, player, at - 1) }
+}
+
+// Someone who starts in two bands at once gets a column more, so that their cable has a stem to
+// fork from.
+pub fn cable_extents(periods: [Period]) -> Extents {
+  claim every at in 0..periods.size { are_enough_for(result, periods[at], at) }
+
+  var extents = Map<Text, (Int, Int)>()
+  for at, period in periods {
+    invariant every done in 0..at { are_enough_for(extents, periods[done], done) }
+    invariant every _, (first, last) in extents { first <= last < at }
+
+    reach_to(edit extents, period, at)
+  }
+
+  extents
+}
+
+fn reach_to(edit extents: Extents, period: Period, at: Size) {
+  proved require every _, (first, last) in extents { first <= last < at }
+  claim every _, (first, last) in extents { first <= last <= at }
+  claim are_enough_for(extents, period, at)
+  claim every player, (first, last) in old extents {
+    extents.get(player) is some(now) and now.0 == first and now.1 >= last
+  }
+
+  playing = period.lineups.flat_map(lineup => lineup.players)
+  for i, player in playing {
+    invariant every _, (first, last) in extents { first <= last <= at }
+    invariant every one, (first, _) in extents {
+      if is_in_two_bands(period, one) { first < at }
+    }
+
+    invariant every done in playing[..i] { reaches(extents, done, at) }
+    invariant every one, (first, last) in old extents {
+      extents.get(one) is some(now) and now.0 == first and now.1 >= last
+    }
+
+    first = extents.get(player)?.0 else if period.bands_of(player).size > 1 { at - 1 } else { at }
+    extents[player] = (first, at)
+  }
+}
