@@ -73,7 +73,7 @@ pub spec fn have_no_doubles(bundles: [Bundle]) -> Bool {
   }
 }
 
-spec fn are_separate(one: Bundle, other: Bundle) -> Bool {
+pub spec fn are_separate(one: Bundle, other: Bundle) -> Bool {
   one.place != other.place
     and if one.place.is_offstage {
       every player in one.players { not other.players.has(player) }

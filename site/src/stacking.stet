@@ -1,6 +1,7 @@
 // The only code that rearranges a column. The searches for a good order and for good heights just
 // make suggestions, and whatever they suggest, each bundle keeps its members and its own room.
-import ./braid { Bundle, Place, is_bundled }
+import ./braid { Bundle, Place, are_separate, have_no_doubles, is_at, is_bundled }
+import ./lineups { are_distinct }
 
 // From the middle of one cable to the middle of the next, in pixels.
 pub const cable_pitch = 15
@@ -28,11 +29,85 @@ pub fn seat_of(bundle: Bundle, player: Str) -> Int {
   bundle.players.find(player) else panic("the player isn't in this bundle")
 }
 
+// No bundle or cable is lost, gained or doubled, whether it's in a band or offstage. The counts
+// say that much, and the rest spells out what follows for those who rely on it.
 pub spec fn have_same_members(one: [Bundle], other: [Bundle]) -> Bool {
-  every band: Text {
+  has_same_bundles = every place: Place {
+    one.count(bundle => bundle.place == place) == other.count(bundle => bundle.place == place)
+  }
+
+  has_same_cables = every place: Place {
+    every player: Text {
+      cables_at(one, place, player) == cables_at(other, place, player)
+        and is_at(one, player, place) == is_at(other, player, place)
+    }
+  }
+
+  has_same_bands = every band: Text {
     every player: Text {
       is_bundled(one, band, player) == is_bundled(other, band, player)
     }
+  }
+
+  has_same_bundles
+    and has_same_cables
+    and has_same_bands
+    and if have_no_doubles(other) { have_no_doubles(one) }
+}
+
+spec fn cables_at(bundles: [Bundle], place: Place, player: Text) -> Int {
+  bundles.sum(bundle => if bundle.place == place { bundle.players.count_of(player) } else { 0 })
+}
+
+// Reseating the players within each bundle, or changing its height, changes no membership.
+proof fn reseating_keeps_members(one: [Bundle], other: [Bundle]) {
+  require one.size == other.size
+  require every i in 0..one.size {
+    one[i].place == other[i].place and is_permutation(one[i].players, other[i].players)
+  }
+
+  claim have_same_members(one, other)
+
+  prove every i in 0..one.size {
+    every player: Text { one[i].players.has(player) == other[i].players.has(player) }
+  }
+
+  prove every i in 0..one.size {
+    every player: Text {
+      one[i].players.count_of(player) == other[i].players.count_of(player)
+    }
+  }
+
+  prove every place: Place {
+    every player: Text {
+      cables_at(one, place, player) == cables_at(other, place, player)
+    }
+  }
+
+  prove every place: Place {
+    every player: Text { is_at(one, player, place) == is_at(other, player, place) }
+  }
+
+  prove every i in 0..one.size {
+    if are_distinct(other[i].players) { are_distinct(one[i].players) }
+  }
+
+  prove if have_no_doubles(other) { have_no_doubles(one) }
+}
+
+// Nor does putting the bundles in another order.
+proof fn reordering_keeps_members(one: [Bundle], other: [Bundle]) {
+  require is_permutation(one, other)
+  claim have_same_members(one, other)
+
+  prove every place: Place {
+    every player: Text {
+      cables_at(one, place, player) == cables_at(other, place, player)
+    }
+  }
+
+  prove if have_no_doubles(other) { have_no_doubles(one) } by {
+    permutation_all_pairs(one, other, (a, b) => are_separate(a, b))
   }
 }
 
@@ -49,7 +124,11 @@ pub fn reorder(
     players: bundle.players.sorted_by(player => seat_rank(bundle.place, player)),
   })
 
-  seated.sorted_by(bundle => bundle_rank(bundle.place))
+  proof reseating_keeps_members(seated, bundles)
+  spec unordered = seated
+  ordered = seated.sorted_by(bundle => bundle_rank(bundle.place))
+  proof reordering_keeps_members(ordered, unordered)
+  ordered
 }
 
 // Puts each bundle at the height that's suggested for it, or lower if it would touch the one above.
@@ -68,6 +147,7 @@ pub fn stack(bundles: [Bundle], tops: [Int]) -> List<Bundle> {
     free_from = top + room_below(bundle)
   }
 
+  proof reseating_keeps_members(stacked, bundles)
   stacked
 }
 
