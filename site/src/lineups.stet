@@ -24,7 +24,7 @@ pub spec fn is_in_two_bands(period: Period, player: Text) -> Bool {
 }
 
 // This is worded from the typed years and months, so that it shares no code with `Stint.covers`.
-spec fn is_entered_for(stint: Stint, month: Month) -> Bool {
+pub spec fn is_entered_for(stint: Stint, month: Month) -> Bool {
   has_joined = stint.from.year * 12 + (stint.from.month else 1) <= month + 1
   has_left = stint.to is some(to) and to.year * 12 + (to.month else 12) < month + 1
   has_joined and not has_left
@@ -76,6 +76,11 @@ spec fn are_unbroken(periods: [Period]) -> Bool {
   every i in 0..periods.size {
     periods[i].first <= periods[i].last and (i == 0 or periods[i].first == periods[i - 1].last + 1)
   }
+}
+
+// The ruler and the stages find a year's periods by their first months.
+spec fn are_within_years(periods: [Period]) -> Bool {
+  every period in periods { period.first.floor_div(12) == period.last.floor_div(12) }
 }
 
 pub fn distinct(names: [Text]) -> List<Text> {
@@ -130,7 +135,7 @@ fn lineups_in(entered: [Stint], month: Month) -> List<Lineup> {
 // Cuts the months from `first` to `last` at every new year, and wherever a lineup changes.
 fn periods_between(entered: [Stint], first: Month, last: Month) -> List<Period> {
   require first <= last
-  claim are_faithful(result, entered) and are_unbroken(result)
+  claim are_faithful(result, entered) and are_unbroken(result) and are_within_years(result)
   claim result.size > 0 and result[0].first == first and result[result.size - 1].last == last
 
   var periods: List<Period> = [Period { first, last: first, lineups: lineups_in(entered, first) }]
@@ -151,11 +156,18 @@ fn periods_between(entered: [Stint], first: Month, last: Month) -> List<Period> 
 // The whole history, which reaches `today` if anyone is still playing. It opens with the silent
 // month before the first stint, so that every band has a period before its own first one.
 pub fn history(entered: [Stint], today: Month) -> List<Period> {
-  claim are_faithful(result, entered) and are_unbroken(result)
+  claim are_faithful(result, entered) and are_unbroken(result) and are_within_years(result)
   claim every stint in entered {
     result.size > 0
       and result[0].first < stint.from.first_month()
       and result[result.size - 1].last >= stint.last_month(today)
+  }
+
+  claim result.is_empty() == entered.is_empty()
+  claim if result.size > 0 {
+    (every player: Text { not is_playing(result[0], player) })
+      and (any stint in entered { result[0].first == stint.from.first_month() - 1 })
+      and any stint in entered { result[result.size - 1].last == stint.last_month(today) }
   }
 
   first = entered.map(stint => stint.from.first_month()).min() else return []

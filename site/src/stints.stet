@@ -33,6 +33,11 @@ pub fn Stint.covers(self, month: Month) -> Bool {
 }
 
 pub fn Stint.last_month(self, today: Month) -> Month {
+  claim match @to {
+    some(to) => result == to.year * 12 + (to.month else 12) - 1
+    none => result == max(today, @from.year * 12 + (@from.month else 1) - 1)
+  }
+
   @to?.last_month() else max(today, @from.first_month())
 }
 
