@@ -9,11 +9,30 @@ pub type Comeback {
 }
   claim @is_reunion == (@returning.size * 2 > @last_lineup.size)
 
+// The band has played before the period `at`, but not in the one just before it.
+pub spec fn has_stopped(periods: [Period], at: Int, band: Str) -> Bool {
+  require 0 <= at <= periods.size
+
+  (any before in 0..at { periods[before].players_in(band) is not none })
+    and periods[at - 1].players_in(band) is none
+}
+
+// More than half of those who last played as this band are in the lineup.
+pub spec fn has_most_back(periods: [Period], at: Int, lineup: Lineup) -> Bool {
+  require 0 <= at <= periods.size
+
+  any before in 0..at {
+    periods[before].players_in(lineup.band) is some(last)
+      and (every since in before + 1..at { periods[since].players_in(lineup.band) is none })
+      and 2 * last.count(player => lineup.players.has(player)) > last.size
+  }
+}
+
 // Says how a lineup in the period `at` is a return. It's none if the band is new, or never stopped.
 pub fn comeback(periods: [Period], at: Size, lineup: Lineup) -> Comeback? {
   require at <= periods.size
-  spec has_played = any before in 0..at { periods[before].players_in(lineup.band) is not none }
-  claim (result is not none) == (has_played and periods[at - 1].players_in(lineup.band) is none)
+  claim (result is not none) == has_stopped(periods, at, lineup.band)
+  claim if result is some(found) { found.is_reunion == has_most_back(periods, at, lineup) }
   claim if result is some(found) {
     is_last_lineup(periods, at, lineup.band, found.last_lineup)
       and found.returning == found.last_lineup.filter(player => lineup.players.has(player))

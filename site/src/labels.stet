@@ -23,6 +23,15 @@ pub data Tag { kind: Kind, x: F64, y: F64, width: F64 }
 
 // The kinds of turning point that a sleeve has, with any split last.
 pub fn kinds_on(sleeve: Sleeve, periods: [Period], events: [Event]) -> List<Kind> {
+  require 0 <= sleeve.ribbon.first <= sleeve.ribbon.last() < periods.size
+  claim every kind: Kind {
+    result.has(kind) == any event in events {
+      event.kind == kind
+        and event.band == sleeve.band
+        and periods[sleeve.ribbon.first].first <= event.month <= periods[sleeve.ribbon.last()].last
+    }
+  }
+
   (from, to) = (periods[sleeve.ribbon.first].first, periods[sleeve.ribbon.last()].last)
   own = events.filter(event => event.band == sleeve.band and from <= event.month <= to)
   Set.of(own.map(event => event.kind)).keys().sorted_by(kind => kind == :split)
@@ -79,6 +88,8 @@ fn name_within(player: Text, room: F64) -> Text {
 
 // Tags hang from the sleeve's lower edge: a split at its end, and the others at its start.
 pub fn tags(sleeve: Sleeve, kinds: [Kind], slots: [Slot]) -> List<Tag> {
+  claim result.map(tag => tag.kind) == kinds
+
   bottoms = sleeve.ribbon.bottoms
   List.filled_by(kinds.size, i => {
     (kind, width) = (kinds[i], tag_width(kinds[i]))

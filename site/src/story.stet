@@ -1,7 +1,7 @@
 // Recognizes a scene's turning points, from nothing but who was in which band.
-import ./comebacks { Comeback }
+import ./comebacks { Comeback, has_most_back, has_stopped }
 import ./dates { Month }
-import ./lineups { Period }
+import ./lineups { Lineup, Period }
 import ./moves
 import ./runs { Run }
 import ./words { listed }
@@ -23,13 +23,63 @@ data Mover { player: Text, stayed_to_end: Bool }
 // The players who went from one band to found another.
 data Handover { from: Text, to: Text, players: List<Text> }
 
+spec fn is_return(event: Event) -> Bool { event.kind is :reunion | :revival }
+
+// The event says that this lineup returned, when it did, and under the name that it has earned.
+pub spec fn tells_return(event: Event, periods: [Period], at: Int, lineup: Lineup) -> Bool {
+  require 0 <= at < periods.size
+
+  has_stopped(periods, at, lineup.band)
+    and event.band == lineup.band
+    and event.month == periods[at].first
+    and event.kind == if has_most_back(periods, at, lineup) { :reunion } else { :revival }
+}
+
+// Every return is told, just once, and nothing else is called a reunion or a revival.
+pub spec fn tell_the_returns(events: [Event], periods: [Period]) -> Bool {
+  has_no_others = every event in events {
+    if is_return(event) {
+      any at in 0..periods.size {
+        any lineup in periods[at].lineups { tells_return(event, periods, at, lineup) }
+      }
+    }
+  }
+
+  has_all = every at in 0..periods.size {
+    every lineup in periods[at].lineups {
+      if has_stopped(periods, at, lineup.band) {
+        any event in events { tells_return(event, periods, at, lineup) }
+      }
+    }
+  }
+
+  has_no_others and has_all and events.count(is_return) == returns_before(periods, periods.size)
+}
+
+spec fn returns_before(periods: [Period], end: Int) -> Int {
+  require 0 <= end <= periods.size
+
+  if end == 0 { return 0 }
+  returns_before(periods, end - 1)
+    + periods[end - 1].lineups.count(lineup => has_stopped(periods, end - 1, lineup.band))
+}
+
 pub fn events_in(periods: [Period]) -> List<Event> {
-  all = runs.runs_in(periods)
-  var events = all.filter_map(run => split_of(run, all))
-  events += all.filter_map(run => merger_into(run, all))
-  events += all.flat_map(child => all.filter_map(parent => breakaway(parent, child, all)))
-  events += returns_in(periods)
+  claim tell_the_returns(result, periods)
+  claim every i in 1..result.size { result[i - 1].month <= result[i].month }
+
+  events = handovers_among(runs.runs_in(periods)) + returns_in(periods)
+  prove tell_the_returns(events, periods)
   events.sorted_by(event => event.month)
+}
+
+// The splits, mergers and breakaways.
+fn handovers_among(all: [Run]) -> List<Event> {
+  claim every event in result { not is_return(event) }
+
+  all.filter_map(run => split_of(run, all))
+    + all.filter_map(run => merger_into(run, all))
+    + all.flat_map(child => all.filter_map(parent => breakaway(parent, child, all)))
 }
 
 // The founders of a new band who left `parent` for it.
@@ -65,6 +115,8 @@ fn has_own(one: Handover, other: Handover) -> Bool {
 }
 
 fn split_of(parent: Run, all: [Run]) -> Event? {
+  claim if result is some(event) { event.kind == :split }
+
   heirs = all.filter_map(child => inheritance(parent, child, all))
   if not has_two_parties(heirs) { return none }
   parts = listed(heirs.map(heir => "{heir.to} ({heir.players.join(", ")})"))
@@ -74,6 +126,8 @@ fn split_of(parent: Run, all: [Run]) -> Event? {
 
 // A band has merged only if at least half of its last lineup came along.
 fn merger_into(child: Run, all: [Run]) -> Event? {
+  claim if result is some(event) { event.kind == :merger }
+
   sources = all.filter_map(parent => {
     source = try inheritance(parent, child, all)
     if source.players.size * 2 >= parent.last_lineup().size { some(source) } else { none }
@@ -87,6 +141,8 @@ fn merger_into(child: Run, all: [Run]) -> Event? {
 
 // A split in which the old band goes on without those who left.
 fn breakaway(parent: Run, child: Run, all: [Run]) -> Event? {
+  claim if result is some(event) { event.kind == :breakaway }
+
   leavers = movers(parent, child, all).filter(it => not it.stayed_to_end).map(it => it.player)
   if leavers.size < 2 { return none }
   text = "{listed(leavers)} broke away from {parent.band} to form {child.band}."
@@ -94,19 +150,68 @@ fn breakaway(parent: Run, child: Run, all: [Run]) -> Event? {
 }
 
 fn returns_in(periods: [Period]) -> List<Event> {
+  claim tell_the_returns(result, periods)
+
   var events = List<Event>()
-  for at, period in periods {
-    for lineup in period.lineups {
-      found = comebacks.comeback(periods, at, lineup) else continue
-      events.push(return_event(found, lineup.band, period.first))
+  for at in 0..periods.size {
+    invariant events.count(is_return) == returns_before(periods, at)
+    invariant every event in events {
+      any done in 0..at {
+        any lineup in periods[done].lineups { tells_return(event, periods, done, lineup) }
+      }
     }
+
+    invariant every done in 0..at {
+      every lineup in periods[done].lineups {
+        if has_stopped(periods, done, lineup.band) {
+          any event in events { tells_return(event, periods, done, lineup) }
+        }
+      }
+    }
+
+    events += returns_at(periods, at)
+  }
+
+  events
+}
+
+fn returns_at(periods: [Period], at: Size) -> List<Event> {
+  require at < periods.size
+  spec playing = periods[at].lineups
+  claim result.count(is_return) == playing.count(lineup => has_stopped(periods, at, lineup.band))
+  claim every event in result {
+    any lineup in playing { tells_return(event, periods, at, lineup) }
+  }
+
+  claim every lineup in playing {
+    if has_stopped(periods, at, lineup.band) {
+      any event in result { tells_return(event, periods, at, lineup) }
+    }
+  }
+
+  var events = List<Event>()
+  for i, lineup in periods[at].lineups {
+    invariant events.count(is_return) == playing[..i].count(it => has_stopped(periods, at, it.band))
+    invariant every event in events {
+      any it in playing { tells_return(event, periods, at, it) }
+    }
+
+    invariant every it in playing[..i] {
+      if has_stopped(periods, at, it.band) {
+        any event in events { tells_return(event, periods, at, it) }
+      }
+    }
+
+    found = comebacks.comeback(periods, at, lineup) else continue
+    events.push(return_event(found, lineup.band, periods[at].first))
   }
 
   events
 }
 
 fn return_event(found: Comeback, band: Str, month: Month) -> Event {
-  claim (result.kind == :reunion) == found.is_reunion
+  claim result.kind == if found.is_reunion { :reunion } else { :revival }
+  claim result.band == band and result.month == month
 
   count = "{found.returning.size} of the last {found.last_lineup.size}"
   if found.is_reunion {
