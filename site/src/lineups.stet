@@ -30,7 +30,8 @@ pub spec fn is_entered_for(stint: Stint, month: Month) -> Bool {
   has_joined and not has_left
 }
 
-// Everyone who was entered for the month is in their band's lineup, and nobody else is.
+// Everyone who was entered for the month is in their band's lineup, and nobody else is. A band with
+// nobody in it has no lineup, or it would never be seen to stop.
 spec fn are_exact(lineups: [Lineup], entered: [Stint], month: Month) -> Bool {
   has_all = every stint in entered {
     if is_entered_for(stint, month) {
@@ -48,7 +49,7 @@ spec fn are_exact(lineups: [Lineup], entered: [Stint], month: Month) -> Bool {
     }
   }
 
-  has_all and has_no_others
+  has_all and has_no_others and every lineup in lineups { lineup.players.size > 0 }
 }
 
 // No band is listed twice, and nor is anyone within a band.
@@ -64,7 +65,7 @@ pub spec fn are_distinct(names: [Text]) -> Bool {
   }
 }
 
-spec fn are_faithful(periods: [Period], entered: [Stint]) -> Bool {
+pub spec fn are_faithful(periods: [Period], entered: [Stint]) -> Bool {
   every period in periods {
     have_no_repeats(period.lineups)
       and every month in period.first..=period.last { are_exact(period.lineups, entered, month) }
@@ -72,10 +73,27 @@ spec fn are_faithful(periods: [Period], entered: [Stint]) -> Bool {
 }
 
 // No month is skipped, and none is in two periods.
-spec fn are_unbroken(periods: [Period]) -> Bool {
+pub spec fn are_unbroken(periods: [Period]) -> Bool {
   every i in 0..periods.size {
     periods[i].first <= periods[i].last and (i == 0 or periods[i].first == periods[i - 1].last + 1)
   }
+}
+
+pub proof fn periods_are_in_order(periods: [Period]) {
+  require are_unbroken(periods)
+  claim every later in 0..periods.size {
+    every earlier in 0..later { periods[earlier].last < periods[later].first }
+  }
+
+  if periods.size > 0 { periods_are_in_order(periods[..periods.size - 1]) }
+}
+
+pub proof fn month_has_a_period(periods: [Period], month: Month, end: Int) {
+  require are_unbroken(periods) and 0 <= end < periods.size
+  require periods[0].first <= month < periods[end].first
+  claim any at in 0..end { periods[at].first <= month <= periods[at].last }
+
+  if month < periods[end - 1].first { month_has_a_period(periods, month, end - 1) }
 }
 
 // The ruler and the stages find a year's periods by their first months.

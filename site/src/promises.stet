@@ -1,10 +1,15 @@
 // SPEC.md's rules, stated from the stints that were entered to the braid that's laid out. Each step
 // has its own claims, and these show that nothing falls between them.
 import ./braid { Column, are_joined, has_cable, have_no_doubles, is_at, is_bundled }
+import ./comebacks { has_most_back }
 import ./dates { Month }
 import ./layout { is_layout_of }
-import ./lineups { Period, is_entered_for, is_in_two_bands, is_member }
+import ./lineups {
+  Lineup, Period, are_distinct, are_faithful, are_unbroken, is_entered_for, is_in_two_bands,
+  is_member,
+}
 import ./stints { Stint }
+import ./story { Event, tells_return }
 
 // A career is straightened in a braid that's already arranged, so this makes both poses a layout of
 // the braid as it was threaded.
@@ -96,4 +101,115 @@ spec fn has_branch(posed: [Column], at: Int, stint: Stint) -> Bool {
       and link.to.band == stint.band
       and not link.to.is_offstage
   }
+}
+
+spec fn was_in(entered: [Stint], band: Text, player: Text, month: Month) -> Bool {
+  any stint in entered {
+    stint.band == band and stint.player == player and is_entered_for(stint, month)
+  }
+}
+
+// `names` has everyone who was entered in the band for `last`, and nobody was from then to `month`.
+spec fn is_last_lineup(
+  entered: [Stint],
+  band: Text,
+  names: [Text],
+  last: Month,
+  month: Month,
+) -> Bool {
+  last < month
+    and names.size > 0
+    and are_distinct(names)
+    and (every player: Text { names.has(player) == was_in(entered, band, player, last) })
+    and every since in last + 1..month {
+      every player: Text { not was_in(entered, band, player, since) }
+    }
+}
+
+// A return in the story follows a silent month. It's a reunion just when more than half of those
+// who were last entered in the band are entered in it again.
+pub proof fn reunions_are_earned(
+  entered: [Stint],
+  today: Month,
+  periods: [Period],
+  event: Event,
+  names: [Text],
+  last: Month,
+) {
+  require periods == lineups.history(entered, today) and story.events_in(periods).has(event)
+  require event.kind is :reunion | :revival
+  require is_last_lineup(entered, event.band, names, last, event.month)
+  claim is_earned(entered, event, names, last)
+
+  prove every at in 0..periods.size {
+    every lineup in periods[at].lineups {
+      if tells_return(event, periods, at, lineup) { is_earned(entered, event, names, last) }
+    }
+  } by {
+    judges_by_stints(entered, periods, at, lineup, event, names, last)
+  }
+}
+
+spec fn is_earned(entered: [Stint], event: Event, names: [Text], last: Month) -> Bool {
+  back = names.count(player => was_in(entered, event.band, player, event.month))
+  last < event.month - 1 and (event.kind == :reunion) == (2 * back > names.size)
+}
+
+proof fn judges_by_stints(
+  entered: [Stint],
+  periods: [Period],
+  at: Size,
+  lineup: Lineup,
+  event: Event,
+  names: [Text],
+  last: Month,
+) {
+  require are_faithful(periods, entered) and are_unbroken(periods)
+  require at < periods.size and periods[at].lineups.has(lineup)
+  require tells_return(event, periods, at, lineup)
+  require is_last_lineup(entered, event.band, names, last, event.month)
+  claim is_earned(entered, event, names, last)
+
+  band = event.band
+  before = periods[..at].find_last_where(it => it.players_in(band) is not none) else return
+  players = periods[before].players_in(band) else return
+  lineups.periods_are_in_order(periods)
+  has_those_entered(entered, periods[before], band, periods[before].last)
+  has_those_entered(entered, periods[at], band, event.month)
+  prove was_in(entered, band, players[0], periods[before].last)
+  prove periods[before].last <= last
+  lineups.month_has_a_period(periods, last, at)
+  prove was_in(entered, band, names[0], last)
+  prove every since in before + 1..at {
+    not periods[since].first <= last <= periods[since].last
+  } by {
+    if periods[since].first <= last <= periods[since].last {
+      has_those_entered(entered, periods[since], band, last)
+    }
+  }
+
+  prove last == periods[before].last
+  prove before < at - 1 and last < event.month - 1
+  same_names(players, names)
+  prove periods[at].players_in(band) == lineup.players
+  prove players.count(player => lineup.players.has(player))
+    == names.count(player => was_in(entered, band, player, event.month))
+  prove has_most_back(periods, at, lineup)
+    == (2 * players.count(player => lineup.players.has(player)) > players.size)
+}
+
+proof fn has_those_entered(entered: [Stint], period: Period, band: Text, month: Month) {
+  require are_faithful([period], entered) and period.first <= month <= period.last
+  claim match period.players_in(band) {
+    some(players) => players.size > 0
+      and are_distinct(players)
+      and every player: Text { players.has(player) == was_in(entered, band, player, month) }
+    none => every player: Text { not was_in(entered, band, player, month) }
+  }
+}
+
+proof fn same_names(one: [Text], other: [Text]) {
+  require are_distinct(one) and are_distinct(other)
+  require every name: Text { one.has(name) == other.has(name) }
+  claim is_permutation(one, other)
 }
