@@ -8,6 +8,7 @@ import ./lineups {
   Lineup, Period, are_distinct, are_faithful, are_unbroken, is_entered_for, is_in_two_bands,
   is_member,
 }
+import ./runs { are_in_order, cover }
 import ./stints { Stint }
 import ./story { Event, tells_return }
 
@@ -212,4 +213,38 @@ proof fn same_names(one: [Text], other: [Text]) {
   require are_distinct(one) and are_distinct(other)
   require every name: Text { one.has(name) == other.has(name) }
   claim is_permutation(one, other)
+}
+
+// A player's stays in a band are in order, each as long as it can be, and have just the months that
+// were entered, up to the end of the chart.
+pub proof fn stays_are_as_entered(
+  entered: [Stint],
+  today: Month,
+  periods: [Period],
+  band: Text,
+  player: Text,
+  month: Month,
+) {
+  require periods == lineups.history(entered, today) and periods.size > 0
+
+  spec stays = runs.stays_in(runs.runs_in(periods), band, player)
+  claim are_in_order(stays)
+  claim cover(stays, month)
+    == (was_in(entered, band, player, month) and month <= periods[periods.size - 1].last)
+
+  prove runs.is_history(periods)
+  prove every period in periods {
+    if period.first <= month <= period.last {
+      is_member(period, band, player) == was_in(entered, band, player, month)
+    }
+  }
+
+  prove cover(stays, month) == any period in periods {
+    period.first <= month <= period.last and is_member(period, band, player)
+  }
+
+  lineups.periods_are_in_order(periods)
+  if periods[0].first <= month < periods[periods.size - 1].first {
+    lineups.month_has_a_period(periods, month, periods.size - 1)
+  }
 }
