@@ -3,7 +3,7 @@ import ./comebacks { Comeback, has_most_back, has_stopped }
 import ./dates { Month }
 import ./lineups { Lineup, Period }
 import ./moves
-import ./runs { Run }
+import ./runs { Run, are_sound, has_run, has_stay, is_staying }
 import ./words { listed }
 
 pub table Kind | label: Str {
@@ -84,16 +84,55 @@ fn handovers_among(all: [Run]) -> List<Event> {
 
 // The founders of a new band who left `parent` for it.
 fn movers(parent: Run, child: Run, all: [Run]) -> List<Mover> {
-  if not child.is_debut { return [] }
-  child.stays.keys().filter_map(player => {
-    begun = child.stays[player][0]
-    if begun.from != child.span.from or not parent.stays.has(player) { return none }
+  claim if are_sound(all) and all.has(parent) and all.has(child) {
+    every mover in result { has_moved(mover, parent, child, all) }
+  }
 
-    // If the old band stopped and came back, the stay that they left may be in another of its runs.
-    left = try moves.stay_left(runs.stays_in(all, parent.band, player), begun)
-    if not parent.stays[player].has(left) { return none }
-    some(Mover { player, stayed_to_end: left.to == parent.span.to })
-  })
+  claim every player, own in child.stays {
+    is_founder = child.is_debut and own.size > 0 and own[0].from == child.span.from
+    result.any(mover => mover.player == player)
+      == (is_founder
+        and parent.stays.get(player) is some(former)
+        and moves.stay_left(runs.stays_in(all, parent.band, player), own[0]) is some(left)
+        and former.has(left))
+  }
+
+  if not child.is_debut { return [] }
+  child.stays.keys().filter_map(player => as_mover(player, parent, child, all))
+}
+
+// Nobody is said to have left a band that they went on playing in, or to have founded one that they
+// only joined.
+spec fn has_moved(mover: Mover, parent: Run, child: Run, all: [Run]) -> Bool {
+  is_founder = has_stay(all, child.band, mover.player, child.span.from) and every month: Month {
+    month >= child.span.from or not has_run(all, child.band, month)
+  }
+
+  is_founder and any left: Month { is_leaving(mover, parent, child, all, left) }
+}
+
+spec fn is_leaving(mover: Mover, parent: Run, child: Run, all: [Run], left: Month) -> Bool {
+  child.span.from - 12 <= left <= child.span.from + 12
+    and is_staying(parent, mover.player, left)
+    and not has_stay(all, parent.band, mover.player, left + 1)
+    and mover.stayed_to_end == (not has_run(all, parent.band, left + 1))
+    and every month in child.span.from..=left + 1 { is_staying(child, mover.player, month) }
+}
+
+fn as_mover(player: Text, parent: Run, child: Run, all: [Run]) -> Mover? {
+  require child.stays.has(player)
+  spec is_known = are_sound(all) and all.has(parent) and all.has(child) and child.is_debut
+  claim if is_known and result is some(mover) { has_moved(mover, parent, child, all) }
+
+  begun = child.stays[player][0]
+  if begun.from != child.span.from or not parent.stays.has(player) { return none }
+
+  // If the old band stopped and came back, the stay that they left may be in another of its runs.
+  left = try moves.stay_left(runs.stays_in(all, parent.band, player), begun)
+  if not parent.stays[player].has(left) { return none }
+  mover = Mover { player, stayed_to_end: left.to == parent.span.to }
+  prove if is_known { is_leaving(mover, parent, child, all, left.to) }
+  mover
 }
 
 // Those of the movers who had stayed until the old band ended.
