@@ -4,7 +4,7 @@ import ./drawing { Drawing, Sleeve, Strand }
 import ./lineups { Period }
 import ./ribbons { Stretch }
 import ./story { Event, Kind }
-import ./words
+import ./words { are_initials_of, is_first_name_of, is_name }
 
 // The sizes of type in ui/chart.css. A band's is a little over, since its typeface runs wider.
 const band_size = 13.5
@@ -71,6 +71,7 @@ pub fn band_names(sleeve: Sleeve, slots: [Slot]) -> List<Label> {
 // As much of the player's name as there's room to print along the strand.
 pub fn player_names(strand: Strand, slots: [Slot]) -> List<Label> {
   claim result.is_empty() == (strand.kind != :playing)
+  claim every label in result { stands_for(label.text, strand.player) }
 
   if strand.kind != :playing { return [] }
   stretches = with_room(strand.ribbon.stretches(slots), width_of(strand.player, player_size))
@@ -80,8 +81,15 @@ pub fn player_names(strand: Strand, slots: [Slot]) -> List<Label> {
   })
 }
 
+spec fn stands_for(text: Text, player: Text) -> Bool {
+  (text == player or is_first_name_of(text, player) or are_initials_of(text, player))
+    and if is_name(player) { text.size > 0 }
+}
+
 // The axis has left room for the initials.
 fn name_within(player: Text, room: F64) -> Text {
+  claim stands_for(result, player)
+
   names = [player, words.first_name(player)]
   names.first_where(name => width_of(name, player_size) <= room) else words.initials(player)
 }

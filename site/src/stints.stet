@@ -2,6 +2,7 @@
 import json { Json }
 import unicode
 import ./dates { Month, When }
+import ./words { is_name }
 
 pub table Instrument | label: Str {
   vocals             | "Vocals"
@@ -64,6 +65,8 @@ pub table Mistake | field: Literal | advice: Str {
 }
 
 pub fn Typed.to_stint(self) -> Stint {
+  claim if succeeds { is_name(result.player) and is_name(result.band) }
+
   (player, band) = (tidy(@player), tidy(@band))
   if player.is_empty() { fail Mistake.no_player }
   if band.is_empty() { fail Mistake.no_band }
@@ -80,4 +83,8 @@ pub fn Stint.to_typed(self) -> Typed {
 }
 
 // Stray spaces can't be seen on the page, so they mustn't make two people of one.
-pub fn tidy(name: Str) -> Text { unicode.trim(name).words().list().join(" ") }
+pub fn tidy(name: Str) -> Text {
+  claim result.is_empty() or is_name(result)
+
+  unicode.trim(name).words().list().join(" ")
+}

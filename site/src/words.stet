@@ -8,10 +8,43 @@ pub fn listed(names: [Text]) -> Text {
 expect listed(["Ann"]) == "Ann"
 expect listed(["Ann", "Bo", "Cy"]) == "Ann, Bo and Cy"
 
-pub fn first_name(name: Str) -> Text { name.cut(' ').0 }
+// It isn't empty, and doesn't begin with a space.
+pub spec fn is_name(text: [u8]) -> Bool { text.size > 0 and not text[0].is_space() }
+
+pub spec fn is_first_name_of(text: [u8], name: [u8]) -> Bool {
+  not text.has(' ') and (text == name or (text + " ").is_prefix_of(name))
+}
+
+// The first letter of each word, however many bytes that letter takes.
+pub spec fn are_initials_of(text: [u8], name: [u8]) -> Bool {
+  text == name.word_list().flat_map(word => first_letter_of(word))
+}
+
+spec fn first_letter_of(word: [u8]) -> [u8] {
+  if word.size == 0 { [] } else { word[..min(utf8_width(word[0]), word.size)] }
+}
+
+pub fn first_name(name: Str) -> Text {
+  claim is_first_name_of(result, name)
+  claim if is_name(name) { result.size > 0 }
+
+  name.cut(' ').0
+}
 
 pub fn initials(name: Str) -> Text {
-  name.words().list().map(word => first_letters(word, 1)).join("")
+  claim are_initials_of(result, name)
+  claim if is_name(name) { result.size > 0 }
+
+  var found = ""
+  for word in name.words() { found.add(first_letter(word)) }
+  found
+}
+
+fn first_letter(word: Str) -> Text {
+  claim result == first_letter_of(word)
+
+  for letter in word.chars { return "{letter}" }
+  ""
 }
 
 expect initials("Émile de Roca") == "ÉdR"
