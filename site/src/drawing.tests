@@ -59,6 +59,32 @@ test "each player's strands join up into one cable" (sketches: List<Sketch>, cho
   }
 }
 
+test "no cable starts as two, and every swing meets it at both ends" (
+  sketches: List<Sketch>,
+  untangles: Bool,
+  chosen: u8?,
+) {
+  drawn = posed(lineups.history(sketched(sketches), today), untangles, chosen)
+  for number in 0..7 {
+    own = drawn.strands.filter(it => it.player == "P{number}")
+    stays = own.filter(it => it.kind is :playing | :waiting).map(it => it.ribbon)
+    swings = own.filter(it => it.kind is :moving | :forking).map(it => it.ribbon)
+    start = stays.map(it => it.first).min() else continue
+    expect stays.count(it => it.first == start) == 1
+    for stay in stays.filter(it => it.first > start) {
+      expect swings.any(
+        it => it.last() == stay.first and extent(it, it.last()) == extent(stay, stay.first)
+      )
+    }
+
+    for swing in swings {
+      for at in [swing.first, swing.last()] {
+        expect stays.any(stay => extent(stay, at) == extent(swing, at))
+      }
+    }
+  }
+}
+
 fn do_meet(one: Ribbon, other: Ribbon) -> Bool {
   for at in one.first..=one.last() {
     if extent(one, at) == extent(other, at) { return true }

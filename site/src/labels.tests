@@ -59,6 +59,33 @@ test "every stay is named, on a level part of its own cable" (
   }
 }
 
+test "each turning point is tagged on its own band's sleeve, at the right end" (
+  sketches: List<Sketch>,
+  untangles: Bool,
+  chosen: u8?,
+) {
+  chart = charted(sketches, untangles, chosen, false)
+  var seen = List<(Text, Kind, Int)>()
+  for sleeve in chart.drawn.sleeves {
+    var left = chart.slots[sleeve.ribbon.first].flat_left
+    right = chart.slots[sleeve.ribbon.last()].flat_right
+    for tag in tags(sleeve, kinds_on(sleeve, chart.periods, chart.events), chart.slots) {
+      at = if tag.kind == :split { sleeve.ribbon.last() } else { sleeve.ribbon.first }
+      expect tag.y == sleeve.ribbon.bottoms[at - sleeve.ribbon.first]
+      expect (tag.x - if tag.kind == :split { right - tag.width } else { left }).abs() < 0.001
+      left += tag.width
+      expect left < right + 0.001
+      period = chart.periods[at]
+      seen.push(
+        (sleeve.band, tag.kind, if tag.kind == :split { period.last } else { period.first })
+      )
+    }
+  }
+
+  told = Set.of(chart.events.map(event => (event.band, event.kind, event.month)))
+  expect Set.of(seen) == told and seen.size == told.size
+}
+
 test "no name or tag covers another" (
   sketches: List<Sketch>,
   untangles: Bool,
