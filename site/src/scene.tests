@@ -27,3 +27,34 @@ test "renaming reaches every entry, and can join two spellings" {
   expect made.bands() == ["Gulls", "Terns", "Auks"]
   expect made.players() == ["Ann", "Bo"]
 }
+
+const spellings: List<Text> = ["Zoë Lee", "ZOË LEE", " zoë   lee", "Bo", "bo", "Cy"]
+
+data Wording { player: u8, band: u8, year: u8 }
+type Change = add(Wording) | correct(u8, Wording, Renaming) | remove(u8)
+
+fn Wording.stint(self) -> Stint {
+  (player, band) = (spellings[@player % 6], spellings[@band % 6])
+  stints.Typed { player, band, from: "{1980 + Int(@year % 3)}" }.to_stint()
+}
+
+test "however a scene is edited, a name has one spelling and an entry its own id" (
+  changes: List<Change>,
+) {
+  var made = Scene {}
+  for change in changes {
+    match change {
+      :add(wording) => _ = made.add(wording.stint())
+      :correct(i, wording, renaming) => if made.entries.get(i % 4) is some(former) {
+        made.correct(copy former, wording.stint(), renaming)
+      }
+      :remove(id) => made.remove(id % 8)
+    }
+
+    for names in [made.players(), made.bands()] {
+      expect Set.of(names.map(name => unicode.lower(name))).size == names.size
+    }
+
+    expect Set.of(made.entries.map(entry => entry.id)).size == made.entries.size
+  }
+}

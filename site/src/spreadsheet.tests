@@ -1,8 +1,14 @@
-import ./shorthand { stints_of }
+import ./shorthand { Sketch, sketched, stints_of }
 
 test "the example reads back from its own file" {
   expect example().entries.size == 40
   expect read("Port Merrow", write(example())) == example()
+}
+
+test "any mix of dates reads back from its file" (sketches: List<Sketch>, instrument: Instrument) {
+  var kept = Scene {}
+  for stint in sketched(sketches) { _ = kept.add(stints.Stint { ..stint, instrument }) }
+  expect read("", write(kept)) == kept
 }
 
 test "a name that a spreadsheet would meddle with reads back as it was" {
