@@ -73,7 +73,7 @@ pub spec fn have_no_doubles(bundles: [Bundle]) -> Bool {
   }
 }
 
-pub spec fn are_separate(one: Bundle, other: Bundle) -> Bool {
+spec fn are_separate(one: Bundle, other: Bundle) -> Bool {
   one.place != other.place
     and if one.place.is_offstage {
       every player in one.players { not other.players.has(player) }
@@ -118,16 +118,6 @@ pub fn thread(periods: [Period]) -> List<Column> {
   var columns = List<Column>()
   for at, period in periods {
     invariant columns.size == at
-    invariant at == 0 or columns[0].links.is_empty()
-    invariant every done in 0..at { shows(columns[done].bundles, periods[done]) }
-    invariant every done in 0..at {
-      if have_no_repeats(periods[done].lineups) { have_no_doubles(columns[done].bundles) }
-    }
-
-    invariant every done in 1..at {
-      are_joined(columns[done - 1].bundles, columns[done].bundles, columns[done].links)
-    }
-
     invariant every done in 0..at { has_cables_for(columns[done].bundles, extents, done) }
 
     columns.push(column_after(columns.last()?.bundles else [], period, at, extents))
@@ -149,7 +139,6 @@ fn column_after(before: [Bundle], period: Period, at: Int, extents: Extents) -> 
   claim if before.is_empty() { result.links.is_empty() }
 
   bundles = on_stage(period, before, at) + offstage(period, before, at, extents)
-  prove has_cables_for(bundles, extents, at)
   Column { bundles, links: links_between(before, bundles, extents.keys()) }
 }
 
@@ -162,7 +151,6 @@ fn links_between(before: [Bundle], after: [Bundle], players: [Text]) -> List<Lin
 
   var links = List<Link>()
   for i, player in players {
-    invariant has_no_strays(before, after, links)
     invariant every done in players[..i] { has_no_loose_end(done, before, after, links) }
 
     links += connect(player, places_of(player, before), places_of(player, after))

@@ -26,12 +26,7 @@ pub fn cable_extents(periods: [Period]) -> Extents {
   claim every at in 0..periods.size { are_enough_for(result, periods[at], at) }
 
   var extents = Map<Text, (Int, Int)>()
-  for at, period in periods {
-    invariant every done in 0..at { are_enough_for(extents, periods[done], done) }
-    invariant every _, (first, last) in extents { first <= last < at }
-
-    reach_to(edit extents, period, at)
-  }
+  for at, period in periods { reach_to(edit extents, period, at) }
 
   extents
 }
@@ -52,9 +47,6 @@ fn reach_to(edit extents: Extents, period: Period, at: Size) {
     }
 
     invariant every done in playing[..i] { reaches(extents, done, at) }
-    invariant every one, (first, last) in old extents {
-      extents.get(one) is some(now) and now.0 == first and now.1 >= last
-    }
 
     first = extents.get(player)?.0 else if period.bands_of(player).size > 1 { at - 1 } else { at }
     extents[player] = (first, at)

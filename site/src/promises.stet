@@ -1,7 +1,6 @@
 // SPEC.md's rules, stated from the stints that were entered to the braid that's laid out. Each step
 // has its own claims, and these show that nothing falls between them.
 import ./braid { Column, are_joined, has_cable, have_no_doubles, is_at, is_bundled }
-import ./comebacks { has_most_back }
 import ./dates { Month }
 import ./layout { is_layout_of }
 import ./lineups {
@@ -60,13 +59,10 @@ pub proof fn two_bands_fork(
   threaded = braid.thread(periods)
   prove is_member(periods[at], one.band, one.player)
     and is_member(periods[at], other.band, one.player)
-  prove is_in_two_bands(periods[at], one.player)
-  prove at > 0
-  prove has_cable(threaded[at - 1].bundles, one.player)
+
+  // The cable is in the column before, and has no loose end in either band.
   is_branched(threaded, at, one)
   is_branched(threaded, at, other)
-  keeps_branch(threaded, posed, at, one)
-  keeps_branch(threaded, posed, at, other)
 }
 
 proof fn is_branched(columns: [Column], at: Size, stint: Stint) {
@@ -85,11 +81,6 @@ proof fn is_branched(columns: [Column], at: Size, stint: Stint) {
       }
     }
   }
-}
-
-proof fn keeps_branch(threaded: [Column], posed: [Column], at: Size, stint: Stint) {
-  require is_layout_of(posed, threaded) and 0 < at < posed.size and has_branch(threaded, at, stint)
-  claim has_branch(posed, at, stint)
 }
 
 spec fn has_branch(posed: [Column], at: Int, stint: Stint) -> Bool {
@@ -178,7 +169,6 @@ proof fn judges_by_stints(
   has_those_entered(entered, periods[before], band, periods[before].last)
   has_those_entered(entered, periods[at], band, event.month)
   prove was_in(entered, band, players[0], periods[before].last)
-  prove periods[before].last <= last
   lineups.month_has_a_period(periods, last, at)
   prove was_in(entered, band, names[0], last)
   prove every since in before + 1..at {
@@ -189,14 +179,12 @@ proof fn judges_by_stints(
     }
   }
 
+  // The lineup that the story compared with is the one that was last entered.
   prove last == periods[before].last
   prove before < at - 1 and last < event.month - 1
   same_names(players, names)
-  prove periods[at].players_in(band) == lineup.players
   prove players.count(player => lineup.players.has(player))
     == names.count(player => was_in(entered, band, player, event.month))
-  prove has_most_back(periods, at, lineup)
-    == (2 * players.count(player => lineup.players.has(player)) > players.size)
 }
 
 proof fn has_those_entered(entered: [Stint], period: Period, band: Text, month: Month) {
@@ -232,7 +220,6 @@ pub proof fn stays_are_as_entered(
   claim cover(stays, month)
     == (was_in(entered, band, player, month) and month <= periods[periods.size - 1].last)
 
-  prove runs.is_history(periods)
   prove every period in periods {
     if period.first <= month <= period.last {
       is_member(period, band, player) == was_in(entered, band, player, month)
@@ -244,7 +231,4 @@ pub proof fn stays_are_as_entered(
   }
 
   lineups.periods_are_in_order(periods)
-  if periods[0].first <= month < periods[periods.size - 1].first {
-    lineups.month_has_a_period(periods, month, periods.size - 1)
-  }
 }

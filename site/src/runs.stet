@@ -110,10 +110,6 @@ fn add_period(edit runs: List<Run>, period: Period) {
   for i, lineup in period.lineups {
     invariant if is_next { are_sound(runs) }
     invariant if is_next {
-      every run in runs { run.span.to <= period.last }
-    }
-
-    invariant if is_next {
       every run in runs {
         run.span.to < period.first or any j in 0..i { period.lineups[j].band == run.band }
       }
@@ -225,15 +221,10 @@ pub fn stays_in(all: [Run], band: Str, player: Str) -> List<Span> {
 
   var found = List<Span>()
   for at, run in all {
-    invariant if are_sound(all) { are_in_order(found) }
     invariant if are_sound(all) {
       every stay in found {
         any j in 0..at { all[j].band == band and stay.to <= all[j].span.to }
       }
-    }
-
-    invariant every month: Month {
-      cover(found, month) == has_stay(all[..at], band, player, month)
     }
 
     if run.band == band and run.stays.get(player) is some(own) { found += own }

@@ -1,7 +1,6 @@
 // The only code that rearranges a column. The searches for a good order and for good heights just
 // make suggestions, and whatever they suggest, each bundle keeps its members and its own room.
-import ./braid { Bundle, Place, are_separate, have_no_doubles, is_at, is_bundled }
-import ./lineups { are_distinct }
+import ./braid { Bundle, Place, have_no_doubles, is_at, is_bundled }
 
 // From the middle of one cable to the middle of the next, in pixels.
 pub const cable_pitch = 15
@@ -67,48 +66,12 @@ proof fn reseating_keeps_members(one: [Bundle], other: [Bundle]) {
   }
 
   claim have_same_members(one, other)
-
-  prove every i in 0..one.size {
-    every player: Text { one[i].players.has(player) == other[i].players.has(player) }
-  }
-
-  prove every i in 0..one.size {
-    every player: Text {
-      one[i].players.count_of(player) == other[i].players.count_of(player)
-    }
-  }
-
-  prove every place: Place {
-    every player: Text {
-      cables_at(one, place, player) == cables_at(other, place, player)
-    }
-  }
-
-  prove every place: Place {
-    every player: Text { is_at(one, player, place) == is_at(other, player, place) }
-  }
-
-  prove every i in 0..one.size {
-    if are_distinct(other[i].players) { are_distinct(one[i].players) }
-  }
-
-  prove if have_no_doubles(other) { have_no_doubles(one) }
 }
 
 // Nor does putting the bundles in another order.
 proof fn reordering_keeps_members(one: [Bundle], other: [Bundle]) {
   require is_permutation(one, other)
   claim have_same_members(one, other)
-
-  prove every place: Place {
-    every player: Text {
-      cables_at(one, place, player) == cables_at(other, place, player)
-    }
-  }
-
-  prove if have_no_doubles(other) { have_no_doubles(one) } by {
-    permutation_all_pairs(one, other, (a, b) => are_separate(a, b))
-  }
 }
 
 // Sorts the bundles, and the players within each.

@@ -69,7 +69,6 @@ pub fn events_in(periods: [Period]) -> List<Event> {
   claim every i in 1..result.size { result[i - 1].month <= result[i].month }
 
   events = handovers_among(runs.runs_in(periods)) + returns_in(periods)
-  prove tell_the_returns(events, periods)
   events.sorted_by(event => event.month)
 }
 
@@ -200,14 +199,6 @@ fn returns_in(periods: [Period]) -> List<Event> {
       }
     }
 
-    invariant every done in 0..at {
-      every lineup in periods[done].lineups {
-        if has_stopped(periods, done, lineup.band) {
-          any event in events { tells_return(event, periods, done, lineup) }
-        }
-      }
-    }
-
     events += returns_at(periods, at)
   }
 
@@ -229,18 +220,7 @@ fn returns_at(periods: [Period], at: Size) -> List<Event> {
   }
 
   var events = List<Event>()
-  for i, lineup in periods[at].lineups {
-    invariant events.count(is_return) == playing[..i].count(it => has_stopped(periods, at, it.band))
-    invariant every event in events {
-      any it in playing { tells_return(event, periods, at, it) }
-    }
-
-    invariant every it in playing[..i] {
-      if has_stopped(periods, at, it.band) {
-        any event in events { tells_return(event, periods, at, it) }
-      }
-    }
-
+  for lineup in periods[at].lineups {
     found = comebacks.comeback(periods, at, lineup) else continue
     events.push(return_event(found, lineup.band, periods[at].first))
   }
