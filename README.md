@@ -27,15 +27,20 @@ It opens on a made-up town. Press **Chart your own** to start yours.
 
 | Rule | Proved | Only tested |
 |-|-|-|
-| A bundle contains exactly the members entered for that date. | Each month's lineups have everyone who was entered for it, once, and nobody else. No month is skipped (lineups.stet). The bundles have just those members (braid.stet). | Reading typed dates and names, and turning bundles into shapes. |
-| Someone in two bands visibly forks. | They're in both bundles. Given a player's places in two neighboring columns, each is linked to one in the other column (braid.stet). | Finding those places, and drawing the links as one joined cable. |
-| Untangling never changes membership. | Whatever order the search suggests, untangling and straightening keep each band's members and every link, and no bundle's cables run among another's within a column (layout.stet, stacking.stet). | That untangling adds no crossings, and that a chosen career comes out straight. |
-| A return is a reunion only when more than half of the last lineup comes back. | A lineup is a return just when its band has played before and had stopped. It's a reunion just when it has more than half of that band's latest lineup (comebacks.stet). | That every lineup is asked about, and that the answer reaches the story and the right tag. |
-| A founder's move is judged only by the stay that they left and the stay that they began. | Given their stays in the old band and the one that they began, it's a move just when the rule below says so. Adding a stay in the old band from the founding on never changes the answer (moves.stet). | Finding the founders and their stays, that it's their first stay in the new band, and whether the old band stopped. |
-| Every stay is named on the chart. | Each strand of cable in a band is given at least one label (labels.stet). | That the label has the player's name, first name or initials, that it fits on the cable, and that no name or tag covers another. |
+| A bundle contains exactly the members entered for that date. | From the stints to the laid-out braid: in each month, a band's bundle has everyone who was entered for it, once, and nobody else. No month is skipped (lineups.stet, braid.stet, promises.stet). | Reading typed dates and names, and turning bundles into shapes. |
+| Someone in two bands visibly forks. | From the stints to the laid-out braid: they have a link from their own cable into each band's bundle. A cable never starts as two, skips no column between its ends, and has no loose end where it goes on. No link leads to another player's place (braid.stet, promises.stet). | Which place a branch comes from when there's a choice, that a cable stops when its career does, and drawing the links as one joined cable. |
+| Untangling never changes membership. | Whatever order the search suggests, untangling and straightening lose, add and double no bundle and no cable, in a band or between bands. They keep every link, and no bundle's cables run among another's within a column (layout.stet, stacking.stet). | That untangling adds no crossings, and that a chosen career comes out straight. |
+| A return is a reunion only when more than half of the last lineup comes back. | The story tells every return once, in its month, and calls nothing else a reunion or a revival. It's a reunion just when more than half of those last entered in the band are entered again (comebacks.stet, story.stet, promises.stet). A sleeve's tags are just the kinds of its band's events in its months (labels.stet). | The story's sentences, that a sleeve spans the right months, and where its tags lie. |
+| A founder's move is judged only by the stay that they left and the stay that they began. | A player's stays in a band are unbroken, in order, and just the months that were entered, up to the chart's end (runs.stet, promises.stet). A founder has moved just when the rule below says so of those stays, and whoever has moved was in the new band's first month and really left the old one. Adding a stay in the old band from the founding on never changes which stay they left (moves.stet, story.stet). | Putting those moves together as splits, mergers and breakaways. |
+| Every stay is named on the chart. | Each strand of cable in a band has at least one label, which is its own player's name, first name or initials. It isn't empty unless the name is empty or begins with a space, and reading a typed stint gives no such name (labels.stet, words.stet, stints.stet). | That the scene keeps names as they were read, that every stay has its strand, that the longest form that fits is chosen, that it fits on the cable, and that no name or tag covers another. |
 
-Splits, mergers and breakaways are only tested, against a slow model. The stages, time together,
-saving and files are only tested too, as is the wiring between the proved parts.
+The proofs are about calls that return, so they don't rule out a panic, and they stop at the plain
+functions. That the page passes each one the last one's answer, and shows what comes back, is only
+tested. So are the stages, time together, spellings, saving and files. That no stint ends before it
+begins is checked whenever one is made or read.
+
+The whole story is also compared with a slow model, and the stages, time together and shapes with
+the stints themselves. Those tests draw scenes that mix bare years, single months and open ends.
 Page tests read the bundles back from where the SVG's shapes lie. A name's width is estimated from
 its letters, so in an unusually wide typeface it could run a little past its cable.
 
@@ -44,6 +49,8 @@ its letters, so in an unusually wide typeface it could run a little past its cab
 - **A bare year is the whole year.** Someone who leaves one band in `1984` and joins another in
   `1984` is in both for that year, until you give the months. Years run from 1800 to 2099.
 - **A stint with no end** runs to this month, or to the scene's latest date if that's later.
+  So if the old band is entered until the end of this year, a move from it to a band with no end
+  isn't told until the new stay has outlasted that.
 - **A return** is the same band name after at least one silent month. Its first month's lineup is
   compared with the last month's before the gap, so those who rejoin later don't count, and a band
   that had dwindled to one person "reunites" with that one. Any other return is a **revival**.
@@ -70,7 +77,8 @@ glide.
 ## The code
 
 site/src has the rules, as plain functions: `stints` → `lineups` → `braid` → `layout` → `drawing`,
-with `story`, `bill` and `career` branching off the lineups. site/src/ui has the state and the views.
+with `story`, `bill` and `career` branching off the lineups. `promises` has no code, and joins
+their claims from end to end. site/src/ui has the state and the views.
 
 It uses Stet's look, data_table, zoomable, undo, uploads, icons, dialog, toasts, menus, tooltips,
 shortcuts and combobox. It leaves out panes, because the chart takes whatever height the stages

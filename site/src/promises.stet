@@ -1,11 +1,10 @@
-// SPEC.md's rules, stated from the stints that were entered to the braid that's laid out. Each step
-// has its own claims, and these show that nothing falls between them.
+// The page's rules, stated from the stints that were entered to the laid-out braid and the story.
+// Each step has its own claims, and these show that nothing falls between them.
 import ./braid { Column, are_joined, has_cable, have_no_doubles, is_at, is_bundled }
 import ./dates { Month }
 import ./layout { is_layout_of }
 import ./lineups {
-  Lineup, Period, are_distinct, are_faithful, are_unbroken, is_entered_for, is_in_two_bands,
-  is_member,
+  Lineup, Period, are_distinct, are_faithful, are_unbroken, is_entered_for, is_member,
 }
 import ./runs { are_in_order, cover }
 import ./stints { Stint }
