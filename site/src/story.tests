@@ -98,11 +98,12 @@ test "a band that stopped and came back can't merge with itself" {
     == ["1984 Revival: Gulls returned in name, with 0 of the last 1."]
 }
 
-test "a stay with no end outlasts the old one only once that month has passed" {
-  entered = stints_of("Gulls: A B, 1995, 2000; Auks: A, 2000,; Terns: B, Jun 2000,")
-  kinds = ["Dec 2000", "Jan 2001"].map(today => {
-    events_in(lineups.history(entered, month(today))).map(event => event.kind)
-  })
+test "a stay with no end outlasts one that ends, even if that's still to come" {
+  unrelated = each("", "Skuas: X, 2005, 2006")
+  expect told("Gulls: A B, 1995, 2000; Auks: A, 2000,; Terns: B, Jun 2000,; {unrelated}")
+    == ["2000 Split: Gulls split into Auks (A) and Terns (B)."]
+}
 
-  expect kinds == [[], [:split]]
+test "someone who's still playing in both bands hasn't moved" {
+  expect told("Gulls: A B, 1995,; Auks: A, 2000,; Terns: B, Jun 2000,") == []
 }

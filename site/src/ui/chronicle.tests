@@ -40,3 +40,10 @@ test "a breakaway keeps its line and its tag when one of those who left goes bac
     == ["1984 Breakaway Ann and Bo broke away from Gulls to form Terns."]
   expect tab.texts(css(".band-name, .tag")).join(" ").ends_with("Terns Breakaway")
 }
+
+test "a split into bands that are still playing is told and tagged, and adds no year" {
+  tab = open_scene("Gulls: Ann Bo, 2088, 2090; Auks: Ann, 2090,; Terns: Bo, 2090,")
+  expect tab.texts(css("#story li")) == ["2090 Split Gulls split into Auks (Ann) and Terns (Bo)."]
+  expect tab.texts(css(".tag")) == ["Split"]
+  expect tab.texts(css(".tick")) == ["2088", "2089", "2090"]
+}
