@@ -46,6 +46,15 @@ test "what's entered for later years changes nothing that was told before" (seed
   expect settled(rough + as_remembered(more, seed), january) == settled(rough, january)
 }
 
+test "a scene that's still going on follows the rules, whatever strangers do later" (seed: u32) {
+  exact = restless_scene(seed, month("1980"))
+  for year in 1981..=1984 {
+    (entered, now) = (as_known_in(year, as_remembered(exact, seed)), month("{year}"))
+    expect told(entered, now) == modeled(with_ends(entered))
+    expect told(entered + [stint("Zed", "Rooks", month("1990"), 6)], now) == told(entered, now)
+  }
+}
+
 // A turning point rests on whether stays and bands went on past the twelve months after it.
 fn settled(entered: [Stint], later: Month) -> List<Turn> {
   told(entered, month("2000")).filter(it => it.month < later - 14)
@@ -98,6 +107,12 @@ fn as_remembered(exact: [Stint], seed: Int) -> List<Stint> {
   entered
 }
 
+// The same scene as its keeper would have it in that year, with no end for those who play on.
+fn as_known_in(year: Int, entered: [Stint]) -> List<Stint> {
+  begun = entered.filter(it => it.from.year <= year)
+  begun.map(it => if it.to is some(to) and to.year > year { Stint { ..it, to: none } } else { it })
+}
+
 fn stint(player: Str, band: Str, from: Month, months: Int) -> Stint {
   Stint { player, band, instrument: :guitar, from: exactly(from), to: exactly(from + months - 1) }
 }
@@ -118,14 +133,9 @@ fn in_order(turns: [Turn]) -> List<Turn> {
   turns.sorted_by(it => (it.month, Int(it.kind), it.band, it.names))
 }
 
-// A stint with no end runs to this month, or to the scene's latest date if that's later.
+// A stint with no end goes on for years after any that has one.
 fn with_ends(entered: [Stint]) -> List<Stint> {
-  var latest = today
-  for it in entered {
-    latest = max(latest, it.to?.last_month() else it.from.first_month())
-  }
-
-  entered.map(it => Stint { ..it, to: it.to else exactly(latest) })
+  entered.map(it => Stint { ..it, to: it.to else exactly(month("Dec 1995")) })
 }
 
 fn modeled(entered: [Stint]) -> List<Turn> {
