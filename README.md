@@ -31,7 +31,7 @@ It opens on a made-up town. Press **Chart your own** to start yours.
 | Someone in two bands visibly forks. | From the stints to the laid-out braid: they have a link from their own cable into each band's bundle. A cable never starts as two, skips no column between its ends, and has no loose end where it goes on. No link leads to another player's place (braid.stet, promises.stet). | Which place a branch comes from when there's a choice, that a cable stops when its career does, and drawing the links as one joined cable. |
 | Untangling never changes membership. | Whatever order the search suggests, untangling and straightening lose, add and double no bundle and no cable, in a band or between bands. They keep every link, and no bundle's cables run among another's within a column (layout.stet, stacking.stet). | That untangling adds no crossings, and that a chosen career comes out straight. |
 | A return is a reunion only when more than half of the last lineup comes back. | The story tells every return once, in its month, and calls nothing else a reunion or a revival. It's a reunion just when more than half of those last entered in the band are entered again (comebacks.stet, story.stet, promises.stet). A sleeve's tags are just the kinds of its band's events in its months (labels.stet). | The story's sentences, that a sleeve spans the right months, and where its tags lie. |
-| A founder's move is judged only by the stay that they left and the stay that they began. | A player's stays in a band are unbroken, in order, and just the months that were entered, up to the chart's end (runs.stet, promises.stet). A founder has moved just when the rule below says so of those stays, and whoever has moved was in the new band's first month and really left the old one. Adding a stay in the old band from the founding on never changes which stay they left (moves.stet, story.stet). | Putting those moves together as splits, mergers and breakaways. |
+| A founder's move is judged only by the stay that they left and the stay that they began. | A player's stays in a band are unbroken, in order, and just the months that were entered, and one with no end runs past every one that has an end (runs.stet, promises.stet). A founder has moved just when the rule below says so of those stays, and whoever has moved was in the new band's first month and really left the old one. Adding a stay in the old band from the founding on never changes which stay they left (moves.stet, story.stet). | Putting those moves together as splits, mergers and breakaways. |
 | Every stay is named on the chart. | Each strand of cable in a band has at least one label, which is its own player's name, first name or initials. It isn't empty unless the name is empty or begins with a space, and reading a typed stint gives no such name (labels.stet, words.stet, stints.stet). | That the scene keeps names as they were read, that every stay has its strand, that the longest form that fits is chosen, that it fits on the cable, and that no name or tag covers another. |
 
 The proofs are about calls that return, so they don't rule out a panic, and they stop at the plain
@@ -48,9 +48,8 @@ its letters, so in an unusually wide typeface it could run a little past its cab
 
 - **A bare year is the whole year.** Someone who leaves one band in `1984` and joins another in
   `1984` is in both for that year, until you give the months. Years run from 1800 to 2099.
-- **A stint with no end** runs to this month, or to the scene's latest date if that's later.
-  So if the old band is entered until the end of this year, a move from it to a band with no end
-  isn't told until the new stay has outlasted that.
+- **A stint with no end** is drawn to this month, or to the scene's latest date if that's later.
+  In the story it outlasts every stint that has an end, so the story doesn't depend on today's date.
 - **A return** is the same band name after at least one silent month. Its first month's lineup is
   compared with the last month's before the gap, so those who rejoin later don't count, and a band
   that had dwindled to one person "reunites" with that one. Any other return is a **revival**.

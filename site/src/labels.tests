@@ -30,7 +30,7 @@ fn charted(sketches: [Sketch], untangles: Bool, chosen: u8?, is_wide: Bool) -> C
   })
 
   periods = lineups.history(entered, today)
-  events = story.events_in(periods)
+  events = story.events_in(entered)
   var columns = layout.arrange(braid.thread(periods), untangles)
   if chosen is some(i) {
     columns = layout.straighten(columns, players[i % 7][0], untangles)

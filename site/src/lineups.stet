@@ -193,6 +193,15 @@ pub fn history(entered: [Stint], today: Month) -> List<Period> {
   periods_between(entered, first - 1, last)
 }
 
+// A month after every date that was entered, from which on nobody joins or leaves any band.
+pub fn after_all_dates(entered: [Stint]) -> Month {
+  claim every stint in entered {
+    every month: Month { month < result or is_entered_for(stint, month) == (stint.to is none) }
+  }
+
+  (entered.map(stint => stint.to?.last_month() else stint.from.first_month()).max() else 0) + 1
+}
+
 // The players in a band during this period, or none if it wasn't playing.
 pub fn Period.players_in(self, band: Str) -> List<Text>? {
   claim (result is none) == (every lineup in @lineups { lineup.band != band })

@@ -121,13 +121,13 @@ spec fn is_last_lineup(
 // who were last entered in the band are entered in it again.
 pub proof fn reunions_are_earned(
   entered: [Stint],
-  today: Month,
   periods: [Period],
   event: Event,
   names: [Text],
   last: Month,
 ) {
-  require periods == lineups.history(entered, today) and story.events_in(periods).has(event)
+  require periods == lineups.history(entered, lineups.after_all_dates(entered))
+  require story.events_in(entered).has(event)
   require event.kind is :reunion | :revival
   require is_last_lineup(entered, event.band, names, last, event.month)
   claim is_earned(entered, event, names, last)
@@ -203,7 +203,7 @@ proof fn same_names(one: [Text], other: [Text]) {
 }
 
 // A player's stays in a band are in order, each as long as it can be, and have just the months that
-// were entered, up to the end of the chart.
+// were entered, up to the end of the history.
 pub proof fn stays_are_as_entered(
   entered: [Stint],
   today: Month,
@@ -230,4 +230,22 @@ pub proof fn stays_are_as_entered(
   }
 
   lineups.periods_are_in_order(periods)
+}
+
+// In the history that the story is told from, a stay with no end reaches a month that no stay with
+// an end does. So it's never mistaken for one that stopped.
+pub proof fn open_stays_outlast_the_rest(
+  entered: [Stint],
+  end: Month,
+  periods: [Period],
+  band: Text,
+  player: Text,
+) {
+  require end == lineups.after_all_dates(entered)
+  require periods == lineups.history(entered, end) and periods.size > 0
+  claim cover(runs.stays_in(runs.runs_in(periods), band, player), end) == any stint in entered {
+    stint.band == band and stint.player == player and stint.to is none
+  }
+
+  stays_are_as_entered(entered, end, periods, band, player, end)
 }

@@ -4,6 +4,7 @@ import ./dates { Month }
 import ./lineups { Lineup, Period }
 import ./moves
 import ./runs { Run, are_sound, has_run, has_stay, is_staying }
+import ./stints { Stint }
 import ./words { listed }
 
 pub table Kind | label: Str {
@@ -64,7 +65,16 @@ spec fn returns_before(periods: [Period], end: Int) -> Int {
     + periods[end - 1].lineups.count(lineup => has_stopped(periods, end - 1, lineup.band))
 }
 
-pub fn events_in(periods: [Period]) -> List<Event> {
+// The story looks past the last date, and not just to today, so that a stay with no end outlasts
+// every stay that has one.
+pub fn events_in(entered: [Stint]) -> List<Event> {
+  claim tell_the_returns(result, lineups.history(entered, lineups.after_all_dates(entered)))
+  claim every i in 1..result.size { result[i - 1].month <= result[i].month }
+
+  events_during(lineups.history(entered, lineups.after_all_dates(entered)))
+}
+
+fn events_during(periods: [Period]) -> List<Event> {
   claim tell_the_returns(result, periods)
   claim every i in 1..result.size { result[i - 1].month <= result[i].month }
 

@@ -1,7 +1,7 @@
-import ./shorthand { month, stints_of }
+import ./shorthand { stints_of }
 
 fn told(lore: Str) -> List<Text> {
-  events_in(lineups.history(stints_of(lore), month("2000"))).map(event => {
+  events_in(stints_of(lore)).map(event => {
     "{dates.year_of(event.month)} {event.kind.label}: {event.text}"
   })
 }

@@ -1,7 +1,6 @@
 // Compares the story with README.md's rules, worked out slowly from the stints, a month at a time.
 import random
 import ./dates { Month }
-import ./lineups
 import ./shorthand { exactly, month, roughly, today }
 import ./stints { Stint }
 import ./story { Kind }
@@ -18,7 +17,7 @@ data Party { from: Text, to: Text, stop: Month, stayed_to_end: Bool, players: Li
 test "every turning point follows the rules" (seed: u32) {
   exact = restless_scene(seed, month("1980"))
   for entered in [exact, as_remembered(exact, seed)] {
-    expect told(entered, today) == modeled(with_ends(entered))
+    expect told(entered) == modeled(with_ends(entered))
   }
 }
 
@@ -27,7 +26,7 @@ test "each kind of turning point comes up in roughly dated scenes" {
   var seen = Set<Kind>()
   for seed in 0..200 {
     entered = as_remembered(restless_scene(seed, month("1980")), seed)
-    turns = told(entered, today)
+    turns = told(entered)
     expect turns == modeled(with_ends(entered))
     for turn in turns { seen.add(turn.kind) }
   }
@@ -49,15 +48,15 @@ test "what's entered for later years changes nothing that was told before" (seed
 test "a scene that's still going on follows the rules, whatever strangers do later" (seed: u32) {
   exact = restless_scene(seed, month("1980"))
   for year in 1981..=1984 {
-    (entered, now) = (as_known_in(year, as_remembered(exact, seed)), month("{year}"))
-    expect told(entered, now) == modeled(with_ends(entered))
-    expect told(entered + [stint("Zed", "Rooks", month("1990"), 6)], now) == told(entered, now)
+    entered = as_known_in(year, as_remembered(exact, seed))
+    expect told(entered) == modeled(with_ends(entered))
+    expect told(entered + [stint("Zed", "Rooks", month("1990"), 6)]) == told(entered)
   }
 }
 
 // A turning point rests on whether stays and bands went on past the twelve months after it.
 fn settled(entered: [Stint], later: Month) -> List<Turn> {
-  told(entered, month("2000")).filter(it => it.month < later - 14)
+  told(entered).filter(it => it.month < later - 14)
 }
 
 // A few people keep leaving and rejoining a few bands, often together, while Ed keeps some of those
@@ -117,8 +116,8 @@ fn stint(player: Str, band: Str, from: Month, months: Int) -> Stint {
   Stint { player, band, instrument: :guitar, from: exactly(from), to: exactly(from + months - 1) }
 }
 
-fn told(entered: [Stint], now: Month) -> List<Turn> {
-  turns = story.events_in(lineups.history(entered, now)).map(event => {
+fn told(entered: [Stint]) -> List<Turn> {
+  turns = story.events_in(entered).map(event => {
     names = (bands + players).flat_map(name => {
       List.filled(event.text.split_text(name).list().size - 1, name)
     })

@@ -22,7 +22,7 @@ pub live players = @kept.players()
 pub live roster = alphabetical(@players)
 pub live bands = @kept.bands()
 pub live periods = lineups.history(@stints, @today)
-pub live events = story.events_in(@periods)
+pub live events = story.events_in(@stints)
 
 pub live is_unreadable = @store.is_unreadable
 pub live can_undo = @history.can_undo()
