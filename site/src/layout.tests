@@ -64,3 +64,14 @@ fn is_unbroken_at(level: Int, player: Str, career: [Column]) -> Bool {
 
   true
 }
+
+test "a career is straight though a band that it left goes on with fewer" {
+  others = each("Bo Cy", "Bo Cy Di Ed Flo Gus")
+  entered = stints_of(
+    "Auks: Zoe, 1980, 1980; Gulls: Bo, Jul 1981, 1984; Gulls: {others} Zoe, 1984, 1984;"
+      + "Auks: Cy, 1985, 1985; Gulls: Hal, Jan 1985, Jan 1985"
+  )
+
+  columns = straighten(arrange(threaded(entered), true), "Zoe", true)
+  expect Set.of(columns.flat_map(column => heights_of("Zoe", column))).size == 1
+}
