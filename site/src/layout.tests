@@ -24,6 +24,15 @@ test "the suggested heights never need correcting" (sketches: List<Sketch>) {
   expect tops == heights.suggest(in_order(columns, Spine {}, ranks), Spine {}, ranks)
 }
 
+test "nor do they for a straight career" (sketches: List<Sketch>, chosen: u8) {
+  columns = arrange(threaded(sketched(sketches)), untangles: false)
+  straight = Spine.through(columns, "P{chosen % 7}")
+  ranks = parts.ranks_of(parts.present_order(columns, straight))
+  posed = straighten(columns, straight.player, untangles: false)
+  expect posed.map(column => column.bundles.map(bundle => bundle.top))
+    == heights.suggest(in_order(columns, straight, ranks), straight, ranks)
+}
+
 // The crossings before and after untangling.
 fn crossings(entered: [Stint]) -> List<Int> {
   [false, true].map(untangles => tangles.crossings(arrange(threaded(entered), untangles)))

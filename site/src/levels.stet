@@ -6,10 +6,20 @@ pub data Distance { from: Int, to: Int, pixels: Int }
 
 const relaxing_rounds = 30
 
+// Every gap is kept, and the ceiling isn't above the top of the chart.
+spec fn have_room(levels: [Int], count: Int, gaps: [Distance]) -> Bool {
+  levels.size == count
+    and (count == 0 or levels[0] >= 0)
+    and every gap in gaps {
+      0 <= gap.from < gap.to < count and levels[gap.to] - levels[gap.from] >= gap.pixels
+    }
+}
+
 // Each of the `gaps` is kept to at least its size, under the highest floor that allows that. What
 // slack is left goes to bringing each of the `springs` close to its own.
 pub fn settle(count: Size, gaps: [Distance], springs: [Distance]) -> List<Int> {
   require every gap in gaps { 0 <= gap.from < gap.to < count }
+  claim have_room(result, count, gaps)
 
   var levels = centered(count, gaps)
   (gaps_at, springs_at) = (by_end(count, gaps), by_end(count, springs))
