@@ -8,11 +8,9 @@ const relaxing_rounds = 30
 
 // Every gap is kept, and the ceiling isn't above the top of the chart.
 spec fn have_room(levels: [Int], count: Int, gaps: [Distance]) -> Bool {
-  levels.size == count
-    and (count == 0 or levels[0] >= 0)
-    and every gap in gaps {
-      0 <= gap.from < gap.to < count and levels[gap.to] - levels[gap.from] >= gap.pixels
-    }
+  levels.size == count and (count == 0 or levels[0] >= 0) and every gap in gaps {
+    0 <= gap.from < gap.to < count and levels[gap.to] - levels[gap.from] >= gap.pixels
+  }
 }
 
 // Each of the `gaps` is kept to at least its size, under the highest floor that allows that. What
@@ -24,10 +22,22 @@ pub fn settle(count: Size, gaps: [Distance], springs: [Distance]) -> List<Int> {
   var levels = centered(count, gaps)
   (gaps_at, springs_at) = (by_end(count, gaps), by_end(count, springs))
   for _ in 0..relaxing_rounds {
+    invariant have_room(levels, count, gaps)
+
     for item in 1..count - 1 {
+      invariant have_room(levels, count, gaps)
+
       if springs_at[item].is_empty() { continue }
       var level = springs_at[item].sum(it => it.exact_level(item, levels)) / springs_at[item].size
-      for gap in gaps_at[item] {
+      for i, gap in gaps_at[item] {
+        invariant every done in gaps_at[item][..i] {
+          if done.to == item {
+            level - levels[done.from] >= done.pixels
+          } else {
+            levels[done.to] - level >= done.pixels
+          }
+        }
+
         limit = gap.exact_level(item, levels)
         level = if gap.to == item { max(level, limit) } else { min(level, limit) }
       }
@@ -41,14 +51,23 @@ pub fn settle(count: Size, gaps: [Distance], springs: [Distance]) -> List<Int> {
 
 // Puts each item halfway between the highest and the lowest that it could be.
 fn centered(count: Size, gaps: [Distance]) -> List<Int> {
+  proved require every gap in gaps { 0 <= gap.from < gap.to < count }
+  claim have_room(result, count, gaps)
+
   downward = gaps.sorted_by(gap => gap.to)
   var highest = List.filled(count, 0)
-  for gap in downward {
+  for i, gap in downward {
+    invariant have_room(highest, count, downward[..i]) and every level in highest { level >= 0 }
+
     highest[gap.to] = max(highest[gap.to], highest[gap.from] + gap.pixels)
   }
 
-  var lowest = List.filled(count, highest[count - 1])
-  for gap in reverse downward {
+  // A track can be lower than the floor, if all of its bundles are above it.
+  var lowest = highest.map(level => max(level, highest[count - 1]))
+  for i, gap in reverse downward {
+    invariant have_room(lowest, count, downward[i..])
+    invariant every item in 0..count { lowest[item] >= highest[item] }
+
     lowest[gap.from] = min(lowest[gap.from], lowest[gap.to] - gap.pixels)
   }
 
@@ -61,6 +80,12 @@ fn Distance.exact_level(self, end: Int, levels: [Int]) -> Int {
 }
 
 fn by_end(count: Size, distances: [Distance]) -> List<List<Distance>> {
+  claim result.size == count and every item in 0..count {
+    every it: Distance {
+      result[item].has(it) == (distances.has(it) and (it.from == item or it.to == item))
+    }
+  }
+
   var found = List.filled(count, List<Distance>())
   for distance in distances {
     found[distance.from].push(distance)

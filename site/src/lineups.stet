@@ -196,7 +196,9 @@ pub fn history(entered: [Stint], today: Month) -> List<Period> {
 // A month after every date that was entered, from which on nobody joins or leaves any band.
 pub fn after_all_dates(entered: [Stint]) -> Month {
   claim every stint in entered {
-    every month: Month { month < result or is_entered_for(stint, month) == (stint.to is none) }
+    every month: Month {
+      month < result or is_entered_for(stint, month) == (stint.to is none)
+    }
   }
 
   (entered.map(stint => stint.to?.last_month() else stint.from.first_month()).max() else 0) + 1
