@@ -58,3 +58,11 @@ test "however a scene is edited, a name has one spelling and an entry its own id
     expect Set.of(made.entries.map(entry => entry.id)).size == made.entries.size
   }
 }
+
+test "a name that was pasted with odd spaces or unseen marks is the same name" {
+  pasted =
+    each("Ann\u{a0}Lee", "Ann\u{2009} Lee", "\u{200e}Ann Lee", "Ann Lee\u{200b}", "An\u{ad}n Lee")
+  var made = scene_of("Gulls: Ann_Lee, 1980, 1981")
+  _ = made.add(stints.Typed { player: pasted, band: "Gulls", from: "1990" }.to_stint())
+  expect made.players() == ["Ann Lee"]
+}

@@ -33,3 +33,8 @@ test "a file with a mistake is refused, and says where it is" {
     each("", "Name,Group\nAnn,Gulls", "Player,Band,From,To\n\"Ann"),
   ) fails Unreadable { .. }
 }
+
+test "no-break spaces from a web page are read as spaces" {
+  file = "Player,Band,Instrument,From,To\nAnn Lee,The Gulls,Bass ,Jun 1984,\n"
+  expect read("", file.replace(" ", "\u{a0}").replace("To", "To\u{a0}")) == read("", file)
+}

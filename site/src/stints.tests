@@ -17,3 +17,8 @@ test "a stint covers both of its ends and nothing beyond them" {
   expect months.map(it => closed.covers(it)) == [false, false, true, true, false]
   expect months.map(it => open.covers(it)) == [false, true, true, true, true]
 }
+
+test "a name that can't be seen is no name" {
+  expect Typed { ..good, player: "\u{200b}" }.to_stint() fails Mistake.no_player
+  expect Typed { ..good, band: "\u{200e} \u{2060}" }.to_stint() fails Mistake.no_band
+}
