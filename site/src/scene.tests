@@ -1,4 +1,5 @@
 import ./shorthand { scene_of, stints_of }
+import ./words
 
 test "a name in other capitals is the same name, and a stint isn't entered twice" {
   made = scene_of("Gulls: Zoë, 1980, 1981; GULLS: ZOË, 1980, 1981; gulls: zoë Bo, 1983, 1984")
@@ -65,4 +66,25 @@ test "a name that was pasted with odd spaces or unseen marks is the same name" {
   var made = scene_of("Gulls: Ann_Lee, 1980, 1981")
   _ = made.add(stints.Typed { player: pasted, band: "Gulls", from: "1990" }.to_stint())
   expect made.players() == ["Ann Lee"]
+}
+
+test "nothing that can't be seen makes a new player or band, or hides their initials" {
+  for code in 0..0xe1000 {
+    mark = Char.of(code) else continue
+    if not mark.is_space() and not unicode.is_default_ignorable(mark) { continue }
+    between = if mark.is_space() { "Ann{mark}Lee" } else { "An{mark}n Lee" }
+    for name in ["{mark}Ann Lee", "Ann {mark}Lee", "Ann {mark} Lee", "Ann Lee{mark}", between] {
+      pasted = stints.Typed { player: name, band: name, from: "1990" }.to_stint()
+      expect words.initials(pasted.player) == "AL"
+
+      // Either spelling may be the one that's entered first.
+      plain = stints_of("Ann Lee: Ann_Lee, 1990,")[0]
+      for (first, second) in [(plain, pasted), (pasted, plain)] {
+        var made = Scene {}
+        expect made.add(first) and not made.add(second)
+      }
+    }
+
+    expect stints.tidy("{mark} {mark}") == ""
+  }
 }
