@@ -65,7 +65,8 @@ its letters, so in an unusually wide typeface it could run a little past its cab
   outlasts it. So a side project is no move, and going back to either band later changes nothing.
   They're from the old band's last lineup only if it stopped when that stay ended.
 - **A forked career** is straight along the band that the player was in first, until they leave it.
-- **Names** that differ only in capitals or spacing are the same, so two Dave Smiths need nicknames.
+- **Names** that differ only in capitals, spacing or unseen marks are the same, so two Dave Smiths
+  need nicknames.
 - **A busy year is wider** than a quiet one, to give each move and each name room. Every stay
   carries its player's name, or else their first name, or at least their initials.
 

@@ -1,5 +1,6 @@
 // Dates as lore remembers them: a year, and the month if anyone knows it.
 import json { Json }
+import unicode
 
 pub const earliest_year = 1800
 pub const latest_year = 2099
@@ -29,7 +30,7 @@ pub fn When.label(self) -> Text {
 // Reads "1984", "Jun 1984", "June 1984", "1984-06" or "6/1984".
 pub fn When.parse(typed: Str) -> When? {
   spaced = typed.replace("-", " ").replace("/", " ").replace(".", " ").replace(",", " ")
-  words = spaced.words().list()
+  words = unicode.words(spaced)
   match words {
     [year] => When { year: try parse_year(year) }
     [first, second] => parse_both(first, second) else parse_both(second, first)

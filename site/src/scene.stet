@@ -2,7 +2,7 @@
 import json { Json }
 import unicode
 import ./lineups { distinct }
-import ./stints { Stint }
+import ./stints { Stint, tidy }
 
 pub data Entry { key id: Int, stint: Stint }
 
@@ -73,9 +73,18 @@ fn Scene.with_known_spellings(self, stint: Stint) -> Stint {
 
 fn known_spelling(typed: Str, known: [Text]) -> Text {
   if known.has(typed) { return typed }
-  known.first_where(name => is_same_name(name, typed)) else typed
+  wanted = key_of(typed)
+  known.first_where(name => key_of(name) == wanted) else typed
 }
 
-pub fn is_same_name(one: Str, other: Str) -> Bool {
-  unicode.name_key(one) == unicode.name_key(other)
+pub fn is_same_name(one: Str, other: Str) -> Bool { key_of(one) == key_of(other) }
+
+// Names that were saved earlier may not be tidy, so spaces are evened out here too.
+fn key_of(name: Str) -> Text {
+  var seen = ""
+  for letter in name.chars {
+    if not unicode.is_default_ignorable(letter) { seen.push_char(letter) }
+  }
+
+  unicode.name_key(tidy(seen))
 }

@@ -88,3 +88,11 @@ test "nothing that can't be seen makes a new player or band, or hides their init
     expect stints.tidy("{mark} {mark}") == ""
   }
 }
+
+test "two spellings that are already saved are joined by correcting either" {
+  var made = scene_of("Gulls: Ann_Lee, 1980, 1981; Terns: Bo, 1990, 1991")
+  made.entries[1].stint.player = "Ann\u{a0}Lee"
+  former = copy made.entries[each(0, 1)]
+  made.correct(former, former.stint.to_typed().to_stint())
+  expect made.players().size == 1
+}

@@ -1,7 +1,7 @@
 // A scene as a CSV file, which is how it's backed up, passed on, or typed in bulk.
 import csv
 import ./scene { Scene }
-import ./stints { Instrument, Typed }
+import ./stints { Instrument, Typed, tidy }
 
 const headings: List<Text> = ["Player", "Band", "Instrument", "From", "To"]
 const example_file: [u8] = embed "example.csv"
@@ -32,7 +32,7 @@ pub fn read(title: Str, file: Str) -> Scene fails Unreadable {
 
 fn read_rows(title: Str, file: Str) -> Scene {
   var rows = csv.named_reader(file, csv.guess_separator(file))
-  rows.rename_columns(name => name.trim().lower_ascii())
+  rows.rename_columns(name => tidy(name).lower_ascii())
   if not ["player", "band", "from", "to"].all(name => rows.names.has(name)) {
     fail Unreadable { reason: "its first row has to name the columns Player, Band, From and To." }
   }
@@ -54,7 +54,7 @@ fn typed_in(rows: csv.Reader) -> Typed {
   Typed {
     player: cell(rows, "player"),
     band: cell(rows, "band"),
-    instrument: Instrument.from_name(cell(rows, "instrument").trim().lower_ascii()) else :other,
+    instrument: Instrument.from_name(tidy(cell(rows, "instrument")).lower_ascii()) else :other,
     from: cell(rows, "from"),
     to: cell(rows, "to"),
   }

@@ -82,9 +82,21 @@ pub fn Stint.to_typed(self) -> Typed {
   Typed { player: @player, band: @band, instrument: @instrument, from: @from.label(), to }
 }
 
-// Stray spaces can't be seen on the page, so they mustn't make two people of one.
+// Stray spaces can't be seen on the page, so they mustn't make two people of one. An unseen mark is
+// dropped where it would be an initial, and kept elsewhere, since some scripts and emoji need them.
 pub fn tidy(name: Str) -> Text {
   claim result.is_empty() or is_name(result)
 
-  unicode.trim(name).words().list().join(" ")
+  var tidied = "", is_in_word = false
+  for letter in unicode.trim(name).chars {
+    if letter.is_space() {
+      is_in_word = false
+    } else if is_in_word or not unicode.is_default_ignorable(letter) {
+      if not is_in_word and not tidied.is_empty() { tidied.push(' ') }
+      tidied.push_char(letter)
+      is_in_word = true
+    }
+  }
+
+  tidied
 }
