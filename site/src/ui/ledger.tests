@@ -62,3 +62,13 @@ test "a band can be renamed for all of its members" {
   tab.click("Save")
   expect bundles(tab) == ["Skuas: Ann, Bo", "Terns: Ann"]
 }
+
+test "a misspelled stint that's corrected into one that's there is kept once" {
+  tab = open_scene("Gulls: Ann Anne Bo, 1980, 1982")
+  tab.click("Correct Anne in Gulls from 1980")
+  tab.type(css("#fix-player"), "Ann")
+  tab.click("Save")
+  expect tab.count(css("tbody tr")) == 2
+  tab.click("Remove Ann in Gulls from 1980")
+  expect bundles(tab) == ["Gulls: Bo"]
+}
