@@ -39,7 +39,7 @@ fn Wording.stint(self) -> Stint {
   stints.Typed { player, band, from: "{1980 + Int(@year % 3)}" }.to_stint()
 }
 
-test "however a scene is edited, a name has one spelling and an entry its own id" (
+test "however a scene is edited, a name has one spelling, and a stint one entry with its own id" (
   changes: List<Change>,
 ) {
   var made = Scene {}
@@ -57,7 +57,33 @@ test "however a scene is edited, a name has one spelling and an entry its own id
     }
 
     expect Set.of(made.entries.map(entry => entry.id)).size == made.entries.size
+    expect Set.of(made.stints()).size == made.entries.size
   }
+}
+
+test "a correction changes what it was asked to, and loses no other stint" (
+  entered: List<Wording>,
+  chosen: u8,
+  wording: Wording,
+  renaming: Renaming,
+) {
+  var made = Scene {}
+  for it in entered { _ = made.add(it.stint()) }
+  former = copy (made.entries.get(chosen % 4) else return)
+  (was, typed) = (former.stint, wording.stint())
+  wanted = made.stints().map(it => {
+    if it == was { return in_lower_case(typed) }
+    player = if renaming.player and it.player == was.player { typed.player } else { it.player }
+    band = if renaming.band and it.band == was.band { typed.band } else { it.band }
+    in_lower_case(Stint { ..it, player, band })
+  })
+
+  made.correct(former, typed, renaming)
+  expect made.stints().map(in_lower_case) == Set.of(wanted).keys()
+}
+
+fn in_lower_case(stint: Stint) -> Stint {
+  Stint { ..stint, player: unicode.lower(stint.player), band: unicode.lower(stint.band) }
 }
 
 test "a name that was pasted with odd spaces or unseen marks is the same name" {
