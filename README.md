@@ -67,6 +67,7 @@ its letters, so in an unusually wide typeface it could run a little past its cab
 - **A forked career** is straight along the band that the player was in first, until they leave it.
 - **Names** that differ only in capitals, spacing or unseen marks are the same, so two Dave Smiths
   need nicknames.
+- **The same stint is kept once,** whether it's added again or another is corrected to match it.
 - **A busy year is wider** than a quiet one, to give each move and each name room. Every stay
   carries its player's name, or else their first name, or at least their initials.
 

@@ -33,6 +33,13 @@ pub fn Scene.correct(edit self, former: Entry, typed: Stint, renaming: Renaming 
   (player, band) = (former.stint.player, former.stint.band)
   if renaming.player or is_same_name(player, typed.player) { @rename_player(player, typed.player) }
   if renaming.band or is_same_name(band, typed.band) { @rename_band(band, typed.band) }
+  @drop_doubles()
+}
+
+// A stint that has been corrected or renamed may turn out to be one that's there already.
+fn Scene.drop_doubles(edit self) {
+  var seen = Set<Stint>()
+  @entries.retain(entry => seen.add(entry.stint))
 }
 
 // If another tab has changed or removed the entry meanwhile, the correction becomes a new one.
