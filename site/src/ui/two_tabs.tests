@@ -34,3 +34,58 @@ test "a keeper's scene isn't taken for the example, and replaced without a quest
   expect saved(tab) == theirs
   expect tab.has_text(css("dialog"), "Its 2 stints will go")
 }
+
+type Control = add | correct | remove | put_back | undo | redo | retitle
+type Replacement = new_scene | example | file
+
+test "no control loses a stint that another tab has saved" {
+  tab = open_scene("Gulls: Ann Bo Ed, 1980, 1982")
+  tab.click("Remove Bo in Gulls from 1980")
+  tab.click("Remove Ed in Gulls from 1980")
+  tab.click("Undo")
+  theirs = scene_of("Terns: Cy Di Flo Gus, 1980, 1982")
+  save_elsewhere(tab, theirs)
+  match each(Control.all) {
+    :add => {
+      tab.click("Add stints")
+      for field in ["player", "band", "from"] { tab.type(css("#new-{field}"), "1999") }
+      tab.click("Add")
+    }
+    :correct => {
+      tab.click("Correct Ann in Gulls from 1980")
+      tab.type(css("#fix-to"), "1999")
+      tab.click("Save")
+    }
+    :remove => tab.click("Remove Ann in Gulls from 1980")
+    :put_back => tab.click(css(".toast:last-child button", text: "Put back"))
+    :undo => tab.click("Undo")
+    :redo => tab.click("Redo")
+    :retitle => {
+      tab.type("The scene's name", "Oban")
+      tab.press("enter")
+    }
+  }
+
+  expect saved(tab).stints().starts_with(theirs.stints())
+
+  // Nor does taking that back.
+  if not tab.is_disabled("Undo") { tab.click("Undo") }
+  expect saved(tab) == theirs and tab.is_disabled("Undo")
+}
+
+test "nothing replaces another tab's scene without a yes, whatever this one shows" {
+  tab = if each(false, true) { open_scene(each("", "Gulls: Ann, 1980,")) } else { open_tab("/") }
+  theirs = scene_of("Terns: Cy Di, 1980, 1982")
+  save_elsewhere(tab, theirs)
+  tab.add_file("a.csv", "text/csv", "Player,Band,From,To\nBo,Auks,1980,".bytes)
+  tab.click("Scene")
+  match each(Replacement.all) {
+    :new_scene => tab.click("Start a new scene")
+    :example => tab.click("Show the example")
+    :file => tab.type(css("input[type=file]"), "a.csv")
+  }
+
+  expect saved(tab) == theirs
+  tab.click("Replace")
+  expect saved(tab) != theirs
+}
