@@ -52,7 +52,16 @@ fn Scene.rewrite(edit self, former: Entry, typed: Stint) {
   @entries[place].stint = @with_known_spellings(typed)
 }
 
-pub fn Scene.remove(edit self, id: Int) { @entries.retain(entry => entry.id != id) }
+// Returns false if the entry isn't there. Its id alone wouldn't do, since another tab may have
+// opened a scene in which that's someone else's.
+pub fn Scene.remove(edit self, gone: Entry) -> Bool {
+  claim result == old @entries.has(gone)
+  claim @entries == old @entries.filter(entry => entry != gone)
+
+  was_there = @entries.has(gone)
+  @entries.retain(entry => entry != gone)
+  was_there
+}
 
 // Taking a name that someone else has makes one person of the two.
 fn Scene.rename_player(edit self, former: Str, typed: Str) {

@@ -9,14 +9,14 @@ test "a name in other capitals is the same name, and a stint isn't entered twice
 test "a correction changes one entry, where it is" {
   var made = scene_of("Gulls: Ann bo Cy, 1980, 1981")
   made.correct(copy made.entries[1], stints_of("Gulls: Bo, 1979, 1981")[0])
-  made.remove(1)
+  expect made.remove(copy made.entries[0])
   expect made.stints() == stints_of("Gulls: Bo, 1979, 1981; Gulls: Cy, 1980, 1981")
 }
 
 test "a correction to an entry that has gone isn't lost" {
   var made = scene_of("Gulls: Ann, 1980, 1981")
   former = copy made.entries[0]
-  made.remove(1)
+  expect made.remove(former)
   made.correct(former, stints_of("Gulls: Ann, 1980, 1982")[0])
   expect made.stints() == stints_of("Gulls: Ann, 1980, 1982")
 }
@@ -49,7 +49,7 @@ test "however a scene is edited, a name has one spelling, and a stint one entry 
       :correct(i, wording, renaming) => if made.entries.get(i % 4) is some(former) {
         made.correct(copy former, wording.stint(), renaming)
       }
-      :remove(id) => made.remove(id % 8)
+      :remove(i) => if made.entries.get(i % 8) is some(gone) { _ = made.remove(copy gone) }
     }
 
     for names in [made.players(), made.bands()] {

@@ -39,7 +39,12 @@ pub fn correct(former: Entry, stint: Stint, renaming: Renaming) {
   change(it => it.correct(former, stint, renaming))
 }
 
-pub fn remove(id: Int) { change(it => it.remove(id)) }
+// Returns false if another tab has changed or removed the entry already.
+pub fn remove(entry: Entry) -> Bool {
+  var was_there = false
+  change(it => was_there = it.remove(entry))
+  was_there
+}
 
 pub fn retitle(title: Str) { change(it => it.title = tidy(title)) }
 
@@ -63,7 +68,7 @@ fn change(make_change: fn(edit Scene)) {
 }
 
 // Another tab may have saved something that this one hasn't yet been told of.
-fn latest() -> Scene {
+pub fn latest() -> Scene {
   @store.read_again()
   @store.value
 }

@@ -14,8 +14,9 @@ pub live is_example = archive.kept == spreadsheet.example()
 
 // Undo doesn't outlast a reload, so a keeper's own work is only replaced once they've agreed.
 fn replace_scene(next: Scene) -> Bool {
-  if not @is_example and not archive.stints.is_empty() {
-    count = archive.stints.size.with_noun("stint", "stints")
+  current = archive.latest()
+  if current != spreadsheet.example() and not current.entries.is_empty() {
+    count = current.entries.size.with_noun("stint", "stints")
     detail = "Its {count} will go from this browser. Download it first to keep a copy."
     agreed = await dialog.confirm(
       "Replace this scene?",

@@ -38,7 +38,7 @@ var correcting: Entry? = none
 action remove(entry: Entry) {
   overlap if running
 
-  archive.remove(entry.id)
+  if not archive.remove(entry) { return }
   news = "Removed {entry.stint.player} from {entry.stint.band}."
   if await toasts.show_with_button(news, "Put back") { _ = archive.add(entry.stint) }
 }

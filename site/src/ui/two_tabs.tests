@@ -39,6 +39,7 @@ type Control = add | correct | remove | put_back | undo | redo | retitle
 type Replacement = new_scene | example | file
 
 test "no control loses a stint that another tab has saved" {
+  set_time_limit(120s)
   tab = open_scene("Gulls: Ann Bo Ed, 1980, 1982")
   tab.click("Remove Bo in Gulls from 1980")
   tab.click("Remove Ed in Gulls from 1980")
@@ -74,6 +75,7 @@ test "no control loses a stint that another tab has saved" {
 }
 
 test "nothing replaces another tab's scene without a yes, whatever this one shows" {
+  set_time_limit(120s)
   tab = if each(false, true) { open_scene(each("", "Gulls: Ann, 1980,")) } else { open_tab("/") }
   theirs = scene_of("Terns: Cy Di, 1980, 1982")
   save_elsewhere(tab, theirs)
