@@ -10,6 +10,7 @@ import ../story
 import ../stints { Stint, tidy }
 
 var history = undo.History<Scene>.new()
+var is_retitling = false
 
 // Undoing past another tab's change would erase it.
 live store = storage.slot("scene", spreadsheet.example(), on.outside_change: @history.clear())
@@ -46,7 +47,18 @@ pub fn remove(entry: Entry) -> Bool {
   was_there
 }
 
-pub fn retitle(title: Str) { change(it => it.title = tidy(title)) }
+// Each key is saved at once, and those up to `finish_title` are one step for Undo.
+pub fn retitle(typed: Str) {
+  current = latest()
+  if not @is_retitling { @history.record(current) }
+  @is_retitling = true
+  @store.set(Scene { ..current, title: typed })
+}
+
+pub fn finish_title() {
+  if @is_retitling { retitle(tidy(latest().title)) }
+  @is_retitling = false
+}
 
 pub fn replace_with(next: Scene) { change(it => it = copy next) }
 

@@ -14,7 +14,9 @@ pub view Masthead() {
         placeholder="Your town"
         autocomplete="off"
         value={archive.kept.title}
-        on.change={archive.retitle(value)}
+        on.input={archive.retitle(value)}
+        on.keydown.enter={archive.finish_title()}
+        on.blur={archive.finish_title()}
       />
     </div>
     if not archive.stints.is_empty() { <Census/> }

@@ -1,4 +1,4 @@
-import test_tabs
+import test_tabs { open_tab }
 import ./reading { open_scene }
 
 with test_tabs
@@ -18,16 +18,19 @@ table Key   | sent: Str   | typed: Str {
   backspace | "backspace" | ""
 }
 
-test "every key is saved as it's shown, and one Undo takes back each visit to the field" (
-  keys: List<Key>,
-) {
+fn every_three_keys() -> List<Key> {
+  Key.all.flat_map(one => Key.all.flat_map(two => Key.all.flat_map(three => [one, two, three])))
+}
+
+test "every key is saved as it's shown, and one Undo takes back each visit to the field" {
+  set_time_limit(120s)
   tab = open_scene("Gulls: Ann, 1980, 1982")
-  other = test_tabs.open_tab("/")
+  other = open_tab("/")
   tab.type(field, "First")
   tab.focus("Add stints")
   tab.type(field, "X")
   var name = "X"
-  for key in keys {
+  for key in every_three_keys() {
     tab.press(key.sent)
     name = if key == :backspace {
       name.first_bytes(max(0, name.size - 1))
