@@ -1,7 +1,6 @@
 // A scene is all that the keeper has entered. Everything else on the page is worked out from it.
 import json { Json }
 import unicode
-import ./lineups { distinct }
 import ./stints { Stint, tidy }
 
 pub data Entry { key id: Int, stint: Stint }
@@ -12,8 +11,11 @@ pub Scene is Json
 pub fn Scene.stints(self) -> List<Stint> { @entries.map(entry => entry.stint) }
 
 // The players and the bands are each listed once, in the order in which they were first entered.
-pub fn Scene.players(self) -> List<Text> { distinct(@entries.map(entry => entry.stint.player)) }
-pub fn Scene.bands(self) -> List<Text> { distinct(@entries.map(entry => entry.stint.band)) }
+pub fn Scene.players(self) -> List<Text> {
+  Set.of(@entries.map(entry => entry.stint.player)).keys()
+}
+
+pub fn Scene.bands(self) -> List<Text> { Set.of(@entries.map(entry => entry.stint.band)).keys() }
 
 // Returns false if the very same stint is there already.
 pub fn Scene.add(edit self, typed: Stint) -> Bool {
