@@ -9,6 +9,22 @@ are experimental, and it has been tried only in Chromium.
     stet prove          # proves the claims
     stet release        # writes the site to site/dist
 
+## Open questions for the owner
+
+1. **Should a bare year's end give way to its bandmates' months?** If three leave in `Jun 1984` and
+   the fourth in `1984`, the last lineup is the fourth alone. So their return with strangers is a
+   reunion, "1 of the last 1", and a return of the other three is a revival.
+2. **Is it a merger when one band's players were all in the other too?** Today it isn't, and
+   likewise for a split. See "A split" below.
+3. **Should a branch follow its bandmates?** When someone leaves two bands and joins two in the same
+   month, the cables are paired by the bands' names, which can differ from the move in the story.
+4. **Should `O'Brien` and `O’Brien` be one person?** Today they're two, and a phone types the second.
+5. **Should a file with an instrument that isn't listed be refused?** Today "Saxophone" becomes Other.
+6. **Should Put back follow a rename, or a change of scene?** Today it adds the stint as it was,
+   under its old names, to whichever scene is open.
+7. **Is the browser's ordinary storage enough?** A crash can lose the last minute of changes. A save
+   that can't be read is set aside as `scene.unread`, and the page offers no way to download it.
+
 ## Using it
 
 It opens on a made-up town. Press **Chart your own** to start yours.
@@ -21,7 +37,8 @@ It opens on a made-up town. Press **Chart your own** to start yours.
 - **Untangle** can be switched off, to compare. **Fit** shows a large scene whole, with zoom.
 - **The story** lists the turning points, and **the ledger** corrects, renames or removes stints.
 - The scene is saved in this browser only. **Scene** downloads or opens it as CSV, with the columns
-  Player, Band, Instrument, From and To. Ctrl+Z undoes a change, and Escape lets a player go.
+  Player, Band, Instrument, From and To. Outside a text field, Ctrl+Z undoes a change. Escape lets
+  a player go.
 
 ## The rules that it keeps
 
@@ -29,20 +46,21 @@ It opens on a made-up town. Press **Chart your own** to start yours.
 |-|-|-|
 | A bundle contains exactly the members entered for that date. | From the stints to the laid-out braid: in each month, a band's bundle has everyone who was entered for it, once, and nobody else. No month is skipped (lineups.stet, braid.stet, promises.stet). | Reading typed dates and names, and turning bundles into shapes. |
 | Someone in two bands visibly forks. | From the stints to the laid-out braid: they have a link from their own cable into each band's bundle. A cable never starts as two, skips no column between its ends, and has no loose end where it goes on. No link leads to another player's place (braid.stet, promises.stet). | Which place a branch comes from when there's a choice, that a cable stops when its career does, and drawing the links as one joined cable. |
-| Untangling never changes membership. | Whatever order the search suggests, untangling and straightening lose, add and double no bundle and no cable, in a band or between bands. They keep every link, and no bundle's cables run among another's within a column (layout.stet, stacking.stet). | That untangling adds no crossings, and that a chosen career comes out straight. |
+| Untangling never changes membership. | Whatever order the search suggests, untangling and straightening lose, add and double no bundle and no cable, in a band or between bands. They keep every link, and no bundle's cables run among another's within a column (layout.stet, stacking.stet). The heights that are found keep every gap that's asked for (levels.stet). | That untangling adds no crossings, that the right gaps are asked for, and that a chosen career comes out straight. |
 | A return is a reunion only when more than half of the last lineup comes back. | The story tells every return once, in its month, and calls nothing else a reunion or a revival. It's a reunion just when more than half of those last entered in the band are entered again (comebacks.stet, story.stet, promises.stet). A sleeve's tags are just the kinds of its band's events in its months (labels.stet). | The story's sentences, that a sleeve spans the right months, and where its tags lie. |
 | A founder's move is judged only by the stay that they left and the stay that they began. | A player's stays in a band are unbroken, in order, and just the months that were entered, and one with no end runs past every one that has an end (runs.stet, promises.stet). A founder has moved just when the rule below says so of those stays, and whoever has moved was in the new band's first month and really left the old one. Adding a stay in the old band from the founding on never changes which stay they left (moves.stet, story.stet). | Putting those moves together as splits, mergers and breakaways. |
-| Every stay is named on the chart. | Each strand of cable in a band has at least one label, which is its own player's name, first name or initials. It isn't empty unless the name is empty or begins with a space, and reading a typed stint gives no such name (labels.stet, words.stet, stints.stet). | That the scene keeps names as they were read, that every stay has its strand, that the longest form that fits is chosen, that it fits on the cable, and that no name or tag covers another. |
+| Every stay is named on the chart. | Each strand of cable in a band has at least one label, which is its own player's name, first name or initials. It isn't empty unless the name is empty or begins with a space, and reading a typed stint gives no such name (labels.stet, words.stet, stints.stet). | That a name has something that can be seen, that the scene keeps names as they were read, that every stay has its strand, that the longest form that fits is chosen, that it fits on the cable, and that no name or tag covers another. |
 
 The proofs are about calls that return, so they don't rule out a panic, and they stop at the plain
 functions. That the page passes each one the last one's answer, and shows what comes back, is only
-tested. So are the stages, time together, spellings, saving and files. That no stint ends before it
-begins is checked whenever one is made or read.
+tested. So are the stages, time together, spellings, corrections, saving, two tabs and files. That a
+removal takes out just its own entry is proved (scene.stet), and that no stint ends before it begins
+is checked whenever one is made or read.
 
 The whole story is also compared with a slow model, and the stages, time together and shapes with
 the stints themselves. Those tests draw scenes that mix bare years, single months and open ends.
 Page tests read the bundles back from where the SVG's shapes lie. A name's width is estimated from
-its letters, so in an unusually wide typeface it could run a little past its cable.
+its letters, so with emoji or an unusually wide typeface it could run a little past its cable.
 
 ## Where the brief was silent
 
@@ -58,7 +76,8 @@ its letters, so in an unusually wide typeface it could run a little past its cab
 - **A split** is when different people from a band's last lineup found two or more new bands.
   **A merger** is a new band founded by at least half of each of two bands' last lineups.
   **A breakaway** is two or more who leave a band that goes on, and found a new one. Only
-  founders who moved count. If the old band stopped and came back, each of its lives is judged apart.
+  founders who moved count. A split or a merger takes two parties that each have someone the other
+  lacks. If the old band stopped and came back, each of its lives is judged apart.
 - **A stay** is an unbroken run of months in one band, so stints that touch or overlap are one stay.
 - **A founder moved** from an old band when their latest stay there that began before the founding
   ends within twelve months of the founding, either side, and their first stay in the new band
@@ -72,8 +91,8 @@ its letters, so in an unusually wide typeface it could run a little past its cab
   carries its player's name, or else their first name, or at least their initials.
 
 The search finds few crossings, and not always the fewest. A trial scene of 485 stints took about a
-second to lay out, which happens again at each change. A scene that large changes pose without the
-glide.
+second to lay out and one of 2,000 about four, which happens again at each change. A scene that
+large changes pose without the glide.
 
 ## The code
 
