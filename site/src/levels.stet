@@ -25,8 +25,6 @@ pub fn settle(count: Size, gaps: [Distance], springs: [Distance]) -> List<Int> {
     invariant have_room(levels, count, gaps)
 
     for item in 1..count - 1 {
-      invariant have_room(levels, count, gaps)
-
       if springs_at[item].is_empty() { continue }
       var level = springs_at[item].sum(it => it.exact_level(item, levels)) / springs_at[item].size
       for i, gap in gaps_at[item] {
