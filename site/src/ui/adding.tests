@@ -2,17 +2,9 @@ import json
 import test_tabs { BrowserTab, css, open_tab, role }
 import ../shorthand { scene_of }
 import ./reading { open_scene, picture, x_of }
+import ./steps { enter }
 
 with test_tabs
-
-fn enter(tab: BrowserTab, player: Str, band: Str, from: Str, to: Str) {
-  tab.click("Add stints")
-  for (field, text) in [("player", player), ("band", band), ("from", from), ("to", to)] {
-    tab.type(css("#new-{field}"), text)
-  }
-
-  tab.click("Add")
-}
 
 fn bundles(tab: BrowserTab, year: Int) -> List<Text> { picture(tab).bundles(x_of(tab, year)) }
 

@@ -1,13 +1,8 @@
-import test_tabs { BrowserTab, css, open_tab }
+import test_tabs { css, open_tab }
 import ./reading { open_scene, picture, x_of }
+import ./steps { open_csv }
 
 with test_tabs
-
-fn open_csv(tab: BrowserTab, name: Str, contents: [u8]) {
-  tab.add_file(name, "text/csv", contents)
-  tab.click("Scene")
-  tab.type(css("input[type=file]"), name)
-}
 
 test "the example makes way without a question, and can be brought back" {
   tab = open_tab("/")

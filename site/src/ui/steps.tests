@@ -1,0 +1,17 @@
+// What a keeper does on the page, for tests to share.
+import test_tabs { BrowserTab, css }
+
+pub fn enter(tab: BrowserTab, player: Str, band: Str, from: Str, to: Str) {
+  tab.click("Add stints")
+  for (field, text) in [("player", player), ("band", band), ("from", from), ("to", to)] {
+    tab.type(css("#new-{field}"), text)
+  }
+
+  tab.click("Add")
+}
+
+pub fn open_csv(tab: BrowserTab, name: Str, contents: [u8]) {
+  tab.add_file(name, "text/csv", contents)
+  tab.click("Scene")
+  tab.type(css("input[type=file]"), name)
+}
