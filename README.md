@@ -18,7 +18,6 @@ are experimental, and it has been tried only in Chromium.
    likewise for a split. See "A split" below.
 3. **Should a branch follow its bandmates?** When someone leaves two bands and joins two in the same
    month, the cables are paired by the bands' names, which can differ from the move in the story.
-4. **Should `O'Brien` and `O’Brien` be one person?** Today they're two, and a phone types the second.
 5. **Should a file with an instrument that isn't listed be refused?** Today "Saxophone" becomes Other.
 6. **Should Put back follow a rename, or a change of scene?** Today it adds the stint as it was,
    under its old names, to whichever scene is open.
@@ -85,7 +84,10 @@ its letters, so with emoji or an unusually wide typeface it could run a little p
   They're from the old band's last lineup only if it stopped when that stay ended.
 - **A forked career** is straight along the band that the player was in first, until they leave it.
 - **Names** that differ only in capitals, spacing or unseen marks are the same, so two Dave Smiths
-  need nicknames.
+  need nicknames. `'`, `‘` and `’` count as one mark, and `"`, `“` and `”` as another, so they never
+  change who is who, or what the story says. Accents and other punctuation tell names apart.
+- **A name is shown as it was first entered,** until a correction respells it. If a saved scene has
+  several spellings of one name, correcting a stint of any of them joins them all.
 - **The same stint is kept once,** whether it's added again or another is corrected to match it.
 - **A busy year is wider** than a quiet one, to give each move and each name room. Every stay
   carries its player's name, or else their first name, or at least their initials.

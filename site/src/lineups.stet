@@ -1,6 +1,7 @@
 // Who was in each band at each date. The chart, the stages and the story all start from here.
 import ./dates { Month }
 import ./stints { Stint }
+import ./words { straightened }
 
 pub data Lineup { band: Text, players: List<Text> }
 
@@ -113,7 +114,14 @@ pub fn distinct(names: [Text]) -> List<Text> {
   found
 }
 
-// Names are sorted, so that a lineup equals itself whichever stints it comes from.
+// Names are sorted, so that a lineup equals itself whichever stints it comes from. The story lists
+// them in this order, so it mustn't depend on whether their quotation marks are curly.
+fn in_order(names: [Text]) -> List<Text> {
+  claim is_permutation(result, names)
+
+  names.map(name => (straightened(name), name)).sorted().map(pair => pair.1)
+}
+
 fn bands_playing(entered: [Stint], month: Month) -> List<Text> {
   claim are_distinct(result)
   claim every stint in entered {
@@ -124,7 +132,7 @@ fn bands_playing(entered: [Stint], month: Month) -> List<Text> {
     any stint in entered { stint.band == band and is_entered_for(stint, month) }
   }
 
-  distinct(entered.filter(stint => stint.covers(month)).map(stint => stint.band).sorted())
+  in_order(distinct(entered.filter(stint => stint.covers(month)).map(stint => stint.band)))
 }
 
 fn members(entered: [Stint], band: Str, month: Month) -> List<Text> {
@@ -140,7 +148,7 @@ fn members(entered: [Stint], band: Str, month: Month) -> List<Text> {
   }
 
   current = entered.filter(stint => stint.band == band and stint.covers(month))
-  distinct(current.map(stint => stint.player).sorted())
+  in_order(distinct(current.map(stint => stint.player)))
 }
 
 fn lineups_in(entered: [Stint], month: Month) -> List<Lineup> {

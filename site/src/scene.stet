@@ -2,6 +2,7 @@
 import json { Json }
 import unicode
 import ./stints { Stint, tidy }
+import ./words { straightened }
 
 pub data Entry { key id: Int, stint: Stint }
 
@@ -29,12 +30,14 @@ pub fn Scene.add(edit self, typed: Stint) -> Bool {
 // Which of a correction's names are to change in every other stint too.
 pub data Renaming { player: Bool = false, band: Bool = false }
 
-// A name has only one spelling, so a change of capitals always reaches every stint.
+// A name has only one spelling, so a change of capitals or quotes always reaches every stint.
 pub fn Scene.correct(edit self, former: Entry, typed: Stint, renaming: Renaming = Renaming {}) {
-  @rewrite(former, typed)
   (player, band) = (former.stint.player, former.stint.band)
-  if renaming.player or is_same_name(player, typed.player) { @rename_player(player, typed.player) }
-  if renaming.band or is_same_name(band, typed.band) { @rename_band(band, typed.band) }
+  new_player = corrected_spelling(player, typed.player, @players())
+  new_band = corrected_spelling(band, typed.band, @bands())
+  @rewrite(former, typed)
+  if renaming.player or is_same_name(player, typed.player) { @rename_player(player, new_player) }
+  if renaming.band or is_same_name(band, typed.band) { @rename_band(band, new_band) }
   @drop_doubles()
 }
 
@@ -65,19 +68,26 @@ pub fn Scene.remove(edit self, gone: Entry) -> Bool {
   was_there
 }
 
-// Taking a name that someone else has makes one person of the two.
-fn Scene.rename_player(edit self, former: Str, typed: Str) {
-  name = known_spelling(typed, @players().filter(player => player != former))
+// A scene that was saved earlier may have several spellings of `former`, and all of them change.
+fn Scene.rename_player(edit self, former: Str, name: Str) {
+  spellings = @players().filter(player => is_same_name(player, former))
   for edit entry in @entries {
-    if entry.stint.player == former { entry.stint.player = name }
+    if spellings.has(entry.stint.player) { entry.stint.player = name }
   }
 }
 
-fn Scene.rename_band(edit self, former: Str, typed: Str) {
-  name = known_spelling(typed, @bands().filter(band => band != former))
+fn Scene.rename_band(edit self, former: Str, name: Str) {
+  spellings = @bands().filter(band => is_same_name(band, former))
   for edit entry in @entries {
-    if entry.stint.band == former { entry.stint.band = name }
+    if spellings.has(entry.stint.band) { entry.stint.band = name }
   }
+}
+
+// Taking a name that someone else has makes one person of the two. Otherwise a name is spelled as
+// it has been retyped, or else as it was first entered.
+fn corrected_spelling(former: Str, typed: Str, known: [Text]) -> Text {
+  if not is_same_name(former, typed) { return known_spelling(typed, known) }
+  if typed == former { first_spelling(typed, known) } else { typed }
 }
 
 // "the gulls" is the band that's already here as "The Gulls".
@@ -90,7 +100,10 @@ fn Scene.with_known_spellings(self, stint: Stint) -> Stint {
 }
 
 fn known_spelling(typed: Str, known: [Text]) -> Text {
-  if known.has(typed) { return typed }
+  if known.has(typed) { typed } else { first_spelling(typed, known) }
+}
+
+fn first_spelling(typed: Str, known: [Text]) -> Text {
   wanted = key_of(typed)
   known.first_where(name => key_of(name) == wanted) else typed
 }
@@ -104,5 +117,5 @@ fn key_of(name: Str) -> Text {
     if not unicode.is_default_ignorable(letter) { seen.push_char(letter) }
   }
 
-  unicode.name_key(tidy(seen))
+  unicode.name_key(straightened(tidy(seen)))
 }

@@ -8,6 +8,11 @@ pub fn listed(names: [Text]) -> Text {
 expect listed(["Ann"]) == "Ann"
 expect listed(["Ann", "Bo", "Cy"]) == "Ann, Bo and Cy"
 
+// A phone types curly quotation marks where a laptop types straight ones.
+pub fn straightened(name: Str) -> Text {
+  name.replace("‘", "'").replace("’", "'").replace("“", `"`).replace("”", `"`)
+}
+
 // It isn't empty, and doesn't begin with a space.
 pub spec fn is_name(text: [u8]) -> Bool { text.size > 0 and not text[0].is_space() }
 
@@ -58,7 +63,8 @@ expect shortened("Motörhead", 5) == "Motö…"
 
 // A name that fits under a figure, and tells apart two bandmates with the same first name.
 pub fn stage_name(name: Str, lineup: [Text]) -> Text {
-  is_shared = lineup.any(other => other != name and first_name(other) == first_name(name))
+  first = straightened(first_name(name))
+  is_shared = lineup.any(other => other != name and straightened(first_name(other)) == first)
   shortened(if is_shared { name.cut_last(' ').1 else name } else { first_name(name) }, 8)
 }
 
