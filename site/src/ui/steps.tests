@@ -15,3 +15,9 @@ pub fn open_csv(tab: BrowserTab, name: Str, contents: [u8]) {
   tab.click("Scene")
   tab.type(css("input[type=file]"), name)
 }
+
+// The ledger's rows, each as its player, its band and its instrument.
+pub fn ledger_rows(tab: BrowserTab) -> List<Text> {
+  cells = tab.texts(css("tbody td:nth-child(-n + 3)"))
+  cells.chunks(3).map(row => row.join(" "))
+}
