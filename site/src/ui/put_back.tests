@@ -1,7 +1,9 @@
 // Put back only returns a stint to the scene that it left, under names that still stand.
 import test_tabs { BrowserTab, css }
+import ../scene { Scene }
+import ../shorthand { stints_of }
 import ./reading { open_scene }
-import ./steps { ledger_rows, open_csv }
+import ./steps { enter, ledger_rows, open_csv, save_elsewhere, saved }
 
 with test_tabs
 
@@ -48,4 +50,79 @@ test "a second removal leaves both offers standing" {
   expect tab.count("Put back") == 2
   tab.click(css(".toast:last-child button", text: "Put back"))
   expect ledger_rows(tab) == ["Cy Gulls Guitar", "Ann Gulls Guitar"]
+}
+
+// All that can happen between a removal and Put back, and whether the offer is to work afterward.
+table Step              | keeps_offers: Bool {
+  add                   | true
+  retitle               | true
+  abandoned_correction  | true
+  canceled_replacement  | true
+  refused_file          | true
+  nothing_to_redo       | true
+  correction            | false
+  correction_of_nothing | false
+  undo                  | false
+  undo_and_redo_by_keys | false
+  new_scene             | false
+  example               | false
+  file                  | false
+  other_tab             | false
+  other_tab_unheard     | false
+}
+
+fn carry_out(tab: BrowserTab, step: Step) {
+  match step {
+    :add => enter(tab, "Ed", "Auks", "1990", "1991")
+    :retitle => {
+      tab.type("The scene's name", "Oban")
+      tab.press("enter")
+    }
+    :abandoned_correction | :correction | :correction_of_nothing => {
+      tab.press_in("Correct Di in Gulls from 1980", "enter")
+      if step != :correction_of_nothing { tab.type(css("#fix-to"), "1985") }
+      tab.click(if step == :abandoned_correction { "Cancel" } else { "Save" })
+    }
+    :canceled_replacement | :new_scene | :example => {
+      tab.click("Scene")
+      tab.click(if step == :example { "Show the example" } else { "Start a new scene" })
+      tab.click(if step == :canceled_replacement { "Cancel" } else { "Replace" })
+    }
+    :refused_file => open_csv(tab, "a.csv", "Name,Group".bytes)
+    :file => {
+      open_csv(tab, "a.csv", terns.bytes)
+      tab.click("Replace")
+    }
+    :nothing_to_redo => tab.press_in("Scene", "ctrl+shift+z")
+    :undo => tab.click("Undo")
+    :undo_and_redo_by_keys => for key in ["ctrl+z", "ctrl+shift+z"] { tab.press_in("Scene", key) }
+    :other_tab | :other_tab_unheard => {
+      save_elsewhere(tab, Scene { ..saved(tab), title: "Oban" }, is_heard: step == :other_tab)
+    }
+  }
+}
+
+test "whatever has happened since, the offers put back just the stints that still belong" {
+  set_time_limit(5m)
+  step = each(Step.all)
+  tab = open_scene("Gulls: Ann Bo Cy Di, 1980, 1984")
+  for player in ["Ann", "Bo"] { tab.press_in("Remove {player} in Gulls from 1980", "enter") }
+  carry_out(tab, step)
+  returning = stints_of(if step.keeps_offers { "Gulls: Ann Bo, 1980, 1984" } else { "" })
+  wanted = saved(tab).stints() + returning
+
+  // A tab that hasn't heard can't know to withdraw them.
+  if step != :other_tab_unheard { expect tab.count("Put back") == returning.size }
+
+  // An offer that's made afterward always works, even if that removal is how the tab hears.
+  if each(false, true) and step != :new_scene {
+    tab.press_in(css("tbody tr:first-child [data-tip=Remove]"), "enter")
+  }
+
+  while tab.is_visible("Put back") {
+    tab.press("f8")
+    tab.press("enter")
+  }
+
+  expect Set.of(saved(tab).stints()) == Set.of(wanted)
 }

@@ -1,19 +1,10 @@
 // Another tab has saved a scene, and this one acts before it has been told.
-import json
-import test_tabs { BrowserTab, css, open_tab }
-import ../scene { Scene }
+import test_tabs { css, open_tab }
 import ../shorthand { scene_of }
 import ./reading { open_scene }
+import ./steps { save_elsewhere, saved }
 
 with test_tabs
-
-fn save_elsewhere(tab: BrowserTab, theirs: Scene) {
-  tab.store(:local, "scene", json.encode(theirs), is_heard: false)
-}
-
-fn saved(tab: BrowserTab) -> Scene {
-  json.decode<Scene>(tab.stored(:local, "scene") else panic("nothing is saved"))
-}
 
 test "removing a stint that has gone removes no other, and doesn't say that it did" {
   tab = open_scene("Gulls: Ann Bo, 1980, 1982")
