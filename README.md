@@ -19,8 +19,6 @@ are experimental, and it has been tried only in Chromium.
 3. **Should a branch follow its bandmates?** When someone leaves two bands and joins two in the same
    month, the cables are paired by the bands' names, which can differ from the move in the story.
 5. **Should a file with an instrument that isn't listed be refused?** Today "Saxophone" becomes Other.
-6. **Should Put back follow a rename, or a change of scene?** Today it adds the stint as it was,
-   under its old names, to whichever scene is open.
 7. **Is the browser's ordinary storage enough?** A crash can lose the last minute of changes. A save
    that can't be read is set aside as `scene.unread`, and the page offers no way to download it.
 
@@ -89,6 +87,10 @@ its letters, so with emoji or an unusually wide typeface it could run a little p
 - **A name is shown as it was first entered,** until a correction respells it. If a saved scene has
   several spellings of one name, correcting a stint of any of them joins them all.
 - **The same stint is kept once,** whether it's added again or another is corrected to match it.
+- **Put back** only returns a stint to the scene that it left, under names that haven't since been
+  corrected. Every offer is withdrawn when the scene is replaced, a correction is saved, Undo or Redo
+  is used, or another tab changes the scene. Adding or removing stints, and naming the scene, leave
+  the offers working.
 - **A busy year is wider** than a quiet one, to give each move and each name room. Every stay
   carries its player's name, or else their first name, or at least their initials.
 

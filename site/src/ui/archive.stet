@@ -12,8 +12,11 @@ import ../stints { Stint, tidy }
 var history = undo.History<Scene>.new()
 var is_retitling = false
 
-// Undoing past another tab's change would erase it.
-live store = storage.slot("scene", spreadsheet.example(), on.outside_change: @history.clear())
+// A new era begins with each change after which a removed stint may no longer belong. That's any
+// change but adding a stint, removing one or naming the scene.
+pub var era = 0
+
+live store = storage.slot("scene", spreadsheet.example(), on.outside_change: hear_other_tab())
 
 pub var today = this_month()
 
@@ -38,6 +41,7 @@ pub fn add(stint: Stint) -> Bool {
 
 pub fn correct(former: Entry, stint: Stint, renaming: Renaming) {
   change(it => it.correct(former, stint, renaming))
+  @era += 1
 }
 
 // Returns false if another tab has changed or removed the entry already.
@@ -45,6 +49,12 @@ pub fn remove(entry: Entry) -> Bool {
   var was_there = false
   change(it => was_there = it.remove(entry))
   was_there
+}
+
+pub fn put_back(stint: Stint, removed_in: Int) {
+  // An era may have begun in another tab, which this one hasn't yet been told of.
+  @store.read_again()
+  if @era == removed_in { _ = add(stint) }
 }
 
 // Each key is saved at once, and those up to `finish_title` are one step for Undo.
@@ -60,16 +70,23 @@ pub fn finish_title() {
   @is_retitling = false
 }
 
-pub fn replace_with(next: Scene) { change(it => it = copy next) }
+pub fn replace_with(next: Scene) {
+  change(it => it = copy next)
+  @era += 1
+}
 
 pub fn step_back() {
   var next = latest()
-  if @history.undo(edit next) { @store.set(next) }
+  if not @history.undo(edit next) { return }
+  @store.set(next)
+  @era += 1
 }
 
 pub fn step_forward() {
   var next = latest()
-  if @history.redo(edit next) { @store.set(next) }
+  if not @history.redo(edit next) { return }
+  @store.set(next)
+  @era += 1
 }
 
 // Each change is one step for Undo, and is saved at once.
@@ -77,6 +94,12 @@ fn change(make_change: fn(edit Scene)) {
   var next = latest()
   @history.change(edit next, make_change)
   @store.set(next)
+}
+
+// Undoing past another tab's change would erase it.
+fn hear_other_tab() {
+  @history.clear()
+  @era += 1
 }
 
 // Another tab may have saved something that this one hasn't yet been told of.

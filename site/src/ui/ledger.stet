@@ -39,8 +39,19 @@ action remove(entry: Entry) {
   overlap if running
 
   if not archive.remove(entry) { return }
+  era = archive.era
   news = "Removed {entry.stint.player} from {entry.stint.band}."
-  if await toasts.show_with_button(news, "Put back") { _ = archive.add(entry.stint) }
+
+  // The toast goes if it loses the race.
+  is_pressed = await race(
+    () => toasts.show_with_button(news, "Put back"),
+    () => {
+      await until archive.era != era
+      false
+    },
+  )
+
+  if is_pressed { archive.put_back(entry.stint, era) }
 }
 
 pub view Ledger() {

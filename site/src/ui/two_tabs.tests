@@ -34,10 +34,13 @@ test "no control loses a stint that another tab has saved" {
   tab = open_scene("Gulls: Ann Bo Ed, 1980, 1982")
   tab.click("Remove Bo in Gulls from 1980")
   tab.click("Remove Ed in Gulls from 1980")
-  tab.click("Undo")
+  control = each(Control.all)
+
+  // This leaves something to redo, but it withdraws the offers of Put back.
+  if control != :put_back { tab.click("Undo") }
   theirs = scene_of("Terns: Cy Di Flo Gus, 1980, 1982")
   save_elsewhere(tab, theirs)
-  match each(Control.all) {
+  match control {
     :add => {
       tab.click("Add stints")
       for field in ["player", "band", "from"] { tab.type(css("#new-{field}"), "1999") }
