@@ -8,9 +8,14 @@ const example_file: [u8] = embed "example.csv"
 
 pub data Unreadable { reason: Text }
 
+// `unknown_instruments` has the word from each row whose instrument couldn't be kept.
+pub data Opened { scene: Scene, unknown_instruments: List<Text> = [] }
+
 // A made-up town, so that a first visit has something to look at.
 pub fn example() -> Scene {
-  read("Port Merrow", example_file.utf8_lossy()) catch _ { panic("the example has a mistake") }
+  read("Port Merrow", example_file.utf8_lossy()).scene catch _ {
+    panic("the example has a mistake")
+  }
 }
 
 pub fn write(kept: Scene) -> Text {
@@ -26,25 +31,25 @@ pub fn write(kept: Scene) -> Text {
 }
 
 // One bad row refuses the whole file, since a chart with a row missing would look complete.
-pub fn read(title: Str, file: Str) -> Scene fails Unreadable {
+pub fn read(title: Str, file: Str) -> Opened fails Unreadable {
   read_rows(title, file) catch csv.ParseError(e) { fail Unreadable { reason: "{e}." } }
 }
 
-fn read_rows(title: Str, file: Str) -> Scene {
+fn read_rows(title: Str, file: Str) -> Opened {
   var rows = csv.named_reader(file, csv.guess_separator(file))
   rows.rename_columns(name => tidy(name).lower_ascii())
   if not ["player", "band", "from", "to"].all(name => rows.names.has(name)) {
     fail Unreadable { reason: "its first row has to name the columns Player, Band, From and To." }
   }
 
-  var found = Scene { title }
+  var found = Opened { scene: Scene { title } }
   while rows.next() {
     if rows.row.all(it => it.is_blank()) { continue }
     stint = typed_in(rows).to_stint() catch mistake {
       fail Unreadable { reason: "see line {rows.line}. {mistake.advice}" }
     }
 
-    _ = found.add(stint)
+    _ = found.scene.add(stint)
   }
 
   found

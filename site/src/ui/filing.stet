@@ -49,8 +49,8 @@ action open_file(file: File) {
 
   name = Files.name(file)
   text = await Files.read_text(file) else return refuse(name, "it isn't CSV in UTF-8.")
-  next = spreadsheet.read(name.cut_last('.').0, text) catch e { return refuse(name, e.reason) }
-  if await replace_scene(next) { toasts.show("Opened {name}.", kind: :success) }
+  opened = spreadsheet.read(name.cut_last('.').0, text) catch e { return refuse(name, e.reason) }
+  if await replace_scene(opened.scene) { toasts.show("Opened {name}.", kind: :success) }
 }
 
 fn refuse(name: Str, reason: Str) {
