@@ -18,7 +18,6 @@ are experimental, and it has been tried only in Chromium.
    likewise for a split. See "A split" below.
 3. **Should a branch follow its bandmates?** When someone leaves two bands and joins two in the same
    month, the cables are paired by the bands' names, which can differ from the move in the story.
-5. **Should a file with an instrument that isn't listed be refused?** Today "Saxophone" becomes Other.
 7. **Is the browser's ordinary storage enough?** A crash can lose the last minute of changes. A save
    that can't be read is set aside as `scene.unread`, and the page offers no way to download it.
 
@@ -91,6 +90,11 @@ its letters, so with emoji or an unusually wide typeface it could run a little p
   corrected. Every offer is withdrawn when the scene is replaced, a correction is saved, Undo or Redo
   is used, or another tab changes the scene. Adding or removing stints, and naming the scene, leave
   the offers working.
+- **An instrument in a file is either kept, or you're told that it wasn't.** One that the page
+  doesn't know becomes Other, and nothing is guessed. A notice then gives the number of such rows,
+  their first five different words, how many more there are, and the eight instruments that the page
+  knows. It stays until you dismiss it, replace the scene in that tab, or reload. A blank, "Other"
+  itself, or a file with no such column needs no notice.
 - **A busy year is wider** than a quiet one, to give each move and each name room. Every stay
   carries its player's name, or else their first name, or at least their initials.
 

@@ -6,6 +6,7 @@ import ./ui/archive
 import ./ui/chart { Chart }
 import ./ui/chronicle { Chronicle }
 import ./ui/controls { Controls }
+import ./ui/filing { InstrumentNotice }
 import ./ui/keys
 import ./ui/ledger { Ledger }
 import ./ui/masthead { Masthead }
@@ -21,6 +22,7 @@ view Page() {
           "The scene that was saved in this browser couldn't be read, so this is the example."
         </p>
       }
+      <InstrumentNotice/>
       if adding.is_open { <AddingForm/> }
       if archive.stints.is_empty() {
         <div class="empty">

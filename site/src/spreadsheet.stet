@@ -1,9 +1,12 @@
 // A scene as a CSV file, which is how it's backed up, passed on, or typed in bulk.
 import csv
+import unicode
 import ./scene { Scene }
 import ./stints { Instrument, Typed, tidy }
+import ./words { listed }
 
 const headings: List<Text> = ["Player", "Band", "Instrument", "From", "To"]
+const most_words_told = 5
 const example_file: [u8] = embed "example.csv"
 
 pub data Unreadable { reason: Text }
@@ -45,7 +48,10 @@ fn read_rows(title: Str, file: Str) -> Opened {
   var found = Opened { scene: Scene { title } }
   while rows.next() {
     if rows.row.all(it => it.is_blank()) { continue }
-    stint = typed_in(rows).to_stint() catch mistake {
+    word = tidy(cell(rows, "instrument"))
+    instrument = Instrument.from_name(word.lower_ascii())
+    if instrument is none and not word.is_empty() { found.unknown_instruments.push(word) }
+    stint = typed_in(rows, instrument else :other).to_stint() catch mistake {
       fail Unreadable { reason: "see line {rows.line}. {mistake.advice}" }
     }
 
@@ -55,14 +61,29 @@ fn read_rows(title: Str, file: Str) -> Opened {
   found
 }
 
-fn typed_in(rows: csv.Reader) -> Typed {
+fn typed_in(rows: csv.Reader, instrument: Instrument) -> Typed {
   Typed {
     player: cell(rows, "player"),
     band: cell(rows, "band"),
-    instrument: Instrument.from_name(tidy(cell(rows, "instrument")).lower_ascii()) else :other,
+    instrument,
     from: cell(rows, "from"),
     to: cell(rows, "to"),
   }
 }
 
 fn cell(rows: csv.Reader, heading: Str) -> Text { csv.unescape_formula(rows.get(heading) else "") }
+
+// What the keeper has to be told once the file is open, if anything.
+pub fn Opened.notice(self, file_name: Str) -> Text? {
+  claim (result is none) == @unknown_instruments.is_empty()
+
+  if @unknown_instruments.is_empty() { return none }
+  var seen = Set<Text>()
+  distinct = @unknown_instruments.filter(word => seen.add(unicode.name_key(word)))
+  var told = distinct[..min(distinct.size, most_words_told)].map(word => "“{word}”")
+  untold = distinct.size - told.size
+  if untold > 0 { told.push(untold.with_noun("more word", "more words")) }
+  rows = @unknown_instruments.size.with_noun("row", "rows")
+  known = listed(Instrument.all.map(it => "{it.label}"))
+  "In {file_name}, the instrument in {rows} became Other: {listed(told)}. The page knows {known}."
+}

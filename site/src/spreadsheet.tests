@@ -63,3 +63,16 @@ test "each row's instrument is either kept or reported, and none is guessed" (
   expect found.scene.stints().map(stint => (stint.player, stint.instrument)) == kept.keys()
   expect found.unknown_instruments == reported
 }
+
+test "the notice counts rows, and gives each word once as it was first written, up to five" {
+  (column, wanted) = each(
+    ("Tuba", "1 row became Other: “Tuba”."),
+    ("cajón Tuba CAJÓN cajon", "4 rows became Other: “cajón”, “Tuba” and “cajon”."),
+    ("e d c b a E", "6 rows became Other: “e”, “d”, “c”, “b” and “a”."),
+    ("e d c b a f F", "7 rows became Other: “e”, “d”, “c”, “b”, “a” and 1 more word."),
+  )
+
+  rows = column.words().list().map(word => "Ann,Gulls,{word},1980,")
+  found = read("", "Player,Band,Instrument,From,To\n{rows.join("\n")}")
+  expect found.notice("a.csv") is some(told) and told.contains(" in {wanted} The page knows")
+}

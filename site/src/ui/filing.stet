@@ -12,6 +12,9 @@ import ./archive
 
 pub live is_example = archive.kept == spreadsheet.example()
 
+// Says which of a file's instruments weren't kept, until it's dismissed or that scene is replaced.
+var notice: Text? = none
+
 // Undo doesn't outlast a reload, so a keeper's own work is only replaced once they've agreed.
 fn replace_scene(next: Scene) -> Bool {
   current = archive.latest()
@@ -29,6 +32,7 @@ fn replace_scene(next: Scene) -> Bool {
 
   archive.replace_with(next)
   adding.put_away()
+  @notice = none
   true
 }
 
@@ -50,7 +54,9 @@ action open_file(file: File) {
   name = Files.name(file)
   text = await Files.read_text(file) else return refuse(name, "it isn't CSV in UTF-8.")
   opened = spreadsheet.read(name.cut_last('.').0, text) catch e { return refuse(name, e.reason) }
-  if await replace_scene(opened.scene) { toasts.show("Opened {name}.", kind: :success) }
+  if not await replace_scene(opened.scene) { return }
+  toasts.show("Opened {name}.", kind: :success)
+  @notice = opened.notice(name)
 }
 
 fn refuse(name: Str, reason: Str) {
@@ -60,6 +66,23 @@ fn refuse(name: Str, reason: Str) {
 fn download() {
   name = if archive.kept.title.is_empty() { "Scene" } else { archive.kept.title }
   Files.download(File([spreadsheet.write(archive.kept)], "{name}.csv"))
+}
+
+pub view InstrumentNotice() {
+  if @notice is some(text) {
+    <div id="unknown-instruments" class="alert warning">
+      <p role="alert">{text}</p>
+      <button
+        class="small"
+        on.click={
+          @notice = none
+          Window.focus("add-stints")
+        }
+      >
+        "Dismiss"
+      </button>
+    </div>
+  }
 }
 
 pub view SceneMenu() {
