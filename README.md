@@ -18,8 +18,7 @@ are experimental, and it has been tried only in Chromium.
    likewise for a split. See "A split" below.
 3. **Should a branch follow its bandmates?** When someone leaves two bands and joins two in the same
    month, the cables are paired by the bands' names, which can differ from the move in the story.
-7. **Is the browser's ordinary storage enough?** A crash can lose the last minute of changes. A save
-   that can't be read is set aside as `scene.unread`, and the page offers no way to download it.
+4. **Is the browser's ordinary storage enough?** A crash can lose the last minute of changes.
 
 ## Using it
 
@@ -95,6 +94,9 @@ its letters, so with emoji or an unusually wide typeface it could run a little p
   their first five different words, how many more there are, and the eight instruments that the page
   knows. It stays until you dismiss it, replace the scene in that tab, or reload. A blank, "Other"
   itself, or a file with no such column needs no notice.
+- **A save that can't be read** is set aside, with a warning. **Scene** then offers it as a text file,
+  exactly as it was stored, even after a new scene or a reload. If there have been several, each is
+  offered, oldest first.
 - **A busy year is wider** than a quiet one, to give each move and each name room. Every stay
   carries its player's name, or else their first name, or at least their initials.
 

@@ -19,7 +19,8 @@ view Page() {
       <Masthead/>
       if archive.is_unreadable {
         <p role="alert" class="alert warning">
-          "The scene that was saved in this browser couldn't be read, so this is the example."
+          "The scene that was saved in this browser couldn't be read, so this is the example. "
+          "You can download that save from Scene, as a text file."
         </p>
       }
       <InstrumentNotice/>

@@ -1,4 +1,5 @@
 // The scene that's on the page, which is saved in the browser, and what follows from it.
+import json
 import locale
 import storage
 import extra/undo
@@ -9,6 +10,8 @@ import ../spreadsheet
 import ../story
 import ../stints { Stint, tidy }
 
+const storage_key = "scene"
+
 var history = undo.History<Scene>.new()
 var is_retitling = false
 
@@ -16,7 +19,7 @@ var is_retitling = false
 // change but adding a stint, removing one or naming the scene.
 pub var era = 0
 
-live store = storage.slot("scene", spreadsheet.example(), on.outside_change: hear_other_tab())
+live store = storage.slot(storage_key, spreadsheet.example(), on.outside_change: hear_other_tab())
 
 pub var today = this_month()
 
@@ -106,6 +109,18 @@ fn hear_other_tab() {
 pub fn latest() -> Scene {
   @store.read_again()
   @store.value
+}
+
+// The text of each save that couldn't be read, oldest first. The slot leaves one where it is until
+// the next save, and then sets it aside as "scene.unread", "scene.unread.2" and so on.
+pub fn unreadable_saves() -> List<Text> {
+  keys = Storage.keys(:local).filter(key => key.starts_with("{storage_key}.unread"))
+  var saves = keys.sorted_by(key => key.size).filter_map(key => Storage.get(:local, key))
+  if Storage.get(:local, storage_key) is some(text) and json.try_decode<Scene>(text) is none {
+    if not saves.has(text) { saves.push(text) }
+  }
+
+  saves
 }
 
 fn alphabetical(take names: List<Text>) -> List<Text> {

@@ -98,6 +98,7 @@ pub view SceneMenu() {
       >
         "Download as CSV"
       </button>
+      <UnreadableSaves/>
       <uploads.FileButton
         accept=".csv,text/csv"
         multiple={false}
@@ -126,4 +127,21 @@ pub view SceneMenu() {
       </button>
     </div>
   </menus.Popover>
+}
+
+// This is drawn afresh each time that the menu opens, so it also finds what other tabs set aside.
+view UnreadableSaves() {
+  var saves = archive.unreadable_saves()
+
+  for i, save in @saves key i {
+    name = if @saves.size == 1 { "unreadable save" } else { "unreadable save {i + 1}" }
+    <button
+      on.click={
+        menus.close_popover()
+        Files.download(File([save], "{name}.txt"))
+      }
+    >
+      "Download {name}"
+    </button>
+  }
 }

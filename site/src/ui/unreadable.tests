@@ -1,6 +1,6 @@
 // A save that can't be read stays within the keeper's reach.
 import json
-import test_tabs { BrowserTab, css, open_blank_tab, open_tab }
+import test_tabs { BrowserTab, css, open_blank_tab, open_tab, wait }
 import ../shorthand { scene_of }
 import ./reading { open_scene }
 import ./steps { enter }
@@ -23,6 +23,7 @@ fn rescued(tab: BrowserTab) -> List<List<u8>> {
   expect tab.is_visible("Download as CSV")
   for offer in tab.texts(css("button", showing: "unreadable save")) {
     tab.click(offer)
+    wait(1s)  // Chromium drops any downloads past the tenth in one burst.
     tab.click("Scene")
   }
 
