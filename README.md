@@ -9,17 +9,6 @@ are experimental, and it has been tried only in Chromium.
     stet prove          # proves the claims
     stet release        # writes the site to site/dist
 
-## Open questions for the owner
-
-1. **Should a bare year's end give way to its bandmates' months?** If three leave in `Jun 1984` and
-   the fourth in `1984`, the last lineup is the fourth alone. So their return with strangers is a
-   reunion, "1 of the last 1", and a return of the other three is a revival.
-2. **Is it a merger when one band's players were all in the other too?** Today it isn't, and
-   likewise for a split. See "A split" below.
-3. **Should a branch follow its bandmates?** When someone leaves two bands and joins two in the same
-   month, the cables are paired by the bands' names, which can differ from the move in the story.
-4. **Is the browser's ordinary storage enough?** A crash can lose the last minute of changes.
-
 ## Using it
 
 It opens on a made-up town. Press **Chart your own** to start yours.
@@ -31,9 +20,10 @@ It opens on a made-up town. Press **Chart your own** to start yours.
 - **Click a cable,** a figure or a name to pull that career straight and list their bandmates.
 - **Untangle** can be switched off, to compare. **Fit** shows a large scene whole, with zoom.
 - **The story** lists the turning points, and **the ledger** corrects, renames or removes stints.
-- The scene is saved in this browser only. **Scene** downloads or opens it as CSV, with the columns
-  Player, Band, Instrument, From and To. Outside a text field, Ctrl+Z undoes a change. Escape lets
-  a player go.
+- **Scene** downloads or opens the scene as CSV, with the columns Player, Band, Instrument, From and
+  To. It's saved only in this browser's ordinary storage, where a crash may lose the latest changes,
+  so the CSV is your backup.
+- Outside a text field, Ctrl+Z undoes a change. Escape lets a player go.
 
 ## The rules that it keeps
 
@@ -48,9 +38,11 @@ It opens on a made-up town. Press **Chart your own** to start yours.
 
 The proofs are about calls that return, so they don't rule out a panic, and they stop at the plain
 functions. That the page passes each one the last one's answer, and shows what comes back, is only
-tested. So are the stages, time together, spellings, corrections, saving, two tabs and files. That a
-removal takes out just its own entry is proved (scene.stet), and that no stint ends before it begins
-is checked whenever one is made or read.
+tested. So are the stages, time together, spellings, corrections, Put back, saving, unreadable saves,
+two tabs and files. That a removal takes out just its own entry is proved (scene.stet). So is that a
+file's notice is written just when an unknown instrument was found (spreadsheet.stet), but finding
+them and showing it are only tested. That no stint ends before it begins is checked whenever one is
+made or read.
 
 The whole story is also compared with a slow model, and the stages, time together and shapes with
 the stints themselves. Those tests draw scenes that mix bare years, single months and open ends.
@@ -60,28 +52,36 @@ its letters, so with emoji or an unusually wide typeface it could run a little p
 ## Where the brief was silent
 
 - **A bare year is the whole year.** Someone who leaves one band in `1984` and joins another in
-  `1984` is in both for that year, until you give the months. Years run from 1800 to 2099.
+  `1984` is in both for that year, until you give the months. As an end it's December, whatever the
+  bandmates' months. Years run from 1800 to 2099.
 - **A stint with no end** is drawn to this month, or to the scene's latest date if that's later.
   In the story it outlasts every stint that has an end, so the story doesn't depend on today's date.
 - **A return** is the same band name after at least one silent month. Its first month's lineup is
   compared with the last month's before the gap, so those who rejoin later don't count, and a band
   that had dwindled to one person "reunites" with that one. Any other return is a **revival**.
   Beware that mixing bare years with months can tip this: if one of four comes back in `1995` and
-  the rest in `Jun 1995`, it's a revival until the dates agree.
+  the rest in `Jun 1995`, it's a revival until the dates agree. And if three leave in `Jun 1984` and
+  the fourth in `1984`, the last lineup is the fourth alone. So that one's return with strangers is
+  a reunion, "1 of the last 1", and a return of the other three is a revival.
 - **A split** is when different people from a band's last lineup found two or more new bands.
   **A merger** is a new band founded by at least half of each of two bands' last lineups.
   **A breakaway** is two or more who leave a band that goes on, and found a new one. Only
   founders who moved count. A split or a merger takes two parties that each have someone the other
-  lacks. If the old band stopped and came back, each of its lives is judged apart.
+  lacks, so it's no merger when one band's players were all in the other too. If the old band
+  stopped and came back, each of its lives is judged apart.
 - **A stay** is an unbroken run of months in one band, so stints that touch or overlap are one stay.
 - **A founder moved** from an old band when their latest stay there that began before the founding
   ends within twelve months of the founding, either side, and their first stay in the new band
   outlasts it. So a side project is no move, and going back to either band later changes nothing.
   They're from the old band's last lineup only if it stopped when that stay ended.
 - **A forked career** is straight along the band that the player was in first, until they leave it.
+- **When someone leaves two bands and joins two at once,** the branches only keep their cable joined.
+  They don't say which band led to which.
 - **Names** that differ only in capitals, spacing or unseen marks are the same, so two Dave Smiths
   need nicknames. `'`, `‘` and `’` count as one mark, and `"`, `“` and `”` as another, so they never
-  change who is who, or what the story says. Accents and other punctuation tell names apart.
+  change who is who, or what the story says. Accents and other punctuation tell names apart. In a
+  file, though, a straight `'` before what a spreadsheet would take for a number, a date or a formula
+  is the spreadsheet's own mark, so `'007` is read as 007.
 - **A name is shown as it was first entered,** until a correction respells it. If a saved scene has
   several spellings of one name, correcting a stint of any of them joins them all.
 - **The same stint is kept once,** whether it's added again or another is corrected to match it.
@@ -114,3 +114,4 @@ It uses Stet's look, data_table, zoomable, undo, uploads, icons, dialog, toasts,
 shortcuts and combobox. It leaves out panes, because the chart takes whatever height the stages
 don't need; tabs, because the story and a career are read side by side; sortable, because the page
 orders the bundles itself; and MultiSelect, because each player has their own instrument and dates.
+The notice about instruments is one of the look's alerts, because a plain toast can't be withdrawn.

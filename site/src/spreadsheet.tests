@@ -12,7 +12,8 @@ test "any mix of dates reads back from its file" (sketches: List<Sketch>, instru
 }
 
 test "a name that a spreadsheet would meddle with reads back as it was" {
-  name = each("=1+1", "'Til Tuesday", "+44", "007", `Earth, "Wind"; Fire`, "Motörhead", "'68")
+  name =
+    each("=1+1", "'Til Tuesday", "+44", "007", `Earth, "Wind"; Fire`, "Motörhead", "'68", "'007")
   var kept = Scene {}
   _ = kept.add(Typed { player: name, band: name, from: "Jun 1984" }.to_stint())
   expect read("", write(kept)) == Opened { scene: kept }

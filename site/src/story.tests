@@ -107,3 +107,15 @@ test "a stay with no end outlasts one that ends, even if that's still to come" {
 test "someone who's still playing in both bands hasn't moved" {
   expect told("Gulls: A B, 1995,; Auks: A, 2000,; Terns: B, Jun 2000,") == []
 }
+
+test "a bare year ends in December, whatever the bandmates' months" {
+  mixed = "Gulls: A B C, 1980, Jun 1984; Gulls: D, 1980, 1984"
+  expect told("{mixed}; Gulls: D X Y, 1995, 1996")
+    == ["1995 Reunion: Gulls reunited with 1 of the last 1: D."]
+  expect told("{mixed}; Gulls: A B C, 1995, 1996")
+    == ["1995 Revival: Gulls returned in name, with 0 of the last 1."]
+}
+
+test "it's no merger when one band's players were all in the other too" {
+  expect told("{gulls}; Auks: A B, 1981, 1984; Terns: A B C, 1985, 1988") == []
+}
