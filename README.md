@@ -18,12 +18,54 @@ It opens on a made-up town. Press **Chart your own** to start yours.
   lineups is beside the year, and a band that changed counts once for each stage. If any stage isn't
   wholly in view, arrows under the stages say how many, and scroll to them.
 - **Click a cable,** a figure or a name to pull that career straight and list their bandmates.
+- **Narrow** the chart to a band's family, a player's bands or a few years, as told below.
 - **Untangle** can be switched off, to compare. **Fit** shows a large scene whole, with zoom.
 - **The story** lists the turning points, and **the ledger** corrects, renames or removes stints.
 - **Scene** downloads or opens the scene as CSV, with the columns Player, Band, Instrument, From and
   To. It's saved only in this browser's ordinary storage, where a crash may lose the latest changes,
   so the CSV is your backup.
 - Outside a text field, Ctrl+Z undoes a change. Escape lets a player go.
+
+## Narrowing the chart
+
+Narrowing only hides: every lineup, tag and story entry that's shown is exactly as in the whole
+scene. Hiding a band never makes someone look between bands, or makes a shown band look like their
+only one at that date. Narrowing never changes what's saved or downloaded.
+
+- **A band's family** is that band, and every band that any of its members ever played in. Pick it
+  under **Narrow**, or click its name on the chart, which keeps the years that you gave.
+  **A player's bands** are all that they ever played in.
+- **A first year, a last year or both** go with either or neither, and are inclusive. The bands are
+  found from the whole scene, and then those with no lineup in those years are hidden. A bad year or
+  a backward span is refused with a reason, and the view stays.
+- **Above the chart** is what's chosen, how many of the bands are shown, and **Show all**. If nothing
+  is left, the page says so.
+- **The chart** is laid out afresh for what's shown. Shown bands keep all their members, and players
+  keep their colors. A cable runs from its player's first month in a shown band, within the years,
+  to their last. If it starts in two bands, it forks from a point, with no dotted stem.
+- **Dotted** still means in no band at all. Time spent only in hidden bands is one **hollow** stretch,
+  and someone in a shown and a hidden band at once has a hollow branch for as long as that lasts.
+  Pointing at either names its hidden bands.
+- **A band or a stay that the years cut** runs on past the ruler and fades off that edge, and is still
+  named. Only what crosses the edge is drawn there. Someone who comes in from the left edge in two
+  bands has a branch from one to the other, so that they still fork.
+- **Whenever a scene opens or the narrowing is changed,** a band from the year on stage is brought
+  into view. If no shown band played in that year, the busiest year goes on stage.
+- **The story** has the whole scene's entries that fall in the years and name a shown band, word for
+  word. Shown bands keep their tags for those years.
+- **The stages** have only shown bands, counted as "1 of 4 lineups" when some are hidden. The ruler
+  and the slider run from the first shown lineup to the last.
+- **Untangle, Fit and pulling a career straight** work on what's shown. Choosing a player who isn't
+  drawn shows all, with their first year on stage. Narrowing that hides the chosen player lets them go.
+- **These stay whole:** the counts beside the scene's name, the list of players, their careers and
+  bandmates, the ledger and the CSV.
+- **The view follows** your edits, Undo and other tabs' changes. You're told if a stint that you add
+  is wholly hidden, which is when its band is hidden or none of its months is in the years.
+- **The narrowing follows its band or player** when you respell the name, or tick "Rename in every
+  stint". If the name leaves the scene in any other way, or you replace the scene, all is shown. That
+  includes undoing a rename, a rename in another tab, and correcting a last stint without that tick.
+- **Narrowing is no step for Undo,** leaves Put back working, affects no other tab, and ends at a
+  reload.
 
 ## The rules that it keeps
 
