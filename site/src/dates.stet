@@ -42,7 +42,7 @@ fn parse_both(year: Str, month: Str) -> When? {
   When { year: try parse_year(year), month: try parse_month(month) }
 }
 
-fn parse_year(word: Str) -> Year? { Year.of(try word.parse_digits(10)) }
+pub fn parse_year(word: Str) -> Year? { Year.of(try word.parse_digits(10)) }
 
 fn parse_month(word: Str) -> MonthOfYear? {
   if word.parse_digits(10) is some(number) { return MonthOfYear.of(number) }

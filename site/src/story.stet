@@ -15,8 +15,9 @@ pub table Kind | label: Str {
   revival      | "Revival"
 }
 
-// A split happens in its band's last month, and the others in their band's first.
-pub data Event { kind: Kind, band: Text, month: Month, text: Text }
+// A split happens in its band's last month, and the others in their band's first. `other_bands` are
+// those that the text names besides.
+pub data Event { kind: Kind, band: Text, month: Month, text: Text, other_bands: List<Text> = [] }
 
 // `stayed_to_end` is true if the old band stopped when this player left it.
 data Mover { player: Text, stayed_to_end: Bool }
@@ -169,7 +170,8 @@ fn split_of(parent: Run, all: [Run]) -> Event? {
   if not has_two_parties(heirs) { return none }
   parts = listed(heirs.map(heir => "{heir.to} ({heir.players.join(", ")})"))
   text = "{parent.band} split into {parts}."
-  Event { kind: :split, band: parent.band, month: parent.span.to, text }
+  other_bands = heirs.map(heir => heir.to)
+  Event { kind: :split, band: parent.band, month: parent.span.to, text, other_bands }
 }
 
 // A band has merged only if at least half of its last lineup came along.
@@ -184,7 +186,8 @@ fn merger_into(child: Run, all: [Run]) -> Event? {
   if not has_two_parties(sources) { return none }
   parts = listed(sources.map(source => "{source.from} ({source.players.join(", ")})"))
   text = "{parts} merged into {child.band}."
-  Event { kind: :merger, band: child.band, month: child.span.from, text }
+  other_bands = sources.map(source => source.from)
+  Event { kind: :merger, band: child.band, month: child.span.from, text, other_bands }
 }
 
 // A split in which the old band goes on without those who left.
@@ -194,7 +197,13 @@ fn breakaway(parent: Run, child: Run, all: [Run]) -> Event? {
   leavers = movers(parent, child, all).filter(it => not it.stayed_to_end).map(it => it.player)
   if leavers.size < 2 { return none }
   text = "{listed(leavers)} broke away from {parent.band} to form {child.band}."
-  Event { kind: :breakaway, band: child.band, month: child.span.from, text }
+  Event {
+    kind: :breakaway,
+    band: child.band,
+    month: child.span.from,
+    text,
+    other_bands: [parent.band],
+  }
 }
 
 fn returns_in(periods: [Period]) -> List<Event> {

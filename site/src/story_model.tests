@@ -21,6 +21,13 @@ test "every turning point follows the rules" (seed: u32) {
   }
 }
 
+test "a turning point lists just the bands that its sentence names" (seed: u32) {
+  for event in story.events_in(as_remembered(restless_scene(seed, month("1980")), seed)) {
+    named = bands.filter(band => event.text.contains(band))
+    expect Set.of(event.other_bands + [event.band]) == Set.of(named)
+  }
+}
+
 // Agreeing with the model would show little if the scenes had nothing to tell.
 test "each kind of turning point comes up in roughly dated scenes" {
   var seen = Set<Kind>()

@@ -8,6 +8,10 @@ pub fn listed(names: [Text]) -> Text {
 expect listed(["Ann"]) == "Ann"
 expect listed(["Ann", "Bo", "Cy"]) == "Ann, Bo and Cy"
 
+pub fn possessive(name: Str) -> Text {
+  if name.ends_with("s") { "{name}'" } else { "{name}'s" }
+}
+
 // A phone types curly quotation marks where a laptop types straight ones.
 pub fn straightened(name: Str) -> Text {
   name.replace("‘", "'").replace("’", "'").replace("“", `"`).replace("”", `"`)
