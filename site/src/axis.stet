@@ -44,7 +44,7 @@ pub fn measure(periods: [Period], needs: [Need], available: F64) -> Axis {
 }
 
 fn swing_before(periods: [Period], at: Int) -> F64 {
-  is_change = 0 < at < periods.size and periods[at - 1].lineups != periods[at].lineups
+  is_change = 0 < at < periods.size and not periods[at - 1].looks_like(periods[at])
   if is_change { least_swing } else { 0.0 }
 }
 

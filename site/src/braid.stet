@@ -1,12 +1,18 @@
 // Threads each player's cable through the periods. This settles what is bundled and what is joined
 // to what, and leaves the order and the heights to layout.stet.
 import ./extents { Extents, are_enough_for, cable_extents, reaches }
-import ./lineups { Period, are_distinct, have_no_repeats, is_in_two_bands, is_member, is_playing }
+import ./lineups {
+  Period, are_distinct, have_no_repeats, is_busy, is_forked, is_member, is_playing,
+}
 
-// What makes a bundle the same one from column to column: its band, and the column that it began
-// in. Players who are between bands wait offstage, with whoever left the same band when they did.
-pub data Place { band: Text, since: Int, is_offstage: Bool = false }
-pub Place is Ordered
+// Players who are between bands wait offstage, with whoever left the same band when they did. The
+// last two are only in a narrowed chart, where a place is one player's and goes by their name. A
+// stem is just a point for a cable to fork from, and says nothing of what they were doing then.
+pub type Role = band | offstage | hidden | stem
+
+// What makes a bundle the same one from column to column: its name, and the column that it began
+// in.
+pub data Place { name: Text, since: Int, role: Role = :band }
 
 // The players are in order from the top. `top` is the height of the first one's cable.
 pub data Bundle { place: Place, players: List<Text>, top: Int = 0 }
@@ -19,7 +25,7 @@ pub data Column { bundles: List<Bundle> = [], links: List<Link> = [] }
 
 pub spec fn is_bundled(bundles: [Bundle], band: Text, player: Text) -> Bool {
   any bundle in bundles {
-    not bundle.place.is_offstage and bundle.place.band == band and bundle.players.has(player)
+    bundle.place.role == :band and bundle.place.name == band and bundle.players.has(player)
   }
 }
 
@@ -28,6 +34,18 @@ pub spec fn shows(bundles: [Bundle], period: Period) -> Bool {
     every player: Text {
       is_bundled(bundles, band, player) == is_member(period, band, player)
     }
+  }
+}
+
+pub spec fn has_role(bundles: [Bundle], player: Text, role: Role) -> Bool {
+  any bundle in bundles { bundle.place.role == role and bundle.players.has(player) }
+}
+
+// Just those in a hidden band have a hidden place, and nobody who's in any band waits offstage.
+pub spec fn owns_up(bundles: [Bundle], period: Period) -> Bool {
+  every player: Text {
+    has_role(bundles, player, :hidden) == period.elsewhere.has(player)
+      and if has_role(bundles, player, :offstage) { not is_busy(period, player) }
   }
 }
 
@@ -75,16 +93,18 @@ pub spec fn have_no_doubles(bundles: [Bundle]) -> Bool {
 
 spec fn are_separate(one: Bundle, other: Bundle) -> Bool {
   one.place != other.place
-    and if one.place.is_offstage {
+    and if one.place.role is :offstage | :stem {
       every player in one.players { not other.players.has(player) }
     } else {
-      other.place.is_offstage or one.place.band != other.place.band
+      one.place.role != other.place.role or one.place.name != other.place.name
     }
 }
 
-pub fn thread(periods: [Period]) -> List<Column> {
+// In the whole chart, a stem lies offstage, since nobody was in a band before their cable begins.
+pub fn thread(periods: [Period], is_narrowed: Bool = false) -> List<Column> {
   claim result.size == periods.size
   claim every at in 0..result.size { shows(result[at].bundles, periods[at]) }
+  claim every at in 0..result.size { owns_up(result[at].bundles, periods[at]) }
   claim every at in 0..result.size {
     if have_no_repeats(periods[at].lineups) { have_no_doubles(result[at].bundles) }
   }
@@ -110,7 +130,7 @@ pub fn thread(periods: [Period]) -> List<Column> {
   // It never starts as two.
   claim every player: Text {
     every at in 1..result.size {
-      if is_in_two_bands(periods[at], player) { has_cable(result[at - 1].bundles, player) }
+      if is_forked(periods[at], player) { has_cable(result[at - 1].bundles, player) }
     }
   }
 
@@ -120,7 +140,7 @@ pub fn thread(periods: [Period]) -> List<Column> {
     invariant columns.size == at
     invariant every done in 0..at { has_cables_for(columns[done].bundles, extents, done) }
 
-    columns.push(column_after(columns.last()?.bundles else [], period, at, extents))
+    columns.push(column_after(columns.last()?.bundles else [], period, at, extents, is_narrowed))
   }
 
   columns
@@ -130,15 +150,23 @@ spec fn has_cables_for(bundles: [Bundle], extents: Extents, at: Int) -> Bool {
   every player: Text { has_cable(bundles, player) == reaches(extents, player, at) }
 }
 
-fn column_after(before: [Bundle], period: Period, at: Int, extents: Extents) -> Column {
+fn column_after(
+  before: [Bundle],
+  period: Period,
+  at: Int,
+  extents: Extents,
+  is_narrowed: Bool,
+) -> Column {
   proved require are_enough_for(extents, period, at)
-  claim shows(result.bundles, period)
+  claim shows(result.bundles, period) and owns_up(result.bundles, period)
   claim if have_no_repeats(period.lineups) { have_no_doubles(result.bundles) }
   claim has_cables_for(result.bundles, extents, at)
   claim are_joined(before, result.bundles, result.links)
   claim if before.is_empty() { result.links.is_empty() }
 
-  bundles = on_stage(period, before, at) + offstage(period, before, at, extents)
+  bundles = on_stage(period, before, at)
+    + in_hiding(period, before, at)
+    + offstage(period, before, at, extents, is_narrowed)
   Column { bundles, links: links_between(before, bundles, extents.keys()) }
 }
 
@@ -160,28 +188,47 @@ fn links_between(before: [Bundle], after: [Bundle], players: [Text]) -> List<Lin
 }
 
 fn on_stage(period: Period, before: [Bundle], at: Int) -> List<Bundle> {
-  claim shows(result, period)
+  claim shows(result, period) and every bundle in result { bundle.place.role == :band }
   claim if have_no_repeats(period.lineups) { have_no_doubles(result) }
   claim every player: Text { has_cable(result, player) == is_playing(period, player) }
 
   period.lineups.map(lineup => Bundle {
-    place: Place { band: lineup.band, since: playing_since(lineup.band, before) else at },
+    place: place_after(before, lineup.band, :band, at),
     players: lineup.players,
   })
 }
 
-fn playing_since(band: Str, bundles: [Bundle]) -> Int? {
-  bundles.first_where(it => it.place.band == band and not it.place.is_offstage)?.place.since
+// A place lasts from one hidden band to the next, so that the time in them is one stretch.
+fn in_hiding(period: Period, before: [Bundle], at: Int) -> List<Bundle> {
+  claim every bundle in result { bundle.place.role == :hidden }
+  claim have_no_doubles(result)
+  claim every player: Text { has_cable(result, player) == period.elsewhere.has(player) }
+
+  lineups.distinct(period.elsewhere)
+    .map(player => Bundle { place: place_after(before, player, :hidden, at), players: [player] })
 }
 
-fn offstage(period: Period, before: [Bundle], at: Int, extents: Extents) -> List<Bundle> {
-  claim every bundle in result { bundle.place.is_offstage }
+fn place_after(before: [Bundle], name: Text, role: Role, at: Int) -> Place {
+  claim result.name == name and result.role == role
+
+  since = before.first_where(it => it.place.name == name and it.place.role == role)?.place.since
+  Place { name, since: since else at, role }
+}
+
+fn offstage(
+  period: Period,
+  before: [Bundle],
+  at: Int,
+  extents: Extents,
+  is_narrowed: Bool,
+) -> List<Bundle> {
+  claim every bundle in result { bundle.place.role is :offstage | :stem }
   claim have_no_doubles(result)
   claim every player: Text {
-    has_cable(result, player) == (reaches(extents, player, at) and not is_playing(period, player))
+    has_cable(result, player) == (reaches(extents, player, at) and not is_busy(period, player))
   }
 
-  var waiting = Map<(Text, Int), List<Text>>()
+  var waiting = Map<Place, List<Text>>()
   for player, (first, last) in extents {
     invariant every _, group in waiting { are_distinct(group) }
     invariant every key, group in waiting {
@@ -192,19 +239,26 @@ fn offstage(period: Period, before: [Bundle], at: Int, extents: Extents) -> List
 
     invariant every one: Text {
       (any _, group in waiting { group.has(one) })
-        == (not _rest.has(one) and reaches(extents, one, at) and not is_playing(period, one))
+        == (not _rest.has(one) and reaches(extents, one, at) and not is_busy(period, one))
     }
 
-    if not first <= at <= last or not period.bands_of(player).is_empty() { continue }
-    former = places_of(player, before).first() else Place { band: "", since: at }
-    since = if former.is_offstage { former.since } else { at }
-    waiting.get_or_insert((former.band, since), []).push(player)
+    if not first <= at <= last or period.branches_of(player) > 0 { continue }
+    place = if is_narrowed and at == first {
+      Place { name: player, since: at, role: :stem }
+    } else {
+      waiting_place(player, before, at)
+    }
+
+    waiting.get_or_insert(place, []).push(player)
   }
 
-  waiting.map(((band, since), players) => Bundle {
-    place: Place { band, since, is_offstage: true },
-    players,
-  })
+  waiting.map((place, players) => Bundle { place, players })
+}
+
+fn waiting_place(player: Str, before: [Bundle], at: Int) -> Place {
+  former = places_of(player, before).first() else Place { name: "", since: at }
+  since = if former.role == :offstage { former.since } else { at }
+  Place { name: former.name, since, role: :offstage }
 }
 
 pub fn places_of(player: Str, bundles: [Bundle]) -> List<Place> {

@@ -1,7 +1,7 @@
 import ./shorthand { month, stints_of }
 
 fn name_of(place: Place) -> Text {
-  if place.is_offstage { "-" } else { place.band }
+  if place.role == :offstage { "-" } else { place.name }
 }
 
 // Ann's links into each column that has any.

@@ -1,10 +1,11 @@
 // Turns a braid that has been laid out into shapes: a sleeve for each band, and strands of cable.
-import ./braid { Bundle, Column, Link, Place }
+import ./braid { Bundle, Column, Link, Place, Role }
 import ./ribbons { Ribbon }
 import ./stacking { height_of, room_below }
 import ./axis
 
 const cable_radius = 5.5
+const hollow_radius = 3.0
 
 // A sleeve reaches this far above its first cable, which leaves room for the band's name.
 const sleeve_head = 23
@@ -12,39 +13,43 @@ const sleeve_hem = 10
 
 pub data Sleeve { band: Text, ribbon: Ribbon }
 
-pub type Kind = playing | waiting | moving | forking
+pub type Kind = playing | waiting | hidden | moving | forking
 
-pub data Strand { player: Text, kind: Kind, ribbon: Ribbon }
+// `hidden_at` has those of its columns in which the strand stands for hidden bands.
+pub data Strand { player: Text, kind: Kind, ribbon: Ribbon, hidden_at: List<Int> = [] }
 
 pub data Drawing { height: F64 = 0.0, sleeves: List<Sleeve> = [], strands: List<Strand> = [] }
 
 // Shapes are listed by name and not by height, so two layouts of one braid match shape for shape.
 pub fn draw(columns: [Column]) -> Drawing {
   bottoms = columns.flat_map(column => column.bundles.map(it => it.top + room_below(it)))
-  strands = stays(columns, :waiting) + stays(columns, :playing) + swings(columns)
+  strands = stays(columns, :offstage, :waiting)
+    + stays(columns, :hidden, :hidden)
+    + stays(columns, :band, :playing)
+    + swings(columns)
   Drawing { height: F64(bottoms.max() else 0), sleeves: sleeves(columns), strands }
 }
 
 fn sleeves(columns: [Column]) -> List<Sleeve> {
   var found = Map<Place, Ribbon>()
   for at, column in columns {
-    for bundle in column.bundles.sorted_by(it => it.place) {
-      if bundle.place.is_offstage { continue }
+    for bundle in column.bundles.sorted_by(it => (it.place.name[..], it.place.since)) {
+      if bundle.place.role != :band { continue }
       lowest = bundle.top + (bundle.players.size - 1) * stacking.cable_pitch
       edit ribbon = found.get_or_insert(bundle.place, Ribbon { first: at })
       ribbon.extend(F64(bundle.top - sleeve_head), F64(lowest + sleeve_hem))
     }
   }
 
-  found.map((place, ribbon) => Sleeve { band: place.band, ribbon })
+  found.map((place, ribbon) => Sleeve { band: place.name, ribbon })
 }
 
-// The strands along which a player stays in one band, or stays offstage.
-fn stays(columns: [Column], kind: Kind) -> List<Strand> {
+// The strands along which a player stays in one band, offstage or in hidden bands.
+fn stays(columns: [Column], role: Role, kind: Kind) -> List<Strand> {
   var found = List<Strand>(), latest = Map<(Place, Text), Int>()
   for at, column in columns {
-    for bundle in column.bundles.sorted_by(it => it.place) {
-      if bundle.place.is_offstage != (kind == :waiting) { continue }
+    for bundle in column.bundles.sorted_by(it => (it.place.name[..], it.place.since)) {
+      if bundle.place.role != role { continue }
       for player in bundle.players.sorted() {
         seat = (bundle.place, player)
         if not (latest.get(seat) is some(index) and found[index].ribbon.last() == at - 1) {
@@ -84,13 +89,19 @@ fn swing_kind(link: Link, links: [Link]) -> Kind {
 // Offstage, a cable thins to a thread.
 fn Strand.pass_through(edit self, bundle: Bundle) {
   middle = F64(height_of(bundle, @player))
-  radius = if bundle.place.is_offstage { 0.0 } else { cable_radius }
+  radius = match bundle.place.role {
+    :band => cable_radius
+    :hidden => hollow_radius
+    :offstage | :stem => 0.0
+  }
+
   @ribbon.extend(middle - radius, middle + radius)
+  if bundle.place.role == :hidden { @hidden_at.push(@ribbon.last()) }
 }
 
 pub fn Strand.outline(self, slots: [axis.Slot]) -> Text {
   match @kind {
-    :playing | :waiting => @ribbon.outline(slots)
+    :playing | :waiting | :hidden => @ribbon.outline(slots)
     :moving | :forking => @ribbon.swing_outline(slots)
   }
 }

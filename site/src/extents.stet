@@ -1,5 +1,5 @@
 // How far each player's cable reaches across the chart.
-import ./lineups { Period, is_in_two_bands, is_playing }
+import ./lineups { Period, is_busy, is_forked }
 
 // The first and last column of each player's cable.
 pub type Extents = Map<Text, (Int, Int)>
@@ -11,13 +11,13 @@ pub spec fn reaches(extents: Extents, player: Text, at: Int) -> Bool {
 // Everyone who's playing has a cable in this column, and those in two bands in the one before too.
 pub spec fn are_enough_for(extents: Extents, period: Period, at: Int) -> Bool {
   every player: Text {
-    if is_playing(period, player) { is_long_enough(extents, period, at, player) }
+    if is_busy(period, player) { is_long_enough(extents, period, at, player) }
   }
 }
 
 spec fn is_long_enough(extents: Extents, period: Period, at: Int, player: Text) -> Bool {
   reaches(extents, player, at)
-    and if is_in_two_bands(period, player) { reaches(extents, player, at - 1) }
+    and if is_forked(period, player) { reaches(extents, player, at - 1) }
 }
 
 // Someone who starts in two bands at once gets a column more, so that their cable has a stem to
@@ -39,16 +39,16 @@ fn reach_to(edit extents: Extents, period: Period, at: Size) {
     extents.get(player) is some(now) and now.0 == first and now.1 >= last
   }
 
-  playing = period.lineups.flat_map(lineup => lineup.players)
+  playing = period.lineups.flat_map(lineup => lineup.players) + period.elsewhere
   for i, player in playing {
     invariant every _, (first, last) in extents { first <= last <= at }
     invariant every one, (first, _) in extents {
-      if is_in_two_bands(period, one) { first < at }
+      if is_forked(period, one) { first < at }
     }
 
     invariant every done in playing[..i] { reaches(extents, done, at) }
 
-    first = extents.get(player)?.0 else if period.bands_of(player).size > 1 { at - 1 } else { at }
+    first = extents.get(player)?.0 else if period.branches_of(player) > 1 { at - 1 } else { at }
     extents[player] = (first, at)
   }
 }

@@ -5,8 +5,9 @@ import ./words { straightened }
 
 pub data Lineup { band: Text, players: List<Text> }
 
-// Some months of one year, in which no lineup changes. Each is a column of the chart.
-pub data Period { first: Month, last: Month, lineups: List<Lineup> }
+// Some months of one year, in which no lineup changes. Each is a column of the chart. If that's
+// narrowed, `elsewhere` has those who are drawn, and are in a band that's hidden.
+pub data Period { first: Month, last: Month, lineups: List<Lineup>, elsewhere: List<Text> = [] }
 
 pub spec fn is_member(period: Period, band: Text, player: Text) -> Bool {
   any lineup in period.lineups { lineup.band == band and lineup.players.has(player) }
@@ -22,6 +23,15 @@ pub spec fn is_in_two_bands(period: Period, player: Text) -> Bool {
       one.band != other.band and one.players.has(player) and other.players.has(player)
     }
   }
+}
+
+// They're in some band, whether it's shown or hidden.
+pub spec fn is_busy(period: Period, player: Text) -> Bool {
+  is_playing(period, player) or period.elsewhere.has(player)
+}
+
+pub spec fn is_forked(period: Period, player: Text) -> Bool {
+  is_in_two_bands(period, player) or (is_playing(period, player) and period.elsewhere.has(player))
 }
 
 // This is worded from the typed years and months, so that it shares no code with `Stint.covers`.
@@ -226,4 +236,16 @@ pub fn Period.bands_of(self, player: Str) -> List<Text> {
   claim every band: Text { result.has(band) == is_member(self, band, player) }
 
   @lineups.filter(lineup => lineup.players.has(player)).map(lineup => lineup.band)
+}
+
+// All of a player's hidden bands share one branch.
+pub fn Period.branches_of(self, player: Str) -> Int {
+  claim (result > 0) == is_busy(self, player)
+  claim if is_forked(self, player) { result > 1 }
+
+  @bands_of(player).size + if @elsewhere.has(player) { 1 } else { 0 }
+}
+
+pub fn Period.looks_like(self, other: Period) -> Bool {
+  @lineups == other.lineups and @elsewhere == other.elsewhere
 }

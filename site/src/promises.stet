@@ -89,8 +89,8 @@ spec fn has_branch(posed: [Column], at: Int, stint: Stint) -> Bool {
     link.player == stint.player
       and is_at(posed[at - 1].bundles, stint.player, link.from)
       and is_at(posed[at].bundles, stint.player, link.to)
-      and link.to.band == stint.band
-      and not link.to.is_offstage
+      and link.to.name == stint.band
+      and link.to.role == :band
   }
 }
 

@@ -7,17 +7,17 @@ pub const cable_pitch = 15
 const offstage_pitch = 6
 
 pub fn pitch_of(place: Place) -> Int {
-  if place.is_offstage { offstage_pitch } else { cable_pitch }
+  if place.role is :offstage | :stem { offstage_pitch } else { cable_pitch }
 }
 
 // A band needs room above it for its name, and below for the tags of its turning points.
 pub fn room_above(bundle: Bundle) -> Int {
-  if bundle.place.is_offstage { 4 } else { 38 }
+  if bundle.place.role == :band { 38 } else { 4 }
 }
 
 // This is measured from the bundle's first cable, so it takes in all the others.
 pub fn room_below(bundle: Bundle) -> Int {
-  bundle.players.size * pitch_of(bundle.place) + if bundle.place.is_offstage { 0 } else { 10 }
+  bundle.players.size * pitch_of(bundle.place) + if bundle.place.role == :band { 10 } else { 0 }
 }
 
 pub fn height_of(bundle: Bundle, player: Str) -> Int {

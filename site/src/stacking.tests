@@ -1,10 +1,10 @@
 fn bundle(band: Str, players: List<Text>) -> Bundle {
-  Bundle { place: Place { band, since: 1 }, players }
+  Bundle { place: Place { name: band, since: 1 }, players }
 }
 
 test "bundles and their players follow their ranks" {
   bundles = [bundle("Gulls", ["Ann", "Bo"]), bundle("Auks", ["Cy"])]
-  expect reorder(bundles, place => place.band.size, (_, player) => player.size)
+  expect reorder(bundles, place => place.name.size, (_, player) => player.size)
     == [bundle("Auks", ["Cy"]), bundle("Gulls", ["Bo", "Ann"])]
 }
 

@@ -33,6 +33,10 @@ pub fn Stint.covers(self, month: Month) -> Bool {
   @from.first_month() <= month and month <= (@to?.last_month() else month)
 }
 
+pub fn Stint.overlaps(self, first: Month, last: Month) -> Bool {
+  @from.first_month() <= last and first <= (@to?.last_month() else first)
+}
+
 pub fn Stint.last_month(self, today: Month) -> Month {
   claim match @to {
     some(to) => result == to.year * 12 + (to.month else 12) - 1

@@ -1,0 +1,221 @@
+// Goes from narrowed scenes to shapes, and compares those with the stints, a month at a time.
+import ./axis
+import ./braid { Column }
+import ./dates { Month }
+import ./drawing { Drawing, Strand }
+import ./labels
+import ./layout
+import ./narrowing { Narrowing, Subject }
+import ./ribbons { Ribbon }
+import ./shorthand { Sketch, sketched, stints_of, today }
+
+pub type Choice = town | family(u8) | career(u8)
+
+// A narrowing and a pose, for generated tests.
+pub data Wish { choice: Choice, first: u8?, more_years: u8?, untangles: Bool, chosen: u8? }
+
+data Chart {
+  entered: List<Stint>,
+  narrowing: Narrowing,
+  shown: List<Text>,
+  periods: List<Period>,
+  drawn: Drawing,
+}
+
+fn Wish.narrowing(self) -> Narrowing {
+  subject: Subject = match @choice {
+    :town => :town
+    :family(band) => :family("B{band % 5}")
+    :career(player) => :career("P{player % 7}")
+  }
+
+  start = 1980 + Int((@first else 0) % 7)
+  first = if @first is none { "" } else { "{start}" }
+  last = if @more_years is some(more) { "{start + more % 4}" } else { "" }
+  Narrowing { subject, years: Years.parse(first, last) catch _ { panic("those are no years") } }
+}
+
+fn charted(
+  entered: [Stint],
+  narrowing: Narrowing,
+  untangles: Bool = true,
+  chosen: u8? = none,
+) -> Chart {
+  whole = lineups.history(entered, today)
+  shown = narrowing.bands(entered, whole)
+  periods = periods_of(whole, shown, narrowing.years)
+  var columns = layout.arrange(braid.thread(periods, is_narrowed: true), untangles)
+  if chosen is some(number) {
+    columns = layout.straighten(columns, "P{number % 7}", untangles)
+  }
+
+  Chart { entered, narrowing, shown, periods, drawn: drawing.draw(columns) }
+}
+
+fn wished(sketches: [Sketch], wish: Wish) -> Chart {
+  charted(sketched(sketches), wish.narrowing(), untangles: wish.untangles, chosen: wish.chosen)
+}
+
+// From here to the first test is a slow model, worded from the ticket.
+fn Chart.months(self) -> List<Month> {
+  end = @entered.map(it => it.last_month(today)).max() else return []
+  (first, last) = (@narrowing.years.first else 1979, @narrowing.years.last else 1990)
+  List.filled_by(144, i => 1979 * 12 + i).filter(it => first <= it / 12 <= last and it <= end)
+}
+
+fn Chart.expected_bands(self) -> List<Text> {
+  months = @months()
+  related = @entered.filter(stint => match @narrowing.subject {
+    :town => true
+    :career(player) => stint.player == player
+    :family(head) => @entered.any(it => it.band == head and it.player == stint.player)
+  })
+
+  playing = @entered.filter(stint => months.any(date => stint.covers(date))).map(it => it.band)
+  each_once(related.map(it => it.band).filter(band => playing.has(band)))
+}
+
+fn Chart.bands_at(self, player: Str, date: Month, are_shown: Bool) -> List<Text> {
+  own = @entered.filter(it => it.player == player and it.covers(date)).map(it => it.band)
+  each_once(own.filter(band => @shown.has(band) == are_shown))
+}
+
+// One word for each strand that the player should have in that month.
+fn Chart.expected_looks(self, player: Str, date: Month, career: [Month]) -> List<Text> {
+  if career.is_empty() or not career[0] <= date <= career[career.size - 1] { return [] }
+  solid = @bands_at(player, date, true).map(_ => Text("playing"))
+  if @bands_at(player, date, false) != [] { return ["hidden"] + solid }
+  if solid == [] { ["waiting"] } else { solid }
+}
+
+fn each_once(names: [Text]) -> List<Text> { Set.of(names).keys().sorted() }
+
+fn extent(ribbon: Ribbon, at: Int) -> (F64, F64)? {
+  if not ribbon.first <= at <= ribbon.last() { return none }
+  (ribbon.tops[at - ribbon.first], ribbon.bottoms[at - ribbon.first])
+}
+
+fn Chart.stays_at(self, at: Int) -> List<Strand> {
+  @drawn.strands.filter(
+    it => it.kind is not :moving | :forking and extent(it.ribbon, at) is not none
+  )
+}
+
+// The strands of any look that touch each sleeve in a column, as (band, player).
+fn Chart.bundled_at(self, at: Int) -> List<(Text, Text)> {
+  var seen = List<(Text, Text)>()
+  for sleeve in @drawn.sleeves {
+    (top, bottom) = extent(sleeve.ribbon, at) else continue
+    for strand in @stays_at(at) {
+      (high, low) = extent(strand.ribbon, at) else continue
+      if top <= low and high <= bottom { seen.push((sleeve.band, strand.player)) }
+    }
+  }
+
+  seen.sorted()
+}
+
+fn Chart.column_of(self, date: Month) -> Int? {
+  @periods.find_where(period => period.first <= date <= period.last).map(at => Int(at))
+}
+
+test "a shown band has all its members, in every month of the years" (
+  sketches: List<Sketch>,
+  wish: Wish,
+) {
+  chart = wished(sketches, wish)
+  expect chart.shown.sorted() == chart.expected_bands()
+  for date in chart.months() {
+    members = chart.entered.filter(it => chart.shown.has(it.band) and it.covers(date))
+    seen = chart.column_of(date).map(at => chart.bundled_at(at)) else []
+    expect seen == Set.of(members.map(it => (it.band, it.player))).keys().sorted()
+  }
+}
+
+test "a cable is solid, hollow or dotted as the whole scene says, and only between its ends" (
+  sketches: List<Sketch>,
+  wish: Wish,
+) {
+  chart = wished(sketches, wish)
+  for player in each_once(chart.entered.map(it => it.player)) {
+    career = chart.months().filter(date => chart.bands_at(player, date, true) != [])
+    for date in chart.months() {
+      stays = chart.column_of(date).map(at => chart.stays_at(at)) else []
+      looks = stays.filter(it => it.player == player).map(it => "{it.kind.name}")
+      expect looks.sorted() == chart.expected_looks(player, date, career)
+    }
+  }
+}
+
+test "a hollow stretch is as long as it can be, and names just its own hidden bands" (
+  sketches: List<Sketch>,
+  wish: Wish,
+) {
+  chart = wished(sketches, wish)
+  hollow = chart.drawn.strands.filter(it => it.kind == :hidden)
+  for strand in hollow {
+    (first, last) = strand.ribbon.columns()
+    expect not hollow.any(next => next.player == strand.player and next.ribbon.first == last + 1)
+    span = Span { from: chart.periods[first].first, to: chart.periods[last].last }
+    months = chart.months().filter(date => span.from <= date <= span.to)
+    expect hidden_bands(chart.entered, chart.shown, strand.player, span).sorted()
+      == each_once(months.flat_map(date => chart.bands_at(strand.player, date, false)))
+  }
+}
+
+test "each player's strands join up into one cable, so every branch is seen to fork" (
+  sketches: List<Sketch>,
+  wish: Wish,
+) {
+  drawn = wished(sketches, wish).drawn
+  for number in 0..7 {
+    var loose = drawn.strands.filter(it => it.player == "P{number}").map(it => it.ribbon)
+    var reached: List<Ribbon> = [loose.pop() else continue]
+    while reached.pop() is some(ribbon) {
+      reached += loose.filter(other => do_meet(ribbon, other))
+      loose.retain(other => not do_meet(ribbon, other))
+    }
+
+    expect loose == []
+  }
+}
+
+fn do_meet(one: Ribbon, other: Ribbon) -> Bool {
+  for at in one.first..=one.last() {
+    if extent(one, at) == extent(other, at) { return true }
+  }
+
+  false
+}
+
+test "nothing changes its height except in a swing" (sketches: List<Sketch>, wish: Wish) {
+  chart = wished(sketches, wish)
+  slots = axis.measure(chart.periods, labels.needs_of(chart.drawn, chart.periods, []), 390.0).slots
+  for strand in chart.drawn.strands {
+    for at in strand.ribbon.first + 1..=strand.ribbon.last() {
+      if strand.kind is :moving | :forking
+          or extent(strand.ribbon, at - 1) != extent(strand.ribbon, at) {
+        expect slots[at].flat_left - slots[at - 1].flat_right > 39.0
+      }
+    }
+  }
+}
+
+test "changes among hidden bands make no columns" {
+  entered = stints_of(
+    "Gulls: Ann, 1980, 1981; Gulls: Bo, 1980, 1981; Auks: Bo, 1980, Mar 1981;"
+      + "Terns: Bo Cy, Apr 1981, 1985; Terns: Di, Jun 1981, Aug 1981"
+  )
+
+  periods = charted(entered, Narrowing { subject: :career("Ann") }).periods
+  expect periods.map(period => period.last - period.first + 1) == [1, 12, 12]
+}
+
+test "a straight career keeps to a shown band rather than a hidden one" {
+  entered = stints_of("Gulls: P0 P1, 1980, 1980; Auks: P1, 1981, 1984; Gulls: P0 P1, 1983, 1984")
+
+  strands = charted(entered, Narrowing { subject: :career("P0") }, chosen: 1).drawn.strands
+  stays = strands.filter(it => it.player == "P1" and it.kind == :playing)
+  expect stays.size == 2
+    and Set.of(stays.flat_map(it => it.ribbon.tops.map(y => y.to_fixed(1)))).size == 1
+}
