@@ -3,14 +3,15 @@
 import ./dates
 import ./lineups { Period }
 
-const margin = 14.0
+pub const padding = 14.0
 const least_year = 36.0
 const least_flat = 6.0
 const least_swing = 40.0
 const widest_swing = 84.0
 
-// Cables run level from `flat_left` to `flat_right`, and swing between there and the next flat.
-pub data Slot { left: F64, flat_left: F64, flat_right: F64, right: F64 }
+// Cables run level from `flat_left` to `flat_right`, and swing between there and the next flat. In
+// a margin they go on past the flat, to the chart's edge, and `reach` is from where to where.
+pub data Slot { left: F64, flat_left: F64, flat_right: F64, right: F64, reach: (F64, F64) }
 
 pub data Tick { key year: Int, left: F64, right: F64 }
 
@@ -28,28 +29,40 @@ pub fn measure(periods: [Period], needs: [Need], available: F64) -> Axis {
   if periods.is_empty() { return Axis { slots: [], ticks: [], width: available } }
   swings = List.filled_by(periods.size + 1, at => swing_before(periods, at))
   widths = least_widths(swings, needs)
-  stretch = max(1.0, (available - 2.0 * margin - widths[0]) / widths[1..].sum())
 
-  var slots = List<Slot>(), left = margin
+  // The first period is only a stub before the first band, so it isn't stretched. Nor is a margin.
+  end = if periods[periods.size - 1].is_margin { periods.size - 1 } else { periods.size }
+  stubs = widths[0] + widths[end..].sum()
+  stretch = max(1.0, (available - 2.0 * padding - stubs) / widths[1..end].sum())
+
+  var slots = List<Slot>(), left = padding
   for at, least in widths {
-    // The first period is only a stub before the first band, so it isn't stretched.
-    right = left + if at == 0 { least } else { least * stretch }
-    flat_left = left + half_swing(swings, at, stretch)
-    flat_right = right - half_swing(swings, at + 1, stretch)
-    slots.push(Slot { left, flat_left, flat_right, right })
+    right = left + if 0 < at < end { least * stretch } else { least }
+    flat_left = left + half_swing(swings, at, end, stretch)
+    flat_right = right - half_swing(swings, at + 1, end, stretch)
+    reach = if not periods[at].is_margin {
+      (flat_left, flat_right)
+    } else if at == 0 {
+      (0.0, flat_right)
+    } else {
+      (flat_left, right + padding)
+    }
+
+    slots.push(Slot { left, flat_left, flat_right, right, reach })
     left = right
   }
 
-  Axis { slots, ticks: ticks_for(periods, slots), width: left + margin }
+  Axis { slots, ticks: ticks_for(periods[..end], slots), width: left + padding }
 }
 
+// A cable may fork as it leaves the left margin, though nothing changes there.
 fn swing_before(periods: [Period], at: Int) -> F64 {
-  is_change = 0 < at < periods.size and not periods[at - 1].looks_like(periods[at])
+  is_change = 0 < at < periods.size and (at == 1 or not periods[at - 1].looks_like(periods[at]))
   if is_change { least_swing } else { 0.0 }
 }
 
-fn half_swing(swings: [F64], at: Int, stretch: F64) -> F64 {
-  if at <= 1 { swings[at] / 2.0 } else { min(swings[at] * stretch, widest_swing) / 2.0 }
+fn half_swing(swings: [F64], at: Int, end: Int, stretch: F64) -> F64 {
+  if at <= 1 or at == end { swings[at] / 2.0 } else { min(swings[at] * stretch, widest_swing) / 2.0 }
 }
 
 // No swing reaches the middle of a period, so the bundles under a year's number are that year's.

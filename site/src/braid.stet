@@ -167,7 +167,20 @@ fn column_after(
   bundles = on_stage(period, before, at)
     + in_hiding(period, before, at)
     + offstage(period, before, at, extents, is_narrowed)
-  Column { bundles, links: links_between(before, bundles, extents.keys()) }
+  links = links_between(before, bundles, extents.keys())
+  if at != 1 { return Column { bundles, links } }
+  Column { bundles, links: links + ties(before, bundles, extents.keys()) }
+}
+
+// Someone who comes in from the left edge in two bands forked out of sight, so they fork again
+// here.
+fn ties(before: [Bundle], after: [Bundle], players: [Text]) -> List<Link> {
+  claim has_no_strays(before, after, result)
+
+  players.flat_map(player => {
+    kept = places_of(player, before).filter(place => places_of(player, after).has(place))
+    kept.filter(to => to != kept[0]).map(to => Link { player, from: kept[0], to })
+  })
 }
 
 fn links_between(before: [Bundle], after: [Bundle], players: [Text]) -> List<Link> {

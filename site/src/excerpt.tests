@@ -8,6 +8,7 @@ import ./layout
 import ./narrowing { Narrowing, Subject }
 import ./ribbons { Ribbon }
 import ./shorthand { Sketch, sketched, stints_of, today }
+import ./story
 
 pub type Choice = town | family(u8) | career(u8)
 
@@ -156,9 +157,10 @@ test "a hollow stretch is as long as it can be, and names just its own hidden ba
   for strand in hollow {
     (first, last) = strand.ribbon.columns()
     expect not hollow.any(next => next.player == strand.player and next.ribbon.first == last + 1)
-    span = Span { from: chart.periods[first].first, to: chart.periods[last].last }
-    months = chart.months().filter(date => span.from <= date <= span.to)
-    expect hidden_bands(chart.entered, chart.shown, strand.player, span).sorted()
+    (from, to) = (chart.periods[first].first, chart.periods[last].last)
+    months = chart.months().filter(date => from <= date <= to)
+    during = strand.hidden_at.map(at => chart.periods[at])
+    expect hidden_bands(chart.entered, chart.shown, strand.player, during).sorted()
       == each_once(months.flat_map(date => chart.bands_at(strand.player, date, false)))
   }
 }
@@ -190,7 +192,7 @@ fn do_meet(one: Ribbon, other: Ribbon) -> Bool {
 
 test "nothing changes its height except in a swing" (sketches: List<Sketch>, wish: Wish) {
   chart = wished(sketches, wish)
-  slots = axis.measure(chart.periods, labels.needs_of(chart.drawn, chart.periods, []), 390.0).slots
+  slots = chart.measured([]).slots
   for strand in chart.drawn.strands {
     for at in strand.ribbon.first + 1..=strand.ribbon.last() {
       if strand.kind is :moving | :forking
@@ -199,6 +201,82 @@ test "nothing changes its height except in a swing" (sketches: List<Sketch>, wis
       }
     }
   }
+}
+
+fn Chart.measured(self, events: [story.Event]) -> axis.Axis {
+  axis.measure(@periods, labels.needs_of(@drawn, @periods, events), 390.0)
+}
+
+// The names of the shapes that reach the left edge, and of those that reach the right.
+fn running_off(shapes: [(Text, Ribbon)], across: axis.Axis) -> List<List<Text>> {
+  left = shapes.filter(it => across.slots[it.1.first].reach.0 == 0.0)
+  right = shapes.filter(it => across.slots[it.1.last()].reach.1 == across.width)
+  [left, right].map(side => side.map(it => it.0).sorted())
+}
+
+test "just the bands and stays that the years cut run off an edge" (
+  sketches: List<Sketch>,
+  wish: Wish,
+) {
+  chart = wished(sketches, wish)
+  months = chart.months()
+  if chart.shown.is_empty() { return }
+  end = chart.entered.map(it => it.last_month(today)).max() else return
+  var bands = List<List<Text>>(), stays = List<List<Text>>()
+  for date in [months[0] - 1, months[months.size - 1]] {
+    own = chart.entered.filter(it => chart.shown.has(it.band) and date < end)
+    (before, after) = (own.filter(it => it.covers(date)), own.filter(it => it.covers(date + 1)))
+    bands.push(
+      each_once(before.map(it => it.band).filter(band => after.any(it => it.band == band)))
+    )
+    staying = before.filter(one => after.any(it => it.band == one.band and it.player == one.player))
+    stays.push(Set.of(staying.map(it => (it.player, it.band))).keys().map(it => it.0).sorted())
+  }
+
+  across = chart.measured([])
+  expect running_off(chart.drawn.sleeves.map(it => (it.band, it.ribbon)), across) == bands
+  solid = chart.drawn.strands.filter(it => it.kind == :playing)
+  expect running_off(solid.map(it => (it.player, it.ribbon)), across) == stays
+}
+
+test "the ruler runs from the first shown lineup to the last" (sketches: List<Sketch>, wish: Wish) {
+  chart = wished(sketches, wish)
+  own = chart.entered.filter(it => chart.shown.has(it.band))
+  years = chart.months().filter(date => own.any(it => it.covers(date))).map(date => date / 12)
+  ruled = chart.measured([]).ticks.map(tick => tick.year)
+  expect ruled.first() == years.first() and ruled.last() == years.last()
+}
+
+test "shown bands keep their tags for the years, at the right end, and get no others" (
+  sketches: List<Sketch>,
+  wish: Wish,
+) {
+  chart = wished(sketches, wish)
+  whole = story.events_in(chart.entered)
+  events = narrowing.story_of(whole, chart.shown, chart.narrowing.years)
+  tagged = chart.drawn.sleeves.flat_map(sleeve => {
+    (first, last) = (chart.periods[sleeve.ribbon.first], chart.periods[sleeve.ribbon.last()])
+    labels.kinds_on(sleeve, chart.periods, events).map(kind => {
+      (sleeve.band, kind, if kind == :split { last.last } else { first.first })
+    })
+  })
+
+  kept = whole.filter(it => chart.shown.has(it.band) and chart.months().has(it.month))
+  expect Set.of(tagged) == Set.of(kept.map(it => (it.band, it.kind, it.month)))
+}
+
+test "a band runs off the edge though all its members change there" {
+  entered = stints_of("Gulls: P0, 1980, 1980; Gulls: P1, 1981, 1981; Gulls: P2, 1982, 1982")
+  chart = charted(entered, Narrowing { years: Years { first: 1981, last: 1981 } }, chosen: 1)
+  expect chart.drawn.sleeves.map(it => it.ribbon.columns()) == [(0, 2)]
+  expect chart.drawn.strands.map(it => (it.player, it.ribbon.columns())) == [("P1", (1, 1))]
+}
+
+test "a hollow branch that runs off the edge doesn't name a band from beyond it" {
+  entered = stints_of("Gulls: Ann Bo, 1980, 1982; Auks: Bo, 1980, 1982; Terns: Bo, 1980, 1980")
+  chart = charted(entered, Narrowing { subject: :career("Ann"), years: Years { first: 1981 } })
+  expect chart.periods[0].elsewhere == ["Bo"]
+  expect hidden_bands(entered, chart.shown, "Bo", chart.periods) == ["Auks"]
 }
 
 test "changes among hidden bands make no columns" {

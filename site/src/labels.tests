@@ -1,6 +1,8 @@
 // Labels generated scenes, and judges where the labels lie. ui/naming.tests measures real print.
 import ./braid
+import ./excerpt
 import ./layout
+import ./narrowing { Narrowing, Subject, Years }
 import ./shorthand { Sketch, sketched, today }
 import ./stints { Stint }
 
@@ -21,7 +23,13 @@ data Area { left: F64, right: F64, top: F64, bottom: F64 }
 
 data Chart { periods: List<Period>, events: List<Event>, drawn: Drawing, slots: List<Slot> }
 
-fn charted(sketches: [Sketch], untangles: Bool, chosen: u8?, is_wide: Bool) -> Chart {
+fn charted(
+  sketches: [Sketch],
+  untangles: Bool,
+  chosen: u8?,
+  is_wide: Bool,
+  narrowed: Narrowing? = none,
+) -> Chart {
   plain = sketched(sketches)
   entered = List.filled_by(plain.size, i => Stint {
     ..plain[i],
@@ -29,9 +37,14 @@ fn charted(sketches: [Sketch], untangles: Bool, chosen: u8?, is_wide: Bool) -> C
     band: bands[sketches[i].band % 5],
   })
 
-  periods = lineups.history(entered, today)
-  events = story.events_in(entered)
-  var columns = layout.arrange(braid.thread(periods), untangles)
+  var periods = lineups.history(entered, today), events = story.events_in(entered)
+  if narrowed is some(asked) {
+    shown = asked.bands(entered, periods)
+    periods = excerpt.periods_of(periods, shown, asked.years)
+    events = narrowing.story_of(events, shown, asked.years)
+  }
+
+  var columns = layout.arrange(braid.thread(periods, is_narrowed: narrowed is not none), untangles)
   if chosen is some(i) {
     columns = layout.straighten(columns, players[i % 7][0], untangles)
   }
@@ -48,7 +61,10 @@ test "every stay is named, on a level part of its own cable" (
   chosen: u8?,
   is_wide: Bool,
 ) {
-  chart = charted(sketches, untangles, chosen, is_wide)
+  expect_all_named(charted(sketches, untangles, chosen, is_wide))
+}
+
+fn expect_all_named(chart: Chart) {
   for strand in chart.drawn.strands.filter(it => it.kind == :playing) {
     names = player_names(strand, chart.slots)
     expect names != []
@@ -92,7 +108,10 @@ test "no name or tag covers another" (
   chosen: u8?,
   is_wide: Bool,
 ) {
-  chart = charted(sketches, untangles, chosen, is_wide)
+  expect_none_covered(charted(sketches, untangles, chosen, is_wide))
+}
+
+fn expect_none_covered(chart: Chart) {
   var areas = chart.drawn.strands.flat_map(it => player_names(it, chart.slots).map(player_area))
   for sleeve in chart.drawn.sleeves {
     kinds = kinds_on(sleeve, chart.periods, chart.events)
@@ -103,6 +122,22 @@ test "no name or tag covers another" (
   for i, one in areas {
     expect areas[..i].filter(other => do_overlap(one, other)) == []
   }
+}
+
+test "a narrowed chart names every stay, even one that the years cut, and covers no name" (
+  sketches: List<Sketch>,
+  player: u8?,
+  start: u8,
+  more_years: u8,
+  chosen: u8?,
+  is_wide: Bool,
+) {
+  subject: Subject = if player is some(i) { :career(players[i % 7][0]) } else { :town }
+  first = 1980 + Int(start % 7)
+  narrowed = Narrowing { subject, years: Years { first, last: first + more_years % 4 } }
+  chart = charted(sketches, true, chosen, is_wide, narrowed: narrowed)
+  expect_all_named(chart)
+  expect_none_covered(chart)
 }
 
 test "no pose moves the years" (sketches: List<Sketch>, untangles: Bool, chosen: u8?) {

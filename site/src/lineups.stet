@@ -6,8 +6,9 @@ import ./words { straightened }
 pub data Lineup { band: Text, players: List<Text> }
 
 // Some months of one year, in which no lineup changes. Each is a column of the chart. If that's
-// narrowed, `elsewhere` has those who are drawn, and are in a band that's hidden.
-pub data Period { first: Month, last: Month, lineups: List<Lineup>, elsewhere: List<Text> = [] }
+// narrowed, `elsewhere` has those who are drawn, and are in a band that's hidden. A margin is the
+// month beyond one of its edges, and has only what runs off that edge.
+pub data Period { first: Month, last: Month, lineups: List<Lineup>, elsewhere: List<Text> = [], is_margin: Bool = false }
 
 pub spec fn is_member(period: Period, band: Text, player: Text) -> Bool {
   any lineup in period.lineups { lineup.band == band and lineup.players.has(player) }

@@ -47,6 +47,11 @@ pub fn present_order(columns: [Column], straight: Spine) -> List<Part> {
   var heights = Map<Part, List<Int>>()
   for at, column in columns {
     for bundle in column.bundles {
+      // A band can run off the edge with nobody in it.
+      if bundle.players.is_empty() {
+        heights.get_or_insert(track_of(straight, at, bundle.place), []).push(bundle.top)
+      }
+
       for player in bundle.players {
         height = height_of(bundle, player)
         heights.get_or_insert(track_of(straight, at, bundle.place), []).push(height)

@@ -21,7 +21,7 @@ pub fn Ribbon.extend(edit self, top: F64, bottom: F64) {
 
 // An SVG path round the ribbon, through the whole of each of its columns.
 pub fn Ribbon.outline(self, slots: [Slot]) -> Text {
-  @outline_over(slots[@first..@last() + 1].map(slot => (slot.flat_left, slot.flat_right)))
+  @outline_over(slots[@first..@last() + 1].map(slot => slot.reach))
 }
 
 // An SVG path round just the swing between the ribbon's two columns.
