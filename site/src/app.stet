@@ -9,6 +9,7 @@ import ./ui/controls { Controls }
 import ./ui/filing { InstrumentNotice }
 import ./ui/keys
 import ./ui/ledger { Ledger }
+import ./ui/lens
 import ./ui/masthead { Masthead }
 import ./ui/players { Players }
 import ./ui/stages { EmptyStage, Stages }
@@ -33,8 +34,16 @@ view Page() {
         </div>
       } else {
         <Controls/>
-        <Chart/>
-        <Stages/>
+        if lens.bands.is_empty() {
+          <div class="empty">
+            <EmptyStage/>
+            <h2>"Nothing is left to show"</h2>
+            <p>"None of these bands had a lineup in those years. Try other years, or show all."</p>
+          </div>
+        } else {
+          <Chart/>
+          <Stages/>
+        }
       }
     </div>
     if not archive.stints.is_empty() {

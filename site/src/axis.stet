@@ -62,7 +62,11 @@ fn swing_before(periods: [Period], at: Int) -> F64 {
 }
 
 fn half_swing(swings: [F64], at: Int, end: Int, stretch: F64) -> F64 {
-  if at <= 1 or at == end { swings[at] / 2.0 } else { min(swings[at] * stretch, widest_swing) / 2.0 }
+  if at <= 1 or at == end {
+    swings[at] / 2.0
+  } else {
+    min(swings[at] * stretch, widest_swing) / 2.0
+  }
 }
 
 // No swing reaches the middle of a period, so the bundles under a year's number are that year's.

@@ -16,8 +16,7 @@ pub spec fn are_enough_for(extents: Extents, period: Period, at: Int) -> Bool {
 }
 
 spec fn is_long_enough(extents: Extents, period: Period, at: Int, player: Text) -> Bool {
-  reaches(extents, player, at)
-    and if is_forked(period, player) { reaches(extents, player, at - 1) }
+  reaches(extents, player, at) and if is_forked(period, player) { reaches(extents, player, at - 1) }
 }
 
 // Someone who starts in two bands at once gets a column more, so that their cable has a stem to

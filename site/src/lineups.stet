@@ -8,7 +8,13 @@ pub data Lineup { band: Text, players: List<Text> }
 // Some months of one year, in which no lineup changes. Each is a column of the chart. If that's
 // narrowed, `elsewhere` has those who are drawn, and are in a band that's hidden. A margin is the
 // month beyond one of its edges, and has only what runs off that edge.
-pub data Period { first: Month, last: Month, lineups: List<Lineup>, elsewhere: List<Text> = [], is_margin: Bool = false }
+pub data Period {
+  first: Month,
+  last: Month,
+  lineups: List<Lineup>,
+  elsewhere: List<Text> = [],
+  is_margin: Bool = false,
+}
 
 pub spec fn is_member(period: Period, band: Text, player: Text) -> Bool {
   any lineup in period.lineups { lineup.band == band and lineup.players.has(player) }
@@ -221,6 +227,13 @@ pub fn after_all_dates(entered: [Stint]) -> Month {
   }
 
   (entered.map(stint => stint.to?.last_month() else stint.from.first_month()).max() else 0) + 1
+}
+
+// The years of the first lineup and the last. The first period is the month before the first band.
+pub fn years_of(periods: [Period], today: Month) -> (Int, Int) {
+  first = periods.get(1)?.first else today
+  last = periods.last_where(period => not period.is_margin)?.last else today
+  (dates.year_of(first), dates.year_of(last))
 }
 
 // The players in a band during this period, or none if it wasn't playing.

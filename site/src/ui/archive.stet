@@ -28,6 +28,7 @@ pub live stints = @kept.stints()
 pub live players = @kept.players()
 pub live roster = alphabetical(@players)
 pub live bands = @kept.bands()
+pub live bands_by_name = alphabetical(@bands)
 pub live periods = lineups.history(@stints, @today)
 pub live events = story.events_in(@stints)
 

@@ -5,6 +5,7 @@ import ../drawing { Sleeve, Strand }
 import ../labels
 import ../story
 import ./archive
+import ./lens
 import ./pose
 import ./spotlight
 
@@ -19,8 +20,8 @@ var window_width = Window.size().0
 pub var shows_whole = false
 
 live mates = Set.of(pose.bandmates.map(mate => mate.name))
-live needs = labels.needs_of(pose.target, archive.periods, archive.events)
-live across = axis.measure(archive.periods, @needs, F64(@window_width) - scroll_bars)
+live needs = labels.needs_of(pose.target, lens.periods, lens.events)
+live across = axis.measure(lens.periods, @needs, F64(@window_width) - scroll_bars)
 live height = pose.shown.height + 12.0
 
 task follow_window {
@@ -31,7 +32,7 @@ task follow_window {
 }
 
 fn kinds_on(sleeve: Sleeve) -> List<story.Kind> {
-  labels.kinds_on(sleeve, archive.periods, archive.events)
+  labels.kinds_on(sleeve, lens.periods, lens.events)
 }
 
 // Those who never played with the chosen player fade into the background.
@@ -52,7 +53,11 @@ pub fn set_shows_whole(is_on: Bool) { @shows_whole = is_on }
 pub view Chart() {
   if @shows_whole {
     <div id="overview">
-      <Zoomable label="The whole scene" fills={true} most={max(4.0, @across.width / 200.0)}>
+      <Zoomable
+        label={if lens.is_narrowed { "All that's shown" } else { "The whole scene" }}
+        fills={true}
+        most={max(4.0, @across.width / 200.0)}
+      >
         <Canvas/>
       </Zoomable>
     </div>

@@ -2,6 +2,7 @@
 import ../dates
 import ../story { Event }
 import ./archive
+import ./lens
 import ./spotlight
 
 pub view Chronicle() {
@@ -9,9 +10,11 @@ pub view Chronicle() {
     <h2>"The story"</h2>
     if archive.events.is_empty() {
       <p class="muted">"No splits, mergers or reunions yet. They're spotted as you add stints."</p>
+    } else if lens.events.is_empty() {
+      <p class="muted">"No splits, mergers or reunions in what's shown."</p>
     }
     <ol>
-      for i, turn in archive.events key i {
+      for i, turn in lens.events key i {
         <li class="kind-{turn.kind.name}">
           <button class="plain" on.click={show(turn)}>
             <b>"{dates.year_of(turn.month)} "</b>

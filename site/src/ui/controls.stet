@@ -1,10 +1,12 @@
 // The row of controls above the chart.
 import ./archive
 import ./chart
+import ./narrower { Caption, Narrower }
 import ./pose
 
 pub view Controls() {
   <div class="controls row">
+    <Narrower/>
     <select
       aria-label="Pull a career straight"
       value={pose.chosen else ""}
@@ -34,6 +36,7 @@ pub view Controls() {
       "Fit"
     </label>
   </div>
+  <Caption/>
 }
 
 view Untangler() {

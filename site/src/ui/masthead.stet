@@ -1,9 +1,9 @@
 // The top of the page: the scene's name and size, and the buttons that change it.
 import icons { Icon }
+import ../lineups
 import ./adding
 import ./archive
 import ./filing { SceneMenu }
-import ./spotlight
 
 pub view Masthead() {
   <header class="row">
@@ -54,9 +54,11 @@ pub view Masthead() {
 }
 
 view Census() {
+  (first_year, last_year) = lineups.years_of(archive.periods, archive.today)
+
   <p id="census" class="muted wide-only">
     "{archive.players.size.with_noun("player", "players")} · "
-    "{archive.bands.size.with_noun("band", "bands")} · {spotlight.first_year}"
-    if spotlight.last_year > spotlight.first_year { "–{spotlight.last_year}" }
+    "{archive.bands.size.with_noun("band", "bands")} · {first_year}"
+    if last_year > first_year { "–{last_year}" }
   </p>
 }

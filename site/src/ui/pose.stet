@@ -5,6 +5,7 @@ import ../drawing { Drawing }
 import ../layout
 import ../tangles
 import ./archive
+import ./lens
 import ./scrolling
 
 const glide_ms = 700.0
@@ -23,7 +24,7 @@ var progress = 1.0
 pub live chosen: Text? = archive.players.first_where(player => @picked == player)
 pub live bandmates = @chosen.map(player => career.bandmates(archive.periods, player)) else []
 
-live threaded = braid.thread(archive.periods)
+live threaded = braid.thread(lens.periods, is_narrowed: lens.is_narrowed)
 live tangled = layout.arrange(@threaded, untangles: false)
 live untangled = layout.arrange(@threaded, untangles: true)
 live relaxed = if @untangles { @untangled } else { @tangled }

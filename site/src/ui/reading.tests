@@ -54,6 +54,10 @@ fn Shape.extent(self, x: F64) -> (F64, F64)? {
   (try heights.min(), try heights.max())
 }
 
+pub fn Picture.bands(self) -> List<Text> { Set.of(@sleeves.map(it => it.name)).keys().sorted() }
+
+pub fn Picture.players(self) -> List<Text> { Set.of(@strands.map(it => it.name)).keys().sorted() }
+
 // Each sleeve at `x`, with the cables that lie inside it, as in "Gulls: Ann, Bo".
 pub fn Picture.bundles(self, x: F64) -> List<Text> {
   found = @sleeves.filter_map(sleeve => {

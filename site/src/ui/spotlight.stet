@@ -1,18 +1,17 @@
 // The year whose lineups are on the stages.
 import ../dates
+import ../lineups
 import ./archive
+import ./lens
 import ./scrolling
 
 const year_on_show = 1.2s
 
 var pointed: Int? = none
 
-// The first period is the silent month before the first band.
-pub live first_year = dates.year_of(archive.periods.get(1)?.first else archive.today)
-pub live last_year = dates.year_of(archive.periods.last()?.last else archive.today)
+pub live (first_year, last_year) = lineups.years_of(lens.periods, archive.today)
 
-live busiest_month =
-  archive.periods.min_by(period => -period.lineups.size)?.first else archive.today
+live busiest_month = lens.periods.min_by(period => -period.lineups.size)?.first else archive.today
 
 // A year stays lit when the pointer leaves, so that its stages can be reached and clicked.
 pub live year = (@pointed else dates.year_of(@busiest_month)).clamp(@first_year, @last_year)
@@ -43,7 +42,8 @@ pub action play() {
   }
 }
 
+// The story can tell of a year that's beyond a narrowed chart's ruler.
 fn show(year: Int) {
   @pointed = year
-  scrolling.show_year(year)
+  scrolling.show_year(@year)
 }

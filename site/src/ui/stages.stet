@@ -5,6 +5,7 @@ import ../dates
 import ../words
 import ./archive
 import ./figure { Figure }
+import ./lens
 import ./pager { Pager }
 import ./pose
 import ./spotlight
@@ -13,7 +14,8 @@ const elbow_room = 48
 const wings = 20
 const beam = "M-4 -82 H4 L23 0 A23 4 0 0 1 -23 0 Z"
 
-live acts = bill.acts_in(archive.periods, spotlight.year)
+live all_acts = bill.acts_in(archive.periods, spotlight.year)
+live acts = @all_acts.filter(act => lens.bands.has(act.lineup.band))
 
 pub view Stages() {
   var scrolled = 0.0
@@ -25,8 +27,10 @@ pub view Stages() {
     <div id="stages" class="stages" on.scroll={@scrolled = event.left}>
       // A stage that's the same next year keeps its key, so only those who are new walk on.
       for act in @acts key (act.lineup.band, act.span.from % 12) { <Stage act={act}/> }
-      if @acts.is_empty() {
+      if @all_acts.is_empty() {
         <p class="muted">"Nobody was playing in {spotlight.year}."</p>
+      } else if @acts.is_empty() {
+        <p class="muted">"Only hidden bands were playing in {spotlight.year}."</p>
       }
     </div>
     <Headlines/>
@@ -34,7 +38,7 @@ pub view Stages() {
 }
 
 view Headlines() {
-  turns = archive.events.filter(turn => dates.year_of(turn.month) == spotlight.year)
+  turns = lens.events.filter(turn => dates.year_of(turn.month) == spotlight.year)
 
   <p class="headlines">
     for i, turn in turns key i {
@@ -53,7 +57,10 @@ view Marquee() {
     <h2>
       <small>"On stage in "</small>
       "{spotlight.year} "
-      <small class="count">{@acts.size.with_noun("lineup", "lineups")}</small>
+      <small class="count">
+        if @acts.size < @all_acts.size { "{@acts.size} of " }
+        {@all_acts.size.with_noun("lineup", "lineups")}
+      </small>
     </h2>
     <input
       type="range"

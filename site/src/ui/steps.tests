@@ -12,6 +12,18 @@ pub fn enter(tab: BrowserTab, player: Str, band: Str, from: Str, to: Str) {
   tab.click("Add")
 }
 
+pub fn narrow(tab: BrowserTab, band: Str = "", player: Str = "", first: Str = "", last: Str = "") {
+  tab.click("Narrow")
+  tab.type("A band's family", band)
+  if player != "" or band == "" { tab.type("Or a player's bands", player) }
+  tab.type("First year", first)
+  tab.type("Last year", last)
+  tab.click("Show these")
+}
+
+// What the line above the chart says is chosen, and how much is shown.
+pub fn caption(tab: BrowserTab) -> Text { tab.texts(css("#caption [role=status]")).join("") }
+
 pub fn open_csv(tab: BrowserTab, name: Str, contents: [u8]) {
   tab.add_file(name, "text/csv", contents)
   tab.click("Scene")
