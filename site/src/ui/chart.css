@@ -10,9 +10,14 @@
   transition: fill 0.4s, stroke 0.4s;
 }
 .strand.waiting { fill: none; stroke-dasharray: 0.5 5; stroke-linecap: round; stroke-width: 2 }
+.strand.hollow { fill: transparent; stroke-width: 1.3 }
 .following .strand { --strength: 72% }
 .following .strand.stranger { --strength: 18% }
 .following .strand.chosen { --strength: 100%; stroke-width: 3.5 }
+.following .strand.chosen.hollow { stroke-width: 2.2 }
+
+.fade { pointer-events: none }
+stop { stop-color: var(--night) }
 
 #chart { display: grid; flex: auto; max-height: max(24rem, 100svh - 21.75rem); overflow: auto }
 #canvas { display: grid; grid-template-rows: auto 1fr }
@@ -38,7 +43,10 @@ svg { display: block; max-width: none; user-select: none }
   stroke-width: 3;
   stroke-linejoin: round;
   paint-order: stroke;
+  pointer-events: auto;
+  cursor: pointer;
 }
+.band-name:hover { text-decoration: underline }
 .tag rect { fill: var(--night); stroke: var(--kind) }
 .tag text {
   fill: var(--kind);

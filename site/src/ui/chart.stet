@@ -2,8 +2,10 @@
 import extra/zoomable { Zoomable }
 import ../axis
 import ../drawing { Sleeve, Strand }
+import ../excerpt
 import ../labels
 import ../story
+import ../words
 import ./archive
 import ./lens
 import ./pose
@@ -125,6 +127,7 @@ view Braid() {
     <g id="strands">
       for i, strand in pose.shown.strands key i { <Cable strand={strand}/> }
     </g>
+    <Fades/>
     <g class="labels">
       for i, strand in pose.shown.strands key i { <CableLabel strand={strand}/> }
       for i, sleeve in pose.shown.sleeves key i { <SleeveLabels sleeve={sleeve}/> }
@@ -132,18 +135,45 @@ view Braid() {
   </svg>
 }
 
+// Whatever runs off an edge fades into it.
+view Fades() {
+  <linearGradient id="fade"><stop offset="0"/><stop offset="1" stop-opacity="0"/></linearGradient>
+  for at, period in lens.periods key at {
+    if not period.is_margin or period.lineups.is_empty() { continue }
+    <rect
+      class="fade"
+      fill="url(#fade)"
+      width={axis.padding}
+      height={@height}
+      transform={if at == 0 { none } else { "translate({@across.width} 0) scale(-1 1)" }}
+    />
+  }
+}
+
+// What pointing at a hollow strand says.
+fn whereabouts(strand: Strand) -> Text? {
+  if strand.hidden_at.is_empty() { return none }
+  during = strand.hidden_at.map(at => lens.periods[at])
+  bands = excerpt.hidden_bands(archive.stints, lens.bands, strand.player, during)
+  "{strand.player} in {words.listed(bands)}"
+}
+
 view Cable(strand: Strand) {
+  tip = whereabouts(strand)
+
   <path
     class="tinted strand {strand.kind.name}"
     style.--tint={archive.players.find(strand.player)}
     data-name={strand.player}
     d={strand.outline(@across.slots)}
+    data-tip={tip}
+    class.hollow={tip is not none}
     class.stranger={is_stranger(strand.player)}
     class.chosen={pose.chosen == strand.player}
     role="presentation"
     on.click={pose.toggle(strand.player)}
   >
-    <title>{strand.player}</title>
+    if tip is none { <title>{strand.player}</title> }
   </path>
 }
 
@@ -164,7 +194,17 @@ view CableLabel(strand: Strand) {
 
 view SleeveLabels(sleeve: Sleeve) {
   for i, name in labels.band_names(sleeve, @across.slots) key i {
-    <text class="band-name" x={name.x} y={name.y} dy="11">{name.text}</text>
+    <text
+      class="band-name"
+      x={name.x}
+      y={name.y}
+      dy="11"
+      role="presentation"
+      data-tip="Show {words.possessive(sleeve.band)} family"
+      on.click={lens.show_family(sleeve.band)}
+    >
+      {name.text}
+    </text>
   }
   for tag in labels.tags(sleeve, kinds_on(sleeve), @across.slots) key tag.kind {
     <g class="tag kind-{tag.kind.name}" transform="translate({tag.x} {tag.y})">

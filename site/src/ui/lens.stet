@@ -17,4 +17,6 @@ pub live periods = if @is_narrowed {
 
 pub fn narrow(next: Narrowing) { @asked = next }
 
+pub fn show_family(band: Text) { narrow(Narrowing { ..@asked, subject: :family(band) }) }
+
 pub fn show_all() { narrow(Narrowing {}) }

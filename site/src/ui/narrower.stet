@@ -35,6 +35,7 @@ view NarrowingForm() {
     <label>
       "A band's family"
       <select
+        autofocus
         value={if @subject is :family(band) { band } else { "" }}
         on.change={@subject = if value == "" { :town } else { :family(value) }}
       >
@@ -94,6 +95,11 @@ pub view Caption() {
       >
         "Show all"
       </button>
+    }
+    if lens.periods.any(period => not period.elsewhere.is_empty()) {
+      <small id="legend" class="muted end">
+        "A hollow cable is someone in a hidden band. Point at it to see which."
+      </small>
     }
   </div>
 }

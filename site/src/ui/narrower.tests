@@ -104,6 +104,7 @@ test "the form starts from what's chosen, takes a band or a player, and works by
   tab = open_tab("/")
   narrow(tab, band: "Two Sugars", first: "1990")
   tab.press_in("Narrow", "enter")
+  expect tab.is_focused("A band's family")
   expect tab.value("A band's family") == "Two Sugars" and tab.value("First year") == "1990"
   tab.type("Or a player's bands", "Pia Novak")
   expect tab.value("A band's family") == ""

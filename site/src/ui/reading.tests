@@ -21,11 +21,14 @@ pub fn picture(tab: BrowserTab) -> Picture {
 
 fn shapes(tab: BrowserTab, group: Str) -> List<Shape> {
   List.filled_by(tab.count(css("{group} > path")), i => {
-    path = css("{group} > path:nth-child({i + 1})")
-    steps = tab.attribute(path, "d") else panic("a path has steps")
-    name = tab.attribute(path, "data-name") else panic("a shape has a name")
-    Shape { name, points: steps.words().list().filter_map(word => point_in(word)) }
+    shape_of(tab, css("{group} > path:nth-child({i + 1})"))
   })
+}
+
+fn shape_of(tab: BrowserTab, path: Str) -> Shape {
+  steps = tab.attribute(path, "d") else panic("a path has steps")
+  name = tab.attribute(path, "data-name") else panic("a shape has a name")
+  Shape { name, points: steps.words().list().filter_map(word => point_in(word)) }
 }
 
 fn point_in(word: Str) -> (F64, F64)? {
@@ -68,6 +71,20 @@ pub fn Picture.bundles(self, x: F64) -> List<Text> {
   })
 
   found.sorted()
+}
+
+// How each of a player's strands looks at `x`. A hollow one is given as what pointing at it says.
+pub fn looks(tab: BrowserTab, player: Str, x: F64) -> List<Text> {
+  var found = List<Text>()
+  for (look, selector) in [("solid", ".playing"), ("dotted", ".waiting"), ("", ".hidden.hollow")] {
+    for i in 1..=tab.count(css("#strands > {selector}[data-name='{player}']")) {
+      path = css("#strands > :nth-child({i} of {selector}[data-name='{player}'])")
+      if shape_of(tab, path).extent(x) is none { continue }
+      found.push(tab.attribute(path, "data-tip") else look)
+    }
+  }
+
+  found
 }
 
 // The middle of each of a player's strands at `x`.

@@ -1,0 +1,98 @@
+// What a narrowed chart draws in place of the bands and the years that it hides.
+import test_tabs { BrowserTab, css, open_tab, role, wait }
+import ./reading { Shape, looks, number, open_scene, picture, x_of }
+import ./steps { caption, narrow }
+
+with test_tabs
+
+const legend = "A hollow cable is someone in a hidden band. Point at it to see which."
+
+// A player's cable under each year's number, with a line for each change.
+fn cable(tab: BrowserTab, player: Str, first: Int, last: Int) -> List<Text> {
+  var changes = List<Text>(), latest = ""
+  for year in first..=last {
+    look = looks(tab, player, x_of(tab, year)).join(" + ").replace("{player} ", "")
+    if look != latest {
+      changes.push("{year} {if look == "" { "ended" } else { look }}")
+    }
+
+    latest = look
+  }
+
+  changes
+}
+
+test "a real click on a band's name shows its family, and keeps the years" {
+  tab = open_tab("/")
+  tab.resize(1440, 900)
+  if each(false, true) { tab.click("Fit") }
+  tab.click(css(".band-name", text: "Two Sugars"))
+  expect caption(tab) == "Two Sugars' family 4 of 8 bands"
+  narrow(tab, first: "1997")
+  tab.click(css(".band-name:nth-child(1 of .band-name)"))
+  expect caption(tab) == "The Wet Matches' family, from 1997 2 of 8 bands"
+}
+
+test "in a family, time in hidden bands is hollow, and only time in none is dotted" {
+  set_time_limit(120s)
+  tab = open_tab("/")
+  expect not tab.is_visible(legend)
+  narrow(tab, band: "Two Sugars")
+  expect tab.is_visible(legend)
+  expect cable(tab, "Cal Moreno", 1986, 1997)
+    == ["1986 solid", "1987 in Ferry Dogs", "1994 dotted", "1997 solid"]
+  expect cable(tab, "Ruth Adler", 1986, 1997)
+    == ["1986 solid", "1987 in Ferry Dogs and Brass Tacks", "1997 solid"]
+  expect cable(tab, "June Park", 1988, 1990) == ["1988 solid", "1989 dotted", "1990 solid"]
+  expect looks(tab, "Bea Lind", x_of(tab, 1980, share: 0.25)) == ["solid"]
+  expect looks(tab, "Bea Lind", x_of(tab, 1980, share: 0.75)) == ["Bea Lind in The Wet Matches"]
+  expect cable(tab, "Bea Lind", 1981, 1996)
+    == ["1981 in The Wet Matches", "1983 solid", "1990 ended"]
+  expect cable(tab, "Pia Novak", 1994, 1997)
+    == ["1994 solid", "1995 solid + in The Wet Matches", "1997 ended"]
+  expect tab.attribute(css(".forking[data-name='Pia Novak']"), "data-tip")
+    == "Pia Novak in The Wet Matches"
+}
+
+test "a cable that starts in a shown and a hidden band forks, and is never dotted" {
+  set_time_limit(120s)
+  tab = open_tab("/")
+  narrow(tab, player: "Mara Quinn")
+  expect cable(tab, "Ines Roca", 1978, 1991)
+    == ["1983 solid", "1985 solid + in Two Sugars", "1989 solid", "1990 ended"]
+  expect cable(tab, "Pia Novak", 1990, 2000) == ["1995 solid + in Static Bloom", "1997 solid"]
+  expect tab.count(css(".forking[data-name='Pia Novak']")) == 2
+  expect tab.count(css(".waiting[data-name='Pia Novak']")) == 0
+}
+
+test "a real pointer on the middle of a hollow cable is told its bands" {
+  tab = open_tab("/")
+  narrow(tab, band: "Two Sugars")
+  tab.hover(css(".hidden[data-name='Cal Moreno']"))
+  wait(1s)
+  expect tab.texts(role(:tooltip)) == ["Cal Moreno in Ferry Dogs"]
+}
+
+fn reaching(shapes: [Shape], x: F64) -> List<Text> {
+  shapes.filter(it => it.points.any(point => (point.0 - x).abs() < 0.1)).map(it => it.name).sorted()
+}
+
+test "the bands and stays that the years cut run off that edge" {
+  tab = open_tab("/")
+  narrow(tab, first: "1995", last: "1997")
+  (seen, width) = (picture(tab), number(tab, "#braid", "width"))
+  expect reaching(seen.sleeves, 0.0) == ["Brass Tacks", "Static Bloom"]
+  expect reaching(seen.sleeves, width) == ["Night Ferry", "The Wet Matches"]
+  expect reaching(seen.strands, 0.0).size == 6 and reaching(seen.strands, width).size == 7
+  expect tab.count(css(".fade")) == 2
+  expect cable(tab, "Pia Novak", 1995, 1997) == ["1995 solid + solid", "1997 solid"]
+  expect tab.attribute(css(".forking"), "data-name") == "Pia Novak"
+}
+
+test "someone who's in two bands from edge to edge still forks" {
+  tab = open_scene("Gulls: Ann Bo, 1980, 1984; Terns: Ann Cy, 1980, 1984")
+  narrow(tab, first: "1982", last: "1982")
+  [one, other, fork] = picture(tab).strands.filter(it => it.name == "Ann") else panic("three")
+  expect reaching([one, other], 0.0).size == 2
+  expect [one, other].all(stay => fork.points.any(it => stay.points.has(it)))
+}
