@@ -2,6 +2,7 @@
 import ../excerpt
 import ../narrowing { Narrowing }
 import ./archive
+import ./pose
 
 pub var asked = Narrowing {}
 
@@ -15,8 +16,16 @@ pub live periods = if @is_narrowed {
   archive.periods
 }
 
-pub fn narrow(next: Narrowing) { @asked = next }
+// They're in the scene, but have no cable on the chart.
+pub fn hides(player: Text) -> Bool {
+  archive.players.has(player) and @periods.all(period => period.bands_of(player).is_empty())
+}
 
-pub fn show_family(band: Text) { narrow(Narrowing { ..@asked, subject: :family(band) }) }
+pub fn set(next: Narrowing) {
+  @asked = next
+  pose.let_go_if_hidden()
+}
 
-pub fn show_all() { narrow(Narrowing {}) }
+pub fn show_family(band: Text) { set(Narrowing { ..@asked, subject: :family(band) }) }
+
+pub fn show_all() { set(Narrowing {}) }

@@ -27,7 +27,7 @@ view NarrowingForm() {
       return
     }
 
-    lens.narrow(Narrowing { subject: @subject, years })
+    lens.set(Narrowing { subject: @subject, years })
     menus.close_popover()
   }
 

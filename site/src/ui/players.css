@@ -21,6 +21,7 @@ ol, ul { margin: 0; padding: 0; list-style: none }
   gap: 0.75rem 1.5rem;
 }
 .bandmates li { margin: 0 }
+.bandmates button { color: inherit; font-weight: 700; text-align: start; white-space: normal }
 .bandmates small { display: block }
 .bandmates li::before {
   content: "";

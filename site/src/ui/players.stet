@@ -29,7 +29,7 @@ pub view Players() {
 view Career(player: Text) {
   own = archive.stints.filter(stint => stint.player == player)
 
-  <article class="card stack tinted" style.--tint={archive.players.find(player)}>
+  <article class="card stack tinted" tabindex="-1" style.--tint={archive.players.find(player)}>
     <header class="row">
       <h3>{player}</h3>
       <button class="link end" on.click={Window.scroll_to("top")}>"See it pulled straight"</button>
@@ -56,7 +56,8 @@ view Bandmates() {
           style.--tint={archive.players.find(mate.name)}
           style.--share="{100 * mate.months / closest.months}%"
         >
-          <b>{mate.name}</b>" {words.length_of_time(mate.months)}"
+          <button class="link" on.click={pose.choose(mate.name)}>{mate.name}</button>
+          " {words.length_of_time(mate.months)}"
           <small class="muted">" in {words.listed(mate.bands)}"</small>
         </li>
       }

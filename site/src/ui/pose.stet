@@ -7,6 +7,7 @@ import ../tangles
 import ./archive
 import ./lens
 import ./scrolling
+import ./spotlight
 
 const glide_ms = 700.0
 
@@ -40,8 +41,20 @@ pub live target = drawing.draw(@posed)
 pub live shown = @departure.toward(@target, eased(@progress))
 
 pub fn choose(player: Text?) {
+  if player is some(name) and lens.hides(name) { show_all_for(name) }
   glide()
   @picked = player
+}
+
+// The chart will scroll to where their career starts, so that's the year to have on stage.
+fn show_all_for(player: Text) {
+  lens.show_all()
+  own = archive.stints.filter(stint => stint.player == player)
+  spotlight.go_to(own.map(stint => stint.from.year).min() else panic("a player has a stint"))
+}
+
+pub fn let_go_if_hidden() {
+  if @picked is some(player) and lens.hides(player) { @picked = none }
 }
 
 // Choosing a player a second time lets them go.
