@@ -2,6 +2,7 @@
 import unicode
 import ./dates { Month, Year }
 import ./lineups { Period, are_distinct, distinct }
+import ./scene { Renaming, Scene, find_name, is_same_name }
 import ./stints { Stint }
 import ./story { Event }
 import ./words { possessive }
@@ -104,6 +105,25 @@ pub fn story_of(whole: [Event], shown: [Text], years: Years) -> List<Event> {
     years.take_in(event.month)
       and (shown.has(event.band) or event.other_bands.any(band => shown.has(band)))
   })
+}
+
+// The subject after a correction, which may rename it in every stint.
+pub fn Subject.renamed(self, former: Stint, typed: Stint, renaming: Renaming) -> Subject {
+  match self {
+    :family(band) if renaming.band and is_same_name(band, former.band) => :family(typed.band)
+    :career(player) if renaming.player and is_same_name(player, former.player) =>
+      :career(typed.player)
+    else => self
+  }
+}
+
+// The subject as the scene now spells it, or none if its name has left the scene.
+pub fn Subject.found_in(self, kept: Scene) -> Subject? {
+  match self {
+    :town => some(self)
+    :family(band) => some(:family(try find_name(band, kept.bands())))
+    :career(player) => some(:career(try find_name(player, kept.players())))
+  }
 }
 
 pub fn Narrowing.label(self) -> Text {

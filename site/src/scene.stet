@@ -99,6 +99,12 @@ fn Scene.with_known_spellings(self, stint: Stint) -> Stint {
   }
 }
 
+// The name as it's spelled among those that are known, if it's one of them.
+pub fn find_name(name: Str, known: [Text]) -> Text? {
+  spelling = known_spelling(name, known)
+  if known.has(spelling) { spelling } else { none }
+}
+
 fn known_spelling(typed: Str, known: [Text]) -> Text {
   if known.has(typed) { typed } else { first_spelling(typed, known) }
 }

@@ -1,6 +1,7 @@
 // The form for new stints. It sits above the chart, so each one can be seen joining the braid.
 import ../stints { Mistake, Typed }
 import ./archive
+import ./lens
 import ./spotlight
 import ./stint_fields { StintFields }
 
@@ -29,16 +30,19 @@ pub view AddingForm() {
       return
     }
 
-    @news = if archive.add(stint) {
-      "Added {stint.player} to {stint.band}. Who else was in it?"
+    is_new = archive.add(stint)
+    is_shown = lens.shows(stint)
+    but = if is_shown { "" } else { ", but it's hidden while the chart is narrowed" }
+    @news = if is_new {
+      "Added {stint.player} to {stint.band}{but}. Who else was in it?"
     } else {
-      "That stint is already here."
+      "That stint is already here{but}."
     }
 
     // The band and the dates stay, since a lineup is usually entered all at once.
     @typed.player = ""
     @mistake = none
-    spotlight.go_to(stint.from.year)
+    if is_shown { spotlight.go_to(stint.from.year) }
     open()
   }
 

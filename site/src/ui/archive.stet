@@ -9,6 +9,7 @@ import ../scene { Entry, Renaming, Scene }
 import ../spreadsheet
 import ../story
 import ../stints { Stint, tidy }
+import ./lens
 
 const storage_key = "scene"
 
@@ -44,7 +45,11 @@ pub fn add(stint: Stint) -> Bool {
 }
 
 pub fn correct(former: Entry, stint: Stint, renaming: Renaming) {
-  change(it => it.correct(former, stint, renaming))
+  change(it => {
+    it.correct(former, stint, renaming)
+    lens.follow_renaming(former.stint, stint, renaming)
+  })
+
   @era += 1
 }
 
@@ -77,19 +82,20 @@ pub fn finish_title() {
 pub fn replace_with(next: Scene) {
   change(it => it = copy next)
   @era += 1
+  lens.show_all()
 }
 
 pub fn step_back() {
   var next = latest()
   if not @history.undo(edit next) { return }
-  @store.set(next)
+  save(next)
   @era += 1
 }
 
 pub fn step_forward() {
   var next = latest()
   if not @history.redo(edit next) { return }
-  @store.set(next)
+  save(next)
   @era += 1
 }
 
@@ -97,13 +103,19 @@ pub fn step_forward() {
 fn change(make_change: fn(edit Scene)) {
   var next = latest()
   @history.change(edit next, make_change)
+  save(next)
+}
+
+fn save(next: Scene) {
   @store.set(next)
+  lens.follow_scene()
 }
 
 // Undoing past another tab's change would erase it.
 fn hear_other_tab() {
   @history.clear()
   @era += 1
+  lens.follow_scene()
 }
 
 // Another tab may have saved something that this one hasn't yet been told of.

@@ -1,6 +1,8 @@
 // How this tab's chart is narrowed, and what that leaves of the scene. None of it is saved.
 import ../excerpt
 import ../narrowing { Narrowing }
+import ../scene { Renaming }
+import ../stints { Stint }
 import ./archive
 import ./pose
 
@@ -21,9 +23,27 @@ pub fn hides(player: Text) -> Bool {
   archive.players.has(player) and @periods.all(period => period.bands_of(player).is_empty())
 }
 
+// Whether any month of a stint that's in the scene is on the chart, however its band was typed.
+pub fn shows(stint: Stint) -> Bool {
+  scene.find_name(stint.band, @bands) is not none
+    and @periods.any(period => not period.is_margin and stint.overlaps(period.first, period.last))
+}
+
 pub fn set(next: Narrowing) {
   @asked = next
+  follow_scene()
+}
+
+// Call this after every change to the scene. Once all is shown, it stays so if the name comes back.
+pub fn follow_scene() {
+  subject = @asked.subject.found_in(archive.kept) else return show_all()
+  @asked.subject = subject
   pose.let_go_if_hidden()
+}
+
+// Call this before the correction is saved, or the old name would be found to have left the scene.
+pub fn follow_renaming(former: Stint, typed: Stint, renaming: Renaming) {
+  @asked.subject = @asked.subject.renamed(former, typed, renaming)
 }
 
 pub fn show_family(band: Text) { set(Narrowing { ..@asked, subject: :family(band) }) }
