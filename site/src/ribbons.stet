@@ -14,6 +14,9 @@ pub fn Ribbon.last(self) -> Int { @first + @tops.size - 1 }
 
 pub fn Ribbon.columns(self) -> (Int, Int) { (@first, @last()) }
 
+// The top and the bottom in one of its columns.
+pub fn Ribbon.edges_at(self, at: Int) -> (F64, F64) { (@tops[at - @first], @bottoms[at - @first]) }
+
 pub fn Ribbon.extend(edit self, top: F64, bottom: F64) {
   @tops.push(top)
   @bottoms.push(bottom)

@@ -1,4 +1,5 @@
 // Lets a test write a scene in a line or two.
+import random
 import ./dates { Month, When }
 import ./scene { Scene }
 import ./stints { Stint, Typed }
@@ -23,6 +24,28 @@ pub fn stints_of(lore: Str) -> List<Stint> {
 pub fn scene_of(lore: Str) -> Scene {
   var made = Scene { title: "Testville" }
   for stint in stints_of(lore) { _ = made.add(stint) }
+  made
+}
+
+// A town whose bands have five stints each, over fifty years. Players are of their own time.
+pub fn town_of(bands: Int) -> Scene {
+  var rng = random.new(7), made = Scene { title: "Bigtown" }
+  for band in 0..bands {
+    start = month("1965") + band * 600 / bands + rng.below(24)
+    for _ in 0..5 {
+      from = start + rng.below(2) * rng.below(24)
+      player = "Player {band * 2 + rng.below(40)}"
+      (joined, left) = (exactly(from), exactly(from + 12 + rng.below(60)))
+      _ = made.add(Stint {
+        player,
+        band: "Band {band}",
+        instrument: :guitar,
+        from: joined,
+        to: left,
+      })
+    }
+  }
+
   made
 }
 

@@ -1,4 +1,5 @@
 // The braid itself, under a ruler of years.
+import page { Rect }
 import extra/zoomable { Zoomable }
 import ../axis
 import ../drawing { Sleeve, Strand }
@@ -9,6 +10,7 @@ import ../words
 import ./archive
 import ./lens
 import ./pose
+import ./scrolling
 import ./spotlight
 
 // The chart is as wide as the window, less room for the page's scroll bar and its own.
@@ -50,12 +52,30 @@ fn light_year(pointer: PointerEvent) {
 
 pub fn set_shows_whole(is_on: Bool) { @shows_whole = is_on }
 
+// Where a band lies in the year on stage. It's the highest, unless the family's own is playing.
+fn band_on_stage() -> Rect? {
+  at = try spotlight.column
+  playing = pose.target.sleeves.filter(it => it.ribbon.first <= at <= it.ribbon.last())
+  head = playing.first_where(it => lens.asked.subject == :family(it.band))
+  sleeve = head else try playing.min_by(it => it.ribbon.edges_at(at).0)
+  ((top, bottom), slot) = (sleeve.ribbon.edges_at(at), @across.slots[at])
+  Rect { x: slot.flat_left, y: top, width: slot.flat_right - slot.flat_left, height: bottom - top }
+}
+
 // The chart usually scrolls at a size that can be read, but it can be shrunk to be seen all at
 // once.
 pub view Chart() {
+  task find_a_band {
+    restart on lens.changes, @shows_whole
+
+    await next_draw()
+    scrolling.show_part(band_on_stage() else return)
+  }
+
   if @shows_whole {
     <div id="overview">
       <Zoomable
+        key={lens.changes}
         label={if lens.is_narrowed { "All that's shown" } else { "The whole scene" }}
         fills={true}
         most={max(4.0, @across.width / 200.0)}

@@ -5,8 +5,12 @@ import ../scene { Renaming }
 import ../stints { Stint }
 import ./archive
 import ./pose
+import ./spotlight
 
 pub var asked = Narrowing {}
+
+// This counts each time that the narrowing is set, which includes whenever a scene is replaced.
+pub var changes = 0
 
 pub live is_narrowed = @asked != Narrowing {}
 pub live bands = @asked.bands(archive.stints, archive.periods)
@@ -31,7 +35,9 @@ pub fn shows(stint: Stint) -> Bool {
 
 pub fn set(next: Narrowing) {
   @asked = next
+  @changes += 1
   follow_scene()
+  spotlight.leave_silent_year()
 }
 
 // Call this after every change to the scene. Once all is shown, it stays so if the name comes back.

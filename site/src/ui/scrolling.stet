@@ -1,5 +1,5 @@
 // Scrolls a chart that's larger than its box, without moving the page.
-import page
+import page { Rect }
 
 const margin = 60.0
 
@@ -12,9 +12,18 @@ pub action bring_into_view(selector: Text, moves_down: Bool = true) {
   overlap if running
 
   await next_draw()
+  show(page.rect(selector) else return, moves_down)
+}
+
+// `part` is measured from the braid's own corner.
+pub fn show_part(part: Rect) {
+  braid = page.rect("#braid") else return
+  show(Rect { ..part, x: braid.x + part.x, y: braid.y + part.y }, true)
+}
+
+fn show(shape: Rect, moves_down: Bool) {
   frame = page.rect("#chart") else return
   whole = page.rect("#canvas") else return
-  shape = page.rect(selector) else return
   across = shift(shape.x - frame.x, shape.width, frame.width)
   down = if moves_down { shift(shape.y - frame.y, shape.height, frame.height) } else { 0.0 }
   Window.scroll("chart", pixels(frame.x - whole.x + across), pixels(frame.y - whole.y + down))

@@ -16,6 +16,15 @@ live busiest_month = lens.periods.min_by(period => -period.lineups.size)?.first 
 // A year stays lit when the pointer leaves, so that its stages can be reached and clicked.
 pub live year = (@pointed else dates.year_of(@busiest_month)).clamp(@first_year, @last_year)
 
+// The chart's first column in that year that has a band in it.
+pub live column = lens.periods.find_where(period => {
+  dates.year_of(period.first) == @year and not period.lineups.is_empty()
+})
+
+pub fn leave_silent_year() {
+  if @column is none { @pointed = none }
+}
+
 // The pointer is ignored while the years are playing, so that passing over the chart doesn't make
 // them jump.
 pub fn point_at(year: Int) {

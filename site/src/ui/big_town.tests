@@ -1,0 +1,93 @@
+// A chart that's far larger than its box.
+import test_tabs { BrowserTab, css, open_blank_tab, open_tab, wait }
+import ../shorthand { town_of }
+import ../spreadsheet
+import ./reading { open_scene }
+import ./steps { caption, narrow, open_csv }
+
+with test_tabs
+
+// Whether a cable of a band that's on stage can be seen under the lit year, below the ruler.
+fn shows_a_band(tab: BrowserTab, height: F64) -> Bool {
+  wait(100ms)
+  frame = tab.bounding_box(css("#chart, #overview"))
+  lit = tab.bounding_box(css(".year.lit"))
+  (left, right) = (max(frame.x, lit.x), min(frame.x + frame.width, lit.x + lit.width))
+  (top, bottom) = (frame.y + 28.0, min(frame.y + frame.height, height))
+  tab.count(css(".stage")) > 0 and tab.bounding_boxes(css(".strand.playing")).any(it => {
+    max(left, it.x) < min(right, it.x + it.width) and top <= it.y and it.y + it.height <= bottom
+  })
+}
+
+fn open_town(width: Int, height: Int) -> BrowserTab {
+  tab = open_blank_tab()
+  tab.resize(width, height)
+  tab.visit("/")
+  open_csv(tab, "town.csv", spreadsheet.write(town_of(100)).bytes)
+  tab
+}
+
+test "a town of 100 bands opens on a band from the year on stage, and so does each view of it" {
+  set_time_limit(5m)
+  tab = open_town(1440, 900)
+  expect tab.has_text(css("#census"), "100 bands") and shows_a_band(tab, 900.0)
+  tab.reload()
+  expect shows_a_band(tab, 900.0)
+  narrow(tab, band: "Band 90")
+  expect shows_a_band(tab, 900.0)
+  tab.click("Show all")
+  expect shows_a_band(tab, 900.0)
+}
+
+test "on a phone it can be narrowed and shown whole, and another file shows all of itself" {
+  set_time_limit(5m)
+  tab = open_town(390, 844)
+  expect shows_a_band(tab, 844.0)
+  narrow(tab, band: "Band 50", first: "1990", last: "1995")
+  expect caption(tab).starts_with("Band 50's family, 1990 to 1995 ") and shows_a_band(tab, 844.0)
+  for part in [css("#caption [role=status]"), "Show all"] {
+    box = tab.bounding_box(part)
+    expect 0.0 <= box.x and box.x + box.width <= 390.0 and 0.0 <= box.y < 800.0
+  }
+
+  expect not tab.overflows_horizontally(css("html"))
+  tab.click("Show all")
+  expect caption(tab) == "" and shows_a_band(tab, 844.0)
+  expect not tab.overflows_horizontally(css("html"))
+
+  narrow(tab, band: "Band 50")
+  open_csv(tab, "b.csv", "Player,Band,From,To\nAl,Band 50,1940,1941\nEd,Rooks,2010,2012".bytes)
+  tab.click("Replace")
+  expect caption(tab) == "" and tab.count(css(".sleeve")) == 2 and shows_a_band(tab, 844.0)
+}
+
+test "the year on stage stays if a shown band played in it, and otherwise moves to one" {
+  tab = open_tab("/")
+  tab.resize(390, 844)
+  (year, after) = each(("1998", "1998"), ("1991", "1978"))
+  tab.type("Year", year)
+  narrow(tab, player: "Mara Quinn")
+  expect tab.value("Year") == after and shows_a_band(tab, 844.0)
+}
+
+test "a new narrowing isn't left out of sight by the old zoom" {
+  tab = open_tab("/")
+  tab.click("Fit")
+  whole = tab.bounding_box(css("#braid")).width
+  tab.click("Zoom in")
+  wait(1s)
+  expect tab.bounding_box(css("#braid")).width > 1.5 * whole
+  narrow(tab, band: "Two Sugars")
+  expect tab.bounding_box(css("#braid")).width <= 1280.0
+}
+
+test "a long name doesn't widen a phone's page, in the form or above the chart" {
+  name = "W".repeat(80)
+  tab = open_scene("{name}: {name}, 1980, 1981")
+  tab.resize(390, 844)
+  narrow(tab, band: name, first: "1981")
+  expect caption(tab).starts_with(name) and not tab.overflows_horizontally(css("html"))
+  tab.click("Narrow")
+  field = tab.bounding_box("A band's family")
+  expect 0.0 <= field.x and field.x + field.width <= 390.0
+}
