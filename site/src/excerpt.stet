@@ -27,12 +27,13 @@ fn margin(inside: Period, outside: Period, month: Month, shown: [Text]) -> Perio
     some(Lineup { band: lineup.band, players: lineup.players.filter(it => beyond.has(it)) })
   })
 
-  away = players_of(cut, band => not shown.has(band))
+  away = players_of(inside.lineups, band => not shown.has(band))
+  still_away = players_of(outside.lineups, band => not shown.has(band)).filter(it => away.has(it))
   Period {
     first: month,
     last: month,
     lineups: cut.filter(lineup => shown.has(lineup.band)),
-    elsewhere: players_of(cut, band => shown.has(band)).filter(player => away.has(player)),
+    elsewhere: players_of(cut, band => shown.has(band)).filter(it => still_away.has(it)),
     is_margin: true,
   }
 }

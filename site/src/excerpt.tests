@@ -279,6 +279,12 @@ test "a hollow branch that runs off the edge doesn't name a band from beyond it"
   expect hidden_bands(entered, chart.shown, "Bo", chart.periods) == ["Auks"]
 }
 
+test "a hollow branch runs off the edge though its hidden band changes there" {
+  entered = stints_of("Gulls: Ann Bo, 1980, 1982; Auks: Bo, 1980, 1981; Terns: Bo, 1982, 1982")
+  chart = charted(entered, Narrowing { subject: :career("Ann"), years: Years { last: 1981 } })
+  expect chart.periods.map(period => period.elsewhere.size) == [0, 1, 1, 1]
+}
+
 test "changes among hidden bands make no columns" {
   entered = stints_of(
     "Gulls: Ann, 1980, 1981; Gulls: Bo, 1980, 1981; Auks: Bo, 1980, Mar 1981;"

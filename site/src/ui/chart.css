@@ -20,6 +20,7 @@
 stop { stop-color: var(--night) }
 
 #chart { display: grid; flex: auto; max-height: max(24rem, 100svh - 21.75rem); overflow: auto }
+#chart.under-caption { max-height: max(22rem, 100svh - 24rem) }
 #canvas { display: grid; grid-template-rows: auto 1fr }
 svg { display: block; max-width: none; user-select: none }
 #braid { min-height: 100% }

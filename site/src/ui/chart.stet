@@ -56,8 +56,8 @@ pub fn set_shows_whole(is_on: Bool) { @shows_whole = is_on }
 fn band_on_stage() -> Rect? {
   at = try spotlight.column
   playing = pose.target.sleeves.filter(it => it.ribbon.first <= at <= it.ribbon.last())
-  head = playing.first_where(it => lens.asked.subject == :family(it.band))
-  sleeve = head else try playing.min_by(it => it.ribbon.edges_at(at).0)
+  sleeve =
+    try playing.min_by(it => (lens.asked.subject != :family(it.band), it.ribbon.edges_at(at).0))
   ((top, bottom), slot) = (sleeve.ribbon.edges_at(at), @across.slots[at])
   Rect { x: slot.flat_left, y: top, width: slot.flat_right - slot.flat_left, height: bottom - top }
 }
@@ -84,7 +84,7 @@ pub view Chart() {
       </Zoomable>
     </div>
   } else {
-    <div id="chart"><Canvas/></div>
+    <div id="chart" class.under-caption={lens.is_narrowed}><Canvas/></div>
   }
 }
 
