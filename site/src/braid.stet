@@ -1,6 +1,6 @@
 // Threads each player's cable through the periods. This settles what is bundled and what is joined
 // to what, and leaves the order and the heights to layout.stet.
-import ./extents { Extents, are_enough_for, cable_extents, reaches }
+import ./extents { Extents, are_enough_for, cable_extents, is_past_start, reaches }
 import ./lineups {
   Period, are_distinct, have_no_repeats, is_busy, is_forked, is_member, is_playing,
 }
@@ -134,11 +134,24 @@ pub fn thread(periods: [Period], is_narrowed: Bool = false) -> List<Column> {
     }
   }
 
+  // A narrowed cable is only ever dotted between two columns in which its player is in a band.
+  claim every player: Text {
+    every at in 0..result.size {
+      if is_narrowed and has_role(result[at].bundles, player, :offstage) {
+        (any earlier in 0..at { is_busy(periods[earlier], player) })
+          and any later in at + 1..periods.size { is_busy(periods[later], player) }
+      }
+    }
+  }
+
   extents = cable_extents(periods)
   var columns = List<Column>()
   for at, period in periods {
     invariant columns.size == at
     invariant every done in 0..at { has_cables_for(columns[done].bundles, extents, done) }
+    invariant every done in 0..at {
+      if is_narrowed { has_no_dotted_stem(columns[done].bundles, extents, done) }
+    }
 
     columns.push(column_after(columns.last()?.bundles else [], period, at, extents, is_narrowed))
   }
@@ -148,6 +161,12 @@ pub fn thread(periods: [Period], is_narrowed: Bool = false) -> List<Column> {
 
 spec fn has_cables_for(bundles: [Bundle], extents: Extents, at: Int) -> Bool {
   every player: Text { has_cable(bundles, player) == reaches(extents, player, at) }
+}
+
+spec fn has_no_dotted_stem(bundles: [Bundle], extents: Extents, at: Int) -> Bool {
+  every player: Text {
+    if has_role(bundles, player, :offstage) { is_past_start(extents, player, at) }
+  }
 }
 
 fn column_after(
@@ -161,6 +180,7 @@ fn column_after(
   claim shows(result.bundles, period) and owns_up(result.bundles, period)
   claim if have_no_repeats(period.lineups) { have_no_doubles(result.bundles) }
   claim has_cables_for(result.bundles, extents, at)
+  claim if is_narrowed { has_no_dotted_stem(result.bundles, extents, at) }
   claim are_joined(before, result.bundles, result.links)
   claim if before.is_empty() { result.links.is_empty() }
 
@@ -236,6 +256,7 @@ fn offstage(
   is_narrowed: Bool,
 ) -> List<Bundle> {
   claim every bundle in result { bundle.place.role is :offstage | :stem }
+  claim if is_narrowed { has_no_dotted_stem(result, extents, at) }
   claim have_no_doubles(result)
   claim every player: Text {
     has_cable(result, player) == (reaches(extents, player, at) and not is_busy(period, player))
@@ -243,7 +264,16 @@ fn offstage(
 
   var waiting = Map<Place, List<Text>>()
   for player, (first, last) in extents {
-    invariant every _, group in waiting { are_distinct(group) }
+    invariant every place, group in waiting {
+      are_distinct(group) and place.role is :offstage | :stem
+    }
+
+    invariant every place, group in waiting {
+      every one in group {
+        not is_narrowed or place.role == :stem or is_past_start(extents, one, at)
+      }
+    }
+
     invariant every key, group in waiting {
       every other, others in waiting {
         key == other or every one in group { not others.has(one) }

@@ -1,12 +1,15 @@
 // The page's rules, stated from the stints that were entered to the laid-out braid and the story.
 // Each step has its own claims, and these show that nothing falls between them.
-import ./braid { Column, are_joined, has_cable, have_no_doubles, is_at, is_bundled }
+import ./braid { Column, are_joined, has_cable, has_role, have_no_doubles, is_at, is_bundled }
 import ./dates { Month }
+import ./excerpt { goes_on, has_begun, keeps_to_cables }
 import ./layout { is_layout_of }
 import ./lineups {
-  Lineup, Period, are_distinct, are_faithful, are_unbroken, is_entered_for, is_member,
+  Lineup, Period, are_distinct, are_faithful, are_unbroken, is_busy, is_entered_for, is_member,
 }
+import ./narrowing { Years }
 import ./runs { are_in_order, cover }
+import ./stacking
 import ./stints { Stint }
 import ./story { Event, tells_return }
 
@@ -248,4 +251,172 @@ pub proof fn open_stays_outlast_the_rest(
   }
 
   stays_are_as_entered(entered, end, periods, band, player, end)
+}
+
+// `periods` are a narrowed chart's, and `month` is in its column `at`, which is under the ruler.
+spec fn is_narrowed_column(
+  whole: [Period],
+  shown: [Text],
+  years: Years,
+  periods: [Period],
+  at: Int,
+  month: Month,
+) -> Bool {
+  are_unbroken(periods)
+    and excerpt.are_true(periods, whole, shown, years)
+    and (every period in periods { keeps_to_cables(period, whole, shown, years) })
+    and 0 < at < periods.size
+    and not periods[at].is_margin
+    and periods[at].first <= month <= periods[at].last
+}
+
+// Whichever bands and years are shown, and however the chart is posed.
+pub proof fn narrowing_only_hides(
+  entered: [Stint],
+  today: Month,
+  whole: [Period],
+  shown: [Text],
+  years: Years,
+  periods: [Period],
+  posed: [Column],
+  at: Size,
+  month: Month,
+  player: Text,
+) {
+  require whole == lineups.history(entered, today)
+  require periods == excerpt.periods_of(whole, shown, years)
+  require is_layout_of(posed, braid.thread(periods, is_narrowed: true))
+  require at < periods.size and not periods[at].is_margin
+  require periods[at].first <= month <= periods[at].last
+
+  // A shown band has just those who were entered for it, and no other band has anyone.
+  claim every band: Text {
+    is_bundled(posed[at].bundles, band, player)
+      == (shown.has(band) and was_in(entered, band, player, month))
+  }
+
+  // Someone who's dotted was in no band at all.
+  claim if has_role(posed[at].bundles, player, :offstage) {
+    every band: Text { not was_in(entered, band, player, month) }
+  }
+
+  // Someone who's hollow was in a hidden band.
+  claim if has_role(posed[at].bundles, player, :hidden) {
+    was_in_any(entered, shown, false, player, month)
+  }
+
+  // Someone in a shown and a hidden band has a link from their own cable into each.
+  claim if was_in_any(entered, shown, true, player, month)
+      and was_in_any(entered, shown, false, player, month) {
+    has_role(posed[at].bundles, player, :hidden) and is_linked_everywhere(posed, at, player)
+  }
+
+  // So has someone in two shown bands.
+  claim if lineups.is_in_two_bands(periods[at], player) { is_linked_everywhere(posed, at, player) }
+
+  threaded = braid.thread(periods, is_narrowed: true)
+  roles_are_kept(posed[at].bundles, threaded[at].bundles, player)
+  column_is_as_entered(entered, whole, shown, years, periods, at, month, player)
+  if has_role(threaded[at].bundles, player, :offstage) {
+    is_between_ends(whole, shown, years, periods, at, month, player)
+  }
+
+  if lineups.is_forked(periods[at], player) { links_are_kept(posed, threaded, at, player) }
+}
+
+spec fn was_in_any(
+  entered: [Stint],
+  shown: [Text],
+  is_shown: Bool,
+  player: Text,
+  month: Month,
+) -> Bool {
+  any stint in entered {
+    shown.has(stint.band) == is_shown and stint.player == player and is_entered_for(stint, month)
+  }
+}
+
+spec fn is_linked_everywhere(posed: [Column], at: Int, player: Text) -> Bool {
+  0 < at < posed.size and every place: braid.Place {
+    if is_at(posed[at].bundles, player, place) {
+      any link in posed[at].links {
+        link.player == player
+          and link.to == place
+          and is_at(posed[at - 1].bundles, player, link.from)
+      }
+    }
+  }
+}
+
+proof fn roles_are_kept(after: [braid.Bundle], before: [braid.Bundle], player: Text) {
+  require stacking.have_same_members(after, before)
+  claim every role: braid.Role {
+    has_role(after, player, role) == has_role(before, player, role)
+  }
+
+  prove every bundle in after {
+    if bundle.players.has(player) { is_at(before, player, bundle.place) }
+  }
+
+  prove every bundle in before {
+    if bundle.players.has(player) { is_at(after, player, bundle.place) }
+  }
+}
+
+proof fn links_are_kept(posed: [Column], threaded: [Column], at: Size, player: Text) {
+  require is_layout_of(posed, threaded) and 0 < at < posed.size
+  require are_joined(threaded[at - 1].bundles, threaded[at].bundles, threaded[at].links)
+  require has_cable(threaded[at - 1].bundles, player)
+  claim is_linked_everywhere(posed, at, player)
+
+  prove any bundle in threaded[at - 1].bundles {
+    is_at(threaded[at - 1].bundles, player, bundle.place)
+  }
+}
+
+proof fn column_is_as_entered(
+  entered: [Stint],
+  whole: [Period],
+  shown: [Text],
+  years: Years,
+  periods: [Period],
+  at: Size,
+  month: Month,
+  player: Text,
+) {
+  require are_faithful(whole, entered)
+    and is_narrowed_column(whole, shown, years, periods, at, month)
+  claim every band: Text {
+    is_member(periods[at], band, player)
+      == (shown.has(band) and was_in(entered, band, player, month))
+  }
+
+  spec is_hiding = was_in_any(entered, shown, false, player, month)
+  spec is_drawn =
+    has_begun(whole, shown, years, player, month) and goes_on(whole, shown, years, player, month)
+  claim if periods[at].elsewhere.has(player) { is_hiding }
+  claim if is_hiding and is_drawn { periods[at].elsewhere.has(player) }
+  claim if was_in_any(entered, shown, true, player, month) {
+    is_drawn and lineups.is_playing(periods[at], player)
+  }
+
+  prove excerpt.is_true_in(month, periods[at], whole, shown, years)
+}
+
+proof fn is_between_ends(
+  whole: [Period],
+  shown: [Text],
+  years: Years,
+  periods: [Period],
+  at: Size,
+  month: Month,
+  player: Text,
+) {
+  require is_narrowed_column(whole, shown, years, periods, at, month)
+  require any earlier in 0..at { is_busy(periods[earlier], player) }
+  require any later in at + 1..periods.size { is_busy(periods[later], player) }
+  claim has_begun(whole, shown, years, player, month)
+    and goes_on(whole, shown, years, player, month)
+
+  lineups.periods_are_in_order(periods)
 }
