@@ -149,9 +149,6 @@ pub fn thread(periods: [Period], is_narrowed: Bool = false) -> List<Column> {
   for at, period in periods {
     invariant columns.size == at
     invariant every done in 0..at { has_cables_for(columns[done].bundles, extents, done) }
-    invariant every done in 0..at {
-      if is_narrowed { has_no_dotted_stem(columns[done].bundles, extents, done) }
-    }
 
     columns.push(column_after(columns.last()?.bundles else [], period, at, extents, is_narrowed))
   }

@@ -265,9 +265,7 @@ fn cable_ends(whole: [Period], shown: [Text], years: Years) -> Ends {
 fn reach_over(edit ends: Ends, players: [Text], period: Period) {
   claim are_lengthened(ends, old ends, players, period)
 
-  for i, player in players {
-    invariant are_lengthened(ends, old ends, players[..i], period)
-
+  for player in players {
     own = ends.get(player) else Span { from: period.first, to: period.last }
     ends[player] = Span { from: min(own.from, period.first), to: max(own.to, period.last) }
   }

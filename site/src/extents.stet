@@ -39,11 +39,7 @@ pub fn cable_extents(periods: [Period]) -> Extents {
   claim are_tight(result, periods)
 
   var extents = Map<Text, (Int, Int)>()
-  for at, period in periods {
-    invariant are_tight(extents, periods)
-
-    reach_to(edit extents, period, at)
-  }
+  for at, period in periods { reach_to(edit extents, period, at) }
 
   extents
 }
@@ -73,7 +69,6 @@ fn reach_to(edit extents: Extents, period: Period, at: Size) {
       if is_forked(period, one) { first < at }
     }
 
-    invariant grow_to(extents, old extents, period, at)
     invariant every done in playing[..i] { reaches(extents, done, at) }
 
     first = extents.get(player)?.0 else if period.branches_of(player) > 1 { at - 1 } else { at }

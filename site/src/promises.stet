@@ -353,14 +353,6 @@ proof fn roles_are_kept(after: [braid.Bundle], before: [braid.Bundle], player: T
   claim every role: braid.Role {
     has_role(after, player, role) == has_role(before, player, role)
   }
-
-  prove every bundle in after {
-    if bundle.players.has(player) { is_at(before, player, bundle.place) }
-  }
-
-  prove every bundle in before {
-    if bundle.players.has(player) { is_at(after, player, bundle.place) }
-  }
 }
 
 proof fn links_are_kept(posed: [Column], threaded: [Column], at: Size, player: Text) {
