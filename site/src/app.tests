@@ -1,5 +1,6 @@
 import test_tabs { css, wait }
 import ./ui/reading { open_scene }
+import ./ui/steps { narrow }
 
 with test_tabs
 
@@ -33,5 +34,16 @@ test "no amount of poking breaks the page" {
     "Gulls: Ann Bo, 1980, 1982; Terns: Ann Cy, Jun 1981, 1984; Gulls: Bo, 1986, 1987"
   )
   tab.run_random_steps(150)
+  expect tab.count(css("h1")) == 1
+}
+
+test "nor does it break a narrowed one" {
+  set_time_limit(5m)
+  tab = open_scene(
+    "Gulls: Ann Bo, 1980, 1986; Terns: Ann Cy, Jun 1981, 1984; Auks: Cy Di, 1982, 1990"
+  )
+
+  narrow(tab, band: "Gulls", first: "1982", last: "1985")
+  tab.run_random_steps(60)
   expect tab.count(css("h1")) == 1
 }

@@ -1,6 +1,7 @@
 // The braid itself, under a ruler of years.
 import page { Rect }
 import extra/zoomable { Zoomable }
+import widgets/toasts
 import ../axis
 import ../drawing { Sleeve, Strand }
 import ../excerpt
@@ -170,7 +171,7 @@ view Fades() {
   }
 }
 
-// What pointing at a hollow strand says.
+// What pointing at a hollow strand says. A finger gets no tooltip, so it gets a toast.
 fn whereabouts(strand: Strand) -> Text? {
   if strand.hidden_at.is_empty() { return none }
   during = strand.hidden_at.map(at => lens.periods[at])
@@ -192,6 +193,7 @@ view Cable(strand: Strand) {
     class.chosen={pose.chosen == strand.player}
     role="presentation"
     on.click={pose.toggle(strand.player)}
+    on.pointerup={if event.touch and tip is some(text) { toasts.show(text) }}
   >
     if tip is none { <title>{strand.player}</title> }
   </path>

@@ -73,6 +73,16 @@ test "a real pointer on the middle of a hollow cable is told its bands" {
   expect tab.texts(role(:tooltip)) == ["Cal Moreno in Ferry Dogs"]
 }
 
+test "a finger on a hollow cable is told its bands" {
+  tab = open_scene(
+    "Gulls: Ann Bo, 1980, 1980; Auks: Bo, 1981, 1982; Gulls: Bo, 1983, 1983",
+    has_touch: true,
+  )
+  narrow(tab, player: "Ann")
+  tab.tap(css(".hidden"))
+  expect tab.has_text(css(".toast"), "Bo in Auks")
+}
+
 fn reaching(shapes: [Shape], x: F64) -> List<Text> {
   shapes.filter(it => it.points.any(point => (point.0 - x).abs() < 0.1)).map(it => it.name).sorted()
 }
