@@ -17,7 +17,8 @@ It opens on a made-up town. Press **Chart your own** to start yours.
 - **Point at a year** to see its lineups on tiny stages, or play through the years. The number of
   lineups is beside the year, and a band that changed counts once for each stage. If any stage isn't
   wholly in view, arrows under the stages say how many, and scroll to them.
-- **Click a cable,** a figure or a name to pull that career straight and list their bandmates.
+- **Click a cable,** a figure or a player's name to pull that career straight and list their
+  bandmates.
 - **Narrow** the chart to a band's family, a player's bands or a few years, as told below.
 - **Untangle** can be switched off, to compare. **Fit** shows a large scene whole, with zoom.
 - **The story** lists the turning points, and **the ledger** corrects, renames or removes stints.
@@ -43,12 +44,13 @@ only one at that date. Narrowing never changes what's saved or downloaded.
 - **The chart** is laid out afresh for what's shown. Shown bands keep all their members, and players
   keep their colors. A cable runs from its player's first month in a shown band, within the years,
   to their last. If it starts in two bands, it forks from a point, with no dotted stem.
-- **Dotted** still means in no band at all. Time spent only in hidden bands is one **hollow** stretch,
-  and someone in a shown and a hidden band at once has a hollow branch for as long as that lasts.
-  Pointing at either names its hidden bands.
-- **A band or a stay that the years cut** runs on past the ruler and fades off that edge, and is still
-  named. Only what crosses the edge is drawn there. Someone who comes in from the left edge in two
-  bands has a branch from one to the other, so that they still fork.
+- **Dotted** still means in no band at all. Time spent only in hidden bands is one **hollow**
+  stretch, and someone in a shown and a hidden band at once has a hollow branch for as long as that
+  lasts. Pointing at either, or tapping it, names its hidden bands. Hollow cables count in the
+  crossings.
+- **A band or a stay that the years cut** runs on past the ruler and fades off that edge, and is
+  still named. Only what crosses the edge is drawn there. Someone who comes in from the left edge in
+  two bands has a branch from one to the other, so that they still fork.
 - **Whenever a scene opens or the narrowing is changed,** a band from the year on stage is brought
   into view. If no shown band played in that year, the busiest year goes on stage.
 - **The story** has the whole scene's entries that fall in the years and name a shown band, word for
@@ -56,7 +58,8 @@ only one at that date. Narrowing never changes what's saved or downloaded.
 - **The stages** have only shown bands, counted as "1 of 4 lineups" when some are hidden. The ruler
   and the slider run from the first shown lineup to the last.
 - **Untangle, Fit and pulling a career straight** work on what's shown. Choosing a player who isn't
-  drawn shows all, with their first year on stage. Narrowing that hides the chosen player lets them go.
+  drawn shows all, with their first year on stage. A narrowing or an edit that hides the chosen
+  player lets them go. A straight career keeps to a shown band wherever the player has one.
 - **These stay whole:** the counts beside the scene's name, the list of players, their careers and
   bandmates, the ledger and the CSV.
 - **The view follows** your edits, Undo and other tabs' changes. You're told if a stint that you add
@@ -64,6 +67,7 @@ only one at that date. Narrowing never changes what's saved or downloaded.
 - **The narrowing follows its band or player** when you respell the name, or tick "Rename in every
   stint". If the name leaves the scene in any other way, or you replace the scene, all is shown. That
   includes undoing a rename, a rename in another tab, and correcting a last stint without that tick.
+  Undoing or redoing a replacement counts as an edit, and so does a replacement in another tab.
 - **Narrowing is no step for Undo,** leaves Put back working, affects no other tab, and ends at a
   reload.
 
@@ -77,19 +81,23 @@ only one at that date. Narrowing never changes what's saved or downloaded.
 | A return is a reunion only when more than half of the last lineup comes back. | The story tells every return once, in its month, and calls nothing else a reunion or a revival. It's a reunion just when more than half of those last entered in the band are entered again (comebacks.stet, story.stet, promises.stet). A sleeve's tags are just the kinds of its band's events in its months (labels.stet). | The story's sentences, that a sleeve spans the right months, and where its tags lie. |
 | A founder's move is judged only by the stay that they left and the stay that they began. | A player's stays in a band are unbroken, in order, and just the months that were entered, and one with no end runs past every one that has an end (runs.stet, promises.stet). A founder has moved just when the rule below says so of those stays, and whoever has moved was in the new band's first month and really left the old one. Adding a stay in the old band from the founding on never changes which stay they left (moves.stet, story.stet). | Putting those moves together as splits, mergers and breakaways. |
 | Every stay is named on the chart. | Each strand of cable in a band has at least one label, which is its own player's name, first name or initials. It isn't empty unless the name is empty or begins with a space, and reading a typed stint gives no such name (labels.stet, words.stet, stints.stet). | That a name has something that can be seen, that the scene keeps names as they were read, that every stay has its strand, that the longest form that fits is chosen, that it fits on the cable, and that no name or tag covers another. |
+| Narrowing only hides. | The shown bands are just those of the family, the player or the town that have a lineup in the years. The narrowed story has just those of the whole story's entries that fall in the years and list a shown band (narrowing.stet). From the stints to the laid-out braid: in each month under the ruler, a shown band's bundle has just those who were entered for it, and a hidden band has nobody. The braid reaches from the first shown lineup to the last (excerpt.stet, promises.stet). | That an entry lists the bands that its sentence names, the story's order, the tags, the stages, that nobody is drawn twice in a bundle, and what runs off the edges. |
+| Hiding a band never makes someone look between bands, or makes a shown band look like their only one. | From the stints to the laid-out braid, in each month under the ruler: someone who's dotted was in no band at all, and someone who's hollow was in a hidden one. Someone in a shown and a hidden band has a hollow branch, and a link from their own cable into each. So has someone in two shown bands a link into each (excerpt.stet, braid.stet, promises.stet). | Giving each strand its look, the names on a hollow one, where a cable ends, and the branch that joins two stays which both come in from the left edge. |
 
-The proofs are about calls that return, so they don't rule out a panic, and they stop at the plain
-functions. That the page passes each one the last one's answer, and shows what comes back, is only
-tested. So are the stages, time together, spellings, corrections, Put back, saving, unreadable saves,
-two tabs and files. That a removal takes out just its own entry is proved (scene.stet). So is that a
-file's notice is written just when an unknown instrument was found (spreadsheet.stet), but finding
-them and showing it are only tested. That no stint ends before it begins is checked whenever one is
-made or read.
+The first two rows are proved of the whole chart, and the last two of a narrowed one. The proofs are
+about calls that return, so they don't rule out a panic, and they stop at the plain functions. That
+the page passes each one the last one's answer, and shows what comes back, is only tested. So are
+the stages, time together, spellings, corrections, Put back, saving, unreadable saves, two tabs and
+files, how the narrowing follows changes, and that it changes nothing that's saved or downloaded.
+That a removal takes out just its own entry is proved (scene.stet). So is that a file's notice is
+written just when an unknown instrument was found (spreadsheet.stet), but finding them and showing
+it are only tested. That no stint ends before it begins is checked whenever one is made or read.
 
 The whole story is also compared with a slow model, and the stages, time together and shapes with
-the stints themselves. Those tests draw scenes that mix bare years, single months and open ends.
-Page tests read the bundles back from where the SVG's shapes lie. A name's width is estimated from
-its letters, so with emoji or an unusually wide typeface it could run a little past its cable.
+the stints themselves, narrowed or not. Those tests draw scenes that mix bare years, single months
+and open ends. Page tests read the bundles back from where the SVG's shapes lie. A name's width is
+estimated from its letters, so with emoji or an unusually wide typeface it could run a little past
+its cable.
 
 ## Where the brief was silent
 
@@ -136,24 +144,28 @@ its letters, so with emoji or an unusually wide typeface it could run a little p
   their first five different words, how many more there are, and the eight instruments that the page
   knows. It stays until you dismiss it, replace the scene in that tab, or reload. A blank, "Other"
   itself, or a file with no such column needs no notice.
-- **A save that can't be read** is set aside, with a warning. **Scene** then offers it as a text file,
-  exactly as it was stored, even after a new scene or a reload. If there have been several, each is
-  offered, oldest first.
+- **A save that can't be read** is set aside, with a warning. **Scene** then offers it as a text
+  file, exactly as it was stored, even after a new scene or a reload. If there have been several,
+  each is offered, oldest first.
 - **A busy year is wider** than a quiet one, to give each move and each name room. Every stay
   carries its player's name, or else their first name, or at least their initials.
 
 The search finds few crossings, and not always the fewest. A trial scene of 485 stints took about a
 second to lay out and one of 2,000 about four, which happens again at each change. A scene that
-large changes pose without the glide.
+large changes pose without the glide. A narrowed chart lays out only what it shows: in a town of
+2,000 stints, a family of a dozen bands took under a second, and a change to it under two.
 
 ## The code
 
 site/src has the rules, as plain functions: `stints` → `lineups` → `braid` → `layout` → `drawing`,
-with `story`, `bill` and `career` branching off the lineups. `promises` has no code, and joins
-their claims from end to end. site/src/ui has the state and the views.
+with `story`, `bill` and `career` branching off the lineups. `narrowing` finds the bands to show,
+and `excerpt` cuts the lineups down to them on their way to the braid. `promises` has no code, and
+joins their claims from end to end. site/src/ui has the state and the views.
 
 It uses Stet's look, data_table, zoomable, undo, uploads, icons, dialog, toasts, menus, tooltips,
 shortcuts and combobox. It leaves out panes, because the chart takes whatever height the stages
 don't need; tabs, because the story and a career are read side by side; sortable, because the page
 orders the bundles itself; and MultiSelect, because each player has their own instrument and dates.
+Narrowing leaves out range_slider, because either year may be left open, and picks from plain
+selects and not a combobox, as the list of players beside it does.
 The notice about instruments is one of the look's alerts, because a plain toast can't be withdrawn.
