@@ -21,6 +21,7 @@ It opens on a made-up town. Press **Chart your own** to start yours.
   bandmates.
 - **Narrow** the chart to a band's family, a player's bands or a few years, as told below.
 - **Untangle** can be switched off, to compare. **Fit** shows a large scene whole, with zoom.
+- **Long gaps** can be switched off, to leave out the dotted cables of those who stopped for years.
 - **The story** lists the turning points, and **the ledger** corrects, renames or removes stints.
 - **Scene** downloads or opens the scene as CSV, with the columns Player, Band, Instrument, From and
   To. It's saved only in this browser's ordinary storage, where a crash may lose the latest changes,
@@ -70,6 +71,27 @@ only one at that date. Narrowing never changes what's saved or downloaded.
   Undoing or redoing a replacement counts as an edit, and so does a replacement in another tab.
 - **Narrowing is no step for Undo,** leaves Put back working, affects no other tab, and ends at a
   reload.
+
+## Leaving out the long gaps
+
+With **Long gaps** off, cables are broken at long gaps, except the chosen player's, and nowhere else.
+The switch changes no lineup, tag, story entry or time together, and nothing that's saved or
+downloaded. It starts on.
+
+- **A long gap** is more than 24 months in a row, between two of a player's stays, in which they're
+  in no band at all. Bare years count whole. Shorter gaps stay dotted.
+- **A cable stops with the stay before, and starts again with the stay after,** in the same color,
+  even in the same band. If it starts again in two bands, it forks from a point, with no dotted stem.
+- **The chart is laid out afresh,** so what's left out takes no room, and counts in neither number of
+  crossings. A line above the chart says that gaps of over two years are left out.
+- **After switching,** either way, a band from the year on stage is brought into view, and Fit's zoom
+  starts over. If no shown band played in that year, the busiest year goes on stage.
+- **Clicking any piece** of a cable chooses its player. Their cable is whole and straight, with its
+  long gaps dotted, until they're let go. It counts in the crossings for as long as it's drawn.
+- **On a narrowed chart,** time in a hidden band is no gap, and stays hollow. So a hollow piece can
+  lie by itself between two long gaps.
+- **The switch keeps its setting** through edits, narrowing, Show all and a change of scene. It's no
+  step for Undo, affects no other tab, and is on again after a reload.
 
 ## The rules that it keeps
 
