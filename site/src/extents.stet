@@ -62,7 +62,7 @@ fn reach_to(edit extents: Extents, period: Period, at: Size) {
 
   claim grow_to(extents, old extents, period, at)
 
-  playing = period.lineups.flat_map(lineup => lineup.players) + period.elsewhere
+  playing = period.busy_players()
   for i, player in playing {
     invariant every _, (first, last) in extents { first <= last <= at }
     invariant every one, (first, _) in extents {

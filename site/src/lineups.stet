@@ -252,6 +252,13 @@ pub fn Period.bands_of(self, player: Str) -> List<Text> {
   @lineups.filter(lineup => lineup.players.has(player)).map(lineup => lineup.band)
 }
 
+// Someone who's in several bands is listed more than once.
+pub fn Period.busy_players(self) -> List<Text> {
+  claim every player: Text { result.has(player) == is_busy(self, player) }
+
+  @lineups.flat_map(lineup => lineup.players) + @elsewhere
+}
+
 // All of a player's hidden bands share one branch.
 pub fn Period.branches_of(self, player: Str) -> Int {
   claim (result > 0) == is_busy(self, player)
