@@ -1,13 +1,15 @@
 // Threads each player's cable through the periods. This settles what is bundled and what is joined
 // to what, and leaves the order and the heights to layout.stet.
 import ./extents { Extents, are_enough_for, cable_extents, is_past_start, reaches }
+import ./gaps { Gaps }
 import ./lineups {
   Period, are_distinct, have_no_repeats, is_busy, is_forked, is_member, is_playing,
 }
 
-// Players who are between bands wait offstage, with whoever left the same band when they did. The
-// last two are only in a narrowed chart, where a place is one player's and goes by their name. A
-// stem is just a point for a cable to fork from, and says nothing of what they were doing then.
+// Players who are between bands wait offstage, with whoever left the same band when they did. A
+// hidden place or a stem is one player's, and goes by their name. A stem is just a point for a
+// cable to fork from, in a narrowed chart or after a gap that's left out, and says nothing of what
+// they were doing then.
 pub type Role = band | offstage | hidden | stem
 
 // What makes a bundle the same one from column to column: its name, and the column that it began
@@ -100,8 +102,12 @@ spec fn are_separate(one: Bundle, other: Bundle) -> Bool {
     }
 }
 
-// In the whole chart, a stem lies offstage, since nobody was in a band before their cable begins.
-pub fn thread(periods: [Period], is_narrowed: Bool = false) -> List<Column> {
+// In the whole chart, a career's first stem lies offstage, since nobody was in a band before that.
+pub fn thread(
+  periods: [Period],
+  is_narrowed: Bool = false,
+  left_out: Gaps = Set(),
+) -> List<Column> {
   claim result.size == periods.size
   claim every at in 0..result.size { shows(result[at].bundles, periods[at]) }
   claim every at in 0..result.size { owns_up(result[at].bundles, periods[at]) }
@@ -114,13 +120,14 @@ pub fn thread(periods: [Period], is_narrowed: Bool = false) -> List<Column> {
     are_joined(result[at - 1].bundles, result[at].bundles, result[at].links)
   }
 
-  // A cable is in every column between its two ends, whether or not its player is in a band.
+  // A cable is in every column between its two ends that isn't left out, whether or not its player
+  // is in a band.
   claim every player: Text {
     every last in 0..result.size {
       every at in 0..last {
         every first in 0..at {
           if has_cable(result[first].bundles, player) and has_cable(result[last].bundles, player) {
-            has_cable(result[at].bundles, player)
+            has_cable(result[at].bundles, player) or left_out.has((player, at))
           }
         }
       }
@@ -146,11 +153,12 @@ pub fn thread(periods: [Period], is_narrowed: Bool = false) -> List<Column> {
 
   extents = cable_extents(periods)
   var columns = List<Column>()
-  for at, period in periods {
+  for at in 0..periods.size {
     invariant columns.size == at
     invariant every done in 0..at { has_cables_for(columns[done].bundles, extents, done) }
 
-    columns.push(column_after(columns.last()?.bundles else [], period, at, extents, is_narrowed))
+    before = columns.last()?.bundles else []
+    columns.push(column_after(before, periods, at, extents, is_narrowed, left_out))
   }
 
   columns
@@ -168,22 +176,23 @@ spec fn has_no_dotted_stem(bundles: [Bundle], extents: Extents, at: Int) -> Bool
 
 fn column_after(
   before: [Bundle],
-  period: Period,
+  periods: [Period],
   at: Int,
   extents: Extents,
   is_narrowed: Bool,
+  left_out: Gaps,
 ) -> Column {
-  proved require are_enough_for(extents, period, at)
-  claim shows(result.bundles, period) and owns_up(result.bundles, period)
-  claim if have_no_repeats(period.lineups) { have_no_doubles(result.bundles) }
+  proved require 0 <= at < periods.size and are_enough_for(extents, periods[at], at)
+  claim shows(result.bundles, periods[at]) and owns_up(result.bundles, periods[at])
+  claim if have_no_repeats(periods[at].lineups) { have_no_doubles(result.bundles) }
   claim has_cables_for(result.bundles, extents, at)
   claim if is_narrowed { has_no_dotted_stem(result.bundles, extents, at) }
   claim are_joined(before, result.bundles, result.links)
   claim if before.is_empty() { result.links.is_empty() }
 
-  bundles = on_stage(period, before, at)
-    + in_hiding(period, before, at)
-    + offstage(period, before, at, extents, is_narrowed)
+  bundles = on_stage(periods[at], before, at)
+    + in_hiding(periods[at], before, at)
+    + offstage(periods, before, at, extents, is_narrowed, left_out)
   links = links_between(before, bundles, extents.keys())
   if at != 1 { return Column { bundles, links } }
   Column { bundles, links: links + ties(before, bundles, extents.keys()) }
@@ -246,17 +255,19 @@ fn place_after(before: [Bundle], name: Text, role: Role, at: Int) -> Place {
 }
 
 fn offstage(
-  period: Period,
+  periods: [Period],
   before: [Bundle],
   at: Int,
   extents: Extents,
   is_narrowed: Bool,
+  left_out: Gaps,
 ) -> List<Bundle> {
+  proved require 0 <= at < periods.size
   claim every bundle in result { bundle.place.role is :offstage | :stem }
   claim if is_narrowed { has_no_dotted_stem(result, extents, at) }
   claim have_no_doubles(result)
   claim every player: Text {
-    has_cable(result, player) == (reaches(extents, player, at) and not is_busy(period, player))
+    has_cable(result, player) == (reaches(extents, player, at) and not is_busy(periods[at], player))
   }
 
   var waiting = Map<Place, List<Text>>()
@@ -279,11 +290,13 @@ fn offstage(
 
     invariant every one: Text {
       (any _, group in waiting { group.has(one) })
-        == (not _rest.has(one) and reaches(extents, one, at) and not is_busy(period, one))
+        == (not _rest.has(one) and reaches(extents, one, at) and not is_busy(periods[at], one))
     }
 
-    if not first <= at <= last or period.branches_of(player) > 0 { continue }
-    place = if is_narrowed and at == first {
+    if not first <= at <= last or periods[at].branches_of(player) > 0 { continue }
+    is_left_out = left_out.has((player, at))
+    if is_left_out and not forks_next(periods, at, player) { continue }
+    place = if is_left_out or (is_narrowed and at == first) {
       Place { name: player, since: at, role: :stem }
     } else {
       waiting_place(player, before, at)
@@ -293,6 +306,10 @@ fn offstage(
   }
 
   waiting.map((place, players) => Bundle { place, players })
+}
+
+fn forks_next(periods: [Period], at: Int, player: Str) -> Bool {
+  periods.get(at + 1) is some(next) and next.branches_of(player) > 1
 }
 
 fn waiting_place(player: Str, before: [Bundle], at: Int) -> Place {
