@@ -27,14 +27,15 @@ pub fn scene_of(lore: Str) -> Scene {
   made
 }
 
-// A town whose bands have five stints each, over fifty years. Players are of their own time.
-pub fn town_of(bands: Int) -> Scene {
+// A town whose bands have five stints each, over fifty years. Players are of their own time. The
+// larger the `pool` that a band draws from, the longer they wait between bands.
+pub fn town_of(bands: Int, pool: Int = 40) -> Scene {
   var rng = random.new(7), made = Scene { title: "Bigtown" }
   for band in 0..bands {
     start = month("1965") + band * 600 / bands + rng.below(24)
     for _ in 0..5 {
       from = start + rng.below(2) * rng.below(24)
-      player = "Player {band * 2 + rng.below(40)}"
+      player = "Player {band * 2 + rng.below(pool)}"
       (joined, left) = (exactly(from), exactly(from + 12 + rng.below(60)))
       _ = made.add(Stint {
         player,

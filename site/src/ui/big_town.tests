@@ -19,11 +19,11 @@ fn shows_a_band(tab: BrowserTab, height: F64) -> Bool {
   })
 }
 
-fn open_town(width: Int, height: Int) -> BrowserTab {
+fn open_town(width: Int, height: Int, pool: Int = 40) -> BrowserTab {
   tab = open_blank_tab()
   tab.resize(width, height)
   tab.visit("/")
-  open_csv(tab, "town.csv", spreadsheet.write(town_of(100)).bytes)
+  open_csv(tab, "town.csv", spreadsheet.write(town_of(100, pool: pool)).bytes)
   tab
 }
 
@@ -90,4 +90,49 @@ test "a long name doesn't widen a phone's page, in the form or above the chart" 
   tab.click("Narrow")
   field = tab.bounding_box("A band's family")
   expect 0.0 <= field.x and field.x + field.width <= 390.0
+}
+
+fn crossings(tab: BrowserTab) -> List<Int> {
+  tab.texts(css("#crossings"))[0].replace(",", "").words().list().filter_map(word => word.to_int())
+}
+
+test "leaving out the long gaps lowers the crossings and finds a band, on a phone too" {
+  set_time_limit(5m)
+  (width, height) = each((1440, 900), (390, 844))
+  tab = open_town(width, height, pool: 160)
+  (before, tall) = (crossings(tab), tab.bounding_box(css("#braid")).height)
+  tab.type("Year", "2005")
+  tab.click("Long gaps")
+  after = crossings(tab)
+  expect after[0] < before[0] and after[1] < before[1]
+  expect tab.bounding_box(css("#braid")).height < tall
+  expect tab.value("Year") == "2005" and shows_a_band(tab, F64(height))
+  for part in ["Long gaps", css("#left-out")] {
+    box = tab.bounding_box(part)
+    expect 0.0 <= box.x and box.x + box.width <= F64(width) and 0.0 <= box.y < 800.0
+  }
+
+  expect tab.bounding_box("Long gaps").y == tab.bounding_box("Untangle").y
+  expect not tab.overflows_horizontally(css("html"))
+  tab.click("Long gaps")
+  expect crossings(tab) == before and shows_a_band(tab, F64(height))
+}
+
+test "switching the long gaps in a silent year puts a band on stage, and in view" {
+  tab = open_scene("Gulls: Ann Bo, 1940, 1941; Terns: Ann, 1998, 1999")
+  tab.resize(390, 844)
+  tab.type("Year", "1980")
+  expect not shows_a_band(tab, 844.0)
+  tab.click("Long gaps")
+  expect tab.value("Year") == "1940" and shows_a_band(tab, 844.0)
+}
+
+test "switching the long gaps starts Fit's zoom over" {
+  tab = open_tab("/")
+  tab.click("Fit")
+  tab.click("Zoom in")
+  wait(1s)
+  expect tab.bounding_box(css("#braid")).width > 1280.0
+  tab.click("Long gaps")
+  expect tab.bounding_box(css("#braid")).width <= 1280.0 and shows_a_band(tab, 800.0)
 }

@@ -10,6 +10,7 @@ import ../story
 import ../words
 import ./archive
 import ./lens
+import ./narrower
 import ./pose
 import ./scrolling
 import ./spotlight
@@ -67,7 +68,7 @@ fn band_on_stage() -> Rect? {
 // once.
 pub view Chart() {
   task find_a_band {
-    restart on lens.changes, @shows_whole
+    restart on lens.changes, pose.shows_long_gaps, @shows_whole
 
     await next_draw()
     scrolling.show_part(band_on_stage() else return)
@@ -76,7 +77,7 @@ pub view Chart() {
   if @shows_whole {
     <div id="overview">
       <Zoomable
-        key={lens.changes}
+        key={(lens.changes, pose.shows_long_gaps)}
         label={if lens.is_narrowed { "All that's shown" } else { "The whole scene" }}
         fills={true}
         most={max(4.0, @across.width / 200.0)}
@@ -85,7 +86,7 @@ pub view Chart() {
       </Zoomable>
     </div>
   } else {
-    <div id="chart" class.under-caption={lens.is_narrowed}><Canvas/></div>
+    <div id="chart" class.under-caption={narrower.has_caption}><Canvas/></div>
   }
 }
 

@@ -18,41 +18,38 @@ pub view Controls() {
       for player in archive.roster { <option value={player}>{player}</option> }
     </select>
     if pose.chosen is none {
-      <span class="muted wide-only">"or click a cable, to pull that career straight."</span>
+      <span class="hint muted wide-only">"or click a cable, to pull that career straight."</span>
     } else {
       <button class="small" on.click={pose.choose(none)}>"Let go"</button>
       <button class="link wide-only" on.click={Window.scroll_to("players")}>
         "See {pose.bandmates.size.with_noun("bandmate", "bandmates")}"
       </button>
     }
-    <Untangler/>
-    <label>
-      <input
-        type="checkbox"
-        role="switch"
-        checked={chart.shows_whole}
-        on.change={chart.set_shows_whole(checked)}
+    <Crossings/>
+    <div class="switches row">
+      <Switch label="Untangle" is_on={pose.untangles} on.flip={pose.set_untangles(value)}/>
+      <Switch
+        label="Long gaps"
+        is_on={pose.shows_long_gaps}
+        on.flip={pose.set_shows_long_gaps(value)}
       />
-      "Fit"
-    </label>
+      <Switch label="Fit" is_on={chart.shows_whole} on.flip={chart.set_shows_whole(value)}/>
+    </div>
   </div>
   <Caption/>
 }
 
-view Untangler() {
+view Crossings() {
   <span id="crossings" class="muted end">
     {pose.crossings.with_noun("crossing", "crossings")}
     if pose.chosen is none and pose.crossings < pose.tangled_crossings {
       ", down from {pose.tangled_crossings.with_commas()}"
     }
   </span>
+}
+
+view Switch(label: Str, is_on: Bool, on.flip: Bool) {
   <label>
-    <input
-      type="checkbox"
-      role="switch"
-      checked={pose.untangles}
-      on.change={pose.set_untangles(checked)}
-    />
-    "Untangle"
+    <input type="checkbox" role="switch" checked={is_on} on.change={on.flip(checked)}/>{label}
   </label>
 }

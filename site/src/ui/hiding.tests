@@ -1,26 +1,11 @@
 // What a narrowed chart draws in place of the bands and the years that it hides.
-import test_tabs { BrowserTab, css, open_tab, role, wait }
-import ./reading { Shape, looks, number, open_scene, picture, x_of }
+import test_tabs { css, open_tab, role, wait }
+import ./reading { Shape, cable, looks, number, open_scene, picture, x_of }
 import ./steps { caption, narrow }
 
 with test_tabs
 
 const legend = "A hollow cable is someone in a hidden band. Point at it to see which."
-
-// A player's cable under each year's number, with a line for each change.
-fn cable(tab: BrowserTab, player: Str, first: Int, last: Int) -> List<Text> {
-  var changes = List<Text>(), latest = ""
-  for year in first..=last {
-    look = looks(tab, player, x_of(tab, year)).join(" + ").replace("{player} ", "")
-    if look != latest {
-      changes.push("{year} {if look == "" { "ended" } else { look }}")
-    }
-
-    latest = look
-  }
-
-  changes
-}
 
 test "a real click on a band's name shows its family, and keeps the years" {
   tab = open_tab("/")

@@ -2,7 +2,7 @@
 import test_tabs { BrowserTab, css, open_tab, wait }
 import ../shorthand { scene_of }
 import ./reading { open_scene, picture, x_of }
-import ./steps { caption, enter, ledger_rows, narrow, open_csv, save_elsewhere, saved }
+import ./steps { caption, download, enter, ledger_rows, narrow, open_csv, save_elsewhere, saved }
 
 with test_tabs
 
@@ -64,12 +64,6 @@ fn correct(tab: BrowserTab, stint: Str, field: Str, text: Str, everywhere: Str =
   tab.type(css("#fix-{field}"), text)
   if everywhere != "" { tab.click("Rename {everywhere} in every stint") }
   tab.click("Save")
-}
-
-fn download(tab: BrowserTab) -> Text {
-  tab.click("Scene")
-  tab.click("Download as CSV")
-  tab.downloads().last()?.text() else panic("nothing was downloaded")
 }
 
 fn news(tab: BrowserTab) -> Text { tab.texts(css("form [role=status]")).join("") }

@@ -1,10 +1,13 @@
-// The form that narrows the chart, and the line that says how it's narrowed.
+// The form that narrows the chart, and the line that says what the chart leaves out.
 import icons { Icon }
 import widgets/menus
 import ../dates { Year }
 import ../narrowing { BadYears, Narrowing, Subject, Years }
 import ./archive
 import ./lens
+import ./pose
+
+pub live has_caption = lens.is_narrowed or not pose.shows_long_gaps
 
 pub view Narrower() {
   <menus.Popover id="narrow" popup_label="Narrow the chart">
@@ -77,7 +80,7 @@ fn as_typed(year: Year?) -> Text { year.map(it => "{it}") else "" }
 
 // The status is there even when it's empty, so that a screen reader hears it change.
 pub view Caption() {
-  <div id="caption" class="row" class.narrowed={lens.is_narrowed}>
+  <div id="caption" class="row" class.filled={@has_caption}>
     <p role="status">
       if lens.is_narrowed {
         <b>{lens.asked.label()}</b>
@@ -95,6 +98,9 @@ pub view Caption() {
       >
         "Show all"
       </button>
+    }
+    if not pose.shows_long_gaps {
+      <small id="left-out" class="muted">"Gaps of over two years are left out."</small>
     }
     if lens.periods.any(period => not period.elsewhere.is_empty()) {
       <small id="legend" class="muted end">

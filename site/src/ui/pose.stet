@@ -1,7 +1,9 @@
-// How the braid is posed: whether it's untangled, and whose career is pulled straight.
+// How the braid is posed: whether it's untangled, whether it has its long gaps, and whose career is
+// pulled straight.
 import ../braid
 import ../career
 import ../drawing { Drawing }
+import ../gaps
 import ../layout
 import ../tangles
 import ./archive
@@ -15,6 +17,7 @@ const glide_ms = 700.0
 const most_gliding_strands = 400
 
 pub var untangles = true
+pub var shows_long_gaps = true
 var picked: Text? = none
 
 // The chart glides from `departure` to `target` as `progress` goes from 0 to 1.
@@ -25,7 +28,8 @@ var progress = 1.0
 pub live chosen: Text? = archive.players.first_where(player => @picked == player)
 pub live bandmates = @chosen.map(player => career.bandmates(archive.periods, player)) else []
 
-live threaded = braid.thread(lens.periods, is_narrowed: lens.is_narrowed)
+live left_out: gaps.Gaps = if @shows_long_gaps { Set() } else { gaps.long_gaps(lens.periods) }
+live threaded = braid.thread(lens.periods, is_narrowed: lens.is_narrowed, left_out: @left_out)
 live tangled = layout.arrange(@threaded, untangles: false)
 live untangled = layout.arrange(@threaded, untangles: true)
 live relaxed = if @untangles { @untangled } else { @tangled }
@@ -65,6 +69,14 @@ pub fn toggle(player: Text) {
 pub fn set_untangles(is_on: Bool) {
   glide()
   @untangles = is_on
+}
+
+// The chart changes at once, so that it has its new size by the time that it's scrolled to a band.
+pub fn set_shows_long_gaps(is_on: Bool) {
+  glide.stop()
+  @progress = 1.0
+  @shows_long_gaps = is_on
+  spotlight.leave_silent_year()
 }
 
 // Call this before a change, so that it sets out from whatever is on the screen.

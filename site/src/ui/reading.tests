@@ -87,6 +87,21 @@ pub fn looks(tab: BrowserTab, player: Str, x: F64) -> List<Text> {
   found
 }
 
+// A player's cable under each year's number, with a line for each change.
+pub fn cable(tab: BrowserTab, player: Str, first: Int, last: Int) -> List<Text> {
+  var changes = List<Text>(), latest = ""
+  for year in first..=last {
+    look = looks(tab, player, x_of(tab, year)).join(" + ").replace("{player} ", "")
+    if look != latest {
+      changes.push("{year} {if look == "" { "ended" } else { look }}")
+    }
+
+    latest = look
+  }
+
+  changes
+}
+
 // The middle of each of a player's strands at `x`.
 pub fn Picture.heights(self, player: Str, x: F64) -> List<F64> {
   extents = @strands.filter(it => it.name == player).filter_map(it => it.extent(x))

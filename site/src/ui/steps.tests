@@ -30,6 +30,12 @@ pub fn open_csv(tab: BrowserTab, name: Str, contents: [u8]) {
   tab.type(css("input[type=file]"), name)
 }
 
+pub fn download(tab: BrowserTab) -> Text {
+  tab.click("Scene")
+  tab.click("Download as CSV")
+  tab.downloads().last()?.text() else panic("nothing was downloaded")
+}
+
 // The ledger's rows, each as its player, its band and its instrument.
 pub fn ledger_rows(tab: BrowserTab) -> List<Text> {
   cells = tab.texts(css("tbody td:nth-child(-n + 3)"))
