@@ -19,9 +19,22 @@ const rests: List<Int> = [0, 7, 23, 24, 25, 26, 40, -2]
 
 data Step { player: u8, band: u8, side_band: u8?, rest: u8, length: u8, is_bare: Bool }
 
-data Wish { is_narrowed: Bool, career: u8?, first: u8?, more_years: u8?, untangles: Bool }
+data Wish {
+  is_narrowed: Bool,
+  career: u8?,
+  first: u8?,
+  more_years: u8?,
+  untangles: Bool,
+  chosen: u8?,
+}
 
-data Chart { entered: List<Stint>, shown: List<Text>, periods: List<Period>, drawn: Drawing }
+data Chart {
+  entered: List<Stint>,
+  shown: List<Text>,
+  chosen: Text?,
+  periods: List<Period>,
+  drawn: Drawing,
+}
 
 fn careers(steps: [Step]) -> List<Stint> {
   var entered = List<Stint>(), free_from = Map<Text, Month>()
@@ -58,8 +71,21 @@ fn charted(steps: [Step], wish: Wish) -> Chart {
   var periods = lineups.history(entered, month("2000"))
   shown = asked.bands(entered, periods)
   if wish.is_narrowed { periods = excerpt.periods_of(periods, shown, asked.years) }
-  broken = braid.thread(periods, is_narrowed: wish.is_narrowed, left_out: gaps.long_gaps(periods))
-  Chart { entered, shown, periods, drawn: drawing.draw(layout.arrange(broken, wish.untangles)) }
+  chosen = wish.chosen.map(i => players[i % 3])
+  [broken, mended] = [none, chosen].map(kept => {
+    braid.thread(
+      periods,
+      is_narrowed: wish.is_narrowed,
+      left_out: gaps.long_gaps(periods, chosen: kept),
+    )
+  }) else panic("two")
+
+  var columns = layout.arrange(broken, wish.untangles)
+  if chosen is some(player) {
+    columns = layout.straighten_mended(columns, mended, player, wish.untangles)
+  }
+
+  Chart { entered, shown, chosen, periods, drawn: drawing.draw(columns) }
 }
 
 fn Chart.bands_at(self, player: Str, date: Month) -> List<Text> {
@@ -79,7 +105,7 @@ fn Chart.is_left_out(self, player: Str, date: Month) -> Bool {
   var left = date, back = date
   while @bands_at(player, left) == [] { left -= 1 }
   while @bands_at(player, back) == [] { back += 1 }
-  back - left - 1 > 24
+  back - left - 1 > 24 and @chosen != player
 }
 
 fn Chart.expected_looks(self, player: Str, date: Month) -> List<Text> {
@@ -90,8 +116,12 @@ fn Chart.expected_looks(self, player: Str, date: Month) -> List<Text> {
   if solid.size < bands.size { ["hidden"] + solid } else { solid }
 }
 
+fn Chart.column_of(self, date: Month) -> Int {
+  @periods.find_where(it => it.first <= date <= it.last) else panic("no month is skipped")
+}
+
 fn Chart.strands_in(self, player: Str, date: Month) -> List<Strand> {
-  at = @periods.find_where(it => it.first <= date <= it.last) else panic("no month is skipped")
+  at = @column_of(date)
   @drawn.strands.filter(it => it.player == player and it.ribbon.first <= at <= it.ribbon.last())
 }
 
@@ -175,6 +205,16 @@ test "every sleeve keeps its months, and has just its members' cables" (
         == players.filter(player => chart.bands_at(player, date).has(sleeve.band))
     }
   }
+}
+
+test "the chosen player's cable is level from end to end" (steps: List<Step>, wish: Wish, i: u8) {
+  (chart, player) = (charted(steps, Wish { ..wish, chosen: i }), players[i % 3])
+  levels = chart.career(player).map(date => {
+    at = chart.column_of(date)
+    chart.strands_in(player, date).map(it => it.ribbon.edges_at(at)).map(it => (it.0 + it.1) / 2.0)
+  })
+
+  expect levels == [] or levels[0].any(level => levels.all(theirs => theirs.has(level)))
 }
 
 test "what's left out takes no room" {

@@ -20,6 +20,16 @@ pub fn straighten(columns: [Column], player: Str, untangles: Bool) -> List<Colum
   lay_out(columns, straight, parts.present_order(columns, straight), untangles)
 }
 
+// The same, where the player's cable is broken in `arranged`. `mended` is that braid threaded again
+// with their cable whole, and its few new parts start out below the rest.
+pub fn straighten_mended(arranged: [Column], mended: [Column], player: Str, untangles: Bool) -> List<Column> {
+  claim is_layout_of(result, mended)
+
+  straight = Spine.through(mended, player)
+  start = parts.present_order(arranged, straight) + parts.present_order(mended, straight)
+  lay_out(mended, straight, Set.of(start).keys(), untangles)
+}
+
 // Every band has the members that it had, every cable is joined up as it was, and no two bundles
 // overlap.
 pub spec fn is_layout_of(after: [Column], before: [Column]) -> Bool {

@@ -1,19 +1,12 @@
 // How the narrowing gets on with the chosen player, and with changes to the scene.
 import test_tabs { BrowserTab, css, open_tab, wait }
 import ../shorthand { scene_of }
-import ./reading { open_scene, picture, x_of }
+import ./reading { is_straight, open_scene, picture, x_of }
 import ./steps { caption, download, enter, ledger_rows, narrow, open_csv, save_elsewhere, saved }
 
 with test_tabs
 
 const chooser = "Pull a career straight"
-
-fn is_straight(tab: BrowserTab, player: Str, years: [Int]) -> Bool {
-  wait(1s)
-  seen = picture(tab)
-  heights = years.map(year => seen.heights(player, x_of(tab, year)))
-  heights[0].size == 1 and heights.all(it => it == heights[0])
-}
 
 test "a career is pulled straight in what's shown, but is listed whole" {
   set_time_limit(120s)

@@ -1,11 +1,12 @@
 // The switch that leaves out the long gaps.
 import test_tabs { BrowserTab, css, open_tab, wait }
-import ./reading { cable, open_scene, picture, x_of }
+import ./reading { cable, is_straight, open_scene, picture, x_of }
 import ./steps { caption, download, enter, narrow, saved }
 
 with test_tabs
 
 const switch = "Long gaps"
+const chooser = "Pull a career straight"
 const notice = "Gaps of over two years are left out."
 
 // Bo is out for seven years, and Cy for one.
@@ -67,6 +68,36 @@ test "a return to the same band is a second piece, of the same color and named a
   expect tab.texts(css(".player-name")).count(name => name == "Bo") == 2
   expect cable(tab, "Cy", 1982, 1984) == ["1982 solid", "1983 dotted", "1984 solid"]
   expect seen.players().filter(it => seen.heights(it, x_of(tab, 1986)) != []) == ["Ann", "Cy"]
+}
+
+test "a click on a later piece makes that cable whole and straight, until its player is let go" {
+  set_time_limit(120s)
+  tab = switched_off(open_tab("/"))
+  (broken, x) = (picture(tab), x_of(tab, 1998))
+  tab.point_at(css("#braid"), x, broken.heights("Mara Quinn", x)[0])
+  tab.pointer_down()
+  tab.pointer_up()
+  expect is_straight(tab, "Mara Quinn", [1978, 1985, 1990, 1992, 1994, 2000])
+  expect cable(tab, "Mara Quinn", 1989, 1995) == ["1989 solid", "1990 dotted", "1995 solid"]
+  expect cable(tab, "Cal Moreno", 1994, 1996) == [] and tab.value(chooser) == "Mara Quinn"
+
+  tab.type(chooser, "Cal Moreno")
+  expect is_straight(tab, "Cal Moreno", [1978, 1990, 1994, 1996, 2000])
+  expect cable(tab, "Cal Moreno", 1993, 1997) == ["1993 solid", "1994 dotted", "1997 solid"]
+  expect cable(tab, "Mara Quinn", 1990, 1994) == []
+  tab.click("Let go")
+  wait(1s)
+  expect picture(tab) == broken
+}
+
+test "a player who was chosen before the switch stays chosen and whole, narrowed or not" {
+  tab = open_scene("{gulls}; Gulls: Di, 1980, 1980; Gulls: Di, 1995, 1995")
+  if each(false, true) { narrow(tab, first: "1980", last: "1995") }
+  tab.type(chooser, "Bo")
+  tab.click(switch)
+  expect is_straight(tab, "Bo", [1980, 1986, 1995]) and cable(tab, "Di", 1986, 1986) == []
+  tab.press("escape")
+  expect cable(tab, "Bo", 1986, 1986) == []
 }
 
 test "a stint that's added in a long gap mends the cable, until it's undone" {

@@ -35,7 +35,8 @@ live untangled = layout.arrange(@threaded, untangles: true)
 live relaxed = if @untangles { @untangled } else { @tangled }
 
 live posed = match @chosen {
-  some(player) => layout.straighten(@relaxed, player, @untangles)
+  some(player) if @shows_long_gaps => layout.straighten(@relaxed, player, @untangles)
+  some(player) => layout.straighten_mended(@relaxed, mended_for(player), player, @untangles)
   none => @relaxed
 }
 
@@ -43,6 +44,11 @@ pub live crossings = tangles.crossings(@posed)
 pub live tangled_crossings = tangles.crossings(@tangled)
 pub live target = drawing.draw(@posed)
 pub live shown = @departure.toward(@target, eased(@progress))
+
+fn mended_for(player: Text) -> List<braid.Column> {
+  others_gaps = gaps.long_gaps(lens.periods, chosen: player)
+  braid.thread(lens.periods, is_narrowed: lens.is_narrowed, left_out: others_gaps)
+}
 
 pub fn choose(player: Text?) {
   if player is some(name) and lens.hides(name) { show_all_for(name) }

@@ -1,6 +1,6 @@
 // Reads the chart back as an eye would, from nothing but where its shapes lie.
 import json
-import test_tabs { BrowserTab, css, open_blank_tab }
+import test_tabs { BrowserTab, css, open_blank_tab, wait }
 import ../shorthand { scene_of }
 
 pub data Shape { name: Text, points: List<(F64, F64)> }
@@ -100,6 +100,13 @@ pub fn cable(tab: BrowserTab, player: Str, first: Int, last: Int) -> List<Text> 
   }
 
   changes
+}
+
+pub fn is_straight(tab: BrowserTab, player: Str, years: [Int]) -> Bool {
+  wait(1s)
+  seen = picture(tab)
+  heights = years.map(year => seen.heights(player, x_of(tab, year)))
+  heights[0].size == 1 and heights.all(it => it == heights[0])
 }
 
 // The middle of each of a player's strands at `x`.
