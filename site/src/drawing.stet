@@ -15,8 +15,15 @@ pub data Sleeve { band: Text, ribbon: Ribbon }
 
 pub type Kind = playing | waiting | hidden | moving | forking
 
-// `hidden_at` has those of its columns in which the strand stands for hidden bands.
-pub data Strand { player: Text, kind: Kind, ribbon: Ribbon, hidden_at: List<Int> = [] }
+// `hidden_at` has those of its columns in which the strand stands for hidden bands. `twin` tells
+// apart a player's strands of one kind that have the same columns.
+pub data Strand {
+  player: Text,
+  kind: Kind,
+  ribbon: Ribbon,
+  hidden_at: List<Int> = [],
+  twin: Int = 0,
+}
 
 pub data Drawing { height: F64 = 0.0, sleeves: List<Sleeve> = [], strands: List<Strand> = [] }
 
@@ -27,8 +34,24 @@ pub fn draw(columns: [Column]) -> Drawing {
     + stays(columns, :hidden, :hidden)
     + stays(columns, :band, :playing)
     + swings(columns)
-  Drawing { height: F64(bottoms.max() else 0), sleeves: sleeves(columns), strands }
+  Drawing {
+    height: F64(bottoms.max() else 0),
+    sleeves: sleeves(columns),
+    strands: numbered(strands),
+  }
 }
+
+fn numbered(take strands: List<Strand>) -> List<Strand> {
+  var taken = Set<(Text, Kind, (Int, Int), Int)>()
+  for edit strand in strands {
+    while not taken.add(strand.identity()) { strand.twin += 1 }
+  }
+
+  strands
+}
+
+// What makes a strand the same one in another pose, though a long gap may have come or gone.
+pub fn Strand.identity(self) -> (Text, Kind, (Int, Int), Int) { (@player, @kind, @ribbon.columns(), @twin) }
 
 fn sleeves(columns: [Column]) -> List<Sleeve> {
   var found = Map<Place, Ribbon>()
@@ -106,15 +129,23 @@ pub fn Strand.outline(self, slots: [axis.Slot]) -> Text {
   }
 }
 
-// A frame on the way to another layout of the same braid. A different braid is shown at once.
+// A frame on the way to another layout of the same braid. A different braid is shown at once,
+// and so are the strands across a long gap that's no longer left out.
 pub fn Drawing.toward(self, take target: Drawing, share: F64) -> Drawing {
   if share >= 1.0 or @footprints() != target.footprints() { return target }
   for i, sleeve in @sleeves { target.sleeves[i].ribbon.pull_back(sleeve.ribbon, share) }
-  for i, strand in @strands { target.strands[i].ribbon.pull_back(strand.ribbon, share) }
+  starts = Map.of(@strands, it => (it.identity(), it.ribbon))
+  for edit strand in target.strands {
+    if starts.get(strand.identity()) is some(start) {
+      strand.ribbon.pull_back(start, share)
+    }
+  }
+
   target.height = ribbons.between(@height, target.height, share)
   target
 }
 
 fn Drawing.footprints(self) -> (List<(Int, Int)>, List<(Int, Int)>) {
-  (@sleeves.map(it => it.ribbon.columns()), @strands.map(it => it.ribbon.columns()))
+  playing = @strands.filter(it => it.kind == :playing)
+  (@sleeves.map(it => it.ribbon.columns()), playing.map(it => it.ribbon.columns()))
 }

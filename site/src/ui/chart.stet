@@ -147,7 +147,8 @@ view Braid() {
       }
     </g>
     <g id="strands">
-      for i, strand in pose.shown.strands key i { <Cable strand={strand}/> }
+      // Keyed by position, cables would fade to each other's colors when a long gap comes or goes.
+      for strand in pose.shown.strands key strand.identity() { <Cable strand={strand}/> }
     </g>
     <Fades/>
     <g class="labels">

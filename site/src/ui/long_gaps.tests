@@ -183,3 +183,33 @@ test "the controls still take one line on a small laptop" {
   narrower = tab.bounding_box("Narrow")
   expect tab.bounding_box("Fit").y < narrower.y + narrower.height
 }
+
+// Bo comes back from his long gap to another band.
+const two_bands =
+  "Gulls: Ann, 1980, 1985; Terns: Cy, 1980, 1985; Gulls: Bo, 1980, 1980; Terns: Bo, 1985, 1985"
+
+fn climb(tab: BrowserTab) -> F64 {
+  seen = picture(tab)
+  (seen.heights("Bo", x_of(tab, 1985))[0] - seen.heights("Bo", x_of(tab, 1980))[0]).abs()
+}
+
+test "the pieces of a cable glide into line, and out of it again" {
+  tab = switched_off(open_scene(two_bands))
+  bend = climb(tab)
+  tab.type(chooser, "Bo")
+  wait(300ms)
+  expect 0.0 < climb(tab) < bend
+  wait(1s)
+  expect climb(tab) == 0.0
+  tab.click("Let go")
+  wait(300ms)
+  expect 0.0 < climb(tab) < bend
+}
+
+test "switching in the middle of a glide ends it" {
+  tab = open_scene(two_bands)
+  tab.type(chooser, "Bo")
+  wait(200ms)
+  tab.click(switch)
+  expect climb(tab) == 0.0
+}
