@@ -84,6 +84,22 @@ pub spec fn has_cable(bundles: [Bundle], player: Text) -> Bool {
   any bundle in bundles { bundle.players.has(player) }
 }
 
+pub spec fn forks_after(periods: [Period], at: Int, player: Text) -> Bool {
+  0 <= at < periods.size - 1 and is_forked(periods[at + 1], player)
+}
+
+// There's nothing of the player's in this column, unless it's a point to fork from into the next.
+pub spec fn has_at_most_a_stem(
+  bundles: [Bundle],
+  periods: [Period],
+  at: Int,
+  player: Text,
+) -> Bool {
+  every role: Role {
+    if has_role(bundles, player, role) { role == :stem and forks_after(periods, at, player) }
+  }
+}
+
 // No two bundles are at one place, nobody is twice in a bundle, and nobody who's waiting offstage
 // is anywhere else as well.
 pub spec fn have_no_doubles(bundles: [Bundle]) -> Bool {
@@ -151,11 +167,32 @@ pub fn thread(
     }
   }
 
+  // Between two such columns, someone who's in no band is dotted just where that isn't left out.
+  claim every player: Text {
+    every at in 0..result.size {
+      if not is_busy(periods[at], player)
+          and (any earlier in 0..at { is_busy(periods[earlier], player) })
+          and any later in at + 1..periods.size { is_busy(periods[later], player) } {
+        has_role(result[at].bundles, player, :offstage) == not left_out.has((player, at))
+      }
+    }
+  }
+
+  claim every player: Text {
+    every at in 0..result.size {
+      if left_out.has((player, at)) and not is_busy(periods[at], player) {
+        has_at_most_a_stem(result[at].bundles, periods, at, player)
+      }
+    }
+  }
+
   extents = cable_extents(periods)
   var columns = List<Column>()
   for at in 0..periods.size {
     invariant columns.size == at
-    invariant every done in 0..at { has_cables_for(columns[done].bundles, extents, done) }
+    invariant every done in 0..at {
+      has_cables_for(columns[done].bundles, periods, done, extents, left_out)
+    }
 
     before = columns.last()?.bundles else []
     columns.push(column_after(before, periods, at, extents, is_narrowed, left_out))
@@ -164,8 +201,44 @@ pub fn thread(
   columns
 }
 
-spec fn has_cables_for(bundles: [Bundle], extents: Extents, at: Int) -> Bool {
-  every player: Text { has_cable(bundles, player) == reaches(extents, player, at) }
+spec fn has_cables_for(
+  bundles: [Bundle],
+  periods: [Period],
+  at: Int,
+  extents: Extents,
+  left_out: Gaps,
+) -> Bool {
+  require 0 <= at < periods.size
+
+  every player: Text {
+    has_cable(bundles, player)
+      == (is_busy(periods[at], player) or is_waiting(periods, at, extents, left_out, player))
+  }
+}
+
+// They have a place in this column, though they're in no band.
+spec fn is_waiting(
+  periods: [Period],
+  at: Int,
+  extents: Extents,
+  left_out: Gaps,
+  player: Text,
+) -> Bool {
+  require 0 <= at < periods.size
+
+  reaches(extents, player, at)
+    and not is_busy(periods[at], player)
+    and (not left_out.has((player, at)) or forks_after(periods, at, player))
+}
+
+// Past the start of a cable, a stem is just what stands in for a gap that's left out.
+spec fn have_stems_for(bundles: [Bundle], at: Int, extents: Extents, left_out: Gaps) -> Bool {
+  every player: Text {
+    (if has_role(bundles, player, :offstage) { not left_out.has((player, at)) })
+      and if has_role(bundles, player, :stem) and is_past_start(extents, player, at) {
+        left_out.has((player, at))
+      }
+  }
 }
 
 spec fn has_no_dotted_stem(bundles: [Bundle], extents: Extents, at: Int) -> Bool {
@@ -185,7 +258,8 @@ fn column_after(
   proved require 0 <= at < periods.size and are_enough_for(extents, periods[at], at)
   claim shows(result.bundles, periods[at]) and owns_up(result.bundles, periods[at])
   claim if have_no_repeats(periods[at].lineups) { have_no_doubles(result.bundles) }
-  claim has_cables_for(result.bundles, extents, at)
+  claim has_cables_for(result.bundles, periods, at, extents, left_out)
+  claim have_stems_for(result.bundles, at, extents, left_out)
   claim if is_narrowed { has_no_dotted_stem(result.bundles, extents, at) }
   claim are_joined(before, result.bundles, result.links)
   claim if before.is_empty() { result.links.is_empty() }
@@ -265,9 +339,9 @@ fn offstage(
   proved require 0 <= at < periods.size
   claim every bundle in result { bundle.place.role is :offstage | :stem }
   claim if is_narrowed { has_no_dotted_stem(result, extents, at) }
-  claim have_no_doubles(result)
+  claim have_no_doubles(result) and have_stems_for(result, at, extents, left_out)
   claim every player: Text {
-    has_cable(result, player) == (reaches(extents, player, at) and not is_busy(periods[at], player))
+    has_cable(result, player) == is_waiting(periods, at, extents, left_out, player)
   }
 
   var waiting = Map<Place, List<Text>>()
@@ -278,7 +352,11 @@ fn offstage(
 
     invariant every place, group in waiting {
       every one in group {
-        not is_narrowed or place.role == :stem or is_past_start(extents, one, at)
+        if place.role == :stem {
+          left_out.has((one, at)) or not is_past_start(extents, one, at)
+        } else {
+          not left_out.has((one, at)) and (not is_narrowed or is_past_start(extents, one, at))
+        }
       }
     }
 
@@ -290,12 +368,12 @@ fn offstage(
 
     invariant every one: Text {
       (any _, group in waiting { group.has(one) })
-        == (not _rest.has(one) and reaches(extents, one, at) and not is_busy(periods[at], one))
+        == (not _rest.has(one) and is_waiting(periods, at, extents, left_out, one))
     }
 
     if not first <= at <= last or periods[at].branches_of(player) > 0 { continue }
     is_left_out = left_out.has((player, at))
-    if is_left_out and not forks_next(periods, at, player) { continue }
+    if is_left_out and not (at + 1 < periods.size and periods[at + 1].forks(player)) { continue }
     place = if is_left_out or (is_narrowed and at == first) {
       Place { name: player, since: at, role: :stem }
     } else {
@@ -306,10 +384,6 @@ fn offstage(
   }
 
   waiting.map((place, players) => Bundle { place, players })
-}
-
-fn forks_next(periods: [Period], at: Int, player: Str) -> Bool {
-  periods.get(at + 1) is some(next) and next.branches_of(player) > 1
 }
 
 fn waiting_place(player: Str, before: [Bundle], at: Int) -> Place {

@@ -51,7 +51,9 @@ fn numbered(take strands: List<Strand>) -> List<Strand> {
 }
 
 // What makes a strand the same one in another pose, though a long gap may have come or gone.
-pub fn Strand.identity(self) -> (Text, Kind, (Int, Int), Int) { (@player, @kind, @ribbon.columns(), @twin) }
+pub fn Strand.identity(self) -> (Text, Kind, (Int, Int), Int) {
+  (@player, @kind, @ribbon.columns(), @twin)
+}
 
 fn sleeves(columns: [Column]) -> List<Sleeve> {
   var found = Map<Place, Ribbon>()
@@ -136,9 +138,7 @@ pub fn Drawing.toward(self, take target: Drawing, share: F64) -> Drawing {
   for i, sleeve in @sleeves { target.sleeves[i].ribbon.pull_back(sleeve.ribbon, share) }
   starts = Map.of(@strands, it => (it.identity(), it.ribbon))
   for edit strand in target.strands {
-    if starts.get(strand.identity()) is some(start) {
-      strand.ribbon.pull_back(start, share)
-    }
+    if starts.get(strand.identity()) is some(start) { strand.ribbon.pull_back(start, share) }
   }
 
   target.height = ribbons.between(@height, target.height, share)

@@ -106,6 +106,9 @@ pub fn periods_of(whole: [Period], shown: [Text], years: Years) -> List<Period> 
   }
 
   claim result.size == 0 or result[0].is_margin
+  claim if is_history {
+    every at in 1..result.size - 1 { not result[at].is_margin }
+  }
 
   // No month of a shown lineup is left out, since the periods in between are unbroken.
   claim every source in whole {

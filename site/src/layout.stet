@@ -22,7 +22,12 @@ pub fn straighten(columns: [Column], player: Str, untangles: Bool) -> List<Colum
 
 // The same, where the player's cable is broken in `arranged`. `mended` is that braid threaded again
 // with their cable whole, and its few new parts start out below the rest.
-pub fn straighten_mended(arranged: [Column], mended: [Column], player: Str, untangles: Bool) -> List<Column> {
+pub fn straighten_mended(
+  arranged: [Column],
+  mended: [Column],
+  player: Str,
+  untangles: Bool,
+) -> List<Column> {
   claim is_layout_of(result, mended)
 
   straight = Spine.through(mended, player)

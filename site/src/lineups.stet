@@ -179,6 +179,7 @@ fn lineups_in(entered: [Stint], month: Month) -> List<Lineup> {
 fn periods_between(entered: [Stint], first: Month, last: Month) -> List<Period> {
   require first <= last
   claim are_faithful(result, entered) and are_unbroken(result) and are_within_years(result)
+  claim every period in result { period.elsewhere.is_empty() }
   claim result.size > 0 and result[0].first == first and result[result.size - 1].last == last
 
   var periods: List<Period> = [Period { first, last: first, lineups: lineups_in(entered, first) }]
@@ -207,6 +208,7 @@ pub fn history(entered: [Stint], today: Month) -> List<Period> {
   }
 
   claim result.is_empty() == entered.is_empty()
+  claim every period in result { period.elsewhere.is_empty() }
   claim if result.size > 0 {
     (every player: Text { not is_playing(result[0], player) })
       and (any stint in entered { result[0].first == stint.from.first_month() - 1 })
@@ -265,6 +267,13 @@ pub fn Period.branches_of(self, player: Str) -> Int {
   claim if is_forked(self, player) { result > 1 }
 
   @bands_of(player).size + if @elsewhere.has(player) { 1 } else { 0 }
+}
+
+pub fn Period.forks(self, player: Str) -> Bool {
+  claim result == is_forked(self, player)
+
+  bands = @bands_of(player)
+  bands.any(band => band != bands[0] or @elsewhere.has(player))
 }
 
 pub fn Period.looks_like(self, other: Period) -> Bool {

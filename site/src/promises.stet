@@ -1,8 +1,11 @@
 // The page's rules, stated from the stints that were entered to the laid-out braid and the story.
 // Each step has its own claims, and these show that nothing falls between them.
-import ./braid { Column, are_joined, has_cable, has_role, have_no_doubles, is_at, is_bundled }
+import ./braid {
+  Column, are_joined, has_at_most_a_stem, has_cable, has_role, have_no_doubles, is_at, is_bundled,
+}
 import ./dates { Month }
 import ./excerpt { goes_on, has_begun, keeps_to_cables }
+import ./gaps { Gaps, is_gap, is_in_long_gap }
 import ./layout { is_layout_of }
 import ./lineups {
   Lineup, Period, are_distinct, are_faithful, are_unbroken, is_busy, is_entered_for, is_member,
@@ -24,11 +27,13 @@ pub proof fn bundles_are_as_entered(
   entered: [Stint],
   today: Month,
   periods: [Period],
+  left_out: Gaps,
   posed: [Column],
   at: Size,
   month: Month,
 ) {
-  require periods == lineups.history(entered, today) and is_layout_of(posed, braid.thread(periods))
+  require periods == lineups.history(entered, today)
+  require is_layout_of(posed, braid.thread(periods, left_out: left_out))
   require at < periods.size and periods[at].first <= month <= periods[at].last
   claim have_no_doubles(posed[at].bundles)
   claim every band: Text {
@@ -38,6 +43,17 @@ pub proof fn bundles_are_as_entered(
       }
     }
   }
+
+  members_are_as_entered(entered, periods[at], month)
+}
+
+proof fn members_are_as_entered(entered: [Stint], period: Period, month: Month) {
+  require are_faithful([period], entered) and period.first <= month <= period.last
+  claim every band: Text {
+    every player: Text {
+      is_member(period, band, player) == was_in(entered, band, player, month)
+    }
+  }
 }
 
 // Someone who's entered in two bands at once has a branch into each, from their own cable.
@@ -45,20 +61,22 @@ pub proof fn two_bands_fork(
   entered: [Stint],
   today: Month,
   periods: [Period],
+  left_out: Gaps,
   posed: [Column],
   at: Size,
   month: Month,
   one: Stint,
   other: Stint,
 ) {
-  require periods == lineups.history(entered, today) and is_layout_of(posed, braid.thread(periods))
+  require periods == lineups.history(entered, today)
+  require is_layout_of(posed, braid.thread(periods, left_out: left_out))
   require at < periods.size and periods[at].first <= month <= periods[at].last
   require entered.has(one) and is_entered_for(one, month)
   require entered.has(other) and is_entered_for(other, month)
   require one.player == other.player and one.band != other.band
   claim at > 0 and has_branch(posed, at, one) and has_branch(posed, at, other)
 
-  threaded = braid.thread(periods)
+  threaded = braid.thread(periods, left_out: left_out)
   prove is_member(periods[at], one.band, one.player)
     and is_member(periods[at], other.band, one.player)
 
@@ -270,7 +288,7 @@ spec fn is_narrowed_column(
     and periods[at].first <= month <= periods[at].last
 }
 
-// Whichever bands and years are shown, and however the chart is posed.
+// Whichever bands and years are shown, whatever is left out, and however the chart is posed.
 pub proof fn narrowing_only_hides(
   entered: [Stint],
   today: Month,
@@ -278,6 +296,7 @@ pub proof fn narrowing_only_hides(
   shown: [Text],
   years: Years,
   periods: [Period],
+  left_out: Gaps,
   posed: [Column],
   at: Size,
   month: Month,
@@ -285,7 +304,7 @@ pub proof fn narrowing_only_hides(
 ) {
   require whole == lineups.history(entered, today)
   require periods == excerpt.periods_of(whole, shown, years)
-  require is_layout_of(posed, braid.thread(periods, is_narrowed: true))
+  require is_layout_of(posed, braid.thread(periods, is_narrowed: true, left_out: left_out))
   require at < periods.size and not periods[at].is_margin
   require periods[at].first <= month <= periods[at].last
 
@@ -314,7 +333,7 @@ pub proof fn narrowing_only_hides(
   // So has someone in two shown bands.
   claim if lineups.is_in_two_bands(periods[at], player) { is_linked_everywhere(posed, at, player) }
 
-  threaded = braid.thread(periods, is_narrowed: true)
+  threaded = braid.thread(periods, is_narrowed: true, left_out: left_out)
   roles_are_kept(posed[at].bundles, threaded[at].bundles, player)
   column_is_as_entered(entered, whole, shown, years, periods, at, month, player)
   if has_role(threaded[at].bundles, player, :offstage) {
@@ -387,6 +406,7 @@ proof fn column_is_as_entered(
   spec is_drawn =
     has_begun(whole, shown, years, player, month) and goes_on(whole, shown, years, player, month)
   claim if periods[at].elsewhere.has(player) { is_hiding }
+  claim if is_busy(periods[at], player) { was_playing(entered, player, month) }
   claim if is_hiding and is_drawn { periods[at].elsewhere.has(player) }
   claim if was_in_any(entered, shown, true, player, month) {
     is_drawn and lineups.is_playing(periods[at], player)
@@ -411,4 +431,161 @@ proof fn is_between_ends(
     and goes_on(whole, shown, years, player, month)
 
   lineups.periods_are_in_order(periods)
+}
+
+// A gap in the stints that were entered. `left` is the last month of one stay, and `back` is the
+// first of the next.
+spec fn is_between_stays(entered: [Stint], player: Text, left: Month, back: Month) -> Bool {
+  was_playing(entered, player, left)
+    and was_playing(entered, player, back)
+    and every month in left + 1..back { not was_playing(entered, player, month) }
+}
+
+spec fn was_playing(entered: [Stint], player: Text, month: Month) -> Bool {
+  any stint in entered { stint.player == player and is_entered_for(stint, month) }
+}
+
+// A month, and the column that it's in.
+pub data Spot { at: Size, month: Month }
+
+spec fn is_on(periods: [Period], spot: Spot) -> Bool {
+  spot.at < periods.size and periods[spot.at].first <= spot.month <= periods[spot.at].last
+}
+
+// `now` is in one of the player's gaps, and the months on either side of that are on the chart.
+spec fn is_in_gap(
+  entered: [Stint],
+  periods: [Period],
+  player: Text,
+  left: Spot,
+  now: Spot,
+  back: Spot,
+) -> Bool {
+  is_between_stays(entered, player, left.month, back.month)
+    and left.month < now.month < back.month
+    and is_on(periods, left)
+    and is_on(periods, now)
+    and is_on(periods, back)
+}
+
+// In a gap of more than 24 months there's no cable, unless it's the chosen player's. In any other,
+// there's a dotted one.
+spec fn is_drawn_as_asked(
+  posed: [Column],
+  periods: [Period],
+  at: Int,
+  player: Text,
+  chosen: Text?,
+  months: Int,
+) -> Bool {
+  0 <= at < posed.size
+    and if months > 24 and chosen != player {
+      has_at_most_a_stem(posed[at].bundles, periods, at, player)
+    } else {
+      has_role(posed[at].bundles, player, :offstage)
+    }
+}
+
+pub proof fn just_long_gaps_are_left_out(
+  entered: [Stint],
+  today: Month,
+  periods: [Period],
+  chosen: Text?,
+  posed: [Column],
+  player: Text,
+  left: Spot,
+  now: Spot,
+  back: Spot,
+) {
+  require periods == lineups.history(entered, today)
+  require is_layout_of(
+    posed,
+    braid.thread(periods, left_out: gaps.long_gaps(periods, chosen: chosen)),
+  )
+  require is_in_gap(entered, periods, player, left, now, back)
+  claim is_drawn_as_asked(posed, periods, now.at, player, chosen, back.month - left.month - 1)
+
+  prove every at in 0..periods.size {
+    every month in periods[at].first..=periods[at].last {
+      is_busy(periods[at], player) == was_playing(entered, player, month)
+    }
+  } by {
+    is_busy_as_entered(entered, periods[at], month, player)
+  }
+
+  gap_is_as_entered(entered, periods, player, left, now, back)
+  threaded = braid.thread(periods, left_out: gaps.long_gaps(periods, chosen: chosen))
+  roles_are_kept(posed[now.at].bundles, threaded[now.at].bundles, player)
+}
+
+proof fn is_busy_as_entered(entered: [Stint], period: Period, month: Month, player: Text) {
+  require are_faithful([period], entered) and period.elsewhere.is_empty()
+  require period.first <= month <= period.last
+  claim is_busy(period, player) == was_playing(entered, player, month)
+}
+
+// The same holds of a narrowed chart, for each gap that lies between the ends of a cable.
+pub proof fn just_long_gaps_are_left_out_when_narrowed(
+  entered: [Stint],
+  today: Month,
+  whole: [Period],
+  shown: [Text],
+  years: Years,
+  periods: [Period],
+  chosen: Text?,
+  posed: [Column],
+  player: Text,
+  left: Spot,
+  now: Spot,
+  back: Spot,
+) {
+  require whole == lineups.history(entered, today)
+  require periods == excerpt.periods_of(whole, shown, years)
+  require is_layout_of(
+    posed,
+    braid.thread(periods, is_narrowed: true, left_out: gaps.long_gaps(periods, chosen: chosen)),
+  )
+  require is_in_gap(entered, periods, player, left, now, back)
+  require not periods[left.at].is_margin and is_busy(periods[left.at], player)
+  require not periods[back.at].is_margin and is_busy(periods[back.at], player)
+  claim is_drawn_as_asked(posed, periods, now.at, player, chosen, back.month - left.month - 1)
+
+  prove every at in left.at..=back.at {
+    every month in periods[at].first..=periods[at].last {
+      if is_busy(periods[at], player) { was_playing(entered, player, month) }
+    }
+  } by {
+    column_is_as_entered(entered, whole, shown, years, periods, at, month, player)
+  }
+
+  gap_is_as_entered(entered, periods, player, left, now, back)
+  threaded =
+    braid.thread(periods, is_narrowed: true, left_out: gaps.long_gaps(periods, chosen: chosen))
+  roles_are_kept(posed[now.at].bundles, threaded[now.at].bundles, player)
+}
+
+// The columns have the same gap as the stints, and it's as long.
+proof fn gap_is_as_entered(
+  entered: [Stint],
+  periods: [Period],
+  player: Text,
+  left: Spot,
+  now: Spot,
+  back: Spot,
+) {
+  require are_unbroken(periods) and is_in_gap(entered, periods, player, left, now, back)
+  require is_busy(periods[left.at], player) and is_busy(periods[back.at], player)
+  require every at in left.at..=back.at {
+    every month in periods[at].first..=periods[at].last {
+      if is_busy(periods[at], player) { was_playing(entered, player, month) }
+    }
+  }
+
+  claim left.at < now.at < back.at and not is_busy(periods[now.at], player)
+  claim is_in_long_gap(periods, player, now.at) == (back.month - left.month - 1 > 24)
+
+  lineups.periods_are_in_order(periods)
+  prove left.at <= now.at <= back.at
+  prove periods[left.at].last == left.month and periods[back.at].first == back.month
+  prove is_gap(periods, player, left.at, back.at)
 }
