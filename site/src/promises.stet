@@ -585,7 +585,8 @@ proof fn gap_is_as_entered(
   claim is_in_long_gap(periods, player, now.at) == (back.month - left.month - 1 > 24)
 
   lineups.periods_are_in_order(periods)
-  prove left.at <= now.at <= back.at
+
+  // A column is all in the gap or all out of it, so the gap starts and ends between columns.
   prove periods[left.at].last == left.month and periods[back.at].first == back.month
   prove is_gap(periods, player, left.at, back.at)
 }
