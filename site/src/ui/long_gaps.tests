@@ -1,7 +1,7 @@
 // The switch that leaves out the long gaps.
 import test_tabs { BrowserTab, css, open_tab, wait }
 import ./reading { cable, is_straight, open_scene, picture, x_of }
-import ./steps { caption, download, enter, narrow, saved }
+import ./steps { caption, download, enter, narrow, open_csv, saved }
 
 with test_tabs
 
@@ -151,6 +151,17 @@ test "what's left out counts in neither number of crossings" {
   expect tab.texts(css("#crossings")) == ["0 crossings"]
 }
 
+test "the stages and the time together are the same with the switch on or off" {
+  tab = open_scene(gulls)
+  tab.type(chooser, "Ann")
+  tab.type("Year", "1986")
+  stages = tab.texts(css(".stage"))
+  mates = tab.texts(css(".bandmates li"))
+  expect stages.size == 1 and mates.any(mate => mate.starts_with("Bo 9 years"))
+  tab.click(switch)
+  expect tab.texts(css(".stage")) == stages and tab.texts(css(".bandmates li")) == mates
+}
+
 test "the switch saves nothing, is no step for Undo, and affects no other tab" {
   tab = open_scene(gulls)
   other = open_tab("/")
@@ -175,6 +186,17 @@ test "it comes after Untangle for the keyboard, and keeps the focus" {
   expect tab.is_focused(switch) and tab.is_visible(notice) and cable(tab, "Bo", 1986, 1986) == []
   tab.press("space")
   expect cable(tab, "Bo", 1986, 1986) == ["1986 dotted"]
+}
+
+test "a finger works it on a phone, and it stays off for another scene" {
+  tab = open_scene(gulls, has_touch: true)
+  tab.resize(390, 844)
+  tab.tap(switch)
+  expect tab.is_visible(notice) and not tab.overflows_horizontally(css("html"))
+  open_csv(tab, "b.csv", "Player,Band,From,To\nAl,Auks,1970,1970\nAl,Rooks,1980,1980".bytes)
+  tab.click("Replace")
+  expect tab.is_visible(notice)
+    and cable(tab, "Al", 1970, 1980) == ["1970 solid", "1971 ended", "1980 solid"]
 }
 
 test "the controls still take one line on a small laptop" {
