@@ -83,7 +83,8 @@ downloaded. It starts on.
 - **A cable stops with the stay before, and starts again with the stay after,** in the same color,
   even in the same band. If it starts again in two bands, it forks from a point, with no dotted stem.
 - **The chart is laid out afresh,** so what's left out takes no room, and counts in neither number of
-  crossings. A line above the chart says that gaps of over two years are left out.
+  crossings. A line above the chart says that gaps of over two years are left out. The search starts
+  over too, so a town with few long gaps can come out a little taller.
 - **After switching,** either way, a band from the year on stage is brought into view, and Fit's zoom
   starts over. If no shown band played in that year, the busiest year goes on stage.
 - **Clicking any piece** of a cable chooses its player. Their cable is whole and straight, with its
@@ -98,28 +99,31 @@ downloaded. It starts on.
 | Rule | Proved | Only tested |
 |-|-|-|
 | A bundle contains exactly the members entered for that date. | From the stints to the laid-out braid: in each month, a band's bundle has everyone who was entered for it, once, and nobody else. No month is skipped (lineups.stet, braid.stet, promises.stet). | Reading typed dates and names, and turning bundles into shapes. |
-| Someone in two bands visibly forks. | From the stints to the laid-out braid: they have a link from their own cable into each band's bundle. A cable never starts as two, skips no column between its ends, and has no loose end where it goes on. No link leads to another player's place (braid.stet, promises.stet). | Which place a branch comes from when there's a choice, that a cable stops when its career does, and drawing the links as one joined cable. |
+| Someone in two bands visibly forks. | From the stints to the laid-out braid: they have a link from their own cable into each band's bundle. A cable never starts as two, even after a long gap that's left out. It skips no other column between its ends, and has no loose end where it goes on. No link leads to another player's place (braid.stet, promises.stet). | Which place a branch comes from when there's a choice, that a cable stops when its career does, and drawing the links as one joined cable. |
 | Untangling never changes membership. | Whatever order the search suggests, untangling and straightening lose, add and double no bundle and no cable, in a band or between bands. They keep every link, and no bundle's cables run among another's within a column (layout.stet, stacking.stet). The heights that are found keep every gap that's asked for (levels.stet). | That untangling adds no crossings, that the right gaps are asked for, and that a chosen career comes out straight. |
 | A return is a reunion only when more than half of the last lineup comes back. | The story tells every return once, in its month, and calls nothing else a reunion or a revival. It's a reunion just when more than half of those last entered in the band are entered again (comebacks.stet, story.stet, promises.stet). A sleeve's tags are just the kinds of its band's events in its months (labels.stet). | The story's sentences, that a sleeve spans the right months, and where its tags lie. |
 | A founder's move is judged only by the stay that they left and the stay that they began. | A player's stays in a band are unbroken, in order, and just the months that were entered, and one with no end runs past every one that has an end (runs.stet, promises.stet). A founder has moved just when the rule below says so of those stays, and whoever has moved was in the new band's first month and really left the old one. Adding a stay in the old band from the founding on never changes which stay they left (moves.stet, story.stet). | Putting those moves together as splits, mergers and breakaways. |
 | Every stay is named on the chart. | Each strand of cable in a band has at least one label, which is its own player's name, first name or initials. It isn't empty unless the name is empty or begins with a space, and reading a typed stint gives no such name (labels.stet, words.stet, stints.stet). | That a name has something that can be seen, that the scene keeps names as they were read, that every stay has its strand, that the longest form that fits is chosen, that it fits on the cable, and that no name or tag covers another. |
 | Narrowing only hides. | The shown bands are just those of the family, the player or the town that have a lineup in the years. The narrowed story has just those of the whole story's entries that fall in the years and list a shown band (narrowing.stet). From the stints to the laid-out braid: in each month under the ruler, a shown band's bundle has just those who were entered for it, and a hidden band has nobody. The braid reaches from the first shown lineup to the last (excerpt.stet, promises.stet). | That an entry lists the bands that its sentence names, the story's order, the tags, the stages, that nobody is drawn twice in a bundle, and what runs off the edges. |
 | Hiding a band never makes someone look between bands, or makes a shown band look like their only one. | From the stints to the laid-out braid, in each month under the ruler: someone who's dotted was in no band at all, and someone who's hollow was in a hidden one. Someone in a shown and a hidden band has a hollow branch, and a link from their own cable into each. So has someone in two shown bands a link into each (excerpt.stet, braid.stet, promises.stet). | Giving each strand its look, the names on a hollow one, where a cable ends, and the branch that joins two stays which both come in from the left edge. |
+| With Long gaps off, cables are broken at long gaps, except the chosen player's, and nowhere else. | From the stints to the laid-out braid, for each gap whose two ends are on the chart: if it's over 24 months and isn't the chosen player's, they have no place in it, but for a point to fork from just before they're back in two bands. In any other gap they're dotted throughout. A cable is linked wherever it's in two columns running (gaps.stet, braid.stet, promises.stet). | Turning that into shapes, that no link leads into such a point, that the chosen cable is straight, the pieces' colors, and the counts of crossings. |
 
-The first two rows are proved of the whole chart, and the last two of a narrowed one. The proofs are
-about calls that return, so they don't rule out a panic, and they stop at the plain functions. That
-the page passes each one the last one's answer, and shows what comes back, is only tested. So are
-the stages, time together, spellings, corrections, Put back, saving, unreadable saves, two tabs and
-files, how the narrowing follows changes, and that it changes nothing that's saved or downloaded.
+The first two rows are proved of the whole chart, and the two on narrowing and hiding of a narrowed
+one, whether or not long gaps are left out. The last is proved of both. The proofs are about calls
+that return, so they don't rule out a panic, and they stop at the plain functions. That the page
+passes each one the last one's answer, and shows what comes back, is only tested. So are the stages,
+time together, spellings, corrections, Put back, saving, unreadable saves, two tabs and files, how
+the narrowing follows changes, that it and the Long gaps switch change nothing that's saved or
+downloaded, and that the switch changes no tag, story entry or time together.
 That a removal takes out just its own entry is proved (scene.stet). So is that a file's notice is
 written just when an unknown instrument was found (spreadsheet.stet), but finding them and showing
 it are only tested. That no stint ends before it begins is checked whenever one is made or read.
 
 The whole story is also compared with a slow model, and the stages, time together and shapes with
-the stints themselves, narrowed or not. Those tests draw scenes that mix bare years, single months
-and open ends. Page tests read the bundles back from where the SVG's shapes lie. A name's width is
-estimated from its letters, so with emoji or an unusually wide typeface it could run a little past
-its cable.
+the stints themselves, narrowed or not, and with long gaps or without. Those tests draw scenes that
+mix bare years, single months and open ends. Page tests read the bundles back from where the SVG's
+shapes lie. A name's width is estimated from its letters, so with emoji or an unusually wide
+typeface it could run a little past its cable.
 
 ## Where the brief was silent
 
@@ -172,17 +176,19 @@ its cable.
 - **A busy year is wider** than a quiet one, to give each move and each name room. Every stay
   carries its player's name, or else their first name, or at least their initials.
 
-The search finds few crossings, and not always the fewest. A trial scene of 485 stints took about a
-second to lay out and one of 2,000 about four, which happens again at each change. A scene that
-large changes pose without the glide. A narrowed chart lays out only what it shows: in a town of
-2,000 stints, a family of a dozen bands took under a second, and a change to it under two.
+The search finds few crossings, and not always the fewest. A trial scene of 500 stints took about
+two seconds to lay out and one of 2,000 about twelve, which happens again at each change. With long
+gaps left out, they took under one and about seven. A scene that large changes pose without the
+glide. A narrowed chart lays out only what it shows: in a town of 2,000 stints, a family of a dozen
+bands took under a second, and a change to it under two.
 
 ## The code
 
 site/src has the rules, as plain functions: `stints` → `lineups` → `braid` → `layout` → `drawing`,
 with `story`, `bill` and `career` branching off the lineups. `narrowing` finds the bands to show,
-and `excerpt` cuts the lineups down to them on their way to the braid. `promises` has no code, and
-joins their claims from end to end. site/src/ui has the state and the views.
+and `excerpt` cuts the lineups down to them on their way to the braid. `gaps` finds what the braid
+may leave out. `promises` has no code, and joins their claims from end to end. site/src/ui has the
+state and the views.
 
 It uses Stet's look, data_table, zoomable, undo, uploads, icons, dialog, toasts, menus, tooltips,
 shortcuts and combobox. It leaves out panes, because the chart takes whatever height the stages
