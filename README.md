@@ -96,34 +96,49 @@ downloaded. It starts on.
 
 ## The rules that it keeps
 
+The proofs start from the stints as they're stored. They end at the story's entries, and at a plan of
+the chart, which says who is where in each month, and what's joined to what. They don't rule out a
+panic. For every rule below, these steps are **only tested**:
+
+- **Before the proofs:** reading typed dates, names and files, and deciding which spellings are one
+  name.
+- **After them:** turning the plan into shapes under the right years, with the right color and look,
+  and wording the story's sentences.
+- **Between them:** that the page passes each step the right stints, narrowing and chosen player,
+  and shows what comes back.
+
 | Rule | Proved | Only tested |
 |-|-|-|
-| A bundle contains exactly the members entered for that date. | From the stints to the laid-out braid: in each month, a band's bundle has everyone who was entered for it, once, and nobody else. No month is skipped (lineups.stet, braid.stet, promises.stet). | Reading typed dates and names, and turning bundles into shapes. |
-| Someone in two bands visibly forks. | From the stints to the laid-out braid: they have a link from their own cable into each band's bundle. A cable never starts as two, even after a long gap that's left out. It skips no other column between its ends, and has no loose end where it goes on. No link leads to another player's place (braid.stet, promises.stet). | Which place a branch comes from when there's a choice, that a cable stops when its career does, and drawing the links as one joined cable. |
-| Untangling never changes membership. | Whatever order the search suggests, untangling and straightening lose, add and double no bundle and no cable, in a band or between bands. They keep every link, and no bundle's cables run among another's within a column (layout.stet, stacking.stet). The heights that are found keep every gap that's asked for (levels.stet). | That untangling adds no crossings, that the right gaps are asked for, and that a chosen career comes out straight. |
-| A return is a reunion only when more than half of the last lineup comes back. | The story tells every return once, in its month, and calls nothing else a reunion or a revival. It's a reunion just when more than half of those last entered in the band are entered again (comebacks.stet, story.stet, promises.stet). A sleeve's tags are just the kinds of its band's events in its months (labels.stet). | The story's sentences, that a sleeve spans the right months, and where its tags lie. |
-| A founder's move is judged only by the stay that they left and the stay that they began. | A player's stays in a band are unbroken, in order, and just the months that were entered, and one with no end runs past every one that has an end (runs.stet, promises.stet). A founder has moved just when the rule below says so of those stays, and whoever has moved was in the new band's first month and really left the old one. Adding a stay in the old band from the founding on never changes which stay they left (moves.stet, story.stet). | Putting those moves together as splits, mergers and breakaways. |
-| Every stay is named on the chart. | Each strand of cable in a band has at least one label, which is its own player's name, first name or initials. It isn't empty unless the name is empty or begins with a space, and reading a typed stint gives no such name (labels.stet, words.stet, stints.stet). | That a name has something that can be seen, that the scene keeps names as they were read, that every stay has its strand, that the longest form that fits is chosen, that it fits on the cable, and that no name or tag covers another. |
-| Narrowing only hides. | The shown bands are just those of the family, the player or the town that have a lineup in the years. The narrowed story has just those of the whole story's entries that fall in the years and list a shown band (narrowing.stet). From the stints to the laid-out braid: in each month under the ruler, a shown band's bundle has just those who were entered for it, and a hidden band has nobody. The braid reaches from the first shown lineup to the last (excerpt.stet, promises.stet). | That an entry lists the bands that its sentence names, the story's order, the tags, the stages, that nobody is drawn twice in a bundle, and what runs off the edges. |
-| Hiding a band never makes someone look between bands, or makes a shown band look like their only one. | From the stints to the laid-out braid, in each month under the ruler: someone who's dotted was in no band at all, and someone who's hollow was in a hidden one. Someone in a shown and a hidden band has a hollow branch, and a link from their own cable into each. So has someone in two shown bands a link into each (excerpt.stet, braid.stet, promises.stet). | Giving each strand its look, the names on a hollow one, where a cable ends, and the branch that joins two stays which both come in from the left edge. |
-| With Long gaps off, cables are broken at long gaps, except the chosen player's, and nowhere else. | From the stints to the laid-out braid, for each gap whose two ends are on the chart: if it's over 24 months and isn't the chosen player's, they have no place in it, but for a point to fork from just before they're back in two bands. In any other gap they're dotted throughout. A cable is linked wherever it's in two columns running (gaps.stet, braid.stet, promises.stet). | Turning that into shapes, that no link leads into such a point, that the chosen cable is straight, the pieces' colors, and the counts of crossings. |
+| A bundle contains exactly the members entered for that date. | In each month of the whole chart, a band has everyone who was entered for it, once, and nobody else. No month is skipped (lineups.stet, braid.stet, promises.stet). | Just the steps above. |
+| Someone in two bands visibly forks. | On the whole chart, their own cable leads into each band. A cable never starts as two, and never joins another player's. It has no break, except at a long gap that's left out (braid.stet, promises.stet). | Which band a branch comes from when there's a choice, and that a cable stops when its career does. |
+| Untangling never changes membership. | Untangling and pulling a career straight lose, add and double no band and no cable, and keep every join. Cables from outside a bundle never lie among its own, except while they swing (layout.stet, stacking.stet). | That untangling adds no crossings, that a chosen career comes out straight, and which band it's straight along. |
+| A return is a reunion only when more than half of the last lineup comes back. | The story tells every return once, in its month, and calls nothing else a reunion or a revival. It's a reunion just when more than half of those who were in the band in its last month are there in its first month back (comebacks.stet, story.stet, promises.stet). A bundle's tags match its band's story entries for the months that it's drawn over (labels.stet). | That it's drawn over the right months, and where its tags lie. |
+| A founder's move is judged only by the stay that they left and the stay that they began. | A player's stays are just the months that were entered, and one with no end outlasts all that have one (runs.stet, promises.stet). A founder has moved just when "A founder moved", below, says so. A separate stay in the old band, from the founding on, never changes which stay they left (moves.stet, story.stet). | Which moves make a split, a merger or a breakaway, and so that going back to a band leaves those as they were. |
+| Every stay is named on the chart. | Each piece of cable in a band gets a label, which is its player's name, first name or initials. For a name that was typed or read from a file, the label isn't empty (labels.stet, words.stet, stints.stet). | That every stay has its piece of cable, and that its label can be seen, is the longest form that fits, and isn't covered. |
+| Narrowing only hides. | The shown bands are just those that were asked for and played in the years. The story has just those of its entries that fall in the years and concern a shown band (narrowing.stet). In each month under the ruler, a shown band has just those who were entered for it, and a hidden band has nobody. No shown lineup in the years is left off (excerpt.stet, promises.stet). | Which bands an entry concerns, the story's order, the tags, that nobody is twice in a bundle, and what runs off the edges. |
+| Hiding a band never makes someone look between bands, or makes a shown band look like their only one. | In each month under the ruler, someone who's dotted was in no band at all, and someone who's hollow was in a hidden one. Someone in two shown bands has a cable into each. Someone in a shown and a hidden band has a hollow cable as well (excerpt.stet, braid.stet, promises.stet). | The bands that a hollow cable names, where a cable ends, and that two cables which come in from the left edge are joined by a branch. |
+| With Long gaps off, cables are broken at long gaps, except the chosen player's, and nowhere else. | For each gap with both ends on the chart, narrowed or not: if it's over 24 months and isn't the chosen player's, it has no cable, but for a point to fork from if they come back in two bands. Any other gap is dotted throughout, and joined at both ends (gaps.stet, braid.stet, promises.stet). | That no cable leads into such a point, and the counts of crossings. |
 
-The first two rows are proved of the whole chart, and the two on narrowing and hiding of a narrowed
-one, whether or not long gaps are left out. The last is proved of both. The proofs are about calls
-that return, so they don't rule out a panic, and they stop at the plain functions. That the page
-passes each one the last one's answer, and shows what comes back, is only tested. So are the stages,
-time together, spellings, corrections, Put back, saving, unreadable saves, two tabs and files, how
-the narrowing follows changes, that it and the Long gaps switch change nothing that's saved or
-downloaded, and that the switch changes no tag, story entry or time together.
-That a removal takes out just its own entry is proved (scene.stet). So is that a file's notice is
-written just when an unknown instrument was found (spreadsheet.stet), but finding them and showing
-it are only tested. That no stint ends before it begins is checked whenever one is made or read.
+What's proved of bundles, forks, untangling and narrowing holds with Long gaps on or off.
 
-The whole story is also compared with a slow model, and the stages, time together and shapes with
-the stints themselves, narrowed or not, and with long gaps or without. Those tests draw scenes that
-mix bare years, single months and open ends. Page tests read the bundles back from where the SVG's
-shapes lie. A name's width is estimated from its letters, so with emoji or an unusually wide
-typeface it could run a little past its cable.
+It's also proved that removing a stint removes no other (scene.stet), and that a file's notice is
+written just when an unknown instrument was found (spreadsheet.stet). Finding those instruments is
+only tested. That no stint ends before it begins is checked whenever one is made or read.
+
+**Nothing else is proved.** These are only tested:
+
+- The stages, and time together.
+- Corrections, Undo, Put back, saving, unreadable saves, two tabs and files.
+- How the narrowing follows changes.
+- That narrowing and Long gaps change nothing that's saved or downloaded, and that Long gaps changes
+  no tag, story entry or time together.
+
+The tests compare the story with a slow model, and the stages, time together and shapes with the
+stints themselves. They use random scenes that mix bare years, single months and open ends. Page
+tests read the bundles back from where the SVG's shapes lie. A name's width is estimated from its
+letters, so with emoji or an unusually wide typeface it could run a little past its cable.
+
+REVIEWS.md has the bugs and the questions that reviews have found.
 
 ## Where the brief was silent
 
