@@ -74,3 +74,76 @@ Each of these is as README.md says, or isn't ruled out, but could mislead a keep
   gives a warning and leaves the download complete.
 - **Size:** two towns of 500 stints, a band of 300 players over a century, and two choirs of about
   200. No step took over four seconds. I didn't try 2,000 stints, or any browser but Chromium.
+
+## 2027-01-08, a second review, of 851cfc9
+
+I tried the released site in Chromium, where the review above didn't: touch, the ledger, the keyboard,
+labels and 2,000 stints. I found two more bugs, and the first removes a stint. The code hasn't
+changed since that review, so its three bugs are still open.
+
+### Bugs, worst first
+
+**4. On a phone or in a narrow window, pressing the pencil can remove the stint.**
+- Input: in the example, at 390 by 844 with touch, tap the right side of the ledger's pencil for Cal
+  Moreno in Night Ferry from 1978. Or, with a mouse in a window 700 wide, click its very middle.
+- Right: "Correct a stint" opens, and the scene keeps its 40 stints. The pencil is Correct, and the
+  bin beside it is Remove.
+- Seen: no dialog opens, the stint is removed, and the scene is saved with 39. A toast offers Put
+  back for about ten seconds, and Undo is gone after a reload.
+- Pressing each pixel across the pencil, 7 of 18 taps removed the stint, at widths of 320, 390, 600
+  and 700. With a mouse, 12 of 16 clicks did, at 390 and 600. It also happens at 760, and not at 800.
+
+**5. When the year on stage is off the new chart, the nearest year goes on stage, not the busiest.**
+This one is slight. README.md says that whenever a scene opens or the narrowing is changed, "If no
+shown band played in that year, the busiest year goes on stage."
+- Input: in the example, point at 1980, and then narrow with 1989 as the first year.
+  - Right: 1991, which has three lineups. That's what comes up if no year was pointed at.
+  - Seen: 1989, which has two.
+- Input: with the slider at 1991, open a file with Ann in Gulls from 1950 to 1970, and Bo in Terns
+  from 1955 to 1956.
+  - Right: 1955, with both bands.
+  - Seen: 1970, with Gulls alone.
+- The owner may prefer the nearest year, and then it's README.md that's wrong.
+
+### For the owner to decide
+
+- **Is nearly a minute too long for each change to a large town?** README.md gives about twelve
+  seconds for 2,000 stints, and I measured 13 for 400 bands of five, dated by month from 1970. With a
+  tenth of those stints left with no end, adding one stint froze the page for 21 seconds. With three
+  tenths it took 50, and opening or reloading took 52 to 64.
+- **Should a second click on Remove count while the page is still busy with the first?** In a town of
+  500 stints, a removal takes over a second to show. Two separate clicks on one bin, 0.7 seconds
+  apart, removed that stint and the next row's too. Each had its own toast.
+- **Should `2001-02` and `2005/06` be read as months without a word?** Someone who means a season, or
+  2001 to 2002, gets Feb 2001 and Jun 2005. The form says only "Added Ann to G", with no dates.
+- **Should a stage show a change of instrument?** Ann plays guitar in Gulls until `Jan 1984`, and
+  drums from `Feb 1984`. The one stage for all of 1984 has her on guitar.
+- **Should two bandmates ever have one color?** The 1st and the 22nd players entered have nearly the
+  same, and the 1st and the 145th have exactly the same.
+- **Should `J.J. Cale` and `J. J. Cale` be one person?** They're two, though README.md says that
+  names which "differ only in capitals, spacing or unseen marks are the same".
+- **Should the CSV keep the scene's name?** Only the file's name carries it, so "AC/DC: St. Ives"
+  comes back from its backup as "AC_DC_ St. Ives".
+
+For whoever fixes bug 1: if the second tab starts a new scene, the first tab's open correction
+vanishes. It then pops up again, for the old town's stint, when a stint is added there.
+
+### What held
+
+- **Editing:** 464 random steps of adding, correcting, respelling, renaming everywhere, removing, Undo,
+  Redo and reloading, with the saved scene checked against a model of my own after each.
+- **Labels and time together:** about 100 random scenes with long, Greek and Cyrillic names, in five
+  poses each. No name or tag overlapped another or left the chart, though another cable sometimes
+  swings behind a name. Each chosen player's months with each bandmate matched my own count.
+- **Touch and small screens:** tapping a year, a figure, a band's name, a suggestion and Put back. At
+  five sizes from 320 by 568 up, no button or field but the pencil was covered, in the page, its
+  menus or the correction dialog, and the page didn't scroll sideways.
+- **The keyboard and Fit:** Ctrl+Z and Escape from five kinds of control, and neither reaches the
+  scene through the correction dialog. Suggestions never replaced a typed name unasked. Pointing gave
+  the right year in Fit, zoomed or not.
+- **Files and saving:** semicolons and a name that starts with `#` were read. UTF-16, Windows-1252,
+  CR line ends, extra cells, a repeated header and `Jun-84` were refused. With storage blocked, the
+  page warns, keeps the edits and still downloads.
+- **Size:** an orchestra of 1,500, one player in 100 bands at once, and a stint from 1800 to 2099 in
+  a town of 500 each opened in under ten seconds. Nothing panicked. I didn't try a real phone, a
+  screen reader, or any browser but Chromium.
