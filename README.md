@@ -23,6 +23,7 @@ It opens on a made-up town. Press **Chart your own** to start yours.
 - **Untangle** can be switched off, to compare. **Fit** shows a large scene whole, with zoom.
 - **Long gaps** can be switched off, to leave out the dotted cables of those who stopped for years.
 - **The story** lists the turning points, and **the ledger** corrects, renames or removes stints.
+  At every width from 320 up, its pencil and its bin lie apart, each at least 24 pixels square.
 - **Scene** downloads or opens the scene as CSV, with the columns Player, Band, Instrument, From and
   To. It's saved only in this browser's ordinary storage, where a crash may lose the latest changes,
   so the CSV is your backup.

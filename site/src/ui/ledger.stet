@@ -80,22 +80,24 @@ pub view Ledger() {
 view Buttons(entry: Entry) {
   subject = "{entry.stint.player} in {entry.stint.band} from {entry.stint.from.label()}"
 
-  <button
-    class="ghost icon small"
-    aria-label="Correct {subject}"
-    data-tip="Correct"
-    on.click={@correcting = entry}
-  >
-    <Icon name={icons.pencil}/>
-  </button>
+  <span class="changes">
+    <button
+      class="ghost icon small"
+      aria-label="Correct {subject}"
+      data-tip="Correct"
+      on.click={@correcting = entry}
+    >
+      <Icon name={icons.pencil}/>
+    </button>
 
-  // The next row slides under the pointer, so the second half of a double click is ignored.
-  <button
-    class="ghost icon small"
-    aria-label="Remove {subject}"
-    data-tip="Remove"
-    on.click={if event.click_count < 2 { remove(entry) }}
-  >
-    <Icon name={icons.trash_2}/>
-  </button>
+    // The next row slides under the pointer, so the second half of a double click is ignored.
+    <button
+      class="ghost icon small"
+      aria-label="Remove {subject}"
+      data-tip="Remove"
+      on.click={if event.click_count < 2 { remove(entry) }}
+    >
+      <Icon name={icons.trash_2}/>
+    </button>
+  </span>
 }
