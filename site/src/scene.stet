@@ -32,6 +32,9 @@ pub data Renaming { player: Bool = false, band: Bool = false }
 
 // A name has only one spelling, so a change of capitals or quotes always reaches every stint.
 pub fn Scene.correct(edit self, former: Entry, typed: Stint, renaming: Renaming = Renaming {}) {
+  claim if every entry in old @entries { entry.stint != former.stint } { identical(self, old self) }
+  claim @entries.size <= old @entries.size
+
   (player, band) = (former.stint.player, former.stint.band)
   new_player = corrected_spelling(player, typed.player, @players())
   new_band = corrected_spelling(band, typed.band, @bands())

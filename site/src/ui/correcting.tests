@@ -1,8 +1,8 @@
 // A correction is open in one tab, while another changes the scene.
 import test_tabs { BrowserTab, css, open_tab, wait }
-import ../shorthand { stints_of }
+import ../shorthand { scene_of, stints_of }
 import ./reading { open_scene }
-import ./steps { open_csv, saved }
+import ./steps { caption, narrow, open_csv, save_elsewhere, saved }
 
 with test_tabs
 
@@ -66,4 +66,67 @@ test "a correction is saved though another tab has changed another stint" {
   tab.click("Save")
   expect saved(tab).stints() == stints_of("Gulls: Ann, 1980, 1984; Gulls: Bo, 1981, 1990")
   expect not tab.is_visible("Correct a stint") and not tab.is_visible(news)
+}
+
+// What another tab may save, and the scene that Save should then make of it. That's none if Ann's
+// stint isn't there as it was. Her place in the scene, and so her entry's id, doesn't matter.
+const other_scenes: List<(Text, Text?)> = [
+  ("", none),
+  ("Gulls: Bo, 1980, 1990", none),
+  ("Gulls: Ann Bo, 1980, Dec 1990", none),
+  ("Gulls: ANN Bo, 1980, 1990", none),
+  ("Terns: Ann Bo, 1980, 1990", none),
+  ("Gulls: Ann Cy, 2000, 2001; Rooks: Ann, 2002,", none),
+  ("Gulls: Ann, 1980, 1990", "Skuas: Zoe, 1980, 1984"),
+  ("Gulls: Cy Ann, 1980, 1990", "Skuas: Cy, 1980, 1990; Skuas: Zoe, 1980, 1984"),
+  ("Auks: Ann, 1970,; Gulls: Ann, 1980, 1990", "Auks: Zoe, 1970,; Skuas: Zoe, 1980, 1984"),
+]
+
+fn renaming_ann_and_gulls() -> BrowserTab {
+  tab = open_scene("Gulls: Ann Bo, 1980, 1990")
+  narrow(tab, band: "Gulls")
+  tab.click("Correct Ann in Gulls from 1980")
+  for (field, text) in [("player", "Zoe"), ("band", "Skuas"), ("to", "1984")] {
+    tab.type(css("#fix-{field}"), text)
+  }
+
+  for name in ["Ann", "Gulls"] { tab.click("Rename {name} in every stint") }
+  tab
+}
+
+test "a correction changes and renames only in a scene that still has its stint" {
+  set_time_limit(120s)
+  ((lore, corrected), is_heard) = (each(other_scenes), each(true, false))
+  (tab, theirs) = (renaming_ann_and_gulls(), scene_of(lore))
+  save_elsewhere(tab, theirs, is_heard: is_heard)
+  expect tab.is_visible("Correct a stint") == (corrected is not none or not is_heard)
+  if tab.is_visible("Correct a stint") { tab.click("Save") }
+  expect not tab.is_visible("Correct a stint")
+  if corrected is some(wanted) {
+    expect saved(tab).stints() == stints_of(wanted) and tab.texts(css(".toast")) == []
+    expect caption(tab).starts_with("Skuas' family")
+  } else {
+    expect saved(tab) == theirs and tab.count(css(".toast", showing: news)) == 1
+    expect tab.is_disabled("Undo")
+    expect caption(tab).starts_with("Gulls' family") == theirs.bands().has("Gulls")
+  }
+}
+
+test "a correction stays closed though its stint comes back, and a new one works" {
+  tab = correcting_ann()
+  for lore in [each("", "Gulls: Bo, 1980, 1990"), "Gulls: Ann Bo, 1980, 1990"] {
+    save_elsewhere(tab, scene_of(lore), is_heard: true)
+  }
+
+  expect not tab.is_visible("Correct a stint") and tab.is_visible(news)
+  join_a_year_later(tab, "Ann")
+  expect saved(tab).stints() == stints_of("Gulls: Ann, 1981, 1990; Gulls: Bo, 1980, 1990")
+}
+
+test "a mistake in a correction doesn't keep it open once its stint has gone" {
+  tab = correcting_ann()
+  tab.type(css("#fix-to"), "soon")
+  save_elsewhere(tab, scene_of("Gulls: Bo, 1980, 1990"))
+  tab.click("Save")
+  expect not tab.is_visible("Correct a stint") and tab.is_visible(news)
 }
