@@ -122,14 +122,16 @@ panic. For every rule below, these steps are **only tested**:
 
 What's proved of bundles, forks, untangling and narrowing holds with Long gaps on or off.
 
-It's also proved that removing a stint removes no other (scene.stet), and that a file's notice is
-written just when an unknown instrument was found (spreadsheet.stet). Finding those instruments is
-only tested. That no stint ends before it begins is checked whenever one is made or read.
+It's also proved that removing a stint removes no other, and that a correction never adds a stint,
+and changes nothing in a scene that lacks its own (scene.stet). What it changes in a scene that has
+it, and closing its dialog, are only tested. A file's notice is proved to be written just when an
+unknown instrument was found (spreadsheet.stet). Finding those instruments is only tested. That no
+stint ends before it begins is checked whenever one is made or read.
 
 **Nothing else is proved.** These are only tested:
 
 - The stages, and time together.
-- Corrections, Undo, Put back, saving, unreadable saves, two tabs and files.
+- Undo, Put back, saving, unreadable saves, two tabs and files.
 - How the narrowing follows changes.
 - That narrowing and Long gaps change nothing that's saved or downloaded, and that Long gaps changes
   no tag, story entry or time together.
@@ -177,6 +179,11 @@ REVIEWS.md has the bugs and the questions that reviews have found.
 - **A name is shown as it was first entered,** until a correction respells it. If a saved scene has
   several spellings of one name, correcting a stint of any of them joins them all.
 - **The same stint is kept once,** whether it's added again or another is corrected to match it.
+- **A correction** changes only a scene that still has its stint. Once that's no longer there just as
+  it was when the dialog opened, the dialog closes for good, and saves and renames nothing. A notice
+  says that the stint was changed in another tab, and stays until you dismiss it or begin another
+  correction. Changes to other stints leave the dialog working, and so does opening a file that has
+  the very same stint.
 - **Put back** only returns a stint to the scene that it left, under names that haven't since been
   corrected. Every offer is withdrawn when the scene is replaced, a correction is saved, Undo or Redo
   is used, or another tab changes the scene. Adding or removing stints, and naming the scene, leave

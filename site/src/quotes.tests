@@ -94,7 +94,7 @@ test "a correction joins all the saved spellings, as the first was entered or as
   var made = saved_with(spellings)
   former = copy each(made.entries)
   typed = each("O'Brien", "O‘Brien", "O’Brien", "o'brien")
-  made.correct(former, Stint { ..former.stint, player: typed, band: typed })
+  expect made.correct(former.stint, Stint { ..former.stint, player: typed, band: typed })
   wanted = if typed == former.stint.player { spellings[0] } else { typed }
   expect made.players() == [wanted] and made.bands() == [wanted]
   expect made.entries.size == spellings.size
@@ -104,6 +104,6 @@ test "renaming in every stint reaches all the saved spellings, and no other name
   var made = saved_with(["O'Brien", "O’Brien", "OBrien"])
   former = copy made.entries[each(0, 1)]
   renaming = Renaming { player: true, band: true }
-  made.correct(former, Stint { ..former.stint, player: "Bo", band: "Auks" }, renaming)
+  expect made.correct(former.stint, Stint { ..former.stint, player: "Bo", band: "Auks" }, renaming)
   expect made.players() == ["Bo", "OBrien"] and made.bands() == ["Auks", "OBrien"]
 }

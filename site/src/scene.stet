@@ -30,34 +30,35 @@ pub fn Scene.add(edit self, typed: Stint) -> Bool {
 // Which of a correction's names are to change in every other stint too.
 pub data Renaming { player: Bool = false, band: Bool = false }
 
+// Returns false if `former` isn't there just as it was. It isn't looked for by its entry's id,
+// since another tab may have opened a file in which it has another.
+//
 // A name has only one spelling, so a change of capitals or quotes always reaches every stint.
-pub fn Scene.correct(edit self, former: Entry, typed: Stint, renaming: Renaming = Renaming {}) {
-  claim if every entry in old @entries { entry.stint != former.stint } { identical(self, old self) }
+pub fn Scene.correct(
+  edit self,
+  former: Stint,
+  typed: Stint,
+  renaming: Renaming = Renaming {},
+) -> Bool {
+  claim result == any entry in old @entries { entry.stint == former }
+  claim result or identical(self, old self)
   claim @entries.size <= old @entries.size
 
-  (player, band) = (former.stint.player, former.stint.band)
+  place = @entries.find_where(entry => entry.stint == former) else return false
+  (player, band) = (former.player, former.band)
   new_player = corrected_spelling(player, typed.player, @players())
   new_band = corrected_spelling(band, typed.band, @bands())
-  @rewrite(former, typed)
+  @entries[place].stint = @with_known_spellings(typed)
   if renaming.player or is_same_name(player, typed.player) { @rename_player(player, new_player) }
   if renaming.band or is_same_name(band, typed.band) { @rename_band(band, new_band) }
   @drop_doubles()
+  true
 }
 
 // A stint that has been corrected or renamed may turn out to be one that's there already.
 fn Scene.drop_doubles(edit self) {
   var seen = Set<Stint>()
   @entries.retain(entry => seen.add(entry.stint))
-}
-
-// If another tab has changed or removed the entry meanwhile, the correction becomes a new one.
-fn Scene.rewrite(edit self, former: Entry, typed: Stint) {
-  place = @entries.find(former) else {
-    _ = @add(typed)
-    return
-  }
-
-  @entries[place].stint = @with_known_spellings(typed)
 }
 
 // Returns false if the entry isn't there. Its id alone wouldn't do, since another tab may have

@@ -8,23 +8,23 @@ test "a name in other capitals is the same name, and a stint isn't entered twice
 
 test "a correction changes one entry, where it is" {
   var made = scene_of("Gulls: Ann bo Cy, 1980, 1981")
-  made.correct(copy made.entries[1], stints_of("Gulls: Bo, 1979, 1981")[0])
+  expect made.correct(made.stints()[1], stints_of("Gulls: Bo, 1979, 1981")[0])
   expect made.remove(copy made.entries[0])
   expect made.stints() == stints_of("Gulls: Bo, 1979, 1981; Gulls: Cy, 1980, 1981")
 }
 
-test "a correction to an entry that has gone isn't lost" {
+test "a correction doesn't bring back a stint that has gone" {
   var made = scene_of("Gulls: Ann, 1980, 1981")
   former = copy made.entries[0]
   expect made.remove(former)
-  made.correct(former, stints_of("Gulls: Ann, 1980, 1982")[0])
-  expect made.stints() == stints_of("Gulls: Ann, 1980, 1982")
+  expect not made.correct(former.stint, stints_of("Gulls: Ann, 1980, 1982")[0])
+  expect made.stints() == []
 }
 
 test "renaming reaches every entry, and can join two spellings" {
   var made = scene_of("gulls: Ann Bo, 1980, 1981; Terns: Anne, 1982, 1983; Auks: Anne, 1984,")
-  made.correct(copy made.entries[0], stints_of("Gulls: Ann, 1980, 1981")[0])
-  made.correct(copy made.entries[3], stints_of("Auks: ann, 1984,")[0], Renaming { player: true })
+  expect made.correct(made.stints()[0], stints_of("Gulls: Ann, 1980, 1981")[0])
+  expect made.correct(made.stints()[3], stints_of("Auks: ann, 1984,")[0], Renaming { player: true })
   expect made.bands() == ["Gulls", "Terns", "Auks"]
   expect made.players() == ["Ann", "Bo"]
 }
@@ -47,7 +47,7 @@ test "however a scene is edited, a name has one spelling, and a stint one entry 
     match change {
       :add(wording) => _ = made.add(wording.stint())
       :correct(i, wording, renaming) => if made.entries.get(i % 4) is some(former) {
-        made.correct(copy former, wording.stint(), renaming)
+        expect made.correct(copy former.stint, wording.stint(), renaming)
       }
       :remove(i) => if made.entries.get(i % 8) is some(gone) { _ = made.remove(copy gone) }
     }
@@ -78,7 +78,7 @@ test "a correction changes what it was asked to, and loses no other stint" (
     in_lower_case(Stint { ..it, player, band })
   })
 
-  made.correct(former, typed, renaming)
+  expect made.correct(was, typed, renaming)
   expect made.stints().map(in_lower_case) == Set.of(wanted).keys()
 }
 
@@ -119,6 +119,6 @@ test "two spellings that are already saved are joined by correcting either" {
   var made = scene_of("Gulls: Ann_Lee, 1980, 1981; Terns: Bo, 1990, 1991")
   made.entries[1].stint.player = "Ann\u{a0}Lee"
   former = copy made.entries[each(0, 1)]
-  made.correct(former, former.stint.to_typed().to_stint())
+  expect made.correct(former.stint, former.stint.to_typed().to_stint())
   expect made.players().size == 1
 }

@@ -9,6 +9,7 @@ import ../scene { Entry, Renaming, Scene }
 import ../spreadsheet
 import ../story
 import ../stints { Stint, tidy }
+import ./correcting
 import ./lens
 
 const storage_key = "scene"
@@ -44,10 +45,9 @@ pub fn add(stint: Stint) -> Bool {
   is_new
 }
 
-pub fn correct(former: Entry, stint: Stint, renaming: Renaming) {
+pub fn correct(former: Stint, stint: Stint, renaming: Renaming) {
   change(it => {
-    it.correct(former, stint, renaming)
-    lens.follow_renaming(former.stint, stint, renaming)
+    if it.correct(former, stint, renaming) { lens.follow_renaming(former, stint, renaming) }
   })
 
   @era += 1
@@ -116,6 +116,7 @@ fn hear_other_tab() {
   @history.clear()
   @era += 1
   lens.follow_scene()
+  correcting.follow_scene()
 }
 
 // Another tab may have saved something that this one hasn't yet been told of.

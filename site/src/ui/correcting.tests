@@ -121,6 +121,7 @@ test "a correction stays closed though its stint comes back, and a new one works
   expect not tab.is_visible("Correct a stint") and tab.is_visible(news)
   join_a_year_later(tab, "Ann")
   expect saved(tab).stints() == stints_of("Gulls: Ann, 1981, 1990; Gulls: Bo, 1980, 1990")
+  expect not tab.is_visible(news)
 }
 
 test "a mistake in a correction doesn't keep it open once its stint has gone" {

@@ -32,8 +32,6 @@ live columns = [
   data_table.actions_column("Changes", width: 96),
 ]
 
-var correcting: Entry? = none
-
 // The toast adds the stint again, where Undo would take back whatever had been done since.
 action remove(entry: Entry) {
   overlap if running
@@ -71,9 +69,7 @@ pub view Ledger() {
         }
       }
     </DataTable>
-    if @correcting is some(entry) {
-      <Correction key={entry.id} entry={entry} on.close={@correcting = none}/>
-    }
+    if correcting.opened is some(stint) { <Correction former={stint}/> }
   </section>
 }
 
@@ -85,7 +81,7 @@ view Buttons(entry: Entry) {
       class="ghost icon small"
       aria-label="Correct {subject}"
       data-tip="Correct"
-      on.click={@correcting = entry}
+      on.click={correcting.open(entry.stint)}
     >
       <Icon name={icons.pencil}/>
     </button>
