@@ -47,3 +47,30 @@ test "time together in a band that's still going runs to this month" {
   tab.click(css(".roster button", text: "Ann"))
   expect tab.texts(css(".bandmates li")) == ["Bo 2 years 1 month in Gulls"]
 }
+
+fn bandmates_of(tab: BrowserTab, player: Str) -> List<Text> {
+  tab.click(css(".roster button", text: player))
+  tab.texts(css("#players h4")) + tab.texts(css(".bandmates li"))
+}
+
+// In these two, it's March 2027.
+test "a stranger's late date adds nothing to time together" {
+  tab = open_scene("Gulls: Ann Bo, 2020,; Rooks: Zed, 2020, {each(2027, 2099)}")
+  expect bandmates_of(tab, "Ann") == ["Played with 1 person", "Bo 7 years 3 months in Gulls"]
+}
+
+test "months that haven't come don't count, and those who share only such months are listed last" {
+  tab = open_scene("Gulls: Ann Bo, 2020, 2030; Gulls: Cy, 2029, 2030; Gulls: Di, Mar 2027, 2028")
+  expect bandmates_of(tab, "Ann") == [
+    "Played with 3 people",
+    "Bo 7 years 3 months in Gulls",
+    "Di 1 month in Gulls",
+    "Cy not yet in Gulls",
+  ]
+
+  expect bandmates_of(tab, "Cy")
+    == ["Played with 2 people", "Ann not yet in Gulls", "Bo not yet in Gulls"]
+  expect style_of(tab, ".bandmates li:first-child", "--share") == "0%"
+  expect tab.is_visible("See 2 bandmates")
+  expect Set.of(tab.texts(css(".player-name.stranger"))).keys() == ["Di"]
+}
