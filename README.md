@@ -150,6 +150,10 @@ REVIEWS.md has the bugs and the questions that reviews have found.
   bandmates' months. Years run from 1800 to 2099.
 - **A stint with no end** is drawn to this month, or to the scene's latest date if that's later.
   In the story it outlasts every stint that has an end, so the story doesn't depend on today's date.
+- **Time together** counts only the months through this one, even for stints with a later end, so it
+  depends only on the two players' own stints and today's date. Someone who shares only later months
+  is still listed and counted, last, with "not yet". The bands beside a name are all that the two
+  share, at any date.
 - **A return** is the same band name after at least one silent month. Its first month's lineup is
   compared with the last month's before the gap, so those who rejoin later don't count, and a band
   that had dwindled to one person "reunites" with that one. Any other return is a **revival**.

@@ -33,7 +33,7 @@ test "time together is the months up to this one in which two players shared any
       some((other, months, bands))
     })
 
-    mates = bandmates(periods, player)
+    mates = bandmates(periods, player, today)
     expect mates.sorted_by(it => it.name).map(it => (it.name, it.months, it.bands.sorted()))
       == expected
     expect mates.map(it => it.months) == expected.map(it => it.1).sorted().reversed()

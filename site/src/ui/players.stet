@@ -51,13 +51,14 @@ view Bandmates() {
     <h4>"Played with {pose.bandmates.size.with_noun("person", "people")}"</h4>
     <ul class="bandmates">
       for mate in pose.bandmates {
+        has_begun = mate.months > 0
         <li
           class="tinted"
           style.--tint={archive.players.find(mate.name)}
-          style.--share="{100 * mate.months / closest.months}%"
+          style.--share="{if has_begun { 100 * mate.months / closest.months } else { 0 }}%"
         >
           <button class="link" on.click={pose.choose(mate.name)}>{mate.name}</button>
-          " {words.length_of_time(mate.months)}"
+          if has_begun { " {words.length_of_time(mate.months)}" } else { " not yet" }
           <small class="muted">" in {words.listed(mate.bands)}"</small>
         </li>
       }

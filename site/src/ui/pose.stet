@@ -26,7 +26,10 @@ var progress = 1.0
 
 // A player who has been removed or renamed is no longer chosen.
 pub live chosen: Text? = archive.players.first_where(player => @picked == player)
-pub live bandmates = @chosen.map(player => career.bandmates(archive.periods, player)) else []
+pub live bandmates = match @chosen {
+  some(player) => career.bandmates(archive.periods, player, archive.today)
+  none => []
+}
 
 live left_out: gaps.Gaps = if @shows_long_gaps { Set() } else { gaps.long_gaps(lens.periods) }
 live threaded = braid.thread(lens.periods, is_narrowed: lens.is_narrowed, left_out: @left_out)
