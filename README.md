@@ -97,9 +97,9 @@ downloaded. It starts on.
 
 ## The rules that it keeps
 
-The proofs start from the stints as they're stored. They end at the story's entries, and at a plan of
-the chart, which says who is where in each month, and what's joined to what. They don't rule out a
-panic. For every rule below, these steps are **only tested**:
+The proofs start from the stints as they're stored. They end at the story's entries, at counts of
+months together, and at a plan of the chart, which says who is where in each month, and what's joined
+to what. They don't rule out a panic. For every rule below, these steps are **only tested**:
 
 - **Before the proofs:** reading typed dates, names and files, and deciding which spellings are one
   name.
@@ -119,6 +119,7 @@ panic. For every rule below, these steps are **only tested**:
 | Narrowing only hides. | The shown bands are just those that were asked for and played in the years. The story has just those of its entries that fall in the years and concern a shown band (narrowing.stet). In each month under the ruler, a shown band has just those who were entered for it, and a hidden band has nobody. No shown lineup in the years is left off (excerpt.stet, promises.stet). | Which bands an entry concerns, the story's order, the tags, that nobody is twice in a bundle, and what runs off the edges. |
 | Hiding a band never makes someone look between bands, or makes a shown band look like their only one. | In each month under the ruler, someone who's dotted was in no band at all, and someone who's hollow was in a hidden one. Someone in two shown bands has a cable into each. Someone in a shown and a hidden band has a hollow cable as well (excerpt.stet, braid.stet, promises.stet). | The bands that a hollow cable names, where a cable ends, and that two cables which come in from the left edge are joined by a branch. |
 | With Long gaps off, cables are broken at long gaps, except the chosen player's, and nowhere else. | For each gap with both ends on the chart, narrowed or not: if it's over 24 months and isn't the chosen player's, it has no cable, but for a point to fork from if they come back in two bands. Any other gap is dotted throughout, and joined at both ends (gaps.stet, braid.stet, promises.stet). | That no cable leads into such a point, and the counts of crossings. |
+| Two people's time together depends only on their own stints and today's date. | It's the number of months, through this one, for which both were entered in one band. Just those who share a band somewhere on the whole chart are listed, even if that's yet to come (career.stet, promises.stet). | The bands beside each name, the list's order, that nobody is in it twice, and "not yet". |
 
 What's proved of bundles, forks, untangling and narrowing holds with Long gaps on or off.
 
@@ -130,7 +131,7 @@ stint ends before it begins is checked whenever one is made or read.
 
 **Nothing else is proved.** These are only tested:
 
-- The stages, and time together.
+- The stages.
 - Undo, Put back, saving, unreadable saves, two tabs and files.
 - How the narrowing follows changes.
 - That narrowing and Long gaps change nothing that's saved or downloaded, and that Long gaps changes

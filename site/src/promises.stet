@@ -3,6 +3,7 @@
 import ./braid {
   Column, are_joined, has_at_most_a_stem, has_cable, has_role, have_no_doubles, is_at, is_bundled,
 }
+import ./career { Bandmate, months_together }
 import ./dates { Month }
 import ./excerpt { goes_on, has_begun, keeps_to_cables }
 import ./gaps { Gaps, is_gap, is_in_long_gap }
@@ -589,4 +590,62 @@ proof fn gap_is_as_entered(
   // A column is all in the gap or all out of it, so the gap starts and ends between columns.
   prove periods[left.at].last == left.month and periods[back.at].first == back.month
   prove is_gap(periods, player, left.at, back.at)
+}
+
+// This looks at no stint but the two players' own.
+spec fn were_together(entered: [Stint], one: Text, other: Text, month: Month) -> Bool {
+  any stint in entered {
+    stint.player == one
+      and is_entered_for(stint, month)
+      and was_in(entered, stint.band, other, month)
+  }
+}
+
+spec fn months_shared(entered: [Stint], one: Text, other: Text, from: Month, end: Int) -> Int {
+  range_list(from, end).count(month => were_together(entered, one, other, month))
+}
+
+// Time together is the months, through this one, for which both were entered in one band.
+pub proof fn time_together_is_as_entered(
+  entered: [Stint],
+  today: Month,
+  periods: [Period],
+  player: Text,
+  mates: [Bandmate],
+  mate: Bandmate,
+) {
+  require periods == lineups.history(entered, today) and today >= 0
+  require mates == career.bandmates(periods, player, today) and mates.has(mate)
+  claim mate.months == months_shared(entered, player, mate.name, 0, today + 1)
+
+  periods_add_up(entered, today, periods, player, mate.name, periods.size)
+  end = min(periods[periods.size - 1].last, today) + 1
+  range_list_join(0, end, today + 1)
+}
+
+proof fn periods_add_up(
+  entered: [Stint],
+  today: Month,
+  periods: [Period],
+  one: Text,
+  other: Text,
+  count: Int,
+) {
+  require are_faithful(periods, entered) and are_unbroken(periods) and 0 < count <= periods.size
+  require today >= 0 and periods[0].first >= 0
+  require every month in 0..periods[0].first { not were_together(entered, one, other, month) }
+  claim months_together(periods[..count], one, other, today)
+    == months_shared(entered, one, other, 0, min(periods[count - 1].last, today) + 1)
+
+  period = periods[count - 1]
+  if count > 1 {
+    periods_add_up(entered, today, periods, one, other, count - 1)
+  }
+
+  lineups.periods_are_in_order(periods)
+  (from, end) = (min(period.first, today + 1), min(period.last, today) + 1)
+  range_list_join(0, from, end)
+  prove every month in from..end {
+    were_together(entered, one, other, month) == career.share_a_band(period, one, other)
+  }
 }

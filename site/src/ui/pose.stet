@@ -26,6 +26,7 @@ var progress = 1.0
 
 // A player who has been removed or renamed is no longer chosen.
 pub live chosen: Text? = archive.players.first_where(player => @picked == player)
+
 pub live bandmates = match @chosen {
   some(player) => career.bandmates(archive.periods, player, archive.today)
   none => []
