@@ -1,5 +1,5 @@
 // What a narrowed chart draws in place of the bands and the years that it hides.
-import test_tabs { css, open_tab, role, wait }
+import test_tabs { BrowserTab, css, open_tab, role, wait }
 import ./reading { Shape, cable, looks, number, open_scene, picture, x_of }
 import ./steps { caption, narrow }
 
@@ -90,4 +90,38 @@ test "someone who's in two bands from edge to edge still forks" {
   [one, other, fork] = picture(tab).strands.filter(it => it.name == "Ann") else panic("three")
   expect reaching([one, other], 0.0).size == 2
   expect [one, other].all(stay => fork.points.any(it => stay.points.has(it)))
+}
+
+// Whether choosing the player gives a level line through each band, from one year to another.
+fn is_straight_along(tab: BrowserTab, player: Str, route: [(Text, Int, Int)]) -> Bool {
+  tab.type("Pull a career straight", player)
+  wait(1s)
+  seen = picture(tab)
+  heights = route.flat_map(((band, first, last)) => {
+    List.filled_by(last - first + 1, i => seen.height_in(band, player, x_of(tab, first + i)))
+  })
+
+  heights[0] is not none and heights.all(it => it == heights[0])
+}
+
+test "a career that comes in from the edge is straight along its shown band, not its hollow one" {
+  tab = open_tab("/")
+  narrow(tab, player: "Sam Achebe", first: "1986")
+  expect is_straight_along(tab, "Ines Roca", [("Glass Harbor", 1986, 1989)])
+  expect cable(tab, "Ines Roca", 1986, 1989) == ["1986 solid + in Two Sugars", "1989 solid"]
+}
+
+test "on leaving a shown band for a hidden one, a straight career goes on in its other shown band" {
+  tab = open_scene("Auks: Ann Bo, 1980, 1984; Gulls: Ann Bo, 1982, 1990; Terns: Ann, 1985, 1990")
+  narrow(tab, player: "Bo")
+  if each(false, true) { tab.click("Long gaps") }
+  expect is_straight_along(tab, "Ann", [("Auks", 1980, 1984), ("Gulls", 1985, 1990)])
+  expect cable(tab, "Ann", 1984, 1990) == ["1984 solid + solid", "1985 solid + in Terns"]
+}
+
+test "a career that the first year cuts begins along the stay that began first" {
+  tab = open_scene("Terns: Ann, 1980, 1987; Auks: Ann, 1983, 1990")
+  narrow(tab, first: each("1985", ""))
+  if each(false, true) { tab.click("Long gaps") }
+  expect is_straight_along(tab, "Ann", [("Terns", 1985, 1987), ("Auks", 1988, 1990)])
 }

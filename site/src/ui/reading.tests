@@ -114,3 +114,9 @@ pub fn Picture.heights(self, player: Str, x: F64) -> List<F64> {
   extents = @strands.filter(it => it.name == player).filter_map(it => it.extent(x))
   extents.map(((top, bottom)) => (top + bottom) / 2.0)
 }
+
+// The middle of the player's strand that lies in a band's sleeve at `x`.
+pub fn Picture.height_in(self, band: Str, player: Str, x: F64) -> F64? {
+  (top, bottom) = try @sleeves.filter(it => it.name == band).filter_map(it => it.extent(x)).first()
+  @heights(player, x).first_where(height => top < height < bottom)
+}
