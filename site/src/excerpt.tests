@@ -1,4 +1,5 @@
 // Goes from narrowed scenes to shapes, and compares those with the stints, a month at a time.
+import random
 import ./axis
 import ./braid { Column }
 import ./dates { Month }
@@ -302,4 +303,77 @@ test "a straight career keeps to a shown band rather than a hidden one" {
   stays = strands.filter(it => it.player == "P1" and it.kind == :playing)
   expect stays.size == 2
     and Set.of(stays.flat_map(it => it.ribbon.tops.map(y => y.to_fixed(1)))).size == 1
+}
+
+fn middle(ribbon: Ribbon, at: Int) -> F64? { extent(ribbon, at).map(it => (it.0 + it.1) / 2.0) }
+
+// The heights at which the player's cable is one level line, with no break, from end to end.
+fn Chart.straight_lines(self, player: Str) -> List<F64> {
+  own = @drawn.strands.filter(it => it.player == player).map(it => it.ribbon)
+  first = own.map(it => it.first).min() else return []
+  var levels = own.filter_map(it => middle(it, first))
+  for at in first..(own.map(it => it.last()).max() else first) {
+    levels.retain(level => own.any(it => middle(it, at) == level and middle(it, at + 1) == level))
+  }
+
+  levels
+}
+
+fn Chart.band_along(self, level: F64, date: Month) -> Text? {
+  at = try @column_of(date)
+  @drawn.sleeves.first_where(it => {
+    extent(it.ribbon, at) is some((top, bottom)) and top < level < bottom
+  })?.band
+}
+
+fn Chart.stay_began(self, player: Str, band: Text, date: Month) -> Month {
+  var first = date
+  while @bands_at(player, first - 1, true).has(band) { first -= 1 }
+  first
+}
+
+// The line is in a shown band whenever the player is. It begins along the stay that began first,
+// and keeps to each band until they leave it.
+fn Chart.is_rightly_straight(self, player: Str) -> Bool {
+  career = @months().filter(date => @bands_at(player, date, true) != [])
+  start = career.first() else return true
+  earliest = @bands_at(player, start, true).map(band => @stay_began(player, band, start)).min()
+  @straight_lines(player).any(level => {
+    var former: Text? = none
+    for date in career {
+      (band, theirs) = (@band_along(level, date) else return false, @bands_at(player, date, true))
+      if not theirs.has(band) { return false }
+      if date == start and @stay_began(player, band, date) != earliest { return false }
+      if career.has(date - 1) and former is some(was) and theirs.has(was) and was != band {
+        return false
+      }
+
+      former = band
+    }
+
+    true
+  })
+}
+
+test "a straight career is unbroken, and in the right shown band whenever there's one" (
+  sketches: List<Sketch>,
+  wish: Wish,
+  chosen: u8,
+) {
+  expect wished(sketches, Wish { ..wish, chosen }).is_rightly_straight("P{chosen % 7}")
+}
+
+// Sketches seldom have someone leave one band just as they join another, while they're in a third.
+test "so is one that changes among four bands every year" (seed: u32, first: u8, untangles: Bool) {
+  var rng = random.new(seed), lore = ""
+  for band in 0..4 {
+    for year in 1980..1985 {
+      if rng.below(3) > 0 { lore.add("B{band}: P0, {year}, {year};") }
+    }
+
+    if rng.below(3) > 0 { lore.add("B{band}: P1, {1980 + rng.below(5)}, 1984;") }
+  }
+
+  asked = Narrowing { subject: :career("P1"), years: Years { first: 1980 + Int(first % 4) } }
+  expect charted(stints_of(lore), asked, untangles: untangles, chosen: 0).is_rightly_straight("P0")
 }
