@@ -61,7 +61,11 @@ only one at that date. Narrowing never changes what's saved or downloaded.
   and the slider run from the first shown lineup to the last.
 - **Untangle, Fit and pulling a career straight** work on what's shown. Choosing a player who isn't
   drawn shows all, with their first year on stage. A narrowing or an edit that hides the chosen
-  player lets them go. A straight career keeps to a shown band wherever the player has one.
+  player lets them go. A straight career keeps to a shown band wherever the player has one, with no
+  break. So someone who leaves a shown band for a hidden one, while they're in another shown band,
+  has a branch into that too, whether or not they're chosen. Where the first year cuts a career in
+  several shown bands, it begins along the one where the stay began first, or on a tie, the first
+  by name.
 - **These stay whole:** the counts beside the scene's name, the list of players, their careers and
   bandmates, the ledger and the CSV.
 - **The view follows** your edits, Undo and other tabs' changes. You're told if a stint that you add

@@ -424,8 +424,13 @@ fn connect(player: Text, before: [Place], after: [Place]) -> List<Link> {
   // A new place is reached from one that was just left, or else it forks off one that's kept.
   source = before.first_where(place => not after.has(place)) else before[0]
   arriving = after.map(to => Link { player, from: if before.has(to) { to } else { source }, to })
-  loose = before.filter(from => not arriving.any(link => link.from == from))
-  arriving + loose.map(from => Link { player, from, to: after[0] })
+
+  // A place that's left leads on to a shown band if there's one, even if it leads to a hidden one
+  // too, so that a straight career has a way there.
+  onward = after.first_where(place => place.role == :band) else after[0]
+  left = before.filter(from => not after.has(from))
+  loose = left.filter(from => not arriving.any(it => it.from == from and it.to.role == onward.role))
+  arriving + loose.map(from => Link { player, from, to: onward })
 }
 
 pub fn Column.bundle_at(self, place: Place) -> read Bundle {

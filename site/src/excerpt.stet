@@ -344,3 +344,13 @@ pub fn hidden_bands(entered: [Stint], shown: [Text], player: Str, during: [Perio
 
   lineups.distinct(own.sorted_by(stint => stint.from.first_month()).map(stint => stint.band))
 }
+
+// Of the shown bands in which a player comes in from the left edge, the one whose stay began first.
+pub fn first_band(whole: [Period], periods: [Period], player: Str) -> Text? {
+  edge = try periods.first()
+  edge.bands_of(player).min_by(band => {
+    last_away =
+      whole.find_last_where(it => it.last < edge.first and not it.bands_of(player).has(band))
+    last_away else panic("the history opens with a silent month")
+  })
+}

@@ -48,7 +48,9 @@ fn charted(
   periods = periods_of(whole, shown, narrowing.years)
   var columns = layout.arrange(braid.thread(periods, is_narrowed: true), untangles)
   if chosen is some(number) {
-    columns = layout.straighten(columns, "P{number % 7}", untangles)
+    player = "P{number % 7}"
+    start = first_band(whole, periods, player)
+    columns = layout.straighten(columns, player, untangles, first_band: start)
   }
 
   Chart { entered, narrowing, shown, periods, drawn: drawing.draw(columns) }

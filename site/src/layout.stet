@@ -12,11 +12,17 @@ pub fn arrange(columns: [Column], untangles: Bool) -> List<Column> {
   lay_out(columns, Spine {}, parts.first_order(columns), untangles)
 }
 
-// Bends a braid that's been arranged until this player's cable is a straight line.
-pub fn straighten(columns: [Column], player: Str, untangles: Bool) -> List<Column> {
+// Bends a braid that's been arranged until this player's cable is a straight line. `first_band` is
+// where that begins, if they come in from the left edge.
+pub fn straighten(
+  columns: [Column],
+  player: Str,
+  untangles: Bool,
+  first_band: Text? = none,
+) -> List<Column> {
   claim is_layout_of(result, columns)
 
-  straight = Spine.through(columns, player)
+  straight = Spine.through(columns, player, first_band: first_band)
   lay_out(columns, straight, parts.present_order(columns, straight), untangles)
 }
 
@@ -27,10 +33,11 @@ pub fn straighten_mended(
   mended: [Column],
   player: Str,
   untangles: Bool,
+  first_band: Text? = none,
 ) -> List<Column> {
   claim is_layout_of(result, mended)
 
-  straight = Spine.through(mended, player)
+  straight = Spine.through(mended, player, first_band: first_band)
   start = parts.present_order(arranged, straight) + parts.present_order(mended, straight)
   lay_out(mended, straight, Set.of(start).keys(), untangles)
 }

@@ -6,14 +6,16 @@ import ./braid { Column, Place }
 pub data Spine { player: Text = "", places: Map<Int, Place> = Map() }
 
 // Only one branch of a fork can be straight, so the spine stays in a band until the player leaves.
-// It only runs through a hidden band while they're in no other.
-pub fn Spine.through(columns: [Column], player: Str) -> Spine {
+// It only runs through a hidden band while they're in no other. If they come in from the left edge
+// in several bands, it begins in `first_band`.
+pub fn Spine.through(columns: [Column], player: Str, first_band: Text? = none) -> Spine {
   var places = Map<Int, Place>()
   for at, column in columns {
     theirs = braid.places_of(player, column.bundles)
     onward = column.links.filter(link => link.player == player and places.get(at - 1) == link.from)
-    next = onward.min_by(link => (link.to.role == :hidden, link.to != link.from))?.to
-    places[at] = next else theirs.first() else continue
+    next = onward.min_by(link => (link.to.role != :band, link.to != link.from))?.to
+    start = theirs.min_by(place => (place.role != :band, first_band != place.name))
+    places[at] = next else start else continue
   }
 
   Spine { player, places }

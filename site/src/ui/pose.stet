@@ -3,6 +3,7 @@
 import ../braid
 import ../career
 import ../drawing { Drawing }
+import ../excerpt
 import ../gaps
 import ../layout
 import ../tangles
@@ -38,16 +39,21 @@ live tangled = layout.arrange(@threaded, untangles: false)
 live untangled = layout.arrange(@threaded, untangles: true)
 live relaxed = if @untangles { @untangled } else { @tangled }
 
-live posed = match @chosen {
-  some(player) if @shows_long_gaps => layout.straighten(@relaxed, player, @untangles)
-  some(player) => layout.straighten_mended(@relaxed, mended_for(player), player, @untangles)
-  none => @relaxed
-}
+live posed = if @chosen is some(player) { straightened(player) } else { @relaxed }
 
 pub live crossings = tangles.crossings(@posed)
 pub live tangled_crossings = tangles.crossings(@tangled)
 pub live target = drawing.draw(@posed)
 pub live shown = @departure.toward(@target, eased(@progress))
+
+fn straightened(player: Text) -> List<braid.Column> {
+  first_band = excerpt.first_band(archive.periods, lens.periods, player)
+  if @shows_long_gaps {
+    return layout.straighten(@relaxed, player, @untangles, first_band: first_band)
+  }
+
+  layout.straighten_mended(@relaxed, mended_for(player), player, @untangles, first_band: first_band)
+}
 
 fn mended_for(player: Text) -> List<braid.Column> {
   others_gaps = gaps.long_gaps(lens.periods, chosen: player)
