@@ -1,6 +1,7 @@
 // Real clicks and taps on the cables.
 import test_tabs { BrowserTab, css, open_tab }
-import ./reading { number, picture, x_of }
+import ./reading { Shape, number, open_scene, picture, x_of }
+import ./steps { narrow }
 
 with test_tabs
 
@@ -33,4 +34,60 @@ test "each of 22 clicks in a row along a dotted cable chooses its player, with F
   [y] = picture(tab).heights("Mara Quinn", start) else panic("she has one cable")
   chosen = List.filled_by(22, i => chosen_at(tab, start + F64(i) * pixel, y))
   expect chosen.count(it => it == "Mara Quinn") == 22
+}
+
+// In 1982, Bo and Cy are dotted side by side, Ed is in the Terns and in a band that Ann never was
+// in, and Ann swings from the Auks to the Terns. She crosses the dots unless it's untangled.
+const lore = """
+  Auks: Ann, 1980, 1981; Gulls: Bo Cy, 1980, 1980; Terns: Ed, 1980, 1984; Terns: Ann, 1982, 1984;
+  Gulls: Bo Cy, 1984, 1984; Gulls: Ann, 1985, 1985; Wrens: Ed, 1982, 1983
+  """
+
+test "a press anywhere along any kind of cable chooses its own player" {
+  set_time_limit(120s)
+  (by_finger, fits) = (each(false, true), each(false, true))
+  tab = open_scene(lore, has_touch: by_finger)
+  tab.resize(if by_finger { 390 } else { 1280 }, 800)
+  tab.set_reduced_motion(true)
+  narrow(tab, player: "Ann")
+  if fits { tab.click("Fit") }
+  (seen, start) = (picture(tab), x_of(tab, 1982))
+  for (player, strands) in [("Ann", 1), ("Bo", 1), ("Cy", 1), ("Ed", 2)] {
+    heights = seen.heights(player, start)
+    expect heights.size == strands
+
+    // These span a dot and the space after it.
+    for y in heights {
+      for step in 0..6 {
+        expect chosen_at(tab, start + F64(step), y, by_finger: by_finger) == player
+      }
+    }
+  }
+}
+
+// The point where the middle of a swing is at this height, if it passes that.
+fn crossing(swing: Shape, y: F64) -> (F64, F64)? {
+  [(left, top), _, _, _, (right, end_top), _, _, _, _, _, _, (_, bottom)] =
+    swing.points else return none
+
+  for step in 0..1000 {
+    t = F64(step) / 1000.0
+    height = (top + bottom) / 2.0 + (end_top - top) * t * t * (3.0 - 2.0 * t)
+    x = left + (right - left) * (1.5 * t * (1.0 - t) + t * t * t)
+    if (height - y).abs() < 0.5 { return (x, y) }
+  }
+
+  none
+}
+
+test "a dotted cable takes no clicks from one that swings across it" {
+  tab = open_scene(lore)
+  tab.set_reduced_motion(true)
+  tab.click("Untangle")
+  seen = picture(tab)
+  y = seen.heights(each("Bo", "Cy"), x_of(tab, 1982))[0]
+  points = seen.strands.filter(it => it.name == "Ann").filter_map(it => crossing(it, y))
+  (x, _) =
+    points.first_where(it => x_of(tab, 1981) < it.0 < x_of(tab, 1982)) else panic("she swings")
+  expect [-1.0, 0.0, 1.0].map(by => chosen_at(tab, x + by, y)) == ["Ann", "Ann", "Ann"]
 }
