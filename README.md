@@ -18,7 +18,8 @@ It opens on a made-up town. Press **Chart your own** to start yours.
   lineups is beside the year, and a band that changed counts once for each stage. If any stage isn't
   wholly in view, arrows under the stages say how many, and scroll to them.
 - **Click a cable,** a figure or a player's name to pull that career straight and list their
-  bandmates.
+  bandmates. A dotted cable takes a click or a tap on a dot or between two, unless another cable
+  crosses it there.
 - **Narrow** the chart to a band's family, a player's bands or a few years, as told below.
 - **Untangle** can be switched off, to compare. **Fit** shows a large scene whole, with zoom.
 - **Long gaps** can be switched off, to leave out the dotted cables of those who stopped for years.

@@ -16,6 +16,9 @@
 .following .strand.chosen { --strength: 100%; stroke-width: 3.5 }
 .following .strand.chosen.hollow { stroke-width: 2.2 }
 
+/* It's a little wider than the dots, and stops short of the next dotted cable. */
+.underlay { fill: none; stroke: transparent; stroke-width: 4; stroke-linecap: round; cursor: pointer }
+
 .fade { pointer-events: none }
 stop { stop-color: var(--night) }
 

@@ -146,6 +146,11 @@ view Braid() {
         <path class="sleeve" data-name={sleeve.band} d={sleeve.ribbon.outline(@across.slots)}/>
       }
     </g>
+    <g>
+      for strand in pose.shown.strands key strand.identity() {
+        if strand.kind == :waiting { <Underlay strand={strand}/> }
+      }
+    </g>
     <g id="strands">
       // Keyed by position, cables would fade to each other's colors when a long gap comes or goes.
       for strand in pose.shown.strands key strand.identity() { <Cable strand={strand}/> }
@@ -198,6 +203,19 @@ view Cable(strand: Strand) {
     on.pointerup={if event.touch and tip is some(text) { toasts.show(text) }}
   >
     if tip is none { <title>{strand.player}</title> }
+  </path>
+}
+
+// A dotted cable only gets the presses that land on a dot, so this unseen line takes the rest. It
+// lies under all the cables, so that it takes none of theirs.
+view Underlay(strand: Strand) {
+  <path
+    class="underlay"
+    d={strand.outline(@across.slots)}
+    role="presentation"
+    on.click={pose.toggle(strand.player)}
+  >
+    <title>{strand.player}</title>
   </path>
 }
 

@@ -1,5 +1,5 @@
 // Real clicks and taps on the cables.
-import test_tabs { BrowserTab, css, open_tab }
+import test_tabs { BrowserTab, css, open_tab, wait }
 import ./reading { Shape, number, open_scene, picture, x_of }
 import ./steps { narrow }
 
@@ -20,6 +20,9 @@ fn chosen_at(tab: BrowserTab, x: F64, y: F64, by_finger: Bool = false) -> Text {
 
   chosen = tab.value(chooser)
   if chosen != "" { tab.type(chooser, "") }
+
+  // In Fit, two presses in quick succession would zoom in.
+  wait(600ms)
   chosen
 }
 
@@ -28,6 +31,7 @@ test "each of 22 clicks in a row along a dotted cable chooses its player, with F
   tab = open_tab("/")
   tab.resize(1440, 900)
   tab.set_reduced_motion(true)
+  tab.set_frame_rate(4)
   if each(false, true) { tab.click("Fit") }
   pixel = number(tab, "#braid", "width") / tab.bounding_box(css("#braid")).width
   start = x_of(tab, 1992) - 11.0 * pixel
@@ -49,6 +53,7 @@ test "a press anywhere along any kind of cable chooses its own player" {
   tab = open_scene(lore, has_touch: by_finger)
   tab.resize(if by_finger { 390 } else { 1280 }, 800)
   tab.set_reduced_motion(true)
+  tab.set_frame_rate(4)
   narrow(tab, player: "Ann")
   if fits { tab.click("Fit") }
   (seen, start) = (picture(tab), x_of(tab, 1982))
@@ -83,6 +88,7 @@ fn crossing(swing: Shape, y: F64) -> (F64, F64)? {
 test "a dotted cable takes no clicks from one that swings across it" {
   tab = open_scene(lore)
   tab.set_reduced_motion(true)
+  tab.set_frame_rate(4)
   tab.click("Untangle")
   seen = picture(tab)
   y = seen.heights(each("Bo", "Cy"), x_of(tab, 1982))[0]
