@@ -117,7 +117,8 @@ to what. They don't rule out a panic. For every rule below, these steps are **on
 |-|-|-|
 | A bundle contains exactly the members entered for that date. | In each month of the whole chart, a band has everyone who was entered for it, once, and nobody else. No month is skipped (lineups.stet, braid.stet, promises.stet). | Just the steps above. |
 | Someone in two bands visibly forks. | On the whole chart, their own cable leads into each band. A cable never starts as two, and never joins another player's. It has no break, except at a long gap that's left out (braid.stet, promises.stet). | Which band a branch comes from when there's a choice, and that a cable stops when its career does. |
-| Untangling never changes membership. | Untangling and pulling a career straight lose, add and double no band and no cable, and keep every join. Cables from outside a bundle never lie among its own, except while they swing (layout.stet, stacking.stet). | That untangling adds no crossings, that a chosen career comes out straight, and which band it's straight along. |
+| Untangling never changes membership. | Untangling and pulling a career straight lose, add and double no band and no cable, and keep every join. Cables from outside a bundle never lie among its own, except while they swing (layout.stet, stacking.stet). | That untangling adds no crossings. |
+| A straight career keeps to a shown band wherever the player has one. | The route that's picked for the line follows the player's own cable from end to end, with no break, and is in a shown band whenever they're in one. That holds on any chart, narrowed or not (spine.stet, braid.stet, promises.stet). | That the layout makes that route level, and which shown band it takes when there are several, including the one that it begins along. |
 | A return is a reunion only when more than half of the last lineup comes back. | The story tells every return once, in its month, and calls nothing else a reunion or a revival. It's a reunion just when more than half of those who were in the band in its last month are there in its first month back (comebacks.stet, story.stet, promises.stet). A bundle's tags match its band's story entries for the months that it's drawn over (labels.stet). | That it's drawn over the right months, and where its tags lie. |
 | A founder's move is judged only by the stay that they left and the stay that they began. | A player's stays are just the months that were entered, and one with no end outlasts all that have one (runs.stet, promises.stet). A founder has moved just when "A founder moved", below, says so. A separate stay in the old band, from the founding on, never changes which stay they left (moves.stet, story.stet). | Which moves make a split, a merger or a breakaway, and so that going back to a band leaves those as they were. |
 | Every stay is named on the chart. | Each piece of cable in a band gets a label, which is its player's name, first name or initials. For a name that was typed or read from a file, the label isn't empty (labels.stet, words.stet, stints.stet). | That every stay has its piece of cable, and that its label can be seen, is the longest form that fits, and isn't covered. |

@@ -80,6 +80,38 @@ spec fn has_no_loose_end(player: Text, before: [Bundle], after: [Bundle], links:
   }
 }
 
+// Someone who's in a shown band in `after` has a way into one from each shown band that they were
+// in, or else from wherever they were.
+pub spec fn lead_into_bands(
+  player: Text,
+  before: [Bundle],
+  after: [Bundle],
+  links: [Link],
+) -> Bool {
+  every from: Place {
+    if is_at(before, player, from)
+        and has_role(after, player, :band)
+        and (from.role == :band or not has_role(before, player, :band)) {
+      any link in links {
+        link.player == player and link.from == from and link.to.role == :band
+      }
+    }
+  }
+}
+
+// Nobody has two places that aren't bands.
+spec fn have_one_place_aside(bundles: [Bundle]) -> Bool {
+  every one in bundles {
+    every other in bundles {
+      every player in one.players {
+        if other.players.has(player) and one.place.role != :band and other.place.role != :band {
+          one.place == other.place
+        }
+      }
+    }
+  }
+}
+
 pub spec fn has_cable(bundles: [Bundle], player: Text) -> Bool {
   any bundle in bundles { bundle.players.has(player) }
 }
@@ -136,6 +168,12 @@ pub fn thread(
     are_joined(result[at - 1].bundles, result[at].bundles, result[at].links)
   }
 
+  claim every at in 1..result.size {
+    every player: Text {
+      lead_into_bands(player, result[at - 1].bundles, result[at].bundles, result[at].links)
+    }
+  }
+
   // A cable is in every column between its two ends that isn't left out, whether or not its player
   // is in a band.
   claim every player: Text {
@@ -187,6 +225,15 @@ pub fn thread(
   }
 
   extents = cable_extents(periods)
+  prove every player: Text {
+    every at in 0..periods.size {
+      if (any earlier in 0..at { is_busy(periods[earlier], player) })
+          and any later in at + 1..periods.size { is_busy(periods[later], player) } {
+        is_past_start(extents, player, at)
+      }
+    }
+  }
+
   var columns = List<Column>()
   for at in 0..periods.size {
     invariant columns.size == at
@@ -263,6 +310,12 @@ fn column_after(
   claim if is_narrowed { has_no_dotted_stem(result.bundles, extents, at) }
   claim are_joined(before, result.bundles, result.links)
   claim if before.is_empty() { result.links.is_empty() }
+  claim have_one_place_aside(result.bundles)
+  claim every player: Text {
+    if have_one_place_aside(before) {
+      lead_into_bands(player, before, result.bundles, result.links)
+    }
+  }
 
   bundles = on_stage(periods[at], before, at)
     + in_hiding(periods[at], before, at)
@@ -289,10 +342,16 @@ fn links_between(before: [Bundle], after: [Bundle], players: [Text]) -> List<Lin
   }
 
   claim are_joined(before, after, result)
+  claim every player: Text {
+    if have_one_place_aside(before) { lead_into_bands(player, before, after, result) }
+  }
 
   var links = List<Link>()
   for i, player in players {
     invariant every done in players[..i] { has_no_loose_end(done, before, after, links) }
+    invariant every done in players[..i] {
+      if have_one_place_aside(before) { lead_into_bands(done, before, after, links) }
+    }
 
     links += connect(player, places_of(player, before), places_of(player, after))
   }
@@ -314,6 +373,7 @@ fn on_stage(period: Period, before: [Bundle], at: Int) -> List<Bundle> {
 // A place lasts from one hidden band to the next, so that the time in them is one stretch.
 fn in_hiding(period: Period, before: [Bundle], at: Int) -> List<Bundle> {
   claim every bundle in result { bundle.place.role == :hidden }
+  claim have_one_place_aside(result)
   claim have_no_doubles(result)
   claim every player: Text { has_cable(result, player) == period.elsewhere.has(player) }
 
@@ -416,6 +476,13 @@ fn connect(player: Text, before: [Place], after: [Place]) -> List<Link> {
   claim every place in before {
     if after.has(place) {
       any link in result { link.from == place and link.to == place }
+    }
+  }
+
+  claim every from in before {
+    if (any to in after { to.role == :band })
+        and (from.role == :band or every other in before { other == from }) {
+      any link in result { link.from == from and link.to.role == :band }
     }
   }
 

@@ -13,6 +13,7 @@ import ./lineups {
 }
 import ./narrowing { Years }
 import ./runs { are_in_order, cover }
+import ./spine { Spine }
 import ./stacking
 import ./stints { Stint }
 import ./story { Event, tells_return }
@@ -647,5 +648,39 @@ proof fn periods_add_up(
   range_list_join(0, from, end)
   prove every month in from..end {
     were_together(entered, one, other, month) == career.share_a_band(period, one, other)
+  }
+}
+
+// On any chart, a straight career has no break, and keeps to a shown band wherever there's one.
+pub proof fn straight_careers_keep_to_bands(
+  periods: [Period],
+  is_narrowed: Bool,
+  left_out: Gaps,
+  threaded: [Column],
+  arranged: [Column],
+  player: Text,
+  first_band: Text?,
+  at: Size,
+) {
+  require threaded == braid.thread(periods, is_narrowed: is_narrowed, left_out: left_out)
+  require (arranged == threaded or is_layout_of(arranged, threaded)) and at < arranged.size
+  claim spine.is_right_at(
+    at,
+    Spine.through(arranged, player, first_band: first_band).places,
+    arranged,
+    player,
+  )
+
+  prove spine.is_threaded(threaded, player)
+
+  if is_layout_of(arranged, threaded) { layouts_stay_threaded(threaded, arranged, player) }
+}
+
+proof fn layouts_stay_threaded(threaded: [Column], arranged: [Column], player: Text) {
+  require spine.is_threaded(threaded, player) and is_layout_of(arranged, threaded)
+  claim spine.is_threaded(arranged, player)
+
+  prove every at in 0..arranged.size {
+    has_role(arranged[at].bundles, player, :band) == has_role(threaded[at].bundles, player, :band)
   }
 }
