@@ -225,6 +225,8 @@ pub fn thread(
   }
 
   extents = cable_extents(periods)
+
+  // A cable reaches every column between two in which its player is in a band.
   prove every player: Text {
     every at in 0..periods.size {
       if (any earlier in 0..at { is_busy(periods[earlier], player) })
@@ -243,6 +245,17 @@ pub fn thread(
 
     before = columns.last()?.bundles else []
     columns.push(column_after(before, periods, at, extents, is_narrowed, left_out))
+  }
+
+  // Between its ends, a cable that's in no band and isn't left out can only be offstage.
+  prove every player: Text {
+    every at in 0..periods.size {
+      if is_past_start(extents, player, at)
+          and not is_busy(periods[at], player)
+          and not left_out.has((player, at)) {
+        has_role(columns[at].bundles, player, :offstage)
+      }
+    }
   }
 
   columns

@@ -671,8 +671,6 @@ pub proof fn straight_careers_keep_to_bands(
     player,
   )
 
-  prove spine.is_threaded(threaded, player)
-
   if is_layout_of(arranged, threaded) { layouts_stay_threaded(threaded, arranged, player) }
 }
 
