@@ -55,7 +55,8 @@ only one at that date. Narrowing never changes what's saved or downloaded.
   still named. Only what crosses the edge is drawn there. Someone who comes in from the left edge in
   two bands has a branch from one to the other, so that they still fork.
 - **Whenever a scene opens or the narrowing is changed,** a band from the year on stage is brought
-  into view. If no shown band played in that year, the busiest year goes on stage.
+  into view. A year on stage that's beyond the new ruler moves to its nearer end. The busiest year
+  comes up only for a silent year within the ruler, or when none was chosen.
 - **The story** has the whole scene's entries that fall in the years and name a shown band, word for
   word. Shown bands keep their tags for those years.
 - **The stages** have only shown bands, counted as "1 of 4 lineups" when some are hidden. The ruler
@@ -137,7 +138,7 @@ stint ends before it begins is checked whenever one is made or read.
 
 **Nothing else is proved.** These are only tested:
 
-- The stages.
+- The stages, and that a press on a button or a cable does its own job.
 - Undo, Put back, saving, unreadable saves, two tabs and files.
 - How the narrowing follows changes.
 - That narrowing and Long gaps change nothing that's saved or downloaded, and that Long gaps changes
@@ -148,13 +149,15 @@ stints themselves. They use random scenes that mix bare years, single months and
 tests read the bundles back from where the SVG's shapes lie. A name's width is estimated from its
 letters, so with emoji or an unusually wide typeface it could run a little past its cable.
 
-REVIEWS.md has the bugs and the questions that reviews have found.
+REVIEWS.md has what reviews have found. Its bugs are fixed or settled, and its questions are answered
+on this page.
 
 ## Where the brief was silent
 
 - **A bare year is the whole year.** Someone who leaves one band in `1984` and joins another in
   `1984` is in both for that year, until you give the months. As an end it's December, whatever the
   bandmates' months. Years run from 1800 to 2099.
+- **`2001-02` is a month,** February 2001, and not a span of years.
 - **A stint with no end** is drawn to this month, or to the scene's latest date if that's later.
   In the story it outlasts every stint that has an end, so the story doesn't depend on today's date.
 - **Time together** counts only the months through this one, even for stints with a later end, so it
@@ -180,13 +183,17 @@ REVIEWS.md has the bugs and the questions that reviews have found.
   outlasts it. So a side project is no move, and going back to either band later changes nothing.
   They're from the old band's last lineup only if it stopped when that stay ended.
 - **A forked career** is straight along the band that the player was in first, until they leave it.
+- **A career that starts in two bands** has a dotted stem on the whole chart.
 - **When someone leaves two bands and joins two at once,** the branches only keep their cable joined.
   They don't say which band led to which.
 - **Names** that differ only in capitals, spacing or unseen marks are the same, so two Dave Smiths
   need nicknames. `'`, `‘` and `’` count as one mark, and `"`, `“` and `”` as another, so they never
   change who is who, or what the story says. Accents and other punctuation tell names apart. In a
   file, though, a straight `'` before what a spreadsheet would take for a number, a date or a formula
-  is the spreadsheet's own mark, so `'007` is read as 007.
+  is the spreadsheet's own mark, so `'007` is read as 007. `İpek` and `ipek` are two people, and so
+  are `J.J. Cale` and `J. J. Cale`: extra spaces don't count, but a missing one does.
+- **Bandmates' short names and colors can coincide.** A stage gives each player one instrument, even
+  if they changed it meanwhile.
 - **A name is shown as it was first entered,** until a correction respells it. If a saved scene has
   several spellings of one name, correcting a stint of any of them joins them all.
 - **The same stint is kept once,** whether it's added again or another is corrected to match it.
@@ -195,15 +202,19 @@ REVIEWS.md has the bugs and the questions that reviews have found.
   says that the stint was changed in another tab, and stays until you dismiss it or begin another
   correction. Changes to other stints leave the dialog working, and so does opening a file that has
   the very same stint.
+- **Each separate click on a bin counts,** even while the page is busy with the one before, so it may
+  remove the row that has slid into that place. A double click removes one stint.
 - **Put back** only returns a stint to the scene that it left, under names that haven't since been
   corrected. Every offer is withdrawn when the scene is replaced, a correction is saved, Undo or Redo
   is used, or another tab changes the scene. Adding or removing stints, and naming the scene, leave
   the offers working.
-- **An instrument in a file is either kept, or you're told that it wasn't.** One that the page
-  doesn't know becomes Other, and nothing is guessed. A notice then gives the number of such rows,
-  their first five different words, how many more there are, and the eight instruments that the page
-  knows. It stays until you dismiss it, replace the scene in that tab, or reload. A blank, "Other"
-  itself, or a file with no such column needs no notice.
+- **Other columns in a file are ignored,** even one headed "Instruments". The scene's name travels
+  only as the file's name.
+- **An instrument in a file's Instrument column is either kept, or you're told that it wasn't.** One
+  that the page doesn't know becomes Other, and nothing is guessed. A notice then gives the number of
+  such rows, their first five different words, how many more there are, and the eight instruments
+  that the page knows. It stays until you dismiss it, replace the scene in that tab, or reload. A
+  blank, "Other" itself, or a file with no such column needs no notice.
 - **A save that can't be read** is set aside, with a warning. **Scene** then offers it as a text
   file, exactly as it was stored, even after a new scene or a reload. If there have been several,
   each is offered, oldest first.
@@ -214,15 +225,16 @@ The search finds few crossings, and not always the fewest. A trial scene of 500 
 two seconds to lay out and one of 2,000 about twelve, which happens again at each change. With long
 gaps left out, they took under one and about seven. A scene that large changes pose without the
 glide. A narrowed chart lays out only what it shows: in a town of 2,000 stints, a family of a dozen
-bands took under a second, and a change to it under two.
+bands took under a second, and a change to it under two. Many stints with no end make a large town
+several times slower.
 
 ## The code
 
 site/src has the rules, as plain functions: `stints` → `lineups` → `braid` → `layout` → `drawing`,
 with `story`, `bill` and `career` branching off the lineups. `narrowing` finds the bands to show,
 and `excerpt` cuts the lineups down to them on their way to the braid. `gaps` finds what the braid
-may leave out. `promises` has no code, and joins their claims from end to end. site/src/ui has the
-state and the views.
+may leave out, and `spine` picks a straight career's route. `promises` has no code, and joins their
+claims from end to end. site/src/ui has the state and the views.
 
 It uses Stet's look, data_table, zoomable, undo, uploads, icons, dialog, toasts, menus, tooltips,
 shortcuts and combobox. It leaves out panes, because the chart takes whatever height the stages

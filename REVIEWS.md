@@ -1,5 +1,8 @@
 # Reviews
 
+The two reviews of 2027-01-08 are closed. Their bugs 1 to 4 are fixed, and time together no longer
+counts the future. The owner kept all else as it was built, and README.md gives those rules.
+
 ## 2027-01-08, of f2f9495
 
 I tried the built site in Chromium, and found three bugs. None loses a stint or puts anyone in a

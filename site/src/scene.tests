@@ -6,6 +6,10 @@ test "a name in other capitals is the same name, and a stint isn't entered twice
   expect made.stints() == stints_of("Gulls: Zoë, 1980, 1981; Gulls: Zoë Bo, 1983, 1984")
 }
 
+test "a dotted capital or a missing space makes another person" {
+  expect scene_of("Gulls: İpek ipek J.J._Cale J._J._Cale, 1980, 1981").players().size == 4
+}
+
 test "a correction changes one entry, where it is" {
   var made = scene_of("Gulls: Ann bo Cy, 1980, 1981")
   expect made.correct(made.stints()[1], stints_of("Gulls: Bo, 1979, 1981")[0])

@@ -24,6 +24,13 @@ test "columns may be in any order, and the instrument may be left out" {
   expect found == [stints.Stint { ..stints_of("Gulls: Ann, Jun 1984,")[0], instrument: :other }]
 }
 
+test "other columns are ignored without a notice, even Instruments" {
+  opened = read("Oban", "Player,Band,Instruments,From,To,Notes\nAnn,Gulls,Bass,2001-02,,loud")
+  expect opened.scene.stints()
+    == [stints.Stint { ..stints_of("Gulls: Ann, Feb 2001,")[0], instrument: :other }]
+  expect opened.scene.title == "Oban" and opened.notice("Oban.csv") is none
+}
+
 test "a file with a mistake is refused, and says where it is" {
   expect read("", "Player,Band,From,To\nAnn,Gulls,1980,\nBo,Gulls,1984,1982") fails Unreadable {
     reason: "see line 3. They can't have left before they joined.",

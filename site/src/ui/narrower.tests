@@ -1,5 +1,5 @@
 import test_tabs { BrowserTab, css, open_tab, role }
-import ./reading { picture, x_of }
+import ./reading { open_scene, picture, x_of }
 import ./steps { caption, narrow }
 
 with test_tabs
@@ -120,4 +120,12 @@ test "players keep their colors" {
   color = tab.attribute(cable, "style")
   narrow(tab, player: "Yuki Sato")
   expect color is not none and tab.attribute(cable, "style") == color
+}
+
+test "a year beyond the new ruler moves to its nearer end, and a silent one gives way to the busiest" {
+  (pointed, on_stage) = each(("1980", "1982"), ("1990", "1988"), ("1984", "1986"), ("", "1986"))
+  tab = open_scene("Gulls: Ann, 1980, 1982; Terns: Ann, 1985, 1990; Auks: Bo, 1986, 1986")
+  if pointed != "" { tab.type("Year", pointed) }
+  narrow(tab, first: "1982", last: "1988")
+  expect tab.value("Year") == on_stage
 }
