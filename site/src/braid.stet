@@ -243,19 +243,12 @@ pub fn thread(
       has_cables_for(columns[done].bundles, periods, done, extents, left_out)
     }
 
+    invariant every done in 0..at {
+      are_dotted_in(columns[done].bundles, periods, done, extents, left_out)
+    }
+
     before = columns.last()?.bundles else []
     columns.push(column_after(before, periods, at, extents, is_narrowed, left_out))
-  }
-
-  // Between its ends, a cable that's in no band and isn't left out can only be offstage.
-  prove every player: Text {
-    every at in 0..periods.size {
-      if is_past_start(extents, player, at)
-          and not is_busy(periods[at], player)
-          and not left_out.has((player, at)) {
-        has_role(columns[at].bundles, player, :offstage)
-      }
-    }
   }
 
   columns
@@ -301,6 +294,26 @@ spec fn have_stems_for(bundles: [Bundle], at: Int, extents: Extents, left_out: G
   }
 }
 
+// Past its start, a cable that's in no band is offstage, unless it's left out.
+spec fn are_dotted_in(
+  bundles: [Bundle],
+  periods: [Period],
+  at: Int,
+  extents: Extents,
+  left_out: Gaps,
+) -> Bool {
+  require 0 <= at < periods.size
+
+  every player: Text {
+    is_busy(periods[at], player)
+      or if left_out.has((player, at)) {
+        has_at_most_a_stem(bundles, periods, at, player)
+      } else {
+        has_role(bundles, player, :offstage) or not is_past_start(extents, player, at)
+      }
+  }
+}
+
 spec fn has_no_dotted_stem(bundles: [Bundle], extents: Extents, at: Int) -> Bool {
   every player: Text {
     if has_role(bundles, player, :offstage) { is_past_start(extents, player, at) }
@@ -320,6 +333,7 @@ fn column_after(
   claim if have_no_repeats(periods[at].lineups) { have_no_doubles(result.bundles) }
   claim has_cables_for(result.bundles, periods, at, extents, left_out)
   claim have_stems_for(result.bundles, at, extents, left_out)
+  claim are_dotted_in(result.bundles, periods, at, extents, left_out)
   claim if is_narrowed { has_no_dotted_stem(result.bundles, extents, at) }
   claim are_joined(before, result.bundles, result.links)
   claim if before.is_empty() { result.links.is_empty() }
