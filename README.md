@@ -218,6 +218,11 @@ on this page.
 - **A save that can't be read** is set aside, with a warning. **Scene** then offers it as a text
   file, exactly as it was stored, even after a new scene or a reload. If there have been several,
   each is offered, oldest first.
+- **"Replace this scene?" is asked once.** It isn't asked again if another tab changes the scene
+  while the question is open. Undo brings back what was replaced, with that tab's change.
+- **Today's date is read when the page loads,** so a tab that's left open over a month's end needs a
+  reload.
+- **In Fit, two quick clicks on a cable also zoom in.**
 - **A busy year is wider** than a quiet one, to give each move and each name room. Every stay
   carries its player's name, or else their first name, or at least their initials.
 
