@@ -1,6 +1,5 @@
 import test_tabs { css, wait }
-import ./ui/reading { open_scene }
-import ./ui/steps { narrow }
+import ./ui/steps { narrow, open_scene }
 
 with test_tabs
 

@@ -1,12 +1,10 @@
 import json
-import test_tabs { BrowserTab, css, open_tab, role }
+import test_tabs { css, open_tab, role }
 import ../shorthand { scene_of }
-import ./reading { open_scene, picture, x_of }
-import ./steps { enter }
+import ./reading { bundles_in }
+import ./steps { chooser, enter, open_scene }
 
 with test_tabs
-
-fn bundles(tab: BrowserTab, year: Int) -> List<Text> { picture(tab).bundles(x_of(tab, year)) }
 
 test "a lineup is entered by changing just the name, and is still there after a reload" {
   tab = open_scene("")
@@ -18,7 +16,7 @@ test "a lineup is entered by changing just the name, and is still there after a 
   tab.type("The scene's name", "Oban")
   tab.press("enter")
   tab.reload()
-  expect bundles(tab, 1982) == ["Gulls: Ann, Bo"]
+  expect bundles_in(tab, 1982) == ["Gulls: Ann, Bo"]
   expect tab.texts(css("#census")) == ["2 players · 1 band · 1980–1982"]
   expect tab.value("The scene's name") == "Oban"
 }
@@ -28,12 +26,12 @@ test "a mistake is explained at its field, and nothing that was typed is lost" {
   enter(tab, "Bo", "Gulls", "1982", "1981")
   expect tab.is_visible("They can't have left before they joined.")
     and tab.is_focused(css("#new-to"))
-  expect bundles(tab, 1982) == ["Gulls: Ann"]
+  expect bundles_in(tab, 1982) == ["Gulls: Ann"]
   tab.click("Close")
   tab.click("Add stints")
   tab.type(css("#new-to"), "1982")
   tab.click("Add")
-  expect bundles(tab, 1982) == ["Gulls: Ann, Bo"]
+  expect bundles_in(tab, 1982) == ["Gulls: Ann, Bo"]
 }
 
 test "a stint that's entered twice is kept once" {
@@ -55,12 +53,12 @@ test "undoing the chosen player's only stint lets them go" {
   tab = open_scene("Gulls: Ann, 1980, 1982")
   enter(tab, "Bo", "Gulls", "1981", "1990")
   tab.type("Year", "1990")
-  tab.type("Pull a career straight", "Bo")
+  tab.type(chooser, "Bo")
   tab.click("Undo")
-  expect bundles(tab, 1982) == ["Gulls: Ann"]
-  expect tab.value("Pull a career straight") == "" and tab.value("Year") == "1982"
+  expect bundles_in(tab, 1982) == ["Gulls: Ann"]
+  expect tab.value(chooser) == "" and tab.value("Year") == "1982"
   tab.click("Redo")
-  expect bundles(tab, 1982) == ["Gulls: Ann, Bo"]
+  expect bundles_in(tab, 1982) == ["Gulls: Ann, Bo"]
 }
 
 test "two tabs add to one scene, and neither can undo the other's work" {
@@ -68,14 +66,14 @@ test "two tabs add to one scene, and neither can undo the other's work" {
   second = open_tab("/")
   enter(first, "Bo", "Gulls", "1980", "1982")
   enter(second, "Cy", "Gulls", "1980", "1982")
-  expect bundles(first, 1981) == ["Gulls: Ann, Bo, Cy"] and first.is_disabled("Undo")
+  expect bundles_in(first, 1981) == ["Gulls: Ann, Bo, Cy"] and first.is_disabled("Undo")
 }
 
 test "a save by another tab survives even before this one has heard of it" {
   tab = open_scene("Gulls: Ann, 1980, 1982")
   tab.store(:local, "scene", json.encode(scene_of("Gulls: Ann Bo, 1980, 1982")), is_heard: false)
   enter(tab, "Cy", "Gulls", "1980", "1982")
-  expect bundles(tab, 1981) == ["Gulls: Ann, Bo, Cy"]
+  expect bundles_in(tab, 1981) == ["Gulls: Ann, Bo, Cy"]
 }
 
 test "a damaged save is owned up to" {

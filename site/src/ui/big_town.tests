@@ -1,9 +1,8 @@
 // A chart that's far larger than its box.
-import test_tabs { BrowserTab, css, open_blank_tab, open_tab, wait }
+import test_tabs { BrowserTab, css, open_tab, wait }
 import ../shorthand { town_of }
 import ../spreadsheet
-import ./reading { open_scene }
-import ./steps { caption, narrow, open_csv }
+import ./steps { caption, narrow, open_csv, open_page, open_scene }
 
 with test_tabs
 
@@ -20,9 +19,7 @@ fn shows_a_band(tab: BrowserTab, height: F64) -> Bool {
 }
 
 fn open_town(width: Int, height: Int, pool: Int = 40) -> BrowserTab {
-  tab = open_blank_tab()
-  tab.resize(width, height)
-  tab.visit("/")
+  tab = open_page(window: (width, height))
   open_csv(tab, "town.csv", spreadsheet.write(town_of(100, pool: pool)).bytes)
   tab
 }

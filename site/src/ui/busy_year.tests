@@ -1,6 +1,6 @@
 // A year with more stages than the window has room for.
 import test_tabs { BrowserTab, css, wait }
-import ./reading { open_scene }
+import ./steps { open_scene }
 
 with test_tabs
 

@@ -1,5 +1,6 @@
 import test_tabs { css, open_tab, wait }
-import ./reading { open_scene, picture, x_of }
+import ./reading { bundles_in, picture, x_of }
+import ./steps { chooser, open_scene, press_at }
 
 with test_tabs
 
@@ -37,7 +38,7 @@ test "someone in two bands forks, and each branch meets the cable at both ends" 
 test "a first visit shows the example" {
   tab = open_tab("/")
   expect tab.texts(css(".tag")).sorted() == ["Breakaway", "Merger", "Reunion", "Revival", "Split"]
-  expect picture(tab).bundles(x_of(tab, 1988)) == [
+  expect bundles_in(tab, 1988) == [
     "Ferry Dogs: Cal Moreno, Dez Okafor, Lou Pike, Otis Bell, Ruth Adler",
     "Glass Harbor: Bea Lind, Ines Roca, Mara Quinn, Sam Achebe",
     "Two Sugars: Ines Roca, June Park",
@@ -83,8 +84,6 @@ test "a real click on a cable chooses its player, with Fit or without" {
   tab = open_scene("Gulls: Ann Bo Cy, 1980, 1983")
   if each(false, true) { tab.click("Fit") }
   x = x_of(tab, 1981)
-  tab.point_at(css("#braid"), x, picture(tab).heights("Bo", x)[0])
-  tab.pointer_down()
-  tab.pointer_up()
-  expect tab.value("Pull a career straight") == "Bo"
+  press_at(tab, css("#braid"), x, picture(tab).heights("Bo", x)[0])
+  expect tab.value(chooser) == "Bo"
 }

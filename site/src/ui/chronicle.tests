@@ -1,5 +1,5 @@
 import test_tabs { css, open_tab }
-import ./reading { open_scene }
+import ./steps { open_scene }
 
 with test_tabs
 

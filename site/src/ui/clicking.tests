@@ -1,23 +1,13 @@
 // Real clicks and taps on the cables.
 import test_tabs { BrowserTab, css, open_tab, wait }
-import ./reading { Shape, number, open_scene, picture, x_of }
-import ./steps { narrow }
+import ./reading { Shape, number, picture, x_of }
+import ./steps { chooser, narrow, open_scene, press_at }
 
 with test_tabs
 
-const chooser = "Pull a career straight"
-
 // Who is chosen by a press at this point of the chart. They're let go again.
 fn chosen_at(tab: BrowserTab, x: F64, y: F64, by_finger: Bool = false) -> Text {
-  if by_finger {
-    tab.finger_down(css("#braid"), x, y)
-    tab.finger_up()
-  } else {
-    tab.point_at(css("#braid"), x, y)
-    tab.pointer_down()
-    tab.pointer_up()
-  }
-
+  press_at(tab, css("#braid"), x, y, by_finger: by_finger)
   chosen = tab.value(chooser)
   if chosen != "" { tab.type(chooser, "") }
 

@@ -1,8 +1,10 @@
 // A correction is open in one tab, while another changes the scene.
 import test_tabs { BrowserTab, css, open_tab, wait }
 import ../shorthand { scene_of, stints_of }
-import ./reading { open_scene }
-import ./steps { caption, narrow, open_csv, save_elsewhere, saved }
+import ./steps {
+  Retyping, begin_correcting, caption, correct, enter, narrow, open_csv, open_scene, save_elsewhere,
+  saved,
+}
 
 with test_tabs
 
@@ -10,15 +12,8 @@ const news = "The stint was changed in another tab, so your correction wasn't sa
 
 fn correcting_ann() -> BrowserTab {
   tab = open_scene("Gulls: Ann Bo, 1980, 1990")
-  tab.click("Correct Ann in Gulls from 1980")
-  tab.type(css("#fix-to"), "1984")
+  begin_correcting(tab, "Ann in Gulls from 1980", Retyping { to: "1984" })
   tab
-}
-
-fn join_a_year_later(tab: BrowserTab, player: Str) {
-  tab.click("Correct {player} in Gulls from 1980")
-  tab.type(css("#fix-from"), "1981")
-  tab.click("Save")
 }
 
 table Meanwhile | leaves: Str {
@@ -41,15 +36,11 @@ test "a correction closes for good, and says why, once another tab has changed i
       )
       other.click("Replace")
     }
-    :correct => join_a_year_later(other, "Ann")
+    :correct => correct(other, "Ann in Gulls from 1980", Retyping { from: "1981" })
     :remove => other.click("Remove Ann in Gulls from 1980")
     :start_afresh => {
       for control in ["Scene", "Start a new scene", "Replace"] { other.click(control) }
-      for (field, text) in [("player", "Zed"), ("band", "Rooks"), ("from", "2000")] {
-        other.type(css("#new-{field}"), text)
-      }
-
-      other.click("Add")
+      enter(other, "Zed", "Rooks", "2000", "")
     }
   }
 
@@ -62,7 +53,7 @@ test "a correction closes for good, and says why, once another tab has changed i
 
 test "a correction is saved though another tab has changed another stint" {
   tab = correcting_ann()
-  join_a_year_later(open_tab("/"), "Bo")
+  correct(open_tab("/"), "Bo in Gulls from 1980", Retyping { from: "1981" })
   tab.click("Save")
   expect saved(tab).stints() == stints_of("Gulls: Ann, 1980, 1984; Gulls: Bo, 1981, 1990")
   expect not tab.is_visible("Correct a stint") and not tab.is_visible(news)
@@ -85,12 +76,8 @@ const other_scenes: List<(Text, Text?)> = [
 fn renaming_ann_and_gulls() -> BrowserTab {
   tab = open_scene("Gulls: Ann Bo, 1980, 1990")
   narrow(tab, band: "Gulls")
-  tab.click("Correct Ann in Gulls from 1980")
-  for (field, text) in [("player", "Zoe"), ("band", "Skuas"), ("to", "1984")] {
-    tab.type(css("#fix-{field}"), text)
-  }
-
-  for name in ["Ann", "Gulls"] { tab.click("Rename {name} in every stint") }
+  typed = Retyping { player: "Zoe", band: "Skuas", to: "1984", everywhere: ["Ann", "Gulls"] }
+  begin_correcting(tab, "Ann in Gulls from 1980", typed)
   tab
 }
 
@@ -119,7 +106,7 @@ test "a correction stays closed though its stint comes back, and a new one works
   }
 
   expect not tab.is_visible("Correct a stint") and tab.is_visible(news)
-  join_a_year_later(tab, "Ann")
+  correct(tab, "Ann in Gulls from 1980", Retyping { from: "1981" })
   expect saved(tab).stints() == stints_of("Gulls: Ann, 1981, 1990; Gulls: Bo, 1980, 1990")
   expect not tab.is_visible(news)
 }

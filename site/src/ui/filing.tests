@@ -1,6 +1,6 @@
 import test_tabs { css, open_tab }
-import ./reading { open_scene, picture, x_of }
-import ./steps { open_csv }
+import ./reading { bundles_in, picture }
+import ./steps { open_csv, open_scene }
 
 with test_tabs
 
@@ -24,7 +24,7 @@ test "a keeper's own scene is replaced only after a yes, and Undo still brings i
   }
 
   tab.click("Undo")
-  expect picture(tab).bundles(x_of(tab, 1981)) == ["Gulls: Ann"]
+  expect bundles_in(tab, 1981) == ["Gulls: Ann"]
 }
 
 test "a friend who opens the download sees the same chart" {

@@ -1,7 +1,7 @@
 // What a narrowed chart draws in place of the bands and the years that it hides.
 import test_tabs { BrowserTab, css, open_tab, role, wait }
-import ./reading { Shape, cable, looks, number, open_scene, picture, x_of }
-import ./steps { caption, narrow }
+import ./reading { Shape, cable, looks, number, picture, x_of }
+import ./steps { caption, chooser, narrow, open_scene }
 
 with test_tabs
 
@@ -94,7 +94,7 @@ test "someone who's in two bands from edge to edge still forks" {
 
 // Whether choosing the player gives a level line through each band, from one year to another.
 fn is_straight_along(tab: BrowserTab, player: Str, route: [(Text, Int, Int)]) -> Bool {
-  tab.type("Pull a career straight", player)
+  tab.type(chooser, player)
   wait(1s)
   seen = picture(tab)
   heights = route.flat_map(((band, first, last)) => {

@@ -1,7 +1,6 @@
 // An instrument in a file is either kept, or the keeper is told that it wasn't.
-import test_tabs { BrowserTab, css, open_tab, wait }
-import ./reading { open_scene }
-import ./steps { enter, ledger_rows, open_csv }
+import test_tabs { css, open_tab, wait }
+import ./steps { enter, ledger_rows, open_csv, open_scene }
 
 with test_tabs
 

@@ -1,12 +1,10 @@
 import test_tabs { BrowserTab, css }
-import ./reading { open_scene, picture, x_of }
-import ./steps { saved }
+import ./reading { bundles_in }
+import ./steps { Retyping, correct, open_scene, press_at, saved }
 
 with test_tabs
 
 const lore = "Gulls: Ann, Oct 1980, 1982; Gulls: Bo, 1980, Mar 1982; Terns: Ann, 1981,"
-
-fn bundles(tab: BrowserTab) -> List<Text> { picture(tab).bundles(x_of(tab, 1981)) }
 
 test "the ledger lists the stints as they were typed, earliest first" {
   tab = open_scene(lore)
@@ -18,11 +16,11 @@ test "putting a stint back doesn't undo a later removal" {
   tab = open_scene(lore)
   tab.click("Remove Bo in Gulls from 1980")
   tab.click("Remove Ann in Terns from 1981")
-  expect bundles(tab) == ["Gulls: Ann"]
+  expect bundles_in(tab, 1981) == ["Gulls: Ann"]
 
   // The oldest toast is the last.
   tab.click(css(".toast:last-child button", text: "Put back"))
-  expect bundles(tab) == ["Gulls: Ann, Bo"]
+  expect bundles_in(tab, 1981) == ["Gulls: Ann, Bo"]
 }
 
 test "a double click removes one stint" {
@@ -30,24 +28,19 @@ test "a double click removes one stint" {
   pressed = tab.bounding_box("Remove Bo in Gulls from 1980")
   tab.double_click("Remove Bo in Gulls from 1980")
   expect tab.bounding_box("Remove Ann in Gulls from Oct 1980").x == pressed.x
-  expect bundles(tab) == ["Gulls: Ann", "Terns: Ann"]
+  expect bundles_in(tab, 1981) == ["Gulls: Ann", "Terns: Ann"]
 }
 
 test "a new name goes to one stint, unless it's asked for everywhere" {
-  (everywhere, in_terns) = each((false, "Ann"), (true, "Zoe"))
+  (everywhere, in_terns) = each((List<Text>(), "Ann"), (["Ann"], "Zoe"))
   tab = open_scene(lore)
-  tab.click("Correct Ann in Gulls from Oct 1980")
-  tab.type(css("#fix-player"), "Zoe")
-  if everywhere { tab.click("Rename Ann in every stint") }
-  tab.click("Save")
-  expect bundles(tab) == ["Gulls: Bo, Zoe", "Terns: {in_terns}"]
+  correct(tab, "Ann in Gulls from Oct 1980", Retyping { player: "Zoe", everywhere })
+  expect bundles_in(tab, 1981) == ["Gulls: Bo, Zoe", "Terns: {in_terns}"]
 }
 
 test "a correction that's refused and then abandoned leaves no trace" {
   tab = open_scene(lore)
-  tab.click("Correct Bo in Gulls from 1980")
-  tab.type(css("#fix-from"), "1990")
-  tab.click("Save")
+  correct(tab, "Bo in Gulls from 1980", Retyping { from: "1990" })
   expect tab.is_visible("They can't have left before they joined.")
   tab.press("escape")
   expect tab.is_disabled("Undo")
@@ -57,21 +50,16 @@ test "a correction that's refused and then abandoned leaves no trace" {
 
 test "a band can be renamed for all of its members" {
   tab = open_scene(lore)
-  tab.click("Correct Bo in Gulls from 1980")
-  tab.type(css("#fix-band"), "Skuas")
-  tab.click("Rename Gulls in every stint")
-  tab.click("Save")
-  expect bundles(tab) == ["Skuas: Ann, Bo", "Terns: Ann"]
+  correct(tab, "Bo in Gulls from 1980", Retyping { band: "Skuas", everywhere: ["Gulls"] })
+  expect bundles_in(tab, 1981) == ["Skuas: Ann, Bo", "Terns: Ann"]
 }
 
 test "a misspelled stint that's corrected into one that's there is kept once" {
   tab = open_scene("Gulls: Ann Anne Bo, 1980, 1982")
-  tab.click("Correct Anne in Gulls from 1980")
-  tab.type(css("#fix-player"), "Ann")
-  tab.click("Save")
+  correct(tab, "Anne in Gulls from 1980", Retyping { player: "Ann" })
   expect tab.count(css("tbody tr")) == 2
   tab.click("Remove Ann in Gulls from 1980")
-  expect bundles(tab) == ["Gulls: Bo"]
+  expect bundles_in(tab, 1981) == ["Gulls: Bo"]
 }
 
 // Presses a button's center, the middles of its sides and its corners. `after` follows each press.
@@ -79,15 +67,7 @@ fn press_all_over(tab: BrowserTab, button: Str, by_finger: Bool, after: fn()) {
   box = tab.bounding_box(button)
   for x in [box.width / 2.0, 1.0, box.width - 1.0] {
     for y in [box.height / 2.0, 1.0, box.height - 1.0] {
-      if by_finger {
-        tab.finger_down(button, x, y)
-        tab.finger_up()
-      } else {
-        tab.point_at(button, x, y)
-        tab.pointer_down()
-        tab.pointer_up()
-      }
-
+      press_at(tab, button, x, y, by_finger: by_finger)
       after()
     }
   }

@@ -1,12 +1,13 @@
 // How the narrowing gets on with the chosen player, and with changes to the scene.
 import test_tabs { BrowserTab, css, open_tab, wait }
 import ../shorthand { scene_of }
-import ./reading { is_straight, open_scene, picture, x_of }
-import ./steps { caption, download, enter, ledger_rows, narrow, open_csv, save_elsewhere, saved }
+import ./reading { bundles_in, is_straight, picture, x_of }
+import ./steps {
+  Retyping, caption, chooser, correct, download, enter, ledger_rows, narrow, open_csv, open_scene,
+  save_elsewhere, saved,
+}
 
 with test_tabs
-
-const chooser = "Pull a career straight"
 
 test "a career is pulled straight in what's shown, but is listed whole" {
   set_time_limit(120s)
@@ -47,17 +48,10 @@ test "Untangle works on what's shown" {
   tab.click("Untangle")
   wait(1s)
   expect tab.texts(css("#crossings")) == ["19 crossings"] and picture(tab) != before
-  expect picture(tab).bundles(x_of(tab, 1985)) == before.bundles(x_of(tab, 1985))
+  expect bundles_in(tab, 1985) == before.bundles(x_of(tab, 1985))
 }
 
 const lore = "Gulls: Ann Bo, 1980, 1984; Terns: Bo, 1985, 1986; Auks: Cy, 1980, 1990"
-
-fn correct(tab: BrowserTab, stint: Str, field: Str, text: Str, everywhere: Str = "") {
-  tab.click("Correct {stint}")
-  tab.type(css("#fix-{field}"), text)
-  if everywhere != "" { tab.click("Rename {everywhere} in every stint") }
-  tab.click("Save")
-}
 
 fn news(tab: BrowserTab) -> Text { tab.texts(css("form [role=status]")).join("") }
 
@@ -67,8 +61,7 @@ test "a family follows additions, Undo, a new name and the end of its band" {
   narrow(tab, band: "Two Sugars")
   enter(tab, "June Park", "Brass Tacks", "1995", "1996")
   expect caption(tab) == "Two Sugars' family 5 of 8 bands" and not news(tab).contains("hidden")
-  expect picture(tab).bundles(x_of(tab, 1995))[0]
-    == "Brass Tacks: Finn Doyle, June Park, Otis Bell, Ruth Adler"
+  expect bundles_in(tab, 1995)[0] == "Brass Tacks: Finn Doyle, June Park, Otis Bell, Ruth Adler"
   expect tab.texts(css("#story .kind")) == ["Split", "Merger", "Breakaway", "Revival"]
   tab.click("Undo")
   expect caption(tab) == "Two Sugars' family 4 of 8 bands" and tab.is_disabled("Undo")
@@ -78,13 +71,8 @@ test "a family follows additions, Undo, a new name and the end of its band" {
     == "Added Zed to Dog Latin, but it's hidden while the chart is narrowed. Who else was in it?"
   expect tab.is_visible("1–25 of 41") and download(tab).lines().size == 1 + 41
 
-  correct(
-    tab,
-    "June Park in Two Sugars from 1985",
-    "band",
-    "Three Sugars",
-    everywhere: "Two Sugars",
-  )
+  renamed = Retyping { band: "Three Sugars", everywhere: ["Two Sugars"] }
+  correct(tab, "June Park in Two Sugars from 1985", renamed)
   expect caption(tab) == "Three Sugars' family 4 of 8 bands"
   tab.click("Remove June Park in Three Sugars from 1985")
   expect caption(tab) == "Three Sugars' family 3 of 8 bands"
@@ -109,32 +97,27 @@ test "an added stint is said to be hidden just when none of it is drawn" {
 
 test "the narrowing follows a player who's respelled, renamed or joined to another" {
   (name, everywhere, label) = each(
-    ("BO", "", "BO's bands, from 1981 2 of 3 bands"),
-    ("Bob", "Bo", "Bob's bands, from 1981 2 of 3 bands"),
-    ("cy", "Bo", "Cy's bands, from 1981 3 of 3 bands"),
-    ("Bob", "", "Bo's bands, from 1981 1 of 3 bands"),
+    ("BO", List<Text>(), "BO's bands, from 1981 2 of 3 bands"),
+    ("Bob", ["Bo"], "Bob's bands, from 1981 2 of 3 bands"),
+    ("cy", ["Bo"], "Cy's bands, from 1981 3 of 3 bands"),
+    ("Bob", [], "Bo's bands, from 1981 1 of 3 bands"),
   )
 
   tab = open_scene(lore)
   narrow(tab, player: "Bo", first: "1981")
-  correct(tab, "Bo in Terns from 1985", "player", name, everywhere: everywhere)
+  correct(tab, "Bo in Terns from 1985", Retyping { player: name, everywhere })
   expect caption(tab) == label
 }
 
 test "undoing a respelling keeps the narrowing, but any other loss of the name shows all" {
   tab = open_scene(lore)
   narrow(tab, band: "Terns", first: "1981")
-  correct(tab, "Bo in Terns from 1985", "band", "TERNS")
+  correct(tab, "Bo in Terns from 1985", Retyping { band: "TERNS" })
   tab.click("Undo")
   expect caption(tab) == "Terns' family, from 1981 2 of 3 bands"
   is_renamed = each(false, true)
-  correct(
-    tab,
-    "Bo in Terns from 1985",
-    "band",
-    "Skuas",
-    everywhere: if is_renamed { "Terns" } else { "" },
-  )
+  everywhere: List<Text> = if is_renamed { ["Terns"] } else { [] }
+  correct(tab, "Bo in Terns from 1985", Retyping { band: "Skuas", everywhere })
   if is_renamed { tab.click("Undo") }
   expect caption(tab) == ""
 }
@@ -157,7 +140,7 @@ test "the view follows another tab's changes, and that tab isn't narrowed" {
   expect caption(tab) == "Ann's bands 2 of 3 bands" and caption(other) == ""
   other.click("Remove Bo in Gulls from 1980")
   expect tab.value(chooser) == "" and picture(tab).players() == ["Ann", "Cy"]
-  correct(other, "Ann in Gulls from 1980", "player", "Anna", everywhere: "Ann")
+  correct(other, "Ann in Gulls from 1980", Retyping { player: "Anna", everywhere: ["Ann"] })
   expect caption(tab) == "" and picture(tab).bands().size == 3
 }
 
@@ -165,7 +148,7 @@ test "a rename is followed though another tab has just saved" {
   tab = open_scene(lore)
   narrow(tab, band: "Terns")
   save_elsewhere(tab, scene_of("{lore}; Rooks: Bo, 1990, 1990"))
-  correct(tab, "Bo in Terns from 1985", "band", "Skuas", everywhere: "Terns")
+  correct(tab, "Bo in Terns from 1985", Retyping { band: "Skuas", everywhere: ["Terns"] })
   expect caption(tab) == "Skuas' family 3 of 4 bands"
 }
 

@@ -1,12 +1,11 @@
 // The switch that leaves out the long gaps.
 import test_tabs { BrowserTab, css, open_tab, wait }
-import ./reading { cable, is_straight, open_scene, picture, x_of }
-import ./steps { caption, download, enter, narrow, open_csv, saved }
+import ./reading { cable, climb, is_straight, picture, x_of }
+import ./steps { caption, chooser, download, enter, narrow, open_csv, open_scene, press_at, saved }
 
 with test_tabs
 
 const switch = "Long gaps"
-const chooser = "Pull a career straight"
 const notice = "Gaps of over two years are left out."
 
 // Bo is out for seven years, and Cy for one.
@@ -74,9 +73,7 @@ test "a click on a later piece makes that cable whole and straight, until its pl
   set_time_limit(120s)
   tab = switched_off(open_tab("/"))
   (broken, x) = (picture(tab), x_of(tab, 1998))
-  tab.point_at(css("#braid"), x, broken.heights("Mara Quinn", x)[0])
-  tab.pointer_down()
-  tab.pointer_up()
+  press_at(tab, css("#braid"), x, broken.heights("Mara Quinn", x)[0])
   expect is_straight(tab, "Mara Quinn", [1978, 1985, 1990, 1992, 1994, 2000])
   expect cable(tab, "Mara Quinn", 1989, 1995) == ["1989 solid", "1990 dotted", "1995 solid"]
   expect cable(tab, "Cal Moreno", 1994, 1996) == [] and tab.value(chooser) == "Mara Quinn"
@@ -210,22 +207,17 @@ test "the controls still take one line on a small laptop" {
 const two_bands =
   "Gulls: Ann, 1980, 1985; Terns: Cy, 1980, 1985; Gulls: Bo, 1980, 1980; Terns: Bo, 1985, 1985"
 
-fn climb(tab: BrowserTab) -> F64 {
-  seen = picture(tab)
-  (seen.heights("Bo", x_of(tab, 1985))[0] - seen.heights("Bo", x_of(tab, 1980))[0]).abs()
-}
-
 test "the pieces of a cable glide into line, and out of it again" {
   tab = switched_off(open_scene(two_bands))
-  bend = climb(tab)
+  bend = climb(tab, "Bo", 1980, 1985)
   tab.type(chooser, "Bo")
   wait(300ms)
-  expect 0.0 < climb(tab) < bend
+  expect 0.0 < climb(tab, "Bo", 1980, 1985) < bend
   wait(1s)
-  expect climb(tab) == 0.0
+  expect climb(tab, "Bo", 1980, 1985) == 0.0
   tab.click("Let go")
   wait(300ms)
-  expect 0.0 < climb(tab) < bend
+  expect 0.0 < climb(tab, "Bo", 1980, 1985) < bend
 }
 
 test "switching in the middle of a glide ends it" {
@@ -233,5 +225,5 @@ test "switching in the middle of a glide ends it" {
   tab.type(chooser, "Bo")
   wait(200ms)
   tab.click(switch)
-  expect climb(tab) == 0.0
+  expect climb(tab, "Bo", 1980, 1985) == 0.0
 }

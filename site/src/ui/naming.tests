@@ -1,6 +1,7 @@
 // Measures the chart's names as Chromium prints them.
 import test_tabs { BoundingBox, css }
-import ./reading { open_scene, picture, x_of }
+import ./reading { picture, x_of }
+import ./steps { open_scene }
 
 with test_tabs
 

@@ -1,6 +1,6 @@
 import test_tabs { BrowserTab, css, open_tab, role }
-import ./reading { open_scene, picture, x_of }
-import ./steps { caption, narrow }
+import ./reading { picture, x_of }
+import ./steps { caption, narrow, open_scene }
 
 with test_tabs
 

@@ -1,6 +1,6 @@
 import test_tabs { BrowserTab, css }
 import time
-import ./reading { open_scene }
+import ./steps { open_scene }
 
 with test_tabs
 

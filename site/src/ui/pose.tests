@@ -1,5 +1,6 @@
 import test_tabs { BrowserTab, css, open_tab, wait }
-import ./reading { open_scene, picture, x_of }
+import ./reading { climb, picture, x_of }
+import ./steps { chooser, open_scene }
 
 with test_tabs
 
@@ -9,11 +10,6 @@ const lore = """
   Auks: Ann, 1980, 1980; Terns: Ann, 1981, 1981
   """
 
-fn climb(tab: BrowserTab) -> F64 {
-  seen = picture(tab)
-  seen.heights("Ann", x_of(tab, 1981))[0] - seen.heights("Ann", x_of(tab, 1980))[0]
-}
-
 fn every_bundle(tab: BrowserTab) -> List<List<Text>> {
   seen = picture(tab)
   List.filled_by(20, i => seen.bundles(x_of(tab, 1981 + i)))
@@ -22,12 +18,12 @@ fn every_bundle(tab: BrowserTab) -> List<List<Text>> {
 test "choosing a player glides their cable straight, and letting go puts it back" {
   tab = open_scene(lore)
   before = picture(tab)
-  bend = climb(tab).abs()
-  tab.type("Pull a career straight", "Ann")
+  bend = climb(tab, "Ann", 1980, 1981)
+  tab.type(chooser, "Ann")
   wait(300ms)
-  expect 0.0 < climb(tab).abs() < bend
+  expect 0.0 < climb(tab, "Ann", 1980, 1981) < bend
   wait(1s)
-  expect climb(tab) == 0.0
+  expect climb(tab, "Ann", 1980, 1981) == 0.0
   tab.click("Let go")
   wait(1s)
   expect picture(tab) == before
@@ -35,20 +31,20 @@ test "choosing a player glides their cable straight, and letting go puts it back
 
 test "a click on a cable chooses it even in the middle of a glide, and a second one lets go" {
   tab = open_scene(lore)
-  tab.type("Pull a career straight", "Cy")
+  tab.type(chooser, "Cy")
   wait(200ms)
   tab.fire_event(css(".strand.moving"), "click")
   wait(1s)
-  expect tab.value("Pull a career straight") == "Ann" and climb(tab) == 0.0
+  expect tab.value(chooser) == "Ann" and climb(tab, "Ann", 1980, 1981) == 0.0
   tab.fire_event(css(".strand.moving"), "click")
-  expect tab.value("Pull a career straight") == ""
+  expect tab.value(chooser) == ""
 }
 
 test "someone who asks for less motion gets no glide" {
   tab = open_scene(lore)
   tab.set_reduced_motion(true)
-  tab.type("Pull a career straight", "Ann")
-  expect climb(tab) == 0.0
+  tab.type(chooser, "Ann")
+  expect climb(tab, "Ann", 1980, 1981) == 0.0
 }
 
 test "the count of crossings follows the switch" {
@@ -63,7 +59,7 @@ test "no pose changes who is in a bundle" {
   tab = open_tab("/")
   before = every_bundle(tab)
   expect before.all(year => not year.is_empty())
-  tab.type("Pull a career straight", each("Bea Lind", "Pia Novak", ""))
+  tab.type(chooser, each("Bea Lind", "Pia Novak", ""))
   wait(1s)
   expect every_bundle(tab) == before
   tab.click("Untangle")
@@ -75,7 +71,7 @@ test "a career that's off the edge is scrolled into view" {
   tab = open_scene("Gulls: Ann, 1940, 1999; Gulls: Bo, 1996, 1999")
   cable = css(".strand[data-name=Bo]")
   expect tab.bounding_box(cable).x > 1280.0
-  tab.type("Pull a career straight", "Bo")
+  tab.type(chooser, "Bo")
   wait(1s)
   expect 0.0 < tab.bounding_box(cable).x < 1200.0
 }

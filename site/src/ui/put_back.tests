@@ -2,8 +2,10 @@
 import test_tabs { BrowserTab, css }
 import ../scene { Scene }
 import ../shorthand { stints_of }
-import ./reading { open_scene }
-import ./steps { enter, ledger_rows, open_csv, save_elsewhere, saved }
+import ./steps {
+  Retyping, begin_correcting, correct, enter, ledger_rows, open_csv, open_scene, save_elsewhere,
+  saved,
+}
 
 with test_tabs
 
@@ -34,10 +36,7 @@ test "a replacement that's canceled leaves the offer working" {
 
 test "a stint can't be put back under its band's old name, but Undo still reaches it" {
   tab = gulls_without_ann()
-  tab.click("Correct Bo in Gulls from 1980")
-  tab.type(css("#fix-band"), "Skuas")
-  tab.click("Rename Gulls in every stint")
-  tab.click("Save")
+  correct(tab, "Bo in Gulls from 1980", Retyping { band: "Skuas", everywhere: ["Gulls"] })
   expect not tab.is_visible("Put back")
   expect ledger_rows(tab) == ["Bo Skuas Guitar", "Cy Skuas Guitar"]
   for _ in 0..2 { tab.click("Undo") }
@@ -78,11 +77,12 @@ fn carry_out(tab: BrowserTab, step: Step) {
       tab.type("The scene's name", "Oban")
       tab.press("enter")
     }
-    :abandoned_correction | :correction | :correction_of_nothing => {
-      tab.press_in("Correct Di in Gulls from 1980", "enter")
-      if step != :correction_of_nothing { tab.type(css("#fix-to"), "1985") }
-      tab.click(if step == :abandoned_correction { "Cancel" } else { "Save" })
+    :abandoned_correction => {
+      begin_correcting(tab, "Di in Gulls from 1980", Retyping { to: "1985" })
+      tab.click("Cancel")
     }
+    :correction => correct(tab, "Di in Gulls from 1980", Retyping { to: "1985" })
+    :correction_of_nothing => correct(tab, "Di in Gulls from 1980", Retyping {})
     :canceled_replacement | :new_scene | :example => {
       tab.click("Scene")
       tab.click(if step == :example { "Show the example" } else { "Start a new scene" })

@@ -1,6 +1,6 @@
 // A press can only do its own job if each control has a place to itself.
-import test_tabs { BrowserTab, css, open_blank_tab }
-import ./steps { narrow }
+import test_tabs { BrowserTab, css }
+import ./steps { chooser, narrow, open_page }
 
 with test_tabs
 
@@ -16,25 +16,21 @@ table Screen | within: Str {
   correcting | "dialog"
 }
 
-fn open_screen(screen: Screen, has_touch: Bool) -> BrowserTab {
-  tab = open_blank_tab()
-  if has_touch { tab.add_touch_screen() }
-  tab.visit("/")
+fn bring_up(tab: BrowserTab, screen: Screen) {
   match screen {
     :plain => {}
     :adding => tab.click("Add stints")
-    :chosen => tab.type("Pull a career straight", "Bea Lind")
+    :chosen => tab.type(chooser, "Bea Lind")
     :narrowed => narrow(tab, band: "Two Sugars")
     :correcting => tab.click("Correct Cal Moreno in Night Ferry from 1978")
   }
-
-  tab
 }
 
 test "at any width, no two controls overlap, and each button in the ledger is 24 pixels square" {
   set_time_limit(120s)
   screen = each(Screen.all)
-  tab = open_screen(screen, each(false, true))
+  tab = open_page(has_touch: each(false, true))
+  bring_up(tab, screen)
   for width in widths {
     tab.resize(width, 800)
     boxes = tab.bounding_boxes(css("{screen.within} :is(a, button, input, select)"))

@@ -1,19 +1,9 @@
 // Reads the chart back as an eye would, from nothing but where its shapes lie.
-import json
-import test_tabs { BrowserTab, css, open_blank_tab, wait }
-import ../shorthand { scene_of }
+import test_tabs { BrowserTab, css, wait }
 
 pub data Shape { name: Text, points: List<(F64, F64)> }
 
 pub data Picture { sleeves: List<Shape>, strands: List<Shape> }
-
-pub fn open_scene(lore: Str, has_touch: Bool = false) -> BrowserTab {
-  tab = open_blank_tab()
-  if has_touch { tab.add_touch_screen() }
-  tab.store(:local, "scene", json.encode(scene_of(lore)))
-  tab.visit("/")
-  tab
-}
 
 pub fn picture(tab: BrowserTab) -> Picture {
   Picture { sleeves: shapes(tab, "#sleeves"), strands: shapes(tab, "#strands") }
@@ -71,6 +61,17 @@ pub fn Picture.bundles(self, x: F64) -> List<Text> {
   })
 
   found.sorted()
+}
+
+// The sleeves and their cables under a year's number.
+pub fn bundles_in(tab: BrowserTab, year: Int) -> List<Text> {
+  picture(tab).bundles(x_of(tab, year))
+}
+
+// How far a player's cable rises or falls between two years.
+pub fn climb(tab: BrowserTab, player: Str, from: Int, to: Int) -> F64 {
+  seen = picture(tab)
+  (seen.heights(player, x_of(tab, to))[0] - seen.heights(player, x_of(tab, from))[0]).abs()
 }
 
 // How each of a player's strands looks at `x`. A hollow one is given as what pointing at it says.

@@ -1,7 +1,6 @@
 // A laptop types straight quotation marks, and a phone types curly ones.
 import test_tabs { BrowserTab, css }
-import ./reading { open_scene }
-import ./steps { enter, open_csv }
+import ./steps { enter, open_csv, open_scene }
 
 with test_tabs
 

@@ -1,5 +1,6 @@
 import test_tabs { BrowserTab, css, open_tab, wait }
-import ./reading { open_scene, x_of }
+import ./reading { x_of }
+import ./steps { chooser, open_scene }
 
 with test_tabs
 
@@ -48,7 +49,7 @@ test "a silent year says so" {
 test "a figure holds its instrument, and can be chosen from the keyboard" {
   tab = open_tab("/")
   tab.press_in("June Park, Strings, Two Sugars", "enter")
-  expect tab.value("Pull a career straight") == "June Park"
+  expect tab.value(chooser) == "June Park"
   expect tab.attribute(css("[aria-pressed=true] .figure"), "data-instrument") == "strings"
 }
 

@@ -1,7 +1,49 @@
 // What a keeper does on the page, for tests to share.
 import json
-import test_tabs { BrowserTab, css }
+import test_tabs { BrowserTab, css, open_blank_tab }
 import ../scene { Scene }
+import ../shorthand { scene_of }
+
+pub const chooser = "Pull a career straight"
+
+// What's typed over a stint's fields, and the names for which "in every stint" is ticked.
+pub data Retyping {
+  player: Text? = none,
+  band: Text? = none,
+  from: Text? = none,
+  to: Text? = none,
+  everywhere: List<Text> = [],
+}
+
+// Opens the page in a browser that has this save. With none, the page shows the example.
+pub fn open_page(
+  save: Text? = none,
+  has_touch: Bool = false,
+  window: (Int, Int)? = none,
+) -> BrowserTab {
+  tab = open_blank_tab()
+  if has_touch { tab.add_touch_screen() }
+  if window is some((width, height)) { tab.resize(width, height) }
+  if save is some(text) { tab.store(:local, "scene", text) }
+  tab.visit("/")
+  tab
+}
+
+pub fn open_scene(lore: Str, has_touch: Bool = false) -> BrowserTab {
+  open_page(save: json.encode(scene_of(lore)), has_touch: has_touch)
+}
+
+// Presses a point, as a real pointer does, so whatever lies on top there gets the press.
+pub fn press_at(tab: BrowserTab, target: Str, x: F64, y: F64, by_finger: Bool = false) {
+  if by_finger {
+    tab.finger_down(target, x, y)
+    tab.finger_up()
+  } else {
+    tab.point_at(target, x, y)
+    tab.pointer_down()
+    tab.pointer_up()
+  }
+}
 
 pub fn enter(tab: BrowserTab, player: Str, band: Str, from: Str, to: Str) {
   tab.click("Add stints")
@@ -10,6 +52,22 @@ pub fn enter(tab: BrowserTab, player: Str, band: Str, from: Str, to: Str) {
   }
 
   tab.click("Add")
+}
+
+// `stint` is worded as on the ledger's buttons, as in "Ann in Gulls from 1980".
+pub fn correct(tab: BrowserTab, stint: Str, typed: Retyping) {
+  begin_correcting(tab, stint, typed)
+  tab.click("Save")
+}
+
+pub fn begin_correcting(tab: BrowserTab, stint: Str, typed: Retyping) {
+  tab.click("Correct {stint}")
+  fields = [("player", typed.player), ("band", typed.band), ("from", typed.from), ("to", typed.to)]
+  for (field, retyped) in fields {
+    if retyped is some(text) { tab.type(css("#fix-{field}"), text) }
+  }
+
+  for name in typed.everywhere { tab.click("Rename {name} in every stint") }
 }
 
 pub fn narrow(tab: BrowserTab, band: Str = "", player: Str = "", first: Str = "", last: Str = "") {

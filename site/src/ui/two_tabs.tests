@@ -1,8 +1,7 @@
 // Another tab has saved a scene, and this one acts before it has been told.
 import test_tabs { css, open_tab }
 import ../shorthand { scene_of }
-import ./reading { open_scene }
-import ./steps { save_elsewhere, saved }
+import ./steps { Retyping, correct, enter, open_scene, save_elsewhere, saved }
 
 with test_tabs
 
@@ -41,16 +40,8 @@ test "no control loses a stint that another tab has saved" {
   theirs = scene_of("Terns: Cy Di Flo Gus, 1980, 1982")
   save_elsewhere(tab, theirs)
   match control {
-    :add => {
-      tab.click("Add stints")
-      for field in ["player", "band", "from"] { tab.type(css("#new-{field}"), "1999") }
-      tab.click("Add")
-    }
-    :correct => {
-      tab.click("Correct Ann in Gulls from 1980")
-      tab.type(css("#fix-to"), "1999")
-      tab.click("Save")
-    }
+    :add => enter(tab, "Zed", "Rooks", "1999", "")
+    :correct => correct(tab, "Ann in Gulls from 1980", Retyping { to: "1999" })
     :remove => tab.click("Remove Ann in Gulls from 1980")
     :put_back => tab.click(css(".toast:last-child button", text: "Put back"))
     :undo => tab.click("Undo")

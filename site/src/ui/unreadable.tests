@@ -1,20 +1,12 @@
 // A save that can't be read stays within the keeper's reach.
 import json
-import test_tabs { BrowserTab, css, open_blank_tab, open_tab, wait }
+import test_tabs { BrowserTab, css, open_tab, wait }
 import ../shorthand { scene_of }
-import ./reading { open_scene }
-import ./steps { enter }
+import ./steps { enter, open_page, open_scene }
 
 with test_tabs
 
 const cut_off = `{"title":"Oban","entries":[{"id`
-
-fn open_with(save: Str) -> BrowserTab {
-  tab = open_blank_tab()
-  tab.store(:local, "scene", save)
-  tab.visit("/")
-  tab
-}
 
 // Downloads each unreadable save that Scene offers, and returns what those files hold.
 fn rescued(tab: BrowserTab) -> List<List<u8>> {
@@ -34,7 +26,7 @@ fn rescued(tab: BrowserTab) -> List<List<u8>> {
 }
 
 test "a cut-off save can be downloaded, even after a new scene and a reload" {
-  tab = open_with(cut_off)
+  tab = open_page(save: cut_off)
   expect tab.value("The scene's name") == "Port Merrow"
   expect tab.has_text(css(".alert"), "You can download that save from Scene, as a text file.")
   expect rescued(tab) == [cut_off.bytes]
@@ -60,7 +52,7 @@ test "a save comes back byte for byte, whatever is wrong with it" {
     sound.replace("guitar", "tuba"),
   )
 
-  tab = open_with(save)
+  tab = open_page(save: save)
   expect rescued(tab) == [save.bytes]
   tab.click("Chart your own")
   expect rescued(tab) == [save.bytes]
@@ -70,7 +62,7 @@ type Sequel = add | retitle | example | undo | no_room | other_tab
 
 test "nothing that's done next takes the save out of reach" {
   set_time_limit(120s)
-  tab = open_with(cut_off)
+  tab = open_page(save: cut_off)
   match each(Sequel.all) {
     :add => enter(tab, "Ann", "Gulls", "1980", "1982")
     :retitle => tab.type("The scene's name", "Oban")
