@@ -1,4 +1,4 @@
-// Labels generated scenes, and judges where the labels lie. ui/naming.tests measures real print.
+// Labels generated scenes, and judges where the labels lie. ui/lettering.tests measures real print.
 import ./braid
 import ./excerpt
 import ./layout

@@ -1,8 +1,6 @@
-import json
 import test_tabs { css, open_tab, role }
-import ../shorthand { scene_of }
 import ./reading { bundles_in }
-import ./steps { chooser, enter, open_scene }
+import ./steps { enter, open_scene }
 
 with test_tabs
 
@@ -47,38 +45,4 @@ test "known names are offered" {
   expect tab.texts(css("[role=option]")) == ["Night Ferry", "Ferry Dogs"]
   tab.click(role(:option, "Ferry Dogs"))
   expect tab.value(css("#new-band")) == "Ferry Dogs"
-}
-
-test "undoing the chosen player's only stint lets them go" {
-  tab = open_scene("Gulls: Ann, 1980, 1982")
-  enter(tab, "Bo", "Gulls", "1981", "1990")
-  tab.type("Year", "1990")
-  tab.type(chooser, "Bo")
-  tab.click("Undo")
-  expect bundles_in(tab, 1982) == ["Gulls: Ann"]
-  expect tab.value(chooser) == "" and tab.value("Year") == "1982"
-  tab.click("Redo")
-  expect bundles_in(tab, 1982) == ["Gulls: Ann, Bo"]
-}
-
-test "two tabs add to one scene, and neither can undo the other's work" {
-  first = open_scene("Gulls: Ann, 1980, 1982")
-  second = open_tab("/")
-  enter(first, "Bo", "Gulls", "1980", "1982")
-  enter(second, "Cy", "Gulls", "1980", "1982")
-  expect bundles_in(first, 1981) == ["Gulls: Ann, Bo, Cy"] and first.is_disabled("Undo")
-}
-
-test "a save by another tab survives even before this one has heard of it" {
-  tab = open_scene("Gulls: Ann, 1980, 1982")
-  tab.store(:local, "scene", json.encode(scene_of("Gulls: Ann Bo, 1980, 1982")), is_heard: false)
-  enter(tab, "Cy", "Gulls", "1980", "1982")
-  expect bundles_in(tab, 1981) == ["Gulls: Ann, Bo, Cy"]
-}
-
-test "a damaged save is owned up to" {
-  tab = open_tab("/")
-  tab.store(:local, "scene", "\{\"entries\": 7")
-  tab.reload()
-  expect tab.has_text(css(".alert"), "couldn't be read")
 }

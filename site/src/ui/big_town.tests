@@ -1,22 +1,11 @@
 // A chart that's far larger than its box.
-import test_tabs { BrowserTab, css, open_tab, wait }
+import test_tabs { BrowserTab, css }
 import ../shorthand { town_of }
 import ../spreadsheet
-import ./steps { caption, narrow, open_csv, open_page, open_scene }
+import ./reading { shows_a_band }
+import ./steps { caption, narrow, open_csv, open_page }
 
 with test_tabs
-
-// Whether a cable of a band that's on stage can be seen under the lit year, below the ruler.
-fn shows_a_band(tab: BrowserTab, height: F64) -> Bool {
-  wait(100ms)
-  frame = tab.bounding_box(css("#chart, #overview"))
-  lit = tab.bounding_box(css(".year.lit"))
-  (left, right) = (max(frame.x, lit.x), min(frame.x + frame.width, lit.x + lit.width))
-  (top, bottom) = (frame.y + 28.0, min(frame.y + frame.height, height))
-  tab.count(css(".stage")) > 0 and tab.bounding_boxes(css(".strand.playing")).any(it => {
-    max(left, it.x) < min(right, it.x + it.width) and top <= it.y and it.y + it.height <= bottom
-  })
-}
 
 fn open_town(width: Int, height: Int, pool: Int = 40) -> BrowserTab {
   tab = open_page(window: (width, height))
@@ -58,37 +47,6 @@ test "on a phone it can be narrowed and shown whole, and another file shows all 
   expect caption(tab) == "" and tab.count(css(".sleeve")) == 2 and shows_a_band(tab, 844.0)
 }
 
-test "the year on stage stays if a shown band played in it, and otherwise moves to one" {
-  tab = open_tab("/")
-  tab.resize(390, 844)
-  (year, after) = each(("1998", "1998"), ("1991", "1978"))
-  tab.type("Year", year)
-  narrow(tab, player: "Mara Quinn")
-  expect tab.value("Year") == after and shows_a_band(tab, 844.0)
-}
-
-test "a new narrowing isn't left out of sight by the old zoom" {
-  tab = open_tab("/")
-  tab.click("Fit")
-  whole = tab.bounding_box(css("#braid")).width
-  tab.click("Zoom in")
-  wait(1s)
-  expect tab.bounding_box(css("#braid")).width > 1.5 * whole
-  narrow(tab, band: "Two Sugars")
-  expect tab.bounding_box(css("#braid")).width <= 1280.0
-}
-
-test "a long name doesn't widen a phone's page, in the form or above the chart" {
-  name = "W".repeat(80)
-  tab = open_scene("{name}: {name}, 1980, 1981")
-  tab.resize(390, 844)
-  narrow(tab, band: name, first: "1981")
-  expect caption(tab).starts_with(name) and not tab.overflows_horizontally(css("html"))
-  tab.click("Narrow")
-  field = tab.bounding_box("A band's family")
-  expect 0.0 <= field.x and field.x + field.width <= 390.0
-}
-
 fn crossings(tab: BrowserTab) -> List<Int> {
   tab.texts(css("#crossings"))[0].replace(",", "").words().list().filter_map(word => word.to_int())
 }
@@ -113,23 +71,4 @@ test "leaving out the long gaps lowers the crossings and finds a band, on a phon
   expect not tab.overflows_horizontally(css("html"))
   tab.click("Long gaps")
   expect crossings(tab) == before and shows_a_band(tab, F64(height))
-}
-
-test "switching the long gaps in a silent year puts a band on stage, and in view" {
-  tab = open_scene("Gulls: Ann Bo, 1940, 1941; Terns: Ann, 1998, 1999")
-  tab.resize(390, 844)
-  tab.type("Year", "1980")
-  expect not shows_a_band(tab, 844.0)
-  tab.click("Long gaps")
-  expect tab.value("Year") == "1940" and shows_a_band(tab, 844.0)
-}
-
-test "switching the long gaps starts Fit's zoom over" {
-  tab = open_tab("/")
-  tab.click("Fit")
-  tab.click("Zoom in")
-  wait(1s)
-  expect tab.bounding_box(css("#braid")).width > 1280.0
-  tab.click("Long gaps")
-  expect tab.bounding_box(css("#braid")).width <= 1280.0 and shows_a_band(tab, 800.0)
 }

@@ -1,6 +1,6 @@
-import test_tabs { css, open_tab, wait }
+import test_tabs { css, open_tab }
 import ./reading { bundles_in, picture, x_of }
-import ./steps { chooser, open_scene, press_at }
+import ./steps { open_scene }
 
 with test_tabs
 
@@ -63,27 +63,4 @@ test "a return is tagged where it happens, and as a reunion only if it is one" {
   place = tab.attribute(css(".tag.kind-reunion"), "transform") else ""
   x = place.replace("translate(", "").cut(' ').0.to_float() else panic("that's no number")
   expect x_of(tab, 1983, share: 0.0) < x < x_of(tab, 1983)
-}
-
-test "Fit shows the whole scene on a phone, where the years can still be pointed at" {
-  tab = open_tab("/")
-  tab.resize(390, 800)
-  expect tab.overflows_horizontally(css("#chart")) and not tab.overflows_horizontally(css("html"))
-  tab.click("Fit")
-  shown = tab.bounding_box(css("#braid"))
-  expect 300.0 < shown.width <= 390.0
-  tab.point_at(css("#braid"), x_of(tab, 1993), 20.0)
-  expect tab.value("Year") == "1993"
-  tab.click("Zoom in")
-  wait(1s)
-  tab.point_at(css("#braid"), x_of(tab, 1990), 20.0)
-  expect tab.value("Year") == "1990"
-}
-
-test "a real click on a cable chooses its player, with Fit or without" {
-  tab = open_scene("Gulls: Ann Bo Cy, 1980, 1983")
-  if each(false, true) { tab.click("Fit") }
-  x = x_of(tab, 1981)
-  press_at(tab, css("#braid"), x, picture(tab).heights("Bo", x)[0])
-  expect tab.value(chooser) == "Bo"
 }

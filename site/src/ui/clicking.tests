@@ -87,3 +87,11 @@ test "a dotted cable takes no clicks from one that swings across it" {
     points.first_where(it => x_of(tab, 1981) < it.0 < x_of(tab, 1982)) else panic("she swings")
   expect [-1.0, 0.0, 1.0].map(by => chosen_at(tab, x + by, y)) == ["Ann", "Ann", "Ann"]
 }
+
+test "a real click on a cable chooses its player, with Fit or without" {
+  tab = open_scene("Gulls: Ann Bo Cy, 1980, 1983")
+  if each(false, true) { tab.click("Fit") }
+  x = x_of(tab, 1981)
+  press_at(tab, css("#braid"), x, picture(tab).heights("Bo", x)[0])
+  expect tab.value(chooser) == "Bo"
+}

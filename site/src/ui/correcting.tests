@@ -1,4 +1,4 @@
-// A correction is open in one tab, while another changes the scene.
+// A correction is open in one tab, while another changes the scene. ledger.tests has the rest.
 import test_tabs { BrowserTab, css, open_tab, wait }
 import ../shorthand { scene_of, stints_of }
 import ./steps {

@@ -1,22 +1,11 @@
 // What a narrowed chart draws in place of the bands and the years that it hides.
 import test_tabs { BrowserTab, css, open_tab, role, wait }
 import ./reading { Shape, cable, looks, number, picture, x_of }
-import ./steps { caption, chooser, narrow, open_scene }
+import ./steps { chooser, narrow, open_scene }
 
 with test_tabs
 
 const legend = "A hollow cable is someone in a hidden band. Point at it to see which."
-
-test "a real click on a band's name shows its family, and keeps the years" {
-  tab = open_tab("/")
-  tab.resize(1440, 900)
-  if each(false, true) { tab.click("Fit") }
-  tab.click(css(".band-name", text: "Two Sugars"))
-  expect caption(tab) == "Two Sugars' family 4 of 8 bands"
-  narrow(tab, first: "1997")
-  tab.click(css(".band-name:nth-child(1 of .band-name)"))
-  expect caption(tab) == "The Wet Matches' family, from 1997 2 of 8 bands"
-}
 
 test "in a family, time in hidden bands is hollow, and only time in none is dotted" {
   set_time_limit(120s)

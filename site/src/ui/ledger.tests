@@ -1,6 +1,6 @@
-import test_tabs { BrowserTab, css }
+import test_tabs { css }
 import ./reading { bundles_in }
-import ./steps { Retyping, correct, open_scene, press_at, saved }
+import ./steps { Retyping, correct, open_scene }
 
 with test_tabs
 
@@ -60,31 +60,4 @@ test "a misspelled stint that's corrected into one that's there is kept once" {
   expect tab.count(css("tbody tr")) == 2
   tab.click("Remove Ann in Gulls from 1980")
   expect bundles_in(tab, 1981) == ["Gulls: Bo"]
-}
-
-// Presses a button's center, the middles of its sides and its corners. `after` follows each press.
-fn press_all_over(tab: BrowserTab, button: Str, by_finger: Bool, after: fn()) {
-  box = tab.bounding_box(button)
-  for x in [box.width / 2.0, 1.0, box.width - 1.0] {
-    for y in [box.height / 2.0, 1.0, box.height - 1.0] {
-      press_at(tab, button, x, y, by_finger: by_finger)
-      after()
-    }
-  }
-}
-
-test "a press anywhere on the pencil only corrects, and anywhere on the bin only removes" {
-  set_time_limit(120s)
-  (width, by_finger) = (each(320, 390, 700, 760, 800, 1440), each(false, true))
-  tab = open_scene("Gulls: Ann Bo, 1980, 1990", has_touch: by_finger)
-  tab.resize(width, 800)
-  press_all_over(tab, "Correct Ann in Gulls from 1980", by_finger, () => {
-    expect tab.is_visible("Correct a stint") and saved(tab).players() == ["Ann", "Bo"]
-    tab.click("Cancel")
-  })
-
-  press_all_over(tab, "Remove Ann in Gulls from 1980", by_finger, () => {
-    expect not tab.is_visible("Correct a stint") and saved(tab).players() == ["Bo"]
-    tab.press_in("Undo", "enter")
-  })
 }

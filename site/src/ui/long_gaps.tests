@@ -196,13 +196,6 @@ test "a finger works it on a phone, and it stays off for another scene" {
     and cable(tab, "Al", 1970, 1980) == ["1970 solid", "1971 ended", "1980 solid"]
 }
 
-test "the controls still take one line on a small laptop" {
-  tab = open_tab("/")
-  tab.resize(1000, 800)
-  narrower = tab.bounding_box("Narrow")
-  expect tab.bounding_box("Fit").y < narrower.y + narrower.height
-}
-
 // Bo comes back from his long gap to another band.
 const two_bands =
   "Gulls: Ann, 1980, 1985; Terns: Cy, 1980, 1985; Gulls: Bo, 1980, 1980; Terns: Bo, 1985, 1985"

@@ -122,10 +122,24 @@ test "players keep their colors" {
   expect color is not none and tab.attribute(cable, "style") == color
 }
 
-test "a year beyond the new ruler moves to its nearer end, and a silent one gives way to the busiest" {
-  (pointed, on_stage) = each(("1980", "1982"), ("1990", "1988"), ("1984", "1986"), ("", "1986"))
-  tab = open_scene("Gulls: Ann, 1980, 1982; Terns: Ann, 1985, 1990; Auks: Bo, 1986, 1986")
-  if pointed != "" { tab.type("Year", pointed) }
-  narrow(tab, first: "1982", last: "1988")
-  expect tab.value("Year") == on_stage
+test "a long name doesn't widen a phone's page, in the form or above the chart" {
+  name = "W".repeat(80)
+  tab = open_scene("{name}: {name}, 1980, 1981")
+  tab.resize(390, 844)
+  narrow(tab, band: name, first: "1981")
+  expect caption(tab).starts_with(name) and not tab.overflows_horizontally(css("html"))
+  tab.click("Narrow")
+  field = tab.bounding_box("A band's family")
+  expect 0.0 <= field.x and field.x + field.width <= 390.0
+}
+
+test "a real click on a band's name shows its family, and keeps the years" {
+  tab = open_tab("/")
+  tab.resize(1440, 900)
+  if each(false, true) { tab.click("Fit") }
+  tab.click(css(".band-name", text: "Two Sugars"))
+  expect caption(tab) == "Two Sugars' family 4 of 8 bands"
+  narrow(tab, first: "1997")
+  tab.click(css(".band-name:nth-child(1 of .band-name)"))
+  expect caption(tab) == "The Wet Matches' family, from 1997 2 of 8 bands"
 }

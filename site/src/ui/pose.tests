@@ -1,6 +1,6 @@
 import test_tabs { BrowserTab, css, open_tab, wait }
-import ./reading { climb, picture, x_of }
-import ./steps { chooser, open_scene }
+import ./reading { bundles_in, climb, picture, x_of }
+import ./steps { chooser, enter, open_scene }
 
 with test_tabs
 
@@ -74,4 +74,16 @@ test "a career that's off the edge is scrolled into view" {
   tab.type(chooser, "Bo")
   wait(1s)
   expect 0.0 < tab.bounding_box(cable).x < 1200.0
+}
+
+test "undoing the chosen player's only stint lets them go" {
+  tab = open_scene("Gulls: Ann, 1980, 1982")
+  enter(tab, "Bo", "Gulls", "1981", "1990")
+  tab.type("Year", "1990")
+  tab.type(chooser, "Bo")
+  tab.click("Undo")
+  expect bundles_in(tab, 1982) == ["Gulls: Ann"]
+  expect tab.value(chooser) == "" and tab.value("Year") == "1982"
+  tab.click("Redo")
+  expect bundles_in(tab, 1982) == ["Gulls: Ann, Bo"]
 }

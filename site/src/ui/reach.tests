@@ -1,6 +1,6 @@
 // A press can only do its own job if each control has a place to itself.
-import test_tabs { BrowserTab, css }
-import ./steps { chooser, narrow, open_page }
+import test_tabs { BrowserTab, css, open_tab }
+import ./steps { chooser, narrow, open_page, open_scene, press_at, saved }
 
 with test_tabs
 
@@ -41,4 +41,38 @@ test "at any width, no two controls overlap, and each button in the ledger is 24
     expect tab.bounding_boxes(css("tbody button")).all(it => min(it.width, it.height) >= 24.0)
     expect not tab.overflows_horizontally(css("html"))
   }
+}
+
+test "the controls take one line on a small laptop" {
+  tab = open_tab("/")
+  tab.resize(1000, 800)
+  narrower = tab.bounding_box("Narrow")
+  expect tab.bounding_box("Fit").y < narrower.y + narrower.height
+}
+
+// Presses a button's center, the middles of its sides and its corners. `after` follows each press.
+fn press_all_over(tab: BrowserTab, button: Str, by_finger: Bool, after: fn()) {
+  box = tab.bounding_box(button)
+  for x in [box.width / 2.0, 1.0, box.width - 1.0] {
+    for y in [box.height / 2.0, 1.0, box.height - 1.0] {
+      press_at(tab, button, x, y, by_finger: by_finger)
+      after()
+    }
+  }
+}
+
+test "a press anywhere on the pencil only corrects, and anywhere on the bin only removes" {
+  set_time_limit(120s)
+  (width, by_finger) = (each(320, 390, 700, 760, 800, 1440), each(false, true))
+  tab = open_scene("Gulls: Ann Bo, 1980, 1990", has_touch: by_finger)
+  tab.resize(width, 800)
+  press_all_over(tab, "Correct Ann in Gulls from 1980", by_finger, () => {
+    expect tab.is_visible("Correct a stint") and saved(tab).players() == ["Ann", "Bo"]
+    tab.click("Cancel")
+  })
+
+  press_all_over(tab, "Remove Ann in Gulls from 1980", by_finger, () => {
+    expect not tab.is_visible("Correct a stint") and saved(tab).players() == ["Bo"]
+    tab.press_in("Undo", "enter")
+  })
 }

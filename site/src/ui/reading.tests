@@ -121,3 +121,15 @@ pub fn Picture.height_in(self, band: Str, player: Str, x: F64) -> F64? {
   (top, bottom) = try @sleeves.filter(it => it.name == band).filter_map(it => it.extent(x)).first()
   @heights(player, x).first_where(height => top < height < bottom)
 }
+
+// Whether a cable of a band that's on stage can be seen under the lit year, below the ruler.
+pub fn shows_a_band(tab: BrowserTab, height: F64) -> Bool {
+  wait(100ms)
+  frame = tab.bounding_box(css("#chart, #overview"))
+  lit = tab.bounding_box(css(".year.lit"))
+  (left, right) = (max(frame.x, lit.x), min(frame.x + frame.width, lit.x + lit.width))
+  (top, bottom) = (frame.y + 28.0, min(frame.y + frame.height, height))
+  tab.count(css(".stage")) > 0 and tab.bounding_boxes(css(".strand.playing")).any(it => {
+    max(left, it.x) < min(right, it.x + it.width) and top <= it.y and it.y + it.height <= bottom
+  })
+}

@@ -1,6 +1,7 @@
-// Another tab has saved a scene, and this one acts before it has been told.
+// Two tabs share one scene. In most of these, one acts before it's told of the other's save.
 import test_tabs { css, open_tab }
 import ../shorthand { scene_of }
+import ./reading { bundles_in }
 import ./steps { Retyping, correct, enter, open_scene, save_elsewhere, saved }
 
 with test_tabs
@@ -75,4 +76,19 @@ test "nothing replaces another tab's scene without a yes, whatever this one show
   expect saved(tab) == theirs
   tab.click("Replace")
   expect saved(tab) != theirs
+}
+
+test "two tabs add to one scene, and neither can undo the other's work" {
+  first = open_scene("Gulls: Ann, 1980, 1982")
+  second = open_tab("/")
+  enter(first, "Bo", "Gulls", "1980", "1982")
+  enter(second, "Cy", "Gulls", "1980", "1982")
+  expect bundles_in(first, 1981) == ["Gulls: Ann, Bo, Cy"] and first.is_disabled("Undo")
+}
+
+test "a save by another tab survives even before this one has heard of it" {
+  tab = open_scene("Gulls: Ann, 1980, 1982")
+  save_elsewhere(tab, scene_of("Gulls: Ann Bo, 1980, 1982"))
+  enter(tab, "Cy", "Gulls", "1980", "1982")
+  expect bundles_in(tab, 1981) == ["Gulls: Ann, Bo, Cy"]
 }

@@ -94,3 +94,10 @@ test "a later unreadable save hides no earlier one, and each is offered once, ol
   tab.store(:local, "scene", latest)
   expect rescued(tab) == Set.of(saves + [latest]).keys().map(save => save.bytes.list())
 }
+
+test "a damaged save is owned up to" {
+  tab = open_tab("/")
+  tab.store(:local, "scene", "\{\"entries\": 7")
+  tab.reload()
+  expect tab.has_text(css(".alert"), "couldn't be read")
+}
