@@ -1,6 +1,6 @@
 import test_tabs { css, open_tab }
 import ./reading { bundles_in, picture, x_of }
-import ./steps { open_scene }
+import ./steps { ledger_rows, open_scene }
 
 with test_tabs
 
@@ -63,4 +63,11 @@ test "a return is tagged where it happens, and as a reunion only if it is one" {
   place = tab.attribute(css(".tag.kind-reunion"), "transform") else ""
   x = place.replace("translate(", "").cut(' ').0.to_float() else panic("that's no number")
   expect x_of(tab, 1983, share: 0.0) < x < x_of(tab, 1983)
+}
+
+test "a band's long name is cut short on the chart, but not on its stage or in the ledger" {
+  band = "The Incredible Auk Orchestra of Port Merrow"
+  tab = open_scene("{band}: Ann, 1980, 1981")
+  expect Set.of(tab.texts(css(".band-name"))).keys() == ["The Incredible Auk Orchestra …"]
+  expect tab.texts(css("figcaption")) == [band] and ledger_rows(tab) == ["Ann {band} Guitar"]
 }

@@ -46,3 +46,32 @@ test "a bad file changes nothing, and says what's wrong" {
   expect tab.is_visible("b.csv wasn't opened: it isn't CSV in UTF-8.")
   expect tab.is_disabled("Undo")
 }
+
+// This is the small town in README.md.
+const st_ives = """
+  Player,Band,From,To
+  Ann,Gulls,1980,1984
+  Bo,Gulls,1980,1984
+  Cy,Gulls,1980,1984
+  Ann,Auks,1985,1988
+  Bo,Terns,1985,1988
+  Cy,Terns,1985,1988
+  Ann,Gulls,1995,1996
+  Bo,Gulls,1995,1996
+  """
+
+test "a file gives its name to the scene, which gives it to the download" {
+  tab = open_tab("/")
+  open_csv(tab, "St. Ives.csv", st_ives.bytes)
+  expect tab.value("The scene's name") == "St. Ives"
+  expect tab.texts(css("#census")) == ["3 players · 3 bands · 1980–1996"]
+  expect tab.texts(css("#story li")) == [
+    "1984 Split Gulls split into Auks (Ann) and Terns (Bo, Cy).",
+    "1995 Reunion Gulls reunited with 2 of the last 3: Ann and Bo.",
+  ]
+
+  _ = steps.download(tab)
+  tab.type("The scene's name", "")
+  _ = steps.download(tab)
+  expect tab.downloads().map(file => file.name) == ["St. Ives.csv", "Scene.csv"]
+}

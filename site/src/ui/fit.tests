@@ -1,7 +1,7 @@
 // The switch that shrinks the chart to fit its box.
 import test_tabs { css, open_tab, wait }
-import ./reading { shows_a_band, x_of }
-import ./steps { narrow }
+import ./reading { picture, shows_a_band, x_of }
+import ./steps { narrow, open_scene, press_at }
 
 with test_tabs
 
@@ -39,4 +39,15 @@ test "switching the long gaps starts Fit's zoom over" {
   expect tab.bounding_box(css("#braid")).width > 1280.0
   tab.click("Long gaps")
   expect tab.bounding_box(css("#braid")).width <= 1280.0 and shows_a_band(tab, 800.0)
+}
+
+test "two quick clicks on a cable also zoom in" {
+  tab = open_scene("Gulls: Ann, 1980, 1983")
+  tab.click("Fit")
+  fitted = tab.bounding_box(css("#braid")).width
+  x = x_of(tab, 1981)
+  y = picture(tab).heights("Ann", x)[0]
+  for _ in 0..2 { press_at(tab, css("#braid"), x, y) }
+  wait(1s)
+  expect tab.bounding_box(css("#braid")).width > 1.5 * fitted
 }

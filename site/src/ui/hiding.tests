@@ -1,6 +1,6 @@
 // What a narrowed chart draws in place of the bands and the years that it hides.
 import test_tabs { BrowserTab, css, open_tab, role, wait }
-import ./reading { Shape, cable, looks, number, picture, x_of }
+import ./reading { Shape, cable, is_straight, looks, number, picture, x_of }
 import ./steps { chooser, narrow, open_scene }
 
 with test_tabs
@@ -113,4 +113,26 @@ test "a career that the first year cuts begins along the stay that began first" 
   narrow(tab, first: each("1985", ""))
   if each(false, true) { tab.click("Long gaps") }
   expect is_straight_along(tab, "Ann", [("Terns", 1985, 1987), ("Auks", 1988, 1990)])
+}
+
+test "of two stays that began together, it begins along the first band by name" {
+  tab = open_scene("Terns: Ann, 1980, 1990; Auks: Ann, 1980, 1987")
+  narrow(tab, first: "1985")
+  if each(false, true) { tab.click("Long gaps") }
+  expect is_straight_along(tab, "Ann", [("Auks", 1985, 1987), ("Terns", 1988, 1990)])
+}
+
+test "a career that the first year cuts is one straight line, even across its long gap" {
+  tab = open_scene(
+    "Terns: Ann, 1980, 1987; Auks: Ann, 1983, 1990; Gulls: Bo, 1980, 1986; Gulls: Ann Bo, 1995, 1996"
+  )
+
+  narrow(tab, first: "1985")
+  tab.click("Long gaps")
+  route: List<(Text, Int, Int)> = [
+    ("Terns", 1985, 1987), ("Auks", 1988, 1990), ("Gulls", 1995, 1996),
+  ]
+  expect is_straight_along(tab, "Ann", route) and is_straight(tab, "Ann", [1990, 1991, 1994, 1995])
+  expect cable(tab, "Ann", 1990, 1996) == ["1990 solid", "1991 dotted", "1995 solid"]
+  expect cable(tab, "Bo", 1985, 1996) == ["1985 solid", "1987 ended", "1995 solid"]
 }

@@ -1,4 +1,4 @@
-import test_tabs { BrowserTab, css }
+import test_tabs { BrowserTab, css, open_tab, wait }
 import time
 import ./steps { open_scene }
 
@@ -53,7 +53,7 @@ fn bandmates_of(tab: BrowserTab, player: Str) -> List<Text> {
   tab.texts(css("#players h4")) + tab.texts(css(".bandmates li"))
 }
 
-// In these two, it's March 2027.
+// From here on, it's March 2027.
 test "a stranger's late date adds nothing to time together" {
   tab = open_scene("Gulls: Ann Bo, 2020,; Rooks: Zed, 2020, {each(2027, 2099)}")
   expect bandmates_of(tab, "Ann") == ["Played with 1 person", "Bo 7 years 3 months in Gulls"]
@@ -73,4 +73,21 @@ test "months that haven't come don't count, and those who share only such months
   expect style_of(tab, ".bandmates li:first-child", "--share") == "0%"
   expect tab.is_visible("See 2 bandmates")
   expect Set.of(tab.texts(css(".player-name.stranger"))).keys() == ["Di"]
+}
+
+test "bandmates with as long together are listed by when they met, and then by name" {
+  tab = open_scene("Terns: Cy Bo Ann, 1982, 1983; Gulls: Ann Zed, 1980, 1981")
+  expect bandmates_of(tab, "Ann")[1..]
+    == ["Zed 2 years in Gulls", "Bo 2 years in Terns", "Cy 2 years in Terns"]
+}
+
+test "today's date is read when the page loads" {
+  open_scene("Gulls: Ann Bo, 2027,").close()
+  last_minute = time.parse("2027-03-31T23:59:00Z") else panic("that's no time")
+  wait(last_minute - Clock.now())
+  late = open_tab("/")
+  wait(2m)
+  expect bandmates_of(late, "Ann")[1] == "Bo 3 months in Gulls"
+  late.reload()
+  expect bandmates_of(late, "Ann")[1] == "Bo 4 months in Gulls"
 }

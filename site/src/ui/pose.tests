@@ -87,3 +87,12 @@ test "undoing the chosen player's only stint lets them go" {
   tab.click("Redo")
   expect bundles_in(tab, 1982) == ["Gulls: Ann, Bo"]
 }
+
+test "the count says what it's down from, with long gaps or without, until a player is chosen" {
+  (shows_gaps, before) = each((true, 71), (false, 44))
+  tab = open_tab("/")
+  if not shows_gaps { tab.click("Long gaps") }
+  expect tab.texts(css("#crossings")) == ["9 crossings, down from {before}"]
+  tab.type(chooser, "Mara Quinn")
+  expect tab.texts(css("#crossings")) == ["9 crossings"]
+}

@@ -1,6 +1,6 @@
 import test_tabs { BrowserTab, css, open_tab, wait }
 import ./reading { x_of }
-import ./steps { chooser, open_scene }
+import ./steps { chooser, open_csv, open_scene }
 
 with test_tabs
 
@@ -65,4 +65,15 @@ test "the years play from the first, can be paused, and stop at the last" {
   tab.click("Play the years")
   wait(4s)
   expect on_stage(tab) == ["Auks: Bo"] and tab.is_visible("Play the years")
+}
+
+test "a figure holds the instrument that it had in its stage's first month" {
+  tab = open_tab("/")
+  rows = "Ann,Gulls,Bass,Jun 1980,1981\nAnn,Gulls,Guitar,1980,May 1980"
+  open_csv(tab, "a.csv", "Player,Band,Instrument,From,To\n{rows}".bytes)
+  for (year, instrument) in [("1980", "guitar"), ("1981", "bass")] {
+    tab.type("Year", year)
+    expect on_stage(tab) == ["Gulls: Ann"]
+    expect tab.attribute(css(".figure"), "data-instrument") == instrument
+  }
 }

@@ -2,7 +2,7 @@
 import test_tabs { css, open_tab }
 import ../shorthand { scene_of }
 import ./reading { bundles_in }
-import ./steps { Retyping, correct, enter, open_scene, save_elsewhere, saved }
+import ./steps { Retyping, correct, enter, ledger_rows, open_scene, save_elsewhere, saved }
 
 with test_tabs
 
@@ -91,4 +91,17 @@ test "a save by another tab survives even before this one has heard of it" {
   save_elsewhere(tab, scene_of("Gulls: Ann Bo, 1980, 1982"))
   enter(tab, "Cy", "Gulls", "1980", "1982")
   expect bundles_in(tab, 1981) == ["Gulls: Ann, Bo, Cy"]
+}
+
+test "a replacement isn't asked about again after another tab's change, and Undo keeps that change" {
+  first = open_scene("Gulls: Ann, 1980, 1990")
+  for control in ["Scene", "Start a new scene"] { first.click(control) }
+  second = open_tab("/")
+  enter(second, "Bo", "Gulls", "1982", "1984")
+  first.click("Replace")
+  expect first.is_visible("The stage is empty") and not first.is_visible("Replace this scene?")
+  first.click("Undo")
+  for tab in [first, second] {
+    expect ledger_rows(tab) == ["Ann Gulls Guitar", "Bo Gulls Guitar"]
+  }
 }
