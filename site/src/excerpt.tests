@@ -1,75 +1,29 @@
 // Goes from narrowed scenes to shapes, and compares those with the stints, a month at a time.
 import random
 import ./axis
-import ./braid { Column }
+import ./charting { Chart, Wish, charted, middle, sketch_cast }
 import ./dates { Month }
-import ./drawing { Drawing, Strand }
 import ./labels
-import ./layout
-import ./narrowing { Narrowing, Subject }
+import ./narrowing { Narrowing }
+import ./posing { Pose }
 import ./ribbons { Ribbon }
 import ./shorthand { Sketch, sketched, stints_of, today }
 import ./story
 
-pub type Choice = town | family(u8) | career(u8)
-
-// A narrowing and a pose, for generated tests.
-pub data Wish { choice: Choice, first: u8?, more_years: u8?, untangles: Bool, chosen: u8? }
-
-data Chart {
-  entered: List<Stint>,
-  narrowing: Narrowing,
-  shown: List<Text>,
-  periods: List<Period>,
-  drawn: Drawing,
-}
-
-fn Wish.narrowing(self) -> Narrowing {
-  subject: Subject = match @choice {
-    :town => :town
-    :family(band) => :family("B{band % 5}")
-    :career(player) => :career("P{player % 7}")
-  }
-
-  start = 1980 + Int((@first else 0) % 7)
-  first = if @first is none { "" } else { "{start}" }
-  last = if @more_years is some(more) { "{start + more % 4}" } else { "" }
-  Narrowing { subject, years: Years.parse(first, last) catch _ { panic("those are no years") } }
-}
-
-fn charted(
-  entered: [Stint],
-  narrowing: Narrowing,
-  untangles: Bool = true,
-  chosen: u8? = none,
-) -> Chart {
-  whole = lineups.history(entered, today)
-  shown = narrowing.bands(entered, whole)
-  periods = periods_of(whole, shown, narrowing.years)
-  var columns = layout.arrange(braid.thread(periods, is_narrowed: true), untangles)
-  if chosen is some(number) {
-    player = "P{number % 7}"
-    start = first_band(whole, periods, player)
-    columns = layout.straighten(columns, player, untangles, first_band: start)
-  }
-
-  Chart { entered, narrowing, shown, periods, drawn: drawing.draw(columns) }
-}
-
 fn wished(sketches: [Sketch], wish: Wish) -> Chart {
-  charted(sketched(sketches), wish.narrowing(), untangles: wish.untangles, chosen: wish.chosen)
+  charted(sketched(sketches), wish.narrowing(sketch_cast), wish.pose(sketch_cast))
 }
 
-// From here to the first test is a slow model, worded from the ticket.
+// From here to the first test is a slow model of the rules under "Narrowing" in README.md.
 fn Chart.months(self) -> List<Month> {
   end = @entered.map(it => it.last_month(today)).max() else return []
-  (first, last) = (@narrowing.years.first else 1979, @narrowing.years.last else 1990)
+  (first, last) = (@asked.years.first else 1979, @asked.years.last else 1990)
   List.filled_by(144, i => 1979 * 12 + i).filter(it => first <= it / 12 <= last and it <= end)
 }
 
 fn Chart.expected_bands(self) -> List<Text> {
   months = @months()
-  related = @entered.filter(stint => match @narrowing.subject {
+  related = @entered.filter(stint => match @asked.subject {
     :town => true
     :career(player) => stint.player == player
     :family(head) => @entered.any(it => it.band == head and it.player == stint.player)
@@ -94,35 +48,6 @@ fn Chart.expected_looks(self, player: Str, date: Month, career: [Month]) -> List
 
 fn each_once(names: [Text]) -> List<Text> { Set.of(names).keys().sorted() }
 
-fn extent(ribbon: Ribbon, at: Int) -> (F64, F64)? {
-  if not ribbon.first <= at <= ribbon.last() { return none }
-  (ribbon.tops[at - ribbon.first], ribbon.bottoms[at - ribbon.first])
-}
-
-fn Chart.stays_at(self, at: Int) -> List<Strand> {
-  @drawn.strands.filter(
-    it => it.kind is not :moving | :forking and extent(it.ribbon, at) is not none
-  )
-}
-
-// The strands of any look that touch each sleeve in a column, as (band, player).
-fn Chart.bundled_at(self, at: Int) -> List<(Text, Text)> {
-  var seen = List<(Text, Text)>()
-  for sleeve in @drawn.sleeves {
-    (top, bottom) = extent(sleeve.ribbon, at) else continue
-    for strand in @stays_at(at) {
-      (high, low) = extent(strand.ribbon, at) else continue
-      if top <= low and high <= bottom { seen.push((sleeve.band, strand.player)) }
-    }
-  }
-
-  seen.sorted()
-}
-
-fn Chart.column_of(self, date: Month) -> Int? {
-  @periods.find_where(period => period.first <= date <= period.last).map(at => Int(at))
-}
-
 test "a shown band has all its members, in every month of the years" (
   sketches: List<Sketch>,
   wish: Wish,
@@ -144,7 +69,7 @@ test "a cable is solid, hollow or dotted as the whole scene says, and only betwe
   for player in each_once(chart.entered.map(it => it.player)) {
     career = chart.months().filter(date => chart.bands_at(player, date, true) != [])
     for date in chart.months() {
-      stays = chart.column_of(date).map(at => chart.stays_at(at)) else []
+      stays = chart.column_of(date).map(at => chart.level_strands(at)) else []
       looks = stays.filter(it => it.player == player).map(it => "{it.kind.name}")
       expect looks.sorted() == chart.expected_looks(player, date, career)
     }
@@ -172,25 +97,8 @@ test "each player's strands join up into one cable, so every branch is seen to f
   sketches: List<Sketch>,
   wish: Wish,
 ) {
-  drawn = wished(sketches, wish).drawn
-  for number in 0..7 {
-    var loose = drawn.strands.filter(it => it.player == "P{number}").map(it => it.ribbon)
-    var reached: List<Ribbon> = [loose.pop() else continue]
-    while reached.pop() is some(ribbon) {
-      reached += loose.filter(other => do_meet(ribbon, other))
-      loose.retain(other => not do_meet(ribbon, other))
-    }
-
-    expect loose == []
-  }
-}
-
-fn do_meet(one: Ribbon, other: Ribbon) -> Bool {
-  for at in one.first..=one.last() {
-    if extent(one, at) == extent(other, at) { return true }
-  }
-
-  false
+  chart = wished(sketches, wish)
+  for player in sketch_cast.players { expect chart.pieces_of(player) <= 1 }
 }
 
 test "nothing changes its height except in a swing" (sketches: List<Sketch>, wish: Wish) {
@@ -199,7 +107,7 @@ test "nothing changes its height except in a swing" (sketches: List<Sketch>, wis
   for strand in chart.drawn.strands {
     for at in strand.ribbon.first + 1..=strand.ribbon.last() {
       if strand.kind is :moving | :forking
-          or extent(strand.ribbon, at - 1) != extent(strand.ribbon, at) {
+          or strand.ribbon.edges_at(at - 1) != strand.ribbon.edges_at(at) {
         expect slots[at].flat_left - slots[at - 1].flat_right > 39.0
       }
     }
@@ -256,7 +164,7 @@ test "shown bands keep their tags for the years, at the right end, and get no ot
 ) {
   chart = wished(sketches, wish)
   whole = story.events_in(chart.entered)
-  events = narrowing.story_of(whole, chart.shown, chart.narrowing.years)
+  events = narrowing.story_of(whole, chart.shown, chart.asked.years)
   tagged = chart.drawn.sleeves.flat_map(sleeve => {
     (first, last) = (chart.periods[sleeve.ribbon.first], chart.periods[sleeve.ribbon.last()])
     labels.kinds_on(sleeve, chart.periods, events).map(kind => {
@@ -270,7 +178,8 @@ test "shown bands keep their tags for the years, at the right end, and get no ot
 
 test "a band runs off the edge though all its members change there" {
   entered = stints_of("Gulls: P0, 1980, 1980; Gulls: P1, 1981, 1981; Gulls: P2, 1982, 1982")
-  chart = charted(entered, Narrowing { years: Years { first: 1981, last: 1981 } }, chosen: 1)
+  asked = Narrowing { years: Years { first: 1981, last: 1981 } }
+  chart = charted(entered, asked, Pose { chosen: "P1" })
   expect chart.drawn.sleeves.map(it => it.ribbon.columns()) == [(0, 2)]
   expect chart.drawn.strands.map(it => (it.player, it.ribbon.columns())) == [("P1", (1, 1))]
 }
@@ -300,18 +209,15 @@ test "changes among hidden bands make no columns" {
 
 test "a straight career keeps to a shown band rather than a hidden one" {
   entered = stints_of("Gulls: P0 P1, 1980, 1980; Auks: P1, 1981, 1984; Gulls: P0 P1, 1983, 1984")
-
-  strands = charted(entered, Narrowing { subject: :career("P0") }, chosen: 1).drawn.strands
-  stays = strands.filter(it => it.player == "P1" and it.kind == :playing)
+  chart = charted(entered, Narrowing { subject: :career("P0") }, Pose { chosen: "P1" })
+  stays = chart.strands_of("P1").filter(it => it.kind == :playing)
   expect stays.size == 2
     and Set.of(stays.flat_map(it => it.ribbon.tops.map(y => y.to_fixed(1)))).size == 1
 }
 
-fn middle(ribbon: Ribbon, at: Int) -> F64? { extent(ribbon, at).map(it => (it.0 + it.1) / 2.0) }
-
 // The heights at which the player's cable is one level line, with no break, from end to end.
 fn Chart.straight_lines(self, player: Str) -> List<F64> {
-  own = @drawn.strands.filter(it => it.player == player).map(it => it.ribbon)
+  own = @strands_of(player).map(it => it.ribbon)
   first = own.map(it => it.first).min() else return []
   var levels = own.filter_map(it => middle(it, first))
   for at in first..(own.map(it => it.last()).max() else first) {
@@ -323,9 +229,12 @@ fn Chart.straight_lines(self, player: Str) -> List<F64> {
 
 fn Chart.band_along(self, level: F64, date: Month) -> Text? {
   at = try @column_of(date)
-  @drawn.sleeves.first_where(it => {
-    extent(it.ribbon, at) is some((top, bottom)) and top < level < bottom
-  })?.band
+  @drawn.sleeves
+    .filter(it => it.ribbon.is_in(at))
+    .first_where(it => {
+      (top, bottom) = it.ribbon.edges_at(at)
+      top < level < bottom
+    })?.band
 }
 
 fn Chart.stay_began(self, player: Str, band: Text, date: Month) -> Month {
@@ -362,7 +271,7 @@ test "a straight career is unbroken, and in the right shown band whenever there'
   wish: Wish,
   chosen: u8,
 ) {
-  expect wished(sketches, Wish { ..wish, chosen }).is_rightly_straight("P{chosen % 7}")
+  expect wished(sketches, Wish { ..wish, chosen }).is_rightly_straight(sketch_cast.player(chosen))
 }
 
 // Sketches seldom have someone leave one band just as they join another, while they're in a third.
@@ -377,5 +286,5 @@ test "so is one that changes among four bands every year" (seed: u32, first: u8,
   }
 
   asked = Narrowing { subject: :career("P1"), years: Years { first: 1980 + Int(first % 4) } }
-  expect charted(stints_of(lore), asked, untangles: untangles, chosen: 0).is_rightly_straight("P0")
+  expect charted(stints_of(lore), asked, Pose { untangles, chosen: "P0" }).is_rightly_straight("P0")
 }

@@ -1,45 +1,24 @@
 // Goes from generated careers to shapes, with the long gaps left out, and compares those with a
-// slow model that's worded from the ticket.
-import ./braid
+// slow model of the rules under "Long gaps" in README.md.
+import ./charting { Cast, Chart, Wish, charted, middle }
 import ./dates { Month }
-import ./drawing { Drawing, Strand }
-import ./excerpt
-import ./gaps
-import ./layout
-import ./lineups { Period }
-import ./narrowing { Narrowing, Subject, Years }
-import ./ribbons { Ribbon }
-import ./shorthand { exactly, month, roughly }
+import ./drawing { Strand }
+import ./narrowing { Narrowing }
+import ./posing { Pose }
+import ./shorthand { exactly, month, roughly, stints_of }
 import ./stints { Stint }
 
-const players: List<Text> = ["Ann", "Bo", "Cy"]
+const cast = Cast { players: ["Ann", "Bo", "Cy"], bands: ["B0", "B1", "B2", "B3"], most_years: 12 }
 
 // The months from a player's last stint to their next. Many are on either side of the limit.
 const rests: List<Int> = [0, 7, 23, 24, 25, 26, 40, -2]
 
 data Step { player: u8, band: u8, side_band: u8?, rest: u8, length: u8, is_bare: Bool }
 
-data Wish {
-  is_narrowed: Bool,
-  career: u8?,
-  first: u8?,
-  more_years: u8?,
-  untangles: Bool,
-  chosen: u8?,
-}
-
-data Chart {
-  entered: List<Stint>,
-  shown: List<Text>,
-  chosen: Text?,
-  periods: List<Period>,
-  drawn: Drawing,
-}
-
 fn careers(steps: [Step]) -> List<Stint> {
   var entered = List<Stint>(), free_from = Map<Text, Month>()
   for step in steps[..min(steps.size, 12)] {
-    player = players[step.player % 3]
+    player = cast.player(step.player)
     start = (free_from.get(player) else month("1980")) + rests[step.rest % 8]
     end = start + step.length % 14
     (from, to) = if step.is_bare {
@@ -49,7 +28,7 @@ fn careers(steps: [Step]) -> List<Stint> {
     }
 
     for band in [step.band, step.side_band else step.band] {
-      entered.push(Stint { player, band: "B{band % 4}", instrument: :guitar, from, to })
+      entered.push(Stint { player, band: cast.band(band), instrument: :guitar, from, to })
     }
 
     free_from[player] = to.last_month() + 1
@@ -58,34 +37,9 @@ fn careers(steps: [Step]) -> List<Stint> {
   entered
 }
 
-fn Wish.narrowing(self) -> Narrowing {
-  if not @is_narrowed { return Narrowing {} }
-  subject: Subject = if @career is some(i) { :career(players[i % 3]) } else { :town }
-  start = 1979 + Int((@first else 0) % 6)
-  last = if @more_years is some(more) { "{start + more % 12}" } else { "" }
-  Narrowing { subject, years: Years.parse("{start}", last) catch _ { panic("those are no years") } }
-}
-
-fn charted(steps: [Step], wish: Wish) -> Chart {
-  (entered, asked) = (careers(steps), wish.narrowing())
-  var periods = lineups.history(entered, month("2000"))
-  shown = asked.bands(entered, periods)
-  if wish.is_narrowed { periods = excerpt.periods_of(periods, shown, asked.years) }
-  chosen = wish.chosen.map(i => players[i % 3])
-  [broken, mended] = [none, chosen].map(kept => {
-    braid.thread(
-      periods,
-      is_narrowed: wish.is_narrowed,
-      left_out: gaps.long_gaps(periods, chosen: kept),
-    )
-  }) else panic("two")
-
-  var columns = layout.arrange(broken, wish.untangles)
-  if chosen is some(player) {
-    columns = layout.straighten_mended(columns, mended, player, wish.untangles)
-  }
-
-  Chart { entered, shown, chosen, periods, drawn: drawing.draw(columns) }
+fn broken(steps: [Step], wish: Wish, is_narrowed: Bool) -> Chart {
+  asked = if is_narrowed { wish.narrowing(cast) } else { Narrowing {} }
+  charted(careers(steps), asked, Pose { ..wish.pose(cast), shows_long_gaps: false })
 }
 
 fn Chart.bands_at(self, player: Str, date: Month) -> List<Text> {
@@ -105,7 +59,7 @@ fn Chart.is_left_out(self, player: Str, date: Month) -> Bool {
   var left = date, back = date
   while @bands_at(player, left) == [] { left -= 1 }
   while @bands_at(player, back) == [] { back += 1 }
-  back - left - 1 > 24 and @chosen != player
+  back - left - 1 > 24 and @pose.chosen != player
 }
 
 fn Chart.expected_looks(self, player: Str, date: Month) -> List<Text> {
@@ -116,21 +70,18 @@ fn Chart.expected_looks(self, player: Str, date: Month) -> List<Text> {
   if solid.size < bands.size { ["hidden"] + solid } else { solid }
 }
 
-fn Chart.column_of(self, date: Month) -> Int {
-  @periods.find_where(it => it.first <= date <= it.last) else panic("no month is skipped")
-}
-
 fn Chart.strands_in(self, player: Str, date: Month) -> List<Strand> {
-  at = @column_of(date)
-  @drawn.strands.filter(it => it.player == player and it.ribbon.first <= at <= it.ribbon.last())
+  at = @column_of(date) else panic("no month is skipped")
+  @strands_of(player).filter(it => it.ribbon.is_in(at))
 }
 
 test "nothing is drawn in a long gap but a fork out of it, and all the rest of a career is" (
   steps: List<Step>,
   wish: Wish,
+  is_narrowed: Bool,
 ) {
-  chart = charted(steps, wish)
-  for player in players {
+  chart = broken(steps, wish, is_narrowed)
+  for player in cast.players {
     for date in chart.career(player) {
       strands = chart.strands_in(player, date)
       stays = strands.filter(it => it.kind is not :moving | :forking)
@@ -148,81 +99,59 @@ test "nothing is drawn in a long gap but a fork out of it, and all the rest of a
 test "a cable has one piece more than it has long gaps, and each piece is joined up" (
   steps: List<Step>,
   wish: Wish,
+  is_narrowed: Bool,
 ) {
-  chart = charted(steps, wish)
-  for player in players {
+  chart = broken(steps, wish, is_narrowed)
+  for player in cast.players {
     career = chart.career(player)
     starts = career.count(date => {
       date == career[0]
         or (chart.is_left_out(player, date - 1) and not chart.is_left_out(player, date))
     })
 
-    expect pieces(chart.drawn.strands.filter(it => it.player == player)) == starts
+    expect chart.pieces_of(player) == starts
   }
-}
-
-fn pieces(strands: [Strand]) -> Int {
-  var loose = strands.map(it => it.ribbon), count = 0
-  while loose.pop() is some(start) {
-    var reached: List<Ribbon> = [start]
-    while reached.pop() is some(ribbon) {
-      reached += loose.filter(other => do_meet(ribbon, other))
-      loose.retain(other => not do_meet(ribbon, other))
-    }
-
-    count += 1
-  }
-
-  count
-}
-
-fn do_meet(one: Ribbon, other: Ribbon) -> Bool {
-  for at in max(one.first, other.first)..=min(one.last(), other.last()) {
-    if one.edges_at(at) == other.edges_at(at) { return true }
-  }
-
-  false
 }
 
 test "every sleeve keeps its months, and has just its members' cables" (
   steps: List<Step>,
   wish: Wish,
+  is_narrowed: Bool,
 ) {
-  chart = charted(steps, wish)
-  whole = drawing.draw(braid.thread(chart.periods, is_narrowed: wish.is_narrowed))
+  chart = broken(steps, wish, is_narrowed)
+  unbroken = charted(chart.entered, chart.asked, Pose { untangles: false }).drawn
   expect chart.drawn.sleeves.map(it => (it.band, it.ribbon.columns()))
-    == whole.sleeves.map(it => (it.band, it.ribbon.columns()))
-  for sleeve in chart.drawn.sleeves {
-    for at in sleeve.ribbon.first..=sleeve.ribbon.last() {
-      if chart.periods[at].is_margin { continue }
-      ((top, bottom), date) = (sleeve.ribbon.edges_at(at), chart.periods[at].first)
-      inside = players.flat_map(player => chart.strands_in(player, date)).filter(it => {
-        (high, low) = it.ribbon.edges_at(at)
-        it.kind is not :moving | :forking and top <= low and high <= bottom
-      })
+    == unbroken.sleeves.map(it => (it.band, it.ribbon.columns()))
+  for at, period in chart.periods {
+    if period.is_margin { continue }
+    members = cast.players.flat_map(player => {
+      chart.bands_at(player, period.first).map(band => (band, player))
+    })
 
-      expect inside.map(it => it.player)
-        == players.filter(player => chart.bands_at(player, date).has(sleeve.band))
-    }
+    expect chart.bundled_at(at) == members.filter(it => chart.shown.has(it.0)).sorted()
   }
 }
 
-test "the chosen player's cable is level from end to end" (steps: List<Step>, wish: Wish, i: u8) {
-  (chart, player) = (charted(steps, Wish { ..wish, chosen: i }), players[i % 3])
+test "the chosen player's cable is level from end to end" (
+  steps: List<Step>,
+  wish: Wish,
+  is_narrowed: Bool,
+  chosen: u8,
+) {
+  (chart, player) = (broken(steps, Wish { ..wish, chosen }, is_narrowed), cast.player(chosen))
   levels = chart.career(player).map(date => {
-    at = chart.column_of(date)
-    chart.strands_in(player, date).map(it => it.ribbon.edges_at(at)).map(it => (it.0 + it.1) / 2.0)
+    at = chart.column_of(date) else panic("no month is skipped")
+    chart.strands_of(player).filter_map(it => middle(it.ribbon, at))
   })
 
   expect levels == [] or levels[0].any(level => levels.all(theirs => theirs.has(level)))
 }
 
 test "what's left out takes no room" {
-  [broken, without_bo] = ["Gulls: Bo, 1980, 1980; Gulls: Bo, 1990, 1990", ""].map(more => {
+  [with_bo, without_bo] = ["Gulls: Bo, 1980, 1980; Gulls: Bo, 1990, 1990", ""].map(more => {
     lore = "Gulls: Ann, 1980, 1990; Auks: Cy, 1985, 1985; {more}"
-    periods = lineups.history(shorthand.stints_of(lore), month("2000"))
-    drawing.draw(layout.arrange(braid.thread(periods, left_out: gaps.long_gaps(periods)), true))
+    charted(stints_of(lore), pose: Pose { shows_long_gaps: false }).drawn
   }) else panic("two")
 
-  expect broken.height == without_bo.height
+  expect with_bo.height == without_bo.height
 }

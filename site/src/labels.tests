@@ -1,9 +1,8 @@
 // Labels generated scenes, and judges where the labels lie. ui/lettering.tests measures real print.
-import ./braid
-import ./excerpt
-import ./layout
-import ./narrowing { Narrowing, Subject, Years }
-import ./shorthand { Sketch, sketched, today }
+import ./charting { Cast, Wish, charted }
+import ./narrowing { Narrowing }
+import ./posing { Pose }
+import ./shorthand { Sketch, sketched }
 import ./stints { Stint }
 
 // Each player's name, first name and initials.
@@ -17,54 +16,44 @@ const players: List<List<Text>> = [
   ["Bo Hart", "Bo", "BH"],
 ]
 
-const bands: List<Text> = ["X", "Auks", "Glass Harbor", "WHAM", "The Incredible Auk Orchestra"]
+const cast = Cast {
+  players: players.map(forms => forms[0]),
+  bands: ["X", "Auks", "Glass Harbor", "WHAM", "The Incredible Auk Orchestra"],
+}
 
 data Area { left: F64, right: F64, top: F64, bottom: F64 }
 
-data Chart { periods: List<Period>, events: List<Event>, drawn: Drawing, slots: List<Slot> }
+data Labeled { periods: List<Period>, events: List<Event>, drawn: Drawing, slots: List<Slot> }
 
-fn charted(
+fn labeled(
   sketches: [Sketch],
-  untangles: Bool,
-  chosen: u8?,
+  pose: Pose,
   is_wide: Bool,
-  narrowed: Narrowing? = none,
-) -> Chart {
+  asked: Narrowing = Narrowing {},
+) -> Labeled {
   plain = sketched(sketches)
   entered = List.filled_by(plain.size, i => Stint {
     ..plain[i],
-    player: players[sketches[i].player % 7][0],
-    band: bands[sketches[i].band % 5],
+    player: cast.player(sketches[i].player),
+    band: cast.band(sketches[i].band),
   })
 
-  var periods = lineups.history(entered, today), events = story.events_in(entered)
-  if narrowed is some(asked) {
-    shown = asked.bands(entered, periods)
-    periods = excerpt.periods_of(periods, shown, asked.years)
-    events = narrowing.story_of(events, shown, asked.years)
-  }
-
-  var columns = layout.arrange(braid.thread(periods, is_narrowed: narrowed is not none), untangles)
-  if chosen is some(i) {
-    columns = layout.straighten(columns, players[i % 7][0], untangles)
-  }
-
-  drawn = drawing.draw(columns)
+  chart = charted(entered, asked, pose)
+  events = narrowing.story_of(story.events_in(entered), chart.shown, asked.years)
   window = if is_wide { 1440.0 } else { 390.0 }
-  slots = axis.measure(periods, needs_of(drawn, periods, events), window).slots
-  Chart { periods, events, drawn, slots }
+  slots = axis.measure(chart.periods, needs_of(chart.drawn, chart.periods, events), window).slots
+  Labeled { periods: chart.periods, events, drawn: chart.drawn, slots }
 }
 
 test "every stay is named, on a level part of its own cable" (
   sketches: List<Sketch>,
-  untangles: Bool,
-  chosen: u8?,
+  wish: Wish,
   is_wide: Bool,
 ) {
-  expect_all_named(charted(sketches, untangles, chosen, is_wide))
+  expect_all_named(labeled(sketches, wish.pose(cast), is_wide))
 }
 
-fn expect_all_named(chart: Chart) {
+fn expect_all_named(chart: Labeled) {
   for strand in chart.drawn.strands.filter(it => it.kind == :playing) {
     names = player_names(strand, chart.slots)
     expect names != []
@@ -77,10 +66,9 @@ fn expect_all_named(chart: Chart) {
 
 test "each turning point is tagged on its own band's sleeve, at the right end" (
   sketches: List<Sketch>,
-  untangles: Bool,
-  chosen: u8?,
+  wish: Wish,
 ) {
-  chart = charted(sketches, untangles, chosen, false)
+  chart = labeled(sketches, wish.pose(cast), false)
   var seen = List<(Text, Kind, Int)>()
   for sleeve in chart.drawn.sleeves {
     var left = chart.slots[sleeve.ribbon.first].flat_left
@@ -102,16 +90,11 @@ test "each turning point is tagged on its own band's sleeve, at the right end" (
   expect Set.of(seen) == told and seen.size == told.size
 }
 
-test "no name or tag covers another" (
-  sketches: List<Sketch>,
-  untangles: Bool,
-  chosen: u8?,
-  is_wide: Bool,
-) {
-  expect_none_covered(charted(sketches, untangles, chosen, is_wide))
+test "no name or tag covers another" (sketches: List<Sketch>, wish: Wish, is_wide: Bool) {
+  expect_none_covered(labeled(sketches, wish.pose(cast), is_wide))
 }
 
-fn expect_none_covered(chart: Chart) {
+fn expect_none_covered(chart: Labeled) {
   var areas = chart.drawn.strands.flat_map(it => player_names(it, chart.slots).map(player_area))
   for sleeve in chart.drawn.sleeves {
     kinds = kinds_on(sleeve, chart.periods, chart.events)
@@ -126,23 +109,17 @@ fn expect_none_covered(chart: Chart) {
 
 test "a narrowed chart names every stay, even one that the years cut, and covers no name" (
   sketches: List<Sketch>,
-  player: u8?,
-  start: u8,
-  more_years: u8,
-  chosen: u8?,
+  wish: Wish,
   is_wide: Bool,
 ) {
-  subject: Subject = if player is some(i) { :career(players[i % 7][0]) } else { :town }
-  first = 1980 + Int(start % 7)
-  narrowed = Narrowing { subject, years: Years { first, last: first + more_years % 4 } }
-  chart = charted(sketches, true, chosen, is_wide, narrowed: narrowed)
+  chart = labeled(sketches, wish.pose(cast), is_wide, asked: wish.narrowing(cast))
   expect_all_named(chart)
   expect_none_covered(chart)
 }
 
-test "no pose moves the years" (sketches: List<Sketch>, untangles: Bool, chosen: u8?) {
-  expect charted(sketches, untangles, chosen, false).slots
-    == charted(sketches, false, none, false).slots
+test "no pose moves the years" (sketches: List<Sketch>, wish: Wish) {
+  expect labeled(sketches, wish.pose(cast), false).slots
+    == labeled(sketches, Pose { untangles: false }, false).slots
 }
 
 fn player_area(name: Label) -> Area { area(name.x, name.y, width_of(name.text, player_size), 11.0) }

@@ -12,34 +12,25 @@ pub fn arrange(columns: [Column], untangles: Bool) -> List<Column> {
   lay_out(columns, Spine {}, parts.first_order(columns), untangles)
 }
 
-// Bends a braid that's been arranged until this player's cable is a straight line. `first_band` is
-// where that begins, if they come in from the left edge.
+// Bends a braid until this player's cable is a straight line. `mended` is the braid with no break
+// in that cable, which may be `arranged` itself. Any parts that it adds start out below the rest.
+// `first_band` is where the line begins, if they come in from the left edge.
 pub fn straighten(
-  columns: [Column],
-  player: Str,
-  untangles: Bool,
-  first_band: Text? = none,
-) -> List<Column> {
-  claim is_layout_of(result, columns)
-
-  straight = Spine.through(columns, player, first_band: first_band)
-  lay_out(columns, straight, parts.present_order(columns, straight), untangles)
-}
-
-// The same, where the player's cable is broken in `arranged`. `mended` is that braid threaded again
-// with their cable whole, and its few new parts start out below the rest.
-pub fn straighten_mended(
   arranged: [Column],
   mended: [Column],
   player: Str,
   untangles: Bool,
-  first_band: Text? = none,
+  first_band: Text?,
 ) -> List<Column> {
   claim is_layout_of(result, mended)
 
   straight = Spine.through(mended, player, first_band: first_band)
-  start = parts.present_order(arranged, straight) + parts.present_order(mended, straight)
-  lay_out(mended, straight, Set.of(start).keys(), untangles)
+  var start = parts.present_order(arranged, straight)
+  if mended != arranged {
+    start = Set.of(start + parts.present_order(mended, straight)).keys()
+  }
+
+  lay_out(mended, straight, start, untangles)
 }
 
 // Every band has the members that it had, every cable is joined up as it was, and no two bundles

@@ -4,6 +4,11 @@ import ./stints { Stint }
 
 fn threaded(entered: [Stint]) -> List<Column> { braid.thread(lineups.history(entered, today)) }
 
+fn straightened(entered: [Stint], player: Str, untangles: Bool) -> List<Column> {
+  arranged = arrange(threaded(entered), untangles)
+  straighten(arranged, arranged, player, untangles, none)
+}
+
 fn heights_of(player: Str, column: Column) -> List<Int> {
   theirs = column.bundles.filter(bundle => bundle.players.has(player))
   theirs.map(bundle => stacking.height_of(bundle, player))
@@ -28,7 +33,7 @@ test "nor do they for a straight career" (sketches: List<Sketch>, chosen: u8) {
   columns = arrange(threaded(sketched(sketches)), untangles: false)
   straight = Spine.through(columns, "P{chosen % 7}")
   ranks = parts.ranks_of(parts.present_order(columns, straight))
-  posed = straighten(columns, straight.player, untangles: false)
+  posed = straighten(columns, columns, straight.player, false, none)
   expect posed.map(column => column.bundles.map(bundle => bundle.top))
     == heights.suggest(in_order(columns, straight, ranks), straight, ranks)
 }
@@ -56,7 +61,7 @@ test "untangling never adds a crossing" (sketches: List<Sketch>) {
 test "a chosen career is one level line from end to end" (sketches: List<Sketch>, untangles: Bool) {
   entered = sketched(sketches)
   player = entered.first()?.player else return
-  columns = straighten(arrange(threaded(entered), untangles), player, untangles)
+  columns = straightened(entered, player, untangles)
   career = columns.filter(column => not heights_of(player, column).is_empty())
   expect heights_of(player, career[0]).any(level => is_unbroken_at(level, player, career))
 }
@@ -81,6 +86,6 @@ test "a career is straight though a band that it left goes on with fewer" {
       + "Auks: Cy, 1985, 1985; Gulls: Hal, Jan 1985, Jan 1985"
   )
 
-  columns = straighten(arrange(threaded(entered), true), "Zoe", true)
+  columns = straightened(entered, "Zoe", true)
   expect Set.of(columns.flat_map(column => heights_of("Zoe", column))).size == 1
 }

@@ -14,6 +14,8 @@ pub fn Ribbon.last(self) -> Int { @first + @tops.size - 1 }
 
 pub fn Ribbon.columns(self) -> (Int, Int) { (@first, @last()) }
 
+pub fn Ribbon.is_in(self, at: Int) -> Bool { @first <= at <= @last() }
+
 // The top and the bottom in one of its columns.
 pub fn Ribbon.edges_at(self, at: Int) -> (F64, F64) { (@tops[at - @first], @bottoms[at - @first]) }
 

@@ -57,7 +57,7 @@ pub fn set_shows_whole(is_on: Bool) { @shows_whole = is_on }
 // Where a band lies in the year on stage. It's the highest, unless the family's own is playing.
 fn band_on_stage() -> Rect? {
   at = try spotlight.column
-  playing = pose.target.sleeves.filter(it => it.ribbon.first <= at <= it.ribbon.last())
+  playing = pose.target.sleeves.filter(it => it.ribbon.is_in(at))
   sleeve =
     try playing.min_by(it => (lens.asked.subject != :family(it.band), it.ribbon.edges_at(at).0))
   ((top, bottom), slot) = (sleeve.ribbon.edges_at(at), @across.slots[at])

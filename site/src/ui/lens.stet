@@ -1,6 +1,6 @@
 // How this tab's chart is narrowed, and what that leaves of the scene. None of it is saved.
-import ../excerpt
 import ../narrowing { Narrowing }
+import ../posing { Scope }
 import ../scene { Renaming }
 import ../stints { Stint }
 import ./archive
@@ -12,15 +12,11 @@ pub var asked = Narrowing {}
 // This counts each time that the narrowing is set, which includes whenever a scene is replaced.
 pub var changes = 0
 
-pub live is_narrowed = @asked != Narrowing {}
 pub live bands = @asked.bands(archive.stints, archive.periods)
 pub live events = narrowing.story_of(archive.events, @bands, @asked.years)
-
-pub live periods = if @is_narrowed {
-  excerpt.periods_of(archive.periods, @bands, @asked.years)
-} else {
-  archive.periods
-}
+pub live scope = Scope.of(archive.periods, @bands, @asked)
+pub live periods = @scope.periods
+pub live is_narrowed = @scope.is_narrowed
 
 // They're in the scene, but have no cable on the chart.
 pub fn hides(player: Text) -> Bool {

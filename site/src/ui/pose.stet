@@ -1,11 +1,9 @@
 // How the braid is posed: whether it's untangled, whether it has its long gaps, and whose career is
 // pulled straight.
-import ../braid
 import ../career
 import ../drawing { Drawing }
-import ../excerpt
-import ../gaps
 import ../layout
+import ../posing { Pose }
 import ../tangles
 import ./archive
 import ./lens
@@ -33,32 +31,17 @@ pub live bandmates = match @chosen {
   none => []
 }
 
-live left_out: gaps.Gaps = if @shows_long_gaps { Set() } else { gaps.long_gaps(lens.periods) }
-live threaded = braid.thread(lens.periods, is_narrowed: lens.is_narrowed, left_out: @left_out)
+live asked = Pose { untangles: @untangles, shows_long_gaps: @shows_long_gaps, chosen: @chosen }
+live threaded = lens.scope.thread(@shows_long_gaps)
 live tangled = layout.arrange(@threaded, untangles: false)
 live untangled = layout.arrange(@threaded, untangles: true)
-live relaxed = if @untangles { @untangled } else { @tangled }
-
-live posed = if @chosen is some(player) { straightened(player) } else { @relaxed }
+live arranged = if @untangles { @untangled } else { @tangled }
+live posed = lens.scope.pose(@arranged, archive.periods, @asked)
 
 pub live crossings = tangles.crossings(@posed)
 pub live tangled_crossings = tangles.crossings(@tangled)
 pub live target = drawing.draw(@posed)
 pub live shown = @departure.toward(@target, eased(@progress))
-
-fn straightened(player: Text) -> List<braid.Column> {
-  first_band = excerpt.first_band(archive.periods, lens.periods, player)
-  if @shows_long_gaps {
-    return layout.straighten(@relaxed, player, @untangles, first_band: first_band)
-  }
-
-  layout.straighten_mended(@relaxed, mended_for(player), player, @untangles, first_band: first_band)
-}
-
-fn mended_for(player: Text) -> List<braid.Column> {
-  others_gaps = gaps.long_gaps(lens.periods, chosen: player)
-  braid.thread(lens.periods, is_narrowed: lens.is_narrowed, left_out: others_gaps)
-}
 
 pub fn choose(player: Text?) {
   if player is some(name) and lens.hides(name) { show_all_for(name) }

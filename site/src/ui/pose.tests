@@ -1,6 +1,9 @@
 import test_tabs { BrowserTab, css, open_tab, wait }
+import ../charting { charted }
+import ../narrowing { Narrowing, Years }
+import ../shorthand { stints_of }
 import ./reading { bundles_in, climb, picture, x_of }
-import ./steps { chooser, enter, open_scene }
+import ./steps { chooser, enter, narrow, open_scene }
 
 with test_tabs
 
@@ -95,4 +98,23 @@ test "the count says what it's down from, with long gaps or without, until a pla
   expect tab.texts(css("#crossings")) == ["9 crossings, down from {before}"]
   tab.type(chooser, "Mara Quinn")
   expect tab.texts(css("#crossings")) == ["9 crossings"]
+}
+
+// The generated tests judge what `charted` draws, so that has to be what the page shows.
+test "the page draws each cable at the heights that the tests' own chart does" {
+  set_time_limit(120s)
+  (is_narrowed, shows_gaps) = (each(false, true), each(false, true))
+  careers = "Terns: Ann, 1980, 1987; Auks: Ann Cy, 1983, 1990; Gulls: Bo, 1980, 1986;"
+    + "Gulls: Ann Bo, 1995, 1996"
+  tab = open_scene(careers)
+  tab.set_reduced_motion(true)
+  if is_narrowed { narrow(tab, first: "1985") }
+  if not shows_gaps { tab.click("Long gaps") }
+  tab.type(chooser, "Ann")
+
+  years = Years { first: if is_narrowed { 1985 } else { none } }
+  wanted = Pose { shows_long_gaps: shows_gaps, chosen: "Ann" }
+  strands = charted(stints_of(careers), Narrowing { years }, wanted).drawn.strands
+  expect picture(tab).strands.map(it => (it.name, it.points.map(point => point.1).min()))
+    == strands.map(it => (it.player, it.ribbon.tops.min()))
 }
