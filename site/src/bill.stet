@@ -33,7 +33,8 @@ pub fn Act.months(self) -> Text? {
   }
 }
 
-// Someone who played several things is shown with the first that was entered.
+// This goes by the act's first month, so a change of instrument during the act doesn't show. Of
+// several stints that cover that month, it takes the first that was entered.
 pub fn Act.instrument_of(self, player: Str, entered: [Stint]) -> Instrument {
   entered.first_where(
     it => it.player == player and it.band == @lineup.band and it.covers(@span.from)

@@ -6,11 +6,11 @@ import ./lineups {
   Period, are_distinct, have_no_repeats, is_busy, is_forked, is_member, is_playing,
 }
 
-// Players who are between bands wait offstage, with whoever left the same band when they did. A
-// hidden place or a stem is one player's, and goes by their name. A stem is just a point for a
-// cable to fork from, in a narrowed chart or after a gap that's left out, and says nothing of what
-// they were doing then.
-pub type Role = band | offstage | hidden | stem
+// Players who are in no band have a dotted place, with whoever left the same band when they did.
+// Someone in a hidden band has a hollow one. A stem is just a point for a cable to fork from, and
+// says nothing of what its player was doing then. A hollow place or a stem is one player's, and
+// goes by their name.
+pub type Role = band | dotted | hollow | stem
 
 // What makes a bundle the same one from column to column: its name, and the column that it began
 // in.
@@ -43,11 +43,11 @@ pub spec fn has_role(bundles: [Bundle], player: Text, role: Role) -> Bool {
   any bundle in bundles { bundle.place.role == role and bundle.players.has(player) }
 }
 
-// Just those in a hidden band have a hidden place, and nobody who's in any band waits offstage.
+// Just those in a hidden band have a hollow place, and nobody who's in any band has a dotted one.
 pub spec fn owns_up(bundles: [Bundle], period: Period) -> Bool {
   every player: Text {
-    has_role(bundles, player, :hidden) == period.elsewhere.has(player)
-      and if has_role(bundles, player, :offstage) { not is_busy(period, player) }
+    has_role(bundles, player, :hollow) == period.hollow.has(player)
+      and if has_role(bundles, player, :dotted) { not is_busy(period, player) }
   }
 }
 
@@ -132,8 +132,8 @@ pub spec fn has_at_most_a_stem(
   }
 }
 
-// No two bundles are at one place, nobody is twice in a bundle, and nobody who's waiting offstage
-// is anywhere else as well.
+// No two bundles are at one place, nobody is twice in a bundle, and nobody who's dotted or at a
+// stem is anywhere else as well.
 pub spec fn have_no_doubles(bundles: [Bundle]) -> Bool {
   every i in 0..bundles.size {
     are_distinct(bundles[i].players)
@@ -143,14 +143,14 @@ pub spec fn have_no_doubles(bundles: [Bundle]) -> Bool {
 
 spec fn are_separate(one: Bundle, other: Bundle) -> Bool {
   one.place != other.place
-    and if one.place.role is :offstage | :stem {
+    and if one.place.role is :dotted | :stem {
       every player in one.players { not other.players.has(player) }
     } else {
       one.place.role != other.place.role or one.place.name != other.place.name
     }
 }
 
-// In the whole chart, a career's first stem lies offstage, since nobody was in a band before that.
+// In the whole chart, a career's first stem is dotted, since nobody was in a band before that.
 pub fn thread(
   periods: [Period],
   is_narrowed: Bool = false,
@@ -198,7 +198,7 @@ pub fn thread(
   // A narrowed cable is only ever dotted between two columns in which its player is in a band.
   claim every player: Text {
     every at in 0..result.size {
-      if is_narrowed and has_role(result[at].bundles, player, :offstage) {
+      if is_narrowed and has_role(result[at].bundles, player, :dotted) {
         (any earlier in 0..at { is_busy(periods[earlier], player) })
           and any later in at + 1..periods.size { is_busy(periods[later], player) }
       }
@@ -211,7 +211,7 @@ pub fn thread(
       if not is_busy(periods[at], player)
           and (any earlier in 0..at { is_busy(periods[earlier], player) })
           and any later in at + 1..periods.size { is_busy(periods[later], player) } {
-        has_role(result[at].bundles, player, :offstage) == not left_out.has((player, at))
+        has_role(result[at].bundles, player, :dotted) == not left_out.has((player, at))
       }
     }
   }
@@ -265,12 +265,12 @@ spec fn has_cables_for(
 
   every player: Text {
     has_cable(bundles, player)
-      == (is_busy(periods[at], player) or is_waiting(periods, at, extents, left_out, player))
+      == (is_busy(periods[at], player) or is_idle(periods, at, extents, left_out, player))
   }
 }
 
 // They have a place in this column, though they're in no band.
-spec fn is_waiting(
+spec fn is_idle(
   periods: [Period],
   at: Int,
   extents: Extents,
@@ -287,14 +287,14 @@ spec fn is_waiting(
 // Past the start of a cable, a stem is just what stands in for a gap that's left out.
 spec fn have_stems_for(bundles: [Bundle], at: Int, extents: Extents, left_out: Gaps) -> Bool {
   every player: Text {
-    (if has_role(bundles, player, :offstage) { not left_out.has((player, at)) })
+    (if has_role(bundles, player, :dotted) { not left_out.has((player, at)) })
       and if has_role(bundles, player, :stem) and is_past_start(extents, player, at) {
         left_out.has((player, at))
       }
   }
 }
 
-// Past its start, a cable that's in no band is offstage, unless it's left out.
+// Past its start, a cable that's in no band is dotted, unless it's left out.
 spec fn are_dotted_in(
   bundles: [Bundle],
   periods: [Period],
@@ -309,14 +309,14 @@ spec fn are_dotted_in(
       or if left_out.has((player, at)) {
         has_at_most_a_stem(bundles, periods, at, player)
       } else {
-        has_role(bundles, player, :offstage) or not is_past_start(extents, player, at)
+        has_role(bundles, player, :dotted) or not is_past_start(extents, player, at)
       }
   }
 }
 
 spec fn has_no_dotted_stem(bundles: [Bundle], extents: Extents, at: Int) -> Bool {
   every player: Text {
-    if has_role(bundles, player, :offstage) { is_past_start(extents, player, at) }
+    if has_role(bundles, player, :dotted) { is_past_start(extents, player, at) }
   }
 }
 
@@ -344,9 +344,9 @@ fn column_after(
     }
   }
 
-  bundles = on_stage(periods[at], before, at)
-    + in_hiding(periods[at], before, at)
-    + offstage(periods, before, at, extents, is_narrowed, left_out)
+  bundles = in_bands(periods[at], before, at)
+    + in_hidden_bands(periods[at], before, at)
+    + in_no_band(periods, before, at, extents, is_narrowed, left_out)
   links = links_between(before, bundles, extents.keys())
   if at != 1 { return Column { bundles, links } }
   Column { bundles, links: links + ties(before, bundles, extents.keys()) }
@@ -386,7 +386,7 @@ fn links_between(before: [Bundle], after: [Bundle], players: [Text]) -> List<Lin
   links
 }
 
-fn on_stage(period: Period, before: [Bundle], at: Int) -> List<Bundle> {
+fn in_bands(period: Period, before: [Bundle], at: Int) -> List<Bundle> {
   claim shows(result, period) and every bundle in result { bundle.place.role == :band }
   claim if have_no_repeats(period.lineups) { have_no_doubles(result) }
   claim every player: Text { has_cable(result, player) == is_playing(period, player) }
@@ -398,14 +398,14 @@ fn on_stage(period: Period, before: [Bundle], at: Int) -> List<Bundle> {
 }
 
 // A place lasts from one hidden band to the next, so that the time in them is one stretch.
-fn in_hiding(period: Period, before: [Bundle], at: Int) -> List<Bundle> {
-  claim every bundle in result { bundle.place.role == :hidden }
+fn in_hidden_bands(period: Period, before: [Bundle], at: Int) -> List<Bundle> {
+  claim every bundle in result { bundle.place.role == :hollow }
   claim have_one_place_aside(result)
   claim have_no_doubles(result)
-  claim every player: Text { has_cable(result, player) == period.elsewhere.has(player) }
+  claim every player: Text { has_cable(result, player) == period.hollow.has(player) }
 
-  lineups.distinct(period.elsewhere)
-    .map(player => Bundle { place: place_after(before, player, :hidden, at), players: [player] })
+  lineups.distinct(period.hollow)
+    .map(player => Bundle { place: place_after(before, player, :hollow, at), players: [player] })
 }
 
 fn place_after(before: [Bundle], name: Text, role: Role, at: Int) -> Place {
@@ -415,7 +415,7 @@ fn place_after(before: [Bundle], name: Text, role: Role, at: Int) -> Place {
   Place { name, since: since else at, role }
 }
 
-fn offstage(
+fn in_no_band(
   periods: [Period],
   before: [Bundle],
   at: Int,
@@ -424,20 +424,18 @@ fn offstage(
   left_out: Gaps,
 ) -> List<Bundle> {
   proved require 0 <= at < periods.size
-  claim every bundle in result { bundle.place.role is :offstage | :stem }
+  claim every bundle in result { bundle.place.role is :dotted | :stem }
   claim if is_narrowed { has_no_dotted_stem(result, extents, at) }
   claim have_no_doubles(result) and have_stems_for(result, at, extents, left_out)
   claim every player: Text {
-    has_cable(result, player) == is_waiting(periods, at, extents, left_out, player)
+    has_cable(result, player) == is_idle(periods, at, extents, left_out, player)
   }
 
-  var waiting = Map<Place, List<Text>>()
+  var idle = Map<Place, List<Text>>()
   for player, (first, last) in extents {
-    invariant every place, group in waiting {
-      are_distinct(group) and place.role is :offstage | :stem
-    }
+    invariant every place, group in idle { are_distinct(group) and place.role is :dotted | :stem }
 
-    invariant every place, group in waiting {
+    invariant every place, group in idle {
       every one in group {
         if place.role == :stem {
           left_out.has((one, at)) or not is_past_start(extents, one, at)
@@ -447,36 +445,36 @@ fn offstage(
       }
     }
 
-    invariant every key, group in waiting {
-      every other, others in waiting {
+    invariant every key, group in idle {
+      every other, others in idle {
         key == other or every one in group { not others.has(one) }
       }
     }
 
     invariant every one: Text {
-      (any _, group in waiting { group.has(one) })
-        == (not _rest.has(one) and is_waiting(periods, at, extents, left_out, one))
+      (any _, group in idle { group.has(one) })
+        == (not _rest.has(one) and is_idle(periods, at, extents, left_out, one))
     }
 
-    if not first <= at <= last or periods[at].branches_of(player) > 0 { continue }
+    if not first <= at <= last or periods[at].is_busy(player) { continue }
     is_left_out = left_out.has((player, at))
     if is_left_out and not (at + 1 < periods.size and periods[at + 1].forks(player)) { continue }
     place = if is_left_out or (is_narrowed and at == first) {
       Place { name: player, since: at, role: :stem }
     } else {
-      waiting_place(player, before, at)
+      dotted_place(player, before, at)
     }
 
-    waiting.get_or_insert(place, []).push(player)
+    idle.get_or_insert(place, []).push(player)
   }
 
-  waiting.map((place, players) => Bundle { place, players })
+  idle.map((place, players) => Bundle { place, players })
 }
 
-fn waiting_place(player: Str, before: [Bundle], at: Int) -> Place {
+fn dotted_place(player: Str, before: [Bundle], at: Int) -> Place {
   former = places_of(player, before).first() else Place { name: "", since: at }
-  since = if former.role == :offstage { former.since } else { at }
-  Place { name: former.name, since, role: :offstage }
+  since = if former.role == :dotted { former.since } else { at }
+  Place { name: former.name, since, role: :dotted }
 }
 
 pub fn places_of(player: Str, bundles: [Bundle]) -> List<Place> {
@@ -519,7 +517,7 @@ fn connect(player: Text, before: [Place], after: [Place]) -> List<Link> {
   source = before.first_where(place => not after.has(place)) else before[0]
   arriving = after.map(to => Link { player, from: if before.has(to) { to } else { source }, to })
 
-  // A place that's left leads on to a shown band if there's one, even if it leads to a hidden one
+  // A place that's left leads on to a shown band if there's one, even if it leads to a hollow one
   // too, so that a straight career has a way there.
   onward = after.first_where(place => place.role == :band) else after[0]
   left = before.filter(from => not after.has(from))

@@ -2,7 +2,7 @@ import ./shorthand { month, stints_of }
 
 fn name_of(place: Place) -> Text {
   match place.role {
-    :offstage => "-"
+    :dotted => "-"
     :stem => "."
     else => place.name
   }
@@ -18,7 +18,7 @@ fn moves(lore: Str, shows_long_gaps: Bool = true) -> List<Text> {
   })
 }
 
-test "a cable waits offstage between two bands, and not before or after them" {
+test "a cable is dotted between two bands, and not before or after them" {
   lore = "Auks: Bo, 1978, 1986; Gulls: Ann, 1980, 1980; Terns: Ann, 1983, 1983"
   expect moves(lore) == ["Gulls>-", "->-", "->Terns"]
 }

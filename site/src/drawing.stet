@@ -13,15 +13,17 @@ const sleeve_hem = 10
 
 pub data Sleeve { band: Text, ribbon: Ribbon }
 
-pub type Kind = playing | waiting | hidden | moving | forking
+// A cable is solid in a band, dotted in none, and hollow in a hidden one. It swings between those
+// where its player moves or forks.
+pub type Kind = solid | dotted | hollow | moving | forking
 
-// `hidden_at` has those of its columns in which the strand stands for hidden bands. `twin` tells
+// `hollow_at` has those of its columns in which the strand stands for hidden bands. `twin` tells
 // apart a player's strands of one kind that have the same columns.
 pub data Strand {
   player: Text,
   kind: Kind,
   ribbon: Ribbon,
-  hidden_at: List<Int> = [],
+  hollow_at: List<Int> = [],
   twin: Int = 0,
 }
 
@@ -30,9 +32,9 @@ pub data Drawing { height: F64 = 0.0, sleeves: List<Sleeve> = [], strands: List<
 // Shapes are listed by name and not by height, so two layouts of one braid match shape for shape.
 pub fn draw(columns: [Column]) -> Drawing {
   bottoms = columns.flat_map(column => column.bundles.map(it => it.top + room_below(it)))
-  strands = stays(columns, :offstage, :waiting)
-    + stays(columns, :hidden, :hidden)
-    + stays(columns, :band, :playing)
+  strands = keeping_place(columns, :dotted, :dotted)
+    + keeping_place(columns, :hollow, :hollow)
+    + keeping_place(columns, :band, :solid)
     + swings(columns)
   Drawing {
     height: F64(bottoms.max() else 0),
@@ -69,8 +71,8 @@ fn sleeves(columns: [Column]) -> List<Sleeve> {
   found.map((place, ribbon) => Sleeve { band: place.name, ribbon })
 }
 
-// The strands along which a player stays in one band, offstage or in hidden bands.
-fn stays(columns: [Column], role: Role, kind: Kind) -> List<Strand> {
+// The strands along which a player keeps one place.
+fn keeping_place(columns: [Column], role: Role, kind: Kind) -> List<Strand> {
   var found = List<Strand>(), latest = Map<(Place, Text), Int>()
   for at, column in columns {
     for bundle in column.bundles.sorted_by(it => (it.place.name[..], it.place.since)) {
@@ -111,22 +113,22 @@ fn swing_kind(link: Link, links: [Link]) -> Kind {
   if branches > 1 { :forking } else { :moving }
 }
 
-// Offstage, a cable thins to a thread.
+// In no band, a cable thins to a thread.
 fn Strand.pass_through(edit self, bundle: Bundle) {
   middle = F64(height_of(bundle, @player))
   radius = match bundle.place.role {
     :band => cable_radius
-    :hidden => hollow_radius
-    :offstage | :stem => 0.0
+    :hollow => hollow_radius
+    :dotted | :stem => 0.0
   }
 
   @ribbon.extend(middle - radius, middle + radius)
-  if bundle.place.role == :hidden { @hidden_at.push(@ribbon.last()) }
+  if bundle.place.role == :hollow { @hollow_at.push(@ribbon.last()) }
 }
 
 pub fn Strand.outline(self, slots: [axis.Slot]) -> Text {
   match @kind {
-    :playing | :waiting | :hidden => @ribbon.outline(slots)
+    :solid | :dotted | :hollow => @ribbon.outline(slots)
     :moving | :forking => @ribbon.swing_outline(slots)
   }
 }
@@ -146,6 +148,6 @@ pub fn Drawing.toward(self, take target: Drawing, share: F64) -> Drawing {
 }
 
 fn Drawing.footprints(self) -> (List<(Int, Int)>, List<(Int, Int)>) {
-  playing = @strands.filter(it => it.kind == :playing)
-  (@sleeves.map(it => it.ribbon.columns()), playing.map(it => it.ribbon.columns()))
+  solid = @strands.filter(it => it.kind == :solid)
+  (@sleeves.map(it => it.ribbon.columns()), solid.map(it => it.ribbon.columns()))
 }

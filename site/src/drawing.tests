@@ -32,7 +32,7 @@ test "no cable starts as two, and every swing meets it at both ends" (
   chart = whole_chart(sketches, wish)
   for player in sketch_cast.players {
     own = chart.strands_of(player)
-    stays = own.filter(it => it.kind is :playing | :waiting).map(it => it.ribbon)
+    stays = own.filter(it => it.kind is :solid | :dotted).map(it => it.ribbon)
     swings = own.filter(it => it.kind is :moving | :forking).map(it => it.ribbon)
     start = stays.map(it => it.first).min() else continue
     expect stays.count(it => it.first == start) == 1

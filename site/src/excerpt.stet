@@ -41,7 +41,7 @@ pub spec fn goes_on(
 }
 
 // `period` has just the shown lineups of `source`, and anyone who's in a hidden one between the
-// ends of their own cable is elsewhere.
+// ends of their own cable is hollow.
 pub spec fn stands_for(
   period: Period,
   source: Period,
@@ -53,7 +53,7 @@ pub spec fn stands_for(
     and source.last <= period.last
     and period.lineups == source.lineups.filter(lineup => shown.has(lineup.band))
     and every player: Text {
-      period.elsewhere.has(player)
+      period.hollow.has(player)
         == (is_in(source, player, shown, false)
           and has_begun(whole, shown, years, player, source.last)
           and goes_on(whole, shown, years, player, source.first))
@@ -208,7 +208,7 @@ fn margin(inside: Period, outside: Period, month: Month, shown: [Text]) -> Perio
     first: month,
     last: month,
     lineups: cut.filter(lineup => shown.has(lineup.band)),
-    elsewhere: players_of(cut, shown, are_shown: true).filter(it => still_away.has(it)),
+    hollow: players_of(cut, shown, are_shown: true).filter(it => still_away.has(it)),
     is_margin: true,
   }
 }
@@ -222,7 +222,7 @@ fn sifted(period: Period, shown: [Text], ends: Ends) -> Period {
   claim result.first == period.first and result.last == period.last and not result.is_margin
   claim result.lineups == period.lineups.filter(lineup => shown.has(lineup.band))
   claim every player: Text {
-    result.elsewhere.has(player)
+    result.hollow.has(player)
       == (is_in(period, player, shown, false)
         and ends.get(player) is some(own)
         and own.from <= period.last
@@ -235,7 +235,7 @@ fn sifted(period: Period, shown: [Text], ends: Ends) -> Period {
     first: period.first,
     last: period.last,
     lineups: period.lineups.filter(lineup => shown.has(lineup.band)),
-    elsewhere: drawn.filter(player => away.has(player)),
+    hollow: drawn.filter(player => away.has(player)),
   }
 }
 

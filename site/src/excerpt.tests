@@ -41,9 +41,9 @@ fn Chart.bands_at(self, player: Str, date: Month, are_shown: Bool) -> List<Text>
 // One word for each strand that the player should have in that month.
 fn Chart.expected_looks(self, player: Str, date: Month, career: [Month]) -> List<Text> {
   if career.is_empty() or not career[0] <= date <= career[career.size - 1] { return [] }
-  solid = @bands_at(player, date, true).map(_ => Text("playing"))
-  if @bands_at(player, date, false) != [] { return ["hidden"] + solid }
-  if solid == [] { ["waiting"] } else { solid }
+  solid = @bands_at(player, date, true).map(_ => Text("solid"))
+  if @bands_at(player, date, false) != [] { return ["hollow"] + solid }
+  if solid == [] { ["dotted"] } else { solid }
 }
 
 fn each_once(names: [Text]) -> List<Text> { Set.of(names).keys().sorted() }
@@ -81,13 +81,13 @@ test "a hollow stretch is as long as it can be, and names just its own hidden ba
   wish: Wish,
 ) {
   chart = wished(sketches, wish)
-  hollow = chart.drawn.strands.filter(it => it.kind == :hidden)
+  hollow = chart.drawn.strands.filter(it => it.kind == :hollow)
   for strand in hollow {
     (first, last) = strand.ribbon.columns()
     expect not hollow.any(next => next.player == strand.player and next.ribbon.first == last + 1)
     (from, to) = (chart.periods[first].first, chart.periods[last].last)
     months = chart.months().filter(date => from <= date <= to)
-    during = strand.hidden_at.map(at => chart.periods[at])
+    during = strand.hollow_at.map(at => chart.periods[at])
     expect hidden_bands(chart.entered, chart.shown, strand.player, during).sorted()
       == each_once(months.flat_map(date => chart.bands_at(strand.player, date, false)))
   }
@@ -146,7 +146,7 @@ test "just the bands and stays that the years cut run off an edge" (
 
   across = chart.measured([])
   expect running_off(chart.drawn.sleeves.map(it => (it.band, it.ribbon)), across) == bands
-  solid = chart.drawn.strands.filter(it => it.kind == :playing)
+  solid = chart.drawn.strands.filter(it => it.kind == :solid)
   expect running_off(solid.map(it => (it.player, it.ribbon)), across) == stays
 }
 
@@ -187,14 +187,14 @@ test "a band runs off the edge though all its members change there" {
 test "a hollow branch that runs off the edge doesn't name a band from beyond it" {
   entered = stints_of("Gulls: Ann Bo, 1980, 1982; Auks: Bo, 1980, 1982; Terns: Bo, 1980, 1980")
   chart = charted(entered, Narrowing { subject: :career("Ann"), years: Years { first: 1981 } })
-  expect chart.periods[0].elsewhere == ["Bo"]
+  expect chart.periods[0].hollow == ["Bo"]
   expect hidden_bands(entered, chart.shown, "Bo", chart.periods) == ["Auks"]
 }
 
 test "a hollow branch runs off the edge though its hidden band changes there" {
   entered = stints_of("Gulls: Ann Bo, 1980, 1982; Auks: Bo, 1980, 1981; Terns: Bo, 1982, 1982")
   chart = charted(entered, Narrowing { subject: :career("Ann"), years: Years { last: 1981 } })
-  expect chart.periods.map(period => period.elsewhere.size) == [0, 1, 1, 1]
+  expect chart.periods.map(period => period.hollow.size) == [0, 1, 1, 1]
 }
 
 test "changes among hidden bands make no columns" {
@@ -210,7 +210,7 @@ test "changes among hidden bands make no columns" {
 test "a straight career keeps to a shown band rather than a hidden one" {
   entered = stints_of("Gulls: P0 P1, 1980, 1980; Auks: P1, 1981, 1984; Gulls: P0 P1, 1983, 1984")
   chart = charted(entered, Narrowing { subject: :career("P0") }, Pose { chosen: "P1" })
-  stays = chart.strands_of("P1").filter(it => it.kind == :playing)
+  stays = chart.strands_of("P1").filter(it => it.kind == :solid)
   expect stays.size == 2
     and Set.of(stays.flat_map(it => it.ribbon.tops.map(y => y.to_fixed(1)))).size == 1
 }

@@ -71,7 +71,7 @@ fn reach_to(edit extents: Extents, period: Period, at: Size) {
 
     invariant every done in playing[..i] { reaches(extents, done, at) }
 
-    first = extents.get(player)?.0 else if period.branches_of(player) > 1 { at - 1 } else { at }
+    first = extents.get(player)?.0 else if period.forks(player) { at - 1 } else { at }
     extents[player] = (first, at)
   }
 }

@@ -65,9 +65,9 @@ fn Chart.is_left_out(self, player: Str, date: Month) -> Bool {
 fn Chart.expected_looks(self, player: Str, date: Month) -> List<Text> {
   if @is_left_out(player, date) { return [] }
   bands = @bands_at(player, date)
-  if bands == [] { return ["waiting"] }
-  solid = bands.filter(band => @shown.has(band)).map(_ => Text("playing"))
-  if solid.size < bands.size { ["hidden"] + solid } else { solid }
+  if bands == [] { return ["dotted"] }
+  solid = bands.filter(band => @shown.has(band)).map(_ => Text("solid"))
+  if solid.size < bands.size { ["hollow"] + solid } else { solid }
 }
 
 fn Chart.strands_in(self, player: Str, date: Month) -> List<Strand> {

@@ -13,13 +13,13 @@ pub fn suggest(ordered: [Column], straight: Spine, ranks: Ranks) -> List<List<In
   })
 
   floor = ranks.size + 1
-  var gaps = List<Distance>(), springs = List<Distance>()
+  var clearances = List<Distance>(), springs = List<Distance>()
   for at in 0..columns.size {
-    gaps += gaps_in(columns[at], tracks[at], floor)
+    clearances += clearances_in(columns[at], tracks[at], floor)
     springs += springs_into(columns, tracks, at)
   }
 
-  level = levels.settle(floor + 1, gaps, springs)
+  level = levels.settle(floor + 1, clearances, springs)
   List.filled_by(columns.size, at => {
     columns[at].bundles.map(bundle => level[tracks[at][bundle.place]] + bundle.top)
   })
@@ -57,16 +57,21 @@ fn top_keeping_level(former: Bundle, bundle: Bundle, player: Str) -> Int {
   bundle.top + height_of(former, player) - height_of(bundle, player)
 }
 
-fn gaps_in(column: Column, tracks: Map<Place, Int>, floor: Int) -> List<Distance> {
-  var gaps = List<Distance>(), above = 0, reach = 0
+fn clearances_in(column: Column, tracks: Map<Place, Int>, floor: Int) -> List<Distance> {
+  var clearances = List<Distance>(), above = 0, reach = 0
   for bundle in column.bundles {
     track = tracks[bundle.place]
-    gaps.push(Distance { from: above, to: track, pixels: reach + room_above(bundle) - bundle.top })
+    clearances.push(Distance {
+      from: above,
+      to: track,
+      pixels: reach + room_above(bundle) - bundle.top,
+    })
+
     above = track
     reach = bundle.top + room_below(bundle)
   }
 
-  gaps + [Distance { from: above, to: floor, pixels: reach }]
+  clearances + [Distance { from: above, to: floor, pixels: reach }]
 }
 
 fn springs_into(columns: [Column], tracks: [Map<Place, Int>], at: Int) -> List<Distance> {

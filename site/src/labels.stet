@@ -39,7 +39,7 @@ pub fn kinds_on(sleeve: Sleeve, periods: [Period], events: [Event]) -> List<Kind
 
 // The room that the axis has to leave for all of a drawing's labels.
 pub fn needs_of(drawn: Drawing, periods: [Period], events: [Event]) -> List<Need> {
-  stays = drawn.strands.filter(strand => strand.kind == :playing)
+  stays = drawn.strands.filter(strand => strand.kind == :solid)
   drawn.sleeves.flat_map(sleeve => sleeve_needs(sleeve, kinds_on(sleeve, periods, events)))
     + stays.map(stay_need)
 }
@@ -70,10 +70,10 @@ pub fn band_names(sleeve: Sleeve, slots: [Slot]) -> List<Label> {
 
 // As much of the player's name as there's room to print along the strand.
 pub fn player_names(strand: Strand, slots: [Slot]) -> List<Label> {
-  claim result.is_empty() == (strand.kind != :playing)
+  claim result.is_empty() == (strand.kind != :solid)
   claim every label in result { stands_for(label.text, strand.player) }
 
-  if strand.kind != :playing { return [] }
+  if strand.kind != :solid { return [] }
   stretches = with_room(strand.ribbon.stretches(slots), width_of(strand.player, player_size))
   stretches.map(stretch => {
     text = name_within(strand.player, stretch.right - stretch.left)

@@ -54,7 +54,7 @@ test "every stay is named, on a level part of its own cable" (
 }
 
 fn expect_all_named(chart: Labeled) {
-  for strand in chart.drawn.strands.filter(it => it.kind == :playing) {
+  for strand in chart.drawn.strands.filter(it => it.kind == :solid) {
     names = player_names(strand, chart.slots)
     expect names != []
     for name in names {

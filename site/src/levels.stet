@@ -6,29 +6,30 @@ pub data Distance { from: Int, to: Int, pixels: Int }
 
 const relaxing_rounds = 30
 
-// Every gap is kept, and the ceiling isn't above the top of the chart.
-spec fn have_room(levels: [Int], count: Int, gaps: [Distance]) -> Bool {
-  levels.size == count and (count == 0 or levels[0] >= 0) and every gap in gaps {
-    0 <= gap.from < gap.to < count and levels[gap.to] - levels[gap.from] >= gap.pixels
+// Every clearance is kept, and the ceiling isn't above the top of the chart.
+spec fn have_room(levels: [Int], count: Int, clearances: [Distance]) -> Bool {
+  levels.size == count and (count == 0 or levels[0] >= 0) and every clearance in clearances {
+    0 <= clearance.from < clearance.to < count
+      and levels[clearance.to] - levels[clearance.from] >= clearance.pixels
   }
 }
 
-// Each of the `gaps` is kept to at least its size, under the highest floor that allows that. What
-// slack is left goes to bringing each of the `springs` close to its own.
-pub fn settle(count: Size, gaps: [Distance], springs: [Distance]) -> List<Int> {
-  require every gap in gaps { 0 <= gap.from < gap.to < count }
-  claim have_room(result, count, gaps)
+// Each of the `clearances` is kept to at least its size, under the highest floor that allows that.
+// What slack is left goes to bringing each of the `springs` close to its own.
+pub fn settle(count: Size, clearances: [Distance], springs: [Distance]) -> List<Int> {
+  require every clearance in clearances { 0 <= clearance.from < clearance.to < count }
+  claim have_room(result, count, clearances)
 
-  var levels = centered(count, gaps)
-  (gaps_at, springs_at) = (by_end(count, gaps), by_end(count, springs))
+  var levels = centered(count, clearances)
+  (clearances_at, springs_at) = (by_end(count, clearances), by_end(count, springs))
   for _ in 0..relaxing_rounds {
-    invariant have_room(levels, count, gaps)
+    invariant have_room(levels, count, clearances)
 
     for item in 1..count - 1 {
       if springs_at[item].is_empty() { continue }
       var level = springs_at[item].sum(it => it.exact_level(item, levels)) / springs_at[item].size
-      for i, gap in gaps_at[item] {
-        invariant every done in gaps_at[item][..i] {
+      for i, clearance in clearances_at[item] {
+        invariant every done in clearances_at[item][..i] {
           if done.to == item {
             level - levels[done.from] >= done.pixels
           } else {
@@ -36,8 +37,8 @@ pub fn settle(count: Size, gaps: [Distance], springs: [Distance]) -> List<Int> {
           }
         }
 
-        limit = gap.exact_level(item, levels)
-        level = if gap.to == item { max(level, limit) } else { min(level, limit) }
+        limit = clearance.exact_level(item, levels)
+        level = if clearance.to == item { max(level, limit) } else { min(level, limit) }
       }
 
       levels[item] = level
@@ -48,25 +49,25 @@ pub fn settle(count: Size, gaps: [Distance], springs: [Distance]) -> List<Int> {
 }
 
 // Puts each item halfway between the highest and the lowest that it could be.
-fn centered(count: Size, gaps: [Distance]) -> List<Int> {
-  proved require every gap in gaps { 0 <= gap.from < gap.to < count }
-  claim have_room(result, count, gaps)
+fn centered(count: Size, clearances: [Distance]) -> List<Int> {
+  proved require every clearance in clearances { 0 <= clearance.from < clearance.to < count }
+  claim have_room(result, count, clearances)
 
-  downward = gaps.sorted_by(gap => gap.to)
+  downward = clearances.sorted_by(clearance => clearance.to)
   var highest = List.filled(count, 0)
-  for i, gap in downward {
+  for i, clearance in downward {
     invariant have_room(highest, count, downward[..i]) and every level in highest { level >= 0 }
 
-    highest[gap.to] = max(highest[gap.to], highest[gap.from] + gap.pixels)
+    highest[clearance.to] = max(highest[clearance.to], highest[clearance.from] + clearance.pixels)
   }
 
   // A track can be lower than the floor, if all of its bundles are above it.
   var lowest = highest.map(level => max(level, highest[count - 1]))
-  for i, gap in reverse downward {
+  for i, clearance in reverse downward {
     invariant have_room(lowest, count, downward[i..])
     invariant every item in 0..count { lowest[item] >= highest[item] }
 
-    lowest[gap.from] = min(lowest[gap.from], lowest[gap.to] - gap.pixels)
+    lowest[clearance.from] = min(lowest[clearance.from], lowest[clearance.to] - clearance.pixels)
   }
 
   List.filled_by(count, item => (highest[item] + lowest[item]) / 2)
@@ -93,14 +94,15 @@ fn by_end(count: Size, distances: [Distance]) -> List<List<Distance>> {
   found
 }
 
-test "a spring pulls as far as the gaps allow" {
+test "a spring pulls as far as the clearances allow" {
   (wanted, reached) = each((5, 15), (500, 90), (-500, 10))
-  gaps = [
+  clearances = [
     Distance { from: 0, to: 1, pixels: 10 },
     Distance { from: 1, to: 3, pixels: 90 },
     Distance { from: 0, to: 2, pixels: 10 },
     Distance { from: 2, to: 3, pixels: 10 },
   ]
 
-  expect settle(4, gaps, [Distance { from: 1, to: 2, pixels: wanted }]) == [0, 10, reached, 100]
+  expect settle(4, clearances, [Distance { from: 1, to: 2, pixels: wanted }])
+    == [0, 10, reached, 100]
 }

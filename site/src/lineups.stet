@@ -6,13 +6,13 @@ import ./words { straightened }
 pub data Lineup { band: Text, players: List<Text> }
 
 // Some months of one year, in which no lineup changes. Each is a column of the chart. If that's
-// narrowed, `elsewhere` has those who are drawn, and are in a band that's hidden. A margin is the
+// narrowed, `hollow` has those who are drawn, and are in a band that's hidden. A margin is the
 // month beyond one of its edges, and has only what runs off that edge.
 pub data Period {
   first: Month,
   last: Month,
   lineups: List<Lineup>,
-  elsewhere: List<Text> = [],
+  hollow: List<Text> = [],
   is_margin: Bool = false,
 }
 
@@ -34,11 +34,11 @@ pub spec fn is_in_two_bands(period: Period, player: Text) -> Bool {
 
 // They're in some band, whether it's shown or hidden.
 pub spec fn is_busy(period: Period, player: Text) -> Bool {
-  is_playing(period, player) or period.elsewhere.has(player)
+  is_playing(period, player) or period.hollow.has(player)
 }
 
 pub spec fn is_forked(period: Period, player: Text) -> Bool {
-  is_in_two_bands(period, player) or (is_playing(period, player) and period.elsewhere.has(player))
+  is_in_two_bands(period, player) or (is_playing(period, player) and period.hollow.has(player))
 }
 
 // This is worded from the typed years and months, so that it shares no code with `Stint.covers`.
@@ -179,7 +179,7 @@ fn lineups_in(entered: [Stint], month: Month) -> List<Lineup> {
 fn periods_between(entered: [Stint], first: Month, last: Month) -> List<Period> {
   require first <= last
   claim are_faithful(result, entered) and are_unbroken(result) and are_within_years(result)
-  claim every period in result { period.elsewhere.is_empty() }
+  claim every period in result { period.hollow.is_empty() }
   claim result.size > 0 and result[0].first == first and result[result.size - 1].last == last
 
   var periods: List<Period> = [Period { first, last: first, lineups: lineups_in(entered, first) }]
@@ -208,7 +208,7 @@ pub fn history(entered: [Stint], today: Month) -> List<Period> {
   }
 
   claim result.is_empty() == entered.is_empty()
-  claim every period in result { period.elsewhere.is_empty() }
+  claim every period in result { period.hollow.is_empty() }
   claim if result.size > 0 {
     (every player: Text { not is_playing(result[0], player) })
       and (any stint in entered { result[0].first == stint.from.first_month() - 1 })
@@ -258,24 +258,23 @@ pub fn Period.bands_of(self, player: Str) -> List<Text> {
 pub fn Period.busy_players(self) -> List<Text> {
   claim every player: Text { result.has(player) == is_busy(self, player) }
 
-  @lineups.flat_map(lineup => lineup.players) + @elsewhere
+  @lineups.flat_map(lineup => lineup.players) + @hollow
 }
 
-// All of a player's hidden bands share one branch.
-pub fn Period.branches_of(self, player: Str) -> Int {
-  claim (result > 0) == is_busy(self, player)
-  claim if is_forked(self, player) { result > 1 }
+pub fn Period.is_busy(self, player: Str) -> Bool {
+  claim result == is_busy(self, player)
 
-  @bands_of(player).size + if @elsewhere.has(player) { 1 } else { 0 }
+  @lineups.any(lineup => lineup.players.has(player)) or @hollow.has(player)
 }
 
+// All of a player's hidden bands share one branch, so it takes a shown band to fork.
 pub fn Period.forks(self, player: Str) -> Bool {
   claim result == is_forked(self, player)
 
   bands = @bands_of(player)
-  bands.any(band => band != bands[0] or @elsewhere.has(player))
+  bands.any(band => band != bands[0] or @hollow.has(player))
 }
 
 pub fn Period.looks_like(self, other: Period) -> Bool {
-  @lineups == other.lineups and @elsewhere == other.elsewhere
+  @lineups == other.lineups and @hollow == other.hollow
 }

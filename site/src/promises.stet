@@ -317,19 +317,19 @@ pub proof fn narrowing_only_hides(
   }
 
   // Someone who's dotted was in no band at all.
-  claim if has_role(posed[at].bundles, player, :offstage) {
+  claim if has_role(posed[at].bundles, player, :dotted) {
     every band: Text { not was_in(entered, band, player, month) }
   }
 
   // Someone who's hollow was in a hidden band.
-  claim if has_role(posed[at].bundles, player, :hidden) {
+  claim if has_role(posed[at].bundles, player, :hollow) {
     was_in_any(entered, shown, false, player, month)
   }
 
   // Someone in a shown and a hidden band has a link from their own cable into each.
   claim if was_in_any(entered, shown, true, player, month)
       and was_in_any(entered, shown, false, player, month) {
-    has_role(posed[at].bundles, player, :hidden) and is_linked_everywhere(posed, at, player)
+    has_role(posed[at].bundles, player, :hollow) and is_linked_everywhere(posed, at, player)
   }
 
   // So has someone in two shown bands.
@@ -338,7 +338,7 @@ pub proof fn narrowing_only_hides(
   threaded = braid.thread(periods, is_narrowed: true, left_out: left_out)
   roles_are_kept(posed[at].bundles, threaded[at].bundles, player)
   column_is_as_entered(entered, whole, shown, years, periods, at, month, player)
-  if has_role(threaded[at].bundles, player, :offstage) {
+  if has_role(threaded[at].bundles, player, :dotted) {
     is_between_ends(whole, shown, years, periods, at, month, player)
   }
 
@@ -407,9 +407,9 @@ proof fn column_is_as_entered(
   spec is_hiding = was_in_any(entered, shown, false, player, month)
   spec is_drawn =
     has_begun(whole, shown, years, player, month) and goes_on(whole, shown, years, player, month)
-  claim if periods[at].elsewhere.has(player) { is_hiding }
+  claim if periods[at].hollow.has(player) { is_hiding }
   claim if is_busy(periods[at], player) { was_playing(entered, player, month) }
-  claim if is_hiding and is_drawn { periods[at].elsewhere.has(player) }
+  claim if is_hiding and is_drawn { periods[at].hollow.has(player) }
   claim if was_in_any(entered, shown, true, player, month) {
     is_drawn and lineups.is_playing(periods[at], player)
   }
@@ -484,7 +484,7 @@ spec fn is_drawn_as_asked(
     and if months > 24 and chosen != player {
       has_at_most_a_stem(posed[at].bundles, periods, at, player)
     } else {
-      has_role(posed[at].bundles, player, :offstage)
+      has_role(posed[at].bundles, player, :dotted)
     }
 }
 
@@ -521,7 +521,7 @@ pub proof fn just_long_gaps_are_left_out(
 }
 
 proof fn is_busy_as_entered(entered: [Stint], period: Period, month: Month, player: Text) {
-  require are_faithful([period], entered) and period.elsewhere.is_empty()
+  require are_faithful([period], entered) and period.hollow.is_empty()
   require period.first <= month <= period.last
   claim is_busy(period, player) == was_playing(entered, player, month)
 }

@@ -4,10 +4,10 @@ import ./braid { Bundle, Place, have_no_doubles, is_at, is_bundled }
 
 // From the middle of one cable to the middle of the next, in pixels.
 pub const cable_pitch = 15
-const offstage_pitch = 6
+const dotted_pitch = 6
 
 pub fn pitch_of(place: Place) -> Int {
-  if place.role is :offstage | :stem { offstage_pitch } else { cable_pitch }
+  if place.role is :dotted | :stem { dotted_pitch } else { cable_pitch }
 }
 
 // A band needs room above it for its name, and below for the tags of its turning points.
@@ -28,7 +28,7 @@ pub fn seat_of(bundle: Bundle, player: Str) -> Int {
   bundle.players.find(player) else panic("the player isn't in this bundle")
 }
 
-// No bundle or cable is lost, gained or doubled, whether it's in a band or offstage. The counts
+// No bundle or cable is lost, gained or doubled, whether it's in a band or not. The counts
 // say that much, and the rest spells out what follows for those who rely on it.
 pub spec fn have_same_members(one: [Bundle], other: [Bundle]) -> Bool {
   has_same_bundles = every place: Place {

@@ -65,21 +65,21 @@ fn sift(edit positions: List<F64>, part: Int, rivals: [Rival]) -> Int {
   start = copy positions[part]
 
   var costs: List<Int> = [0]
-  positions[part] = gap_above(stops, 0)
+  positions[part] = space_above(stops, 0)
   for step, i in passing {
     before = crossings(rivals[i].risks, positions)
-    positions[part] = gap_above(stops, step + 1)
+    positions[part] = space_above(stops, step + 1)
     costs.push(costs[step] + crossings(rivals[i].risks, positions) - before)
   }
 
   present = stops.count(stop => stop < start)
-  gaps = List.filled_by(costs.size, gap => gap)
-  best = gaps.min_by(gap => (costs[gap], (gap - present).abs())) else present
-  positions[part] = if best == present { start } else { gap_above(stops, best) }
+  spaces = List.filled_by(costs.size, space => space)
+  best = spaces.min_by(space => (costs[space], (space - present).abs())) else present
+  positions[part] = if best == present { start } else { space_above(stops, best) }
   costs[present] - costs[best]
 }
 
-fn gap_above(stops: [F64], i: Int) -> F64 {
+fn space_above(stops: [F64], i: Int) -> F64 {
   if i == 0 { return stops[0] - 0.5 }
   if i == stops.size { return stops[i - 1] + 0.5 }
   (stops[i - 1] + stops[i]) / 2.0

@@ -9,7 +9,7 @@
   cursor: pointer;
   transition: fill 0.4s, stroke 0.4s;
 }
-.strand.waiting { fill: none; stroke-dasharray: 0.5 5; stroke-linecap: round; stroke-width: 2 }
+.strand.dotted { fill: none; stroke-dasharray: 0.5 5; stroke-linecap: round; stroke-width: 2 }
 .strand.hollow { fill: transparent; stroke-width: 1.3 }
 .following .strand { --strength: 72% }
 .following .strand.stranger { --strength: 18% }

@@ -23,7 +23,9 @@ const ruler_height = 28.0
 const overhang = 2000.0
 
 var window_width = Window.size().0
-pub var shows_whole = false
+
+// This is the Fit switch.
+pub var fits = false
 
 live mates = Set.of(pose.bandmates.map(mate => mate.name))
 live needs = labels.needs_of(pose.target, lens.periods, lens.events)
@@ -52,7 +54,7 @@ fn light_year(pointer: PointerEvent) {
   }
 }
 
-pub fn set_shows_whole(is_on: Bool) { @shows_whole = is_on }
+pub fn set_fits(is_on: Bool) { @fits = is_on }
 
 // Where a band lies in the year on stage. It's the highest, unless the family's own is playing.
 fn band_on_stage() -> Rect? {
@@ -68,13 +70,13 @@ fn band_on_stage() -> Rect? {
 // once.
 pub view Chart() {
   task find_a_band {
-    restart on lens.changes, pose.shows_long_gaps, @shows_whole
+    restart on lens.changes, pose.shows_long_gaps, @fits
 
     await next_draw()
     scrolling.show_part(band_on_stage() else return)
   }
 
-  if @shows_whole {
+  if @fits {
     <div id="overview">
       <Zoomable
         key={(lens.changes, pose.shows_long_gaps)}
@@ -148,7 +150,7 @@ view Braid() {
     </g>
     <g>
       for strand in pose.shown.strands key strand.identity() {
-        if strand.kind == :waiting { <Underlay strand={strand}/> }
+        if strand.kind == :dotted { <Underlay strand={strand}/> }
       }
     </g>
     <g id="strands">
@@ -180,8 +182,8 @@ view Fades() {
 
 // What pointing at a hollow strand says. A finger gets no tooltip, so it gets a toast.
 fn whereabouts(strand: Strand) -> Text? {
-  if strand.hidden_at.is_empty() { return none }
-  during = strand.hidden_at.map(at => lens.periods[at])
+  if strand.hollow_at.is_empty() { return none }
+  during = strand.hollow_at.map(at => lens.periods[at])
   bands = excerpt.hidden_bands(archive.stints, lens.bands, strand.player, during)
   "{strand.player} in {words.listed(bands)}"
 }

@@ -33,7 +33,7 @@ pub view Controls() {
         is_on={pose.shows_long_gaps}
         on.flip={pose.set_shows_long_gaps(value)}
       />
-      <Switch label="Fit" is_on={chart.shows_whole} on.flip={chart.set_shows_whole(value)}/>
+      <Switch label="Fit" is_on={chart.fits} on.flip={chart.set_fits(value)}/>
     </div>
   </div>
   <Caption/>

@@ -5,7 +5,7 @@ import ./steps { narrow, open_scene, press_at }
 
 with test_tabs
 
-test "Fit shows the whole scene on a phone, where the years can still be pointed at" {
+test "Fit shows all of the chart on a phone, where the years can still be pointed at" {
   tab = open_tab("/")
   tab.resize(390, 800)
   expect tab.overflows_horizontally(css("#chart")) and not tab.overflows_horizontally(css("html"))
@@ -23,10 +23,10 @@ test "Fit shows the whole scene on a phone, where the years can still be pointed
 test "a new narrowing isn't left out of sight by the old zoom" {
   tab = open_tab("/")
   tab.click("Fit")
-  whole = tab.bounding_box(css("#braid")).width
+  fitted = tab.bounding_box(css("#braid")).width
   tab.click("Zoom in")
   wait(1s)
-  expect tab.bounding_box(css("#braid")).width > 1.5 * whole
+  expect tab.bounding_box(css("#braid")).width > 1.5 * fitted
   narrow(tab, band: "Two Sugars")
   expect tab.bounding_box(css("#braid")).width <= 1280.0
 }

@@ -1,6 +1,6 @@
 // What a narrowed chart draws in place of the bands and the years that it hides.
 import test_tabs { BrowserTab, css, open_tab, role, wait }
-import ./reading { Shape, cable, is_straight, looks, number, picture, x_of }
+import ./reading { Shape, cable, hollow, is_straight, looks, number, picture, x_of }
 import ./steps { chooser, narrow, open_scene }
 
 with test_tabs
@@ -36,13 +36,13 @@ test "a cable that starts in a shown and a hidden band forks, and is never dotte
     == ["1983 solid", "1985 solid + in Two Sugars", "1989 solid", "1990 ended"]
   expect cable(tab, "Pia Novak", 1990, 2000) == ["1995 solid + in Static Bloom", "1997 solid"]
   expect tab.count(css(".forking[data-name='Pia Novak']")) == 2
-  expect tab.count(css(".waiting[data-name='Pia Novak']")) == 0
+  expect tab.count(css(".dotted[data-name='Pia Novak']")) == 0
 }
 
 test "a real pointer on the middle of a hollow cable is told its bands" {
   tab = open_tab("/")
   narrow(tab, band: "Two Sugars")
-  tab.hover(css(".hidden[data-name='Cal Moreno']"))
+  tab.hover(css("{hollow}[data-name='Cal Moreno']"))
   wait(1s)
   expect tab.texts(role(:tooltip)) == ["Cal Moreno in Ferry Dogs"]
 }
@@ -53,7 +53,7 @@ test "a finger on a hollow cable is told its bands" {
     has_touch: true,
   )
   narrow(tab, player: "Ann")
-  tab.tap(css(".hidden"))
+  tab.tap(css(hollow))
   expect tab.has_text(css(".toast"), "Bo in Auks")
 }
 

@@ -53,7 +53,7 @@ test "those who were out for 24 months are dotted, and those out for 25 have not
   for player in ["Bo", "Di"] {
     expect seen.heights(player, x_of(tab, 1985)) == []
     expect seen.strands.count(it => it.name == player) == 2
-    expect tab.count(css(".playing[data-name={player}]")) == 2
+    expect tab.count(css(".solid[data-name={player}]")) == 2
   }
 }
 
@@ -69,7 +69,7 @@ test "a return to the same band is a second piece, of the same color and named a
   expect seen.players().filter(it => seen.heights(it, x_of(tab, 1986)) != []) == ["Ann", "Cy"]
 }
 
-test "a click on a later piece makes that cable whole and straight, until its player is let go" {
+test "a click on a later piece makes that cable unbroken and straight, until its player is let go" {
   set_time_limit(120s)
   tab = switched_off(open_tab("/"))
   (broken, x) = (picture(tab), x_of(tab, 1998))
@@ -87,7 +87,7 @@ test "a click on a later piece makes that cable whole and straight, until its pl
   expect picture(tab) == broken
 }
 
-test "a player who was chosen before the switch stays chosen and whole, narrowed or not" {
+test "a player who was chosen before the switch stays chosen and unbroken, narrowed or not" {
   tab = open_scene("{gulls}; Gulls: Di, 1980, 1980; Gulls: Di, 1995, 1995")
   if each(false, true) { narrow(tab, first: "1980", last: "1995") }
   tab.type(chooser, "Bo")

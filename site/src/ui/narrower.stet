@@ -102,7 +102,7 @@ pub view Caption() {
     if not pose.shows_long_gaps {
       <small id="left-out" class="muted">"Gaps of over two years are left out."</small>
     }
-    if lens.periods.any(period => not period.elsewhere.is_empty()) {
+    if lens.periods.any(period => not period.hollow.is_empty()) {
       <small id="legend" class="muted end">
         "A hollow cable is someone in a hidden band. Point at it to see which."
       </small>

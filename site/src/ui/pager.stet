@@ -14,7 +14,7 @@ data Cut { side: Side, past: F64, width: F64 }
 
 pub view Pager(acts: List<Act>, scrolled: F64) {
   var cut_sides: List<Side> = []
-  var hidden = 0
+  var out_of_view = 0
 
   task watch_stages {
     restart on acts, scrolled
@@ -23,15 +23,15 @@ pub view Pager(acts: List<Act>, scrolled: F64) {
     await page.watch_rect("#stages", found => {
       frame = found else return
       cuts = stage_boxes(acts.size).map(stage => cuts_of(stage, frame))
-      @hidden = cuts.count(own => not own.is_empty())
+      @out_of_view = cuts.count(own => not own.is_empty())
       @cut_sides = cuts.flat_map(own => own.map(cut => cut.side))
     })
   }
 
-  if @hidden > 0 {
+  if @out_of_view > 0 {
     <div class="pager">
       <Arrow side={:left} has_more={@cut_sides.has(:left)} on.press={turn(:left, acts.size)}/>
-      "{@hidden} out of view"
+      "{@out_of_view} out of view"
       <Arrow side={:right} has_more={@cut_sides.has(:right)} on.press={turn(:right, acts.size)}/>
     </div>
   }

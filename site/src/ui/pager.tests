@@ -18,14 +18,14 @@ fn bands(count: Size) -> Text {
 fn in_view(tab: BrowserTab) -> List<Int> {
   wait(100ms)
   frame = tab.bounding_box(css(".stages"))
-  var whole = List<Int>()
+  var seen = List<Int>()
   for i, stage in tab.bounding_boxes(css(".stage")) {
     if frame.x - 1.0 <= stage.x and stage.x + stage.width <= frame.x + frame.width + 1.0 {
-      whole.push(i + 1)
+      seen.push(i + 1)
     }
   }
 
-  whole
+  seen
 }
 
 test "a year with eight lineups says so, and its eighth stage can be brought into view" {
@@ -37,12 +37,13 @@ test "a year with eight lineups says so, and its eighth stage can be brought int
   expect in_view(tab).has(8) and tab.value("Year") == "1990"
 }
 
-// Also expects the page to say how many stages it's hiding, and to say nothing if there are none.
+// Also expects the page to say how many stages are out of view, and to say nothing if there are
+// none.
 fn accounted_for(tab: BrowserTab) -> List<Int> {
-  whole = in_view(tab)
-  hidden = tab.count(css(".stage")) - whole.size
-  expect tab.texts(css(".pager")) == if hidden == 0 { [] } else { ["{hidden} out of view"] }
-  whole
+  seen = in_view(tab)
+  unseen = tab.count(css(".stage")) - seen.size
+  expect tab.texts(css(".pager")) == if unseen == 0 { [] } else { ["{unseen} out of view"] }
+  seen
 }
 
 test "a mouse, a finger and the keyboard each reach every stage, there and back" {

@@ -96,7 +96,7 @@ action glide() {
     @progress = min(1.0, (now - start) / glide_ms)
   }
 
-  if @chosen is not none { scrolling.bring_into_view(".strand.chosen.playing") }
+  if @chosen is not none { scrolling.bring_into_view(".strand.chosen.solid") }
 }
 
 fn eased(share: F64) -> F64 { share * share * (3.0 - 2.0 * share) }

@@ -1,6 +1,9 @@
 // Reads the chart back as an eye would, from nothing but where its shapes lie.
 import test_tabs { BrowserTab, css, wait }
 
+// The swings into and out of a hollow stretch look hollow too, and this leaves those out.
+pub const hollow = ".hollow:not(.moving, .forking)"
+
 pub data Shape { name: Text, points: List<(F64, F64)> }
 
 pub data Picture { sleeves: List<Shape>, strands: List<Shape> }
@@ -77,7 +80,7 @@ pub fn climb(tab: BrowserTab, player: Str, from: Int, to: Int) -> F64 {
 // How each of a player's strands looks at `x`. A hollow one is given as what pointing at it says.
 pub fn looks(tab: BrowserTab, player: Str, x: F64) -> List<Text> {
   var found = List<Text>()
-  for (look, selector) in [("solid", ".playing"), ("dotted", ".waiting"), ("", ".hidden.hollow")] {
+  for (look, selector) in [("solid", ".solid"), ("dotted", ".dotted"), ("", hollow)] {
     for i in 1..=tab.count(css("#strands > {selector}[data-name='{player}']")) {
       path = css("#strands > :nth-child({i} of {selector}[data-name='{player}'])")
       if shape_of(tab, path).extent(x) is none { continue }
@@ -129,7 +132,7 @@ pub fn shows_a_band(tab: BrowserTab, height: F64) -> Bool {
   lit = tab.bounding_box(css(".year.lit"))
   (left, right) = (max(frame.x, lit.x), min(frame.x + frame.width, lit.x + lit.width))
   (top, bottom) = (frame.y + 28.0, min(frame.y + frame.height, height))
-  tab.count(css(".stage")) > 0 and tab.bounding_boxes(css(".strand.playing")).any(it => {
+  tab.count(css(".stage")) > 0 and tab.bounding_boxes(css(".strand.solid")).any(it => {
     max(left, it.x) < min(right, it.x + it.width) and top <= it.y and it.y + it.height <= bottom
   })
 }

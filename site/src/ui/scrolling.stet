@@ -23,10 +23,10 @@ pub fn show_part(part: Rect) {
 
 fn show(shape: Rect, moves_down: Bool) {
   frame = page.rect("#chart") else return
-  whole = page.rect("#canvas") else return
+  canvas = page.rect("#canvas") else return
   across = shift(shape.x - frame.x, shape.width, frame.width)
   down = if moves_down { shift(shape.y - frame.y, shape.height, frame.height) } else { 0.0 }
-  Window.scroll("chart", pixels(frame.x - whole.x + across), pixels(frame.y - whole.y + down))
+  Window.scroll("chart", pixels(frame.x - canvas.x + across), pixels(frame.y - canvas.y + down))
 }
 
 fn shift(start: F64, size: F64, room: F64) -> F64 {
