@@ -1,7 +1,7 @@
 // Where each period lies across the page. A cable needs room to swing at every change, so a year
 // with many changes is wider than a quiet one.
 import ./dates
-import ./lineups { Period }
+import ./lineups { Period, first_ruled_column, opening_column }
 
 pub const padding = 14.0
 const least_year = 36.0
@@ -30,19 +30,19 @@ pub fn measure(periods: [Period], needs: [Need], available: F64) -> Axis {
   swings = List.filled_by(periods.size + 1, at => swing_before(periods, at))
   widths = least_widths(swings, needs)
 
-  // The first period is only a stub before the first band, so it isn't stretched. Nor is a margin.
+  // Only what's under the ruler is stretched, and not the opening month or a closing margin.
   end = if periods[periods.size - 1].is_margin { periods.size - 1 } else { periods.size }
-  stubs = widths[0] + widths[end..].sum()
-  stretch = max(1.0, (available - 2.0 * padding - stubs) / widths[1..end].sum())
+  stubs = widths[opening_column] + widths[end..].sum()
+  stretch = max(1.0, (available - 2.0 * padding - stubs) / widths[first_ruled_column..end].sum())
 
   var slots = List<Slot>(), left = padding
   for at, least in widths {
-    right = left + if 0 < at < end { least * stretch } else { least }
+    right = left + if first_ruled_column <= at < end { least * stretch } else { least }
     flat_left = left + half_swing(swings, at, end, stretch)
     flat_right = right - half_swing(swings, at + 1, end, stretch)
     reach = if not periods[at].is_margin {
       (flat_left, flat_right)
-    } else if at == 0 {
+    } else if at == opening_column {
       (0.0, flat_right)
     } else {
       (flat_left, right + padding)
@@ -55,14 +55,16 @@ pub fn measure(periods: [Period], needs: [Need], available: F64) -> Axis {
   Axis { slots, ticks: ticks_for(periods[..end], slots), width: left + padding }
 }
 
-// A cable may fork as it leaves the left margin, though nothing changes there.
+// A cable may fork as it leaves the opening month, even if nothing changes there.
 fn swing_before(periods: [Period], at: Int) -> F64 {
-  is_change = 0 < at < periods.size and (at == 1 or not periods[at - 1].looks_like(periods[at]))
-  if is_change { least_swing } else { 0.0 }
+  if not first_ruled_column <= at < periods.size { return 0.0 }
+  may_swing = at == first_ruled_column or not periods[at - 1].looks_like(periods[at])
+  if may_swing { least_swing } else { 0.0 }
 }
 
+// A swing at either end of the ruler lies half in a column that isn't stretched, so nor is it.
 fn half_swing(swings: [F64], at: Int, end: Int, stretch: F64) -> F64 {
-  if at <= 1 or at == end {
+  if at <= first_ruled_column or at == end {
     swings[at] / 2.0
   } else {
     min(swings[at] * stretch, widest_swing) / 2.0
@@ -103,7 +105,7 @@ fn Lull.room(self, widths: [F64], swings: [F64]) -> F64 {
 
 fn ticks_for(periods: [Period], slots: [Slot]) -> List<Tick> {
   var ticks = Map<Int, Tick>()
-  for at in 1..periods.size {
+  for at in first_ruled_column..periods.size {
     (year, slot) = (dates.year_of(periods[at].first), slots[at])
     ticks.get_or_insert(year, Tick { year, left: slot.left, right: slot.right }).right = slot.right
   }

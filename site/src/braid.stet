@@ -348,7 +348,7 @@ fn column_after(
     + in_hidden_bands(periods[at], before, at)
     + in_no_band(periods, before, at, extents, is_narrowed, left_out)
   links = links_between(before, bundles, extents.keys())
-  if at != 1 { return Column { bundles, links } }
+  if at != lineups.first_ruled_column { return Column { bundles, links } }
   Column { bundles, links: links + ties(before, bundles, extents.keys()) }
 }
 

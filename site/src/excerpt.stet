@@ -347,7 +347,7 @@ pub fn hidden_bands(entered: [Stint], shown: [Text], player: Str, during: [Perio
 
 // Of the shown bands in which a player comes in from the left edge, the one whose stay began first.
 pub fn first_band(whole: [Period], periods: [Period], player: Str) -> Text? {
-  edge = try periods.first()
+  edge = try periods.get(lineups.opening_column)
   edge.bands_of(player).min_by(band => {
     last_away =
       whole.find_last_where(it => it.last < edge.first and not it.bands_of(player).has(band))

@@ -3,6 +3,11 @@ import ./dates { Month }
 import ./stints { Stint }
 import ./words { straightened }
 
+// Every chart opens with the month before its first lineup, so that a cable has somewhere to fork
+// from or to come in from. That month has a column to itself, and the ruler starts at the next.
+pub const opening_column = 0
+pub const first_ruled_column = opening_column + 1
+
 pub data Lineup { band: Text, players: List<Text> }
 
 // Some months of one year, in which no lineup changes. Each is a column of the chart. If that's
@@ -231,9 +236,9 @@ pub fn after_all_dates(entered: [Stint]) -> Month {
   (entered.map(stint => stint.to?.last_month() else stint.from.first_month()).max() else 0) + 1
 }
 
-// The years of the first lineup and the last. The first period is the month before the first band.
+// The years of the first lineup and the last.
 pub fn years_of(periods: [Period], today: Month) -> (Int, Int) {
-  first = periods.get(1)?.first else today
+  first = periods.get(first_ruled_column)?.first else today
   last = periods.last_where(period => not period.is_margin)?.last else today
   (dates.year_of(first), dates.year_of(last))
 }

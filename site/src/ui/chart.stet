@@ -6,6 +6,7 @@ import ../axis
 import ../drawing { Sleeve, Strand }
 import ../excerpt
 import ../labels
+import ../lineups
 import ../story
 import ../words
 import ./archive
@@ -170,12 +171,13 @@ view Fades() {
   <linearGradient id="fade"><stop offset="0"/><stop offset="1" stop-opacity="0"/></linearGradient>
   for at, period in lens.periods key at {
     if not period.is_margin or period.lineups.is_empty() { continue }
+    is_left = at == lineups.opening_column
     <rect
       class="fade"
       fill="url(#fade)"
       width={axis.padding}
       height={@height}
-      transform={if at == 0 { none } else { "translate({@across.width} 0) scale(-1 1)" }}
+      transform={if is_left { none } else { "translate({@across.width} 0) scale(-1 1)" }}
     />
   }
 }
