@@ -1,8 +1,9 @@
 import ./lineups
 import ./shorthand { Sketch, sketched, stints_of, today }
 import ./stints { Stint }
+import ./threading
 
-fn threaded(entered: [Stint]) -> List<Column> { braid.thread(lineups.history(entered, today)) }
+fn threaded(entered: [Stint]) -> List<Column> { threading.thread(lineups.history(entered, today)) }
 
 fn straightened(entered: [Stint], player: Str, untangles: Bool) -> List<Column> {
   arranged = arrange(threaded(entered), untangles)

@@ -6,6 +6,7 @@ import ./gaps { Gaps }
 import ./layout
 import ./lineups { Period }
 import ./narrowing { Narrowing }
+import ./threading
 
 // The periods that are on the chart.
 pub data Scope { periods: List<Period>, is_narrowed: Bool }
@@ -21,7 +22,7 @@ pub fn Scope.of(whole: [Period], shown: [Text], asked: Narrowing) -> Scope {
 // The chosen player's long gaps are never left out.
 pub fn Scope.thread(self, shows_long_gaps: Bool, chosen: Text? = none) -> List<Column> {
   left_out: Gaps = if shows_long_gaps { Set() } else { gaps.long_gaps(@periods, chosen: chosen) }
-  braid.thread(@periods, is_narrowed: @is_narrowed, left_out: left_out)
+  threading.thread(@periods, is_narrowed: @is_narrowed, left_out: left_out)
 }
 
 // Pulls the chosen career straight. `arranged` is the same pose with nobody chosen.

@@ -1,12 +1,12 @@
 // The page's rules, stated from the stints that were entered to the laid-out braid and the story.
 // Each step has its own claims, and these show that nothing falls between them.
-import ./braid {
-  Column, are_joined, has_at_most_a_stem, has_cable, has_role, have_no_doubles, is_at, is_bundled,
-}
+import ./braid { Column, has_cable, has_role, have_no_doubles, is_at, is_bundled }
 import ./career { Bandmate, months_together }
 import ./dates { Month }
 import ./excerpt { goes_on, has_begun, keeps_to_cables }
 import ./gaps { Gaps, is_gap, is_in_long_gap }
+import ./idling { has_at_most_a_stem }
+import ./joins { are_joined }
 import ./layout { is_layout_of }
 import ./lineups {
   Lineup, Period, are_distinct, are_faithful, are_unbroken, is_busy, is_entered_for, is_member,
@@ -17,6 +17,7 @@ import ./spine { Spine }
 import ./stacking
 import ./stints { Stint }
 import ./story { Event, tells_return }
+import ./threading
 
 // A career is straightened in a braid that's already arranged, so this makes both poses a layout of
 // the braid as it was threaded.
@@ -35,7 +36,7 @@ pub proof fn bundles_are_as_entered(
   month: Month,
 ) {
   require periods == lineups.history(entered, today)
-  require is_layout_of(posed, braid.thread(periods, left_out: left_out))
+  require is_layout_of(posed, threading.thread(periods, left_out: left_out))
   require at < periods.size and periods[at].first <= month <= periods[at].last
   claim have_no_doubles(posed[at].bundles)
   claim every band: Text {
@@ -71,14 +72,14 @@ pub proof fn two_bands_fork(
   other: Stint,
 ) {
   require periods == lineups.history(entered, today)
-  require is_layout_of(posed, braid.thread(periods, left_out: left_out))
+  require is_layout_of(posed, threading.thread(periods, left_out: left_out))
   require at < periods.size and periods[at].first <= month <= periods[at].last
   require entered.has(one) and is_entered_for(one, month)
   require entered.has(other) and is_entered_for(other, month)
   require one.player == other.player and one.band != other.band
   claim at > 0 and has_branch(posed, at, one) and has_branch(posed, at, other)
 
-  threaded = braid.thread(periods, left_out: left_out)
+  threaded = threading.thread(periods, left_out: left_out)
   prove is_member(periods[at], one.band, one.player)
     and is_member(periods[at], other.band, one.player)
 
@@ -306,7 +307,7 @@ pub proof fn narrowing_only_hides(
 ) {
   require whole == lineups.history(entered, today)
   require periods == excerpt.periods_of(whole, shown, years)
-  require is_layout_of(posed, braid.thread(periods, is_narrowed: true, left_out: left_out))
+  require is_layout_of(posed, threading.thread(periods, is_narrowed: true, left_out: left_out))
   require at < periods.size and not periods[at].is_margin
   require periods[at].first <= month <= periods[at].last
 
@@ -335,7 +336,7 @@ pub proof fn narrowing_only_hides(
   // So has someone in two shown bands.
   claim if lineups.is_in_two_bands(periods[at], player) { is_linked_everywhere(posed, at, player) }
 
-  threaded = braid.thread(periods, is_narrowed: true, left_out: left_out)
+  threaded = threading.thread(periods, is_narrowed: true, left_out: left_out)
   roles_are_kept(posed[at].bundles, threaded[at].bundles, player)
   column_is_as_entered(entered, whole, shown, years, periods, at, month, player)
   if has_role(threaded[at].bundles, player, :dotted) {
@@ -502,7 +503,7 @@ pub proof fn just_long_gaps_are_left_out(
   require periods == lineups.history(entered, today)
   require is_layout_of(
     posed,
-    braid.thread(periods, left_out: gaps.long_gaps(periods, chosen: chosen)),
+    threading.thread(periods, left_out: gaps.long_gaps(periods, chosen: chosen)),
   )
   require is_in_gap(entered, periods, player, left, now, back)
   claim is_drawn_as_asked(posed, periods, now.at, player, chosen, back.month - left.month - 1)
@@ -516,7 +517,7 @@ pub proof fn just_long_gaps_are_left_out(
   }
 
   gap_is_as_entered(entered, periods, player, left, now, back)
-  threaded = braid.thread(periods, left_out: gaps.long_gaps(periods, chosen: chosen))
+  threaded = threading.thread(periods, left_out: gaps.long_gaps(periods, chosen: chosen))
   roles_are_kept(posed[now.at].bundles, threaded[now.at].bundles, player)
 }
 
@@ -545,7 +546,7 @@ pub proof fn just_long_gaps_are_left_out_when_narrowed(
   require periods == excerpt.periods_of(whole, shown, years)
   require is_layout_of(
     posed,
-    braid.thread(periods, is_narrowed: true, left_out: gaps.long_gaps(periods, chosen: chosen)),
+    threading.thread(periods, is_narrowed: true, left_out: gaps.long_gaps(periods, chosen: chosen)),
   )
   require is_in_gap(entered, periods, player, left, now, back)
   require not periods[left.at].is_margin and is_busy(periods[left.at], player)
@@ -562,7 +563,7 @@ pub proof fn just_long_gaps_are_left_out_when_narrowed(
 
   gap_is_as_entered(entered, periods, player, left, now, back)
   threaded =
-    braid.thread(periods, is_narrowed: true, left_out: gaps.long_gaps(periods, chosen: chosen))
+    threading.thread(periods, is_narrowed: true, left_out: gaps.long_gaps(periods, chosen: chosen))
   roles_are_kept(posed[now.at].bundles, threaded[now.at].bundles, player)
 }
 
@@ -662,7 +663,7 @@ pub proof fn straight_careers_keep_to_bands(
   first_band: Text?,
   at: Size,
 ) {
-  require threaded == braid.thread(periods, is_narrowed: is_narrowed, left_out: left_out)
+  require threaded == threading.thread(periods, is_narrowed: is_narrowed, left_out: left_out)
   require (arranged == threaded or is_layout_of(arranged, threaded)) and at < arranged.size
   claim spine.is_right_at(
     at,

@@ -1,6 +1,7 @@
 // Pulling a career straight makes a spine of it. The bundles that it runs through all share one
 // rigid track, so bands bend in to meet the player, and bend away when the player leaves.
-import ./braid { Column, Link, Place, are_joined, has_cable, has_role, is_at, lead_into_bands }
+import ./braid { Column, Link, Place, has_cable, has_role, is_at }
+import ./joins { are_joined, lead_into_bands }
 
 // `places` has the player's place in each column of their career. It's empty if nobody is chosen.
 pub data Spine { player: Text = "", places: Map<Int, Place> = Map() }
