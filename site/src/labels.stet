@@ -3,8 +3,9 @@ import ./axis { Need, Slot }
 import ./drawing { Drawing, Sleeve, Strand }
 import ./lineups { Period }
 import ./ribbons { Stretch }
+import ./spelling { is_name }
 import ./story { Event, Kind }
-import ./words { are_initials_of, is_first_name_of, is_name }
+import ./words { are_initials_of, is_first_name_of }
 
 // The sizes of type in ui/chart.css. A band's is a little over, since its typeface runs wider.
 const band_size = 13.5

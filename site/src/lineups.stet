@@ -1,7 +1,7 @@
 // Who was in each band at each date. The chart, the stages and the story all start from here.
 import ./dates { Month }
+import ./spelling { uncurled }
 import ./stints { Stint }
-import ./words { straightened }
 
 // Every chart opens with the month before its first lineup, so that a cable has somewhere to fork
 // from or to come in from. That month has a column to itself, and the ruler starts at the next.
@@ -141,7 +141,7 @@ pub fn distinct(names: [Text]) -> List<Text> {
 fn in_order(names: [Text]) -> List<Text> {
   claim is_permutation(result, names)
 
-  names.map(name => (straightened(name), name)).sorted().map(pair => pair.1)
+  names.map(name => (uncurled(name), name)).sorted().map(pair => pair.1)
 }
 
 fn bands_playing(entered: [Stint], month: Month) -> List<Text> {

@@ -2,7 +2,8 @@
 import unicode
 import ./dates { Month, Year }
 import ./lineups { Period, are_distinct, distinct }
-import ./scene { Renaming, Scene, find_name, is_same_name }
+import ./scene { Renaming, Scene }
+import ./spelling { find_name, is_same_name }
 import ./stints { Stint }
 import ./story { Event }
 import ./words { possessive }

@@ -1,13 +1,9 @@
+import unicode
 import ./shorthand { scene_of, stints_of }
-import ./words
 
 test "a name in other capitals is the same name, and a stint isn't entered twice" {
   made = scene_of("Gulls: Zoë, 1980, 1981; GULLS: ZOË, 1980, 1981; gulls: zoë Bo, 1983, 1984")
   expect made.stints() == stints_of("Gulls: Zoë, 1980, 1981; Gulls: Zoë Bo, 1983, 1984")
-}
-
-test "a dotted capital or a missing space makes another person" {
-  expect scene_of("Gulls: İpek ipek J.J._Cale J._J._Cale, 1980, 1981").players().size == 4
 }
 
 test "a correction changes one entry, where it is" {
@@ -88,41 +84,4 @@ test "a correction changes what it was asked to, and loses no other stint" (
 
 fn in_lower_case(stint: Stint) -> Stint {
   Stint { ..stint, player: unicode.lower(stint.player), band: unicode.lower(stint.band) }
-}
-
-test "a name that was pasted with odd spaces or unseen marks is the same name" {
-  pasted =
-    each("Ann\u{a0}Lee", "Ann\u{2009} Lee", "\u{200e}Ann Lee", "Ann Lee\u{200b}", "An\u{ad}n Lee")
-  var made = scene_of("Gulls: Ann_Lee, 1980, 1981")
-  _ = made.add(stints.Typed { player: pasted, band: "Gulls", from: "1990" }.to_stint())
-  expect made.players() == ["Ann Lee"]
-}
-
-test "nothing that can't be seen makes a new player or band, or hides their initials" {
-  for code in 0..0xe1000 {
-    mark = Char.of(code) else continue
-    if not mark.is_space() and not unicode.is_default_ignorable(mark) { continue }
-    between = if mark.is_space() { "Ann{mark}Lee" } else { "An{mark}n Lee" }
-    for name in ["{mark}Ann Lee", "Ann {mark}Lee", "Ann {mark} Lee", "Ann Lee{mark}", between] {
-      pasted = stints.Typed { player: name, band: name, from: "1990" }.to_stint()
-      expect words.initials(pasted.player) == "AL"
-
-      // Either spelling may be the one that's entered first.
-      plain = stints_of("Ann Lee: Ann_Lee, 1990,")[0]
-      for (first, second) in [(plain, pasted), (pasted, plain)] {
-        var made = Scene {}
-        expect made.add(first) and not made.add(second)
-      }
-    }
-
-    expect stints.tidy("{mark} {mark}") == ""
-  }
-}
-
-test "two spellings that are already saved are joined by correcting either" {
-  var made = scene_of("Gulls: Ann_Lee, 1980, 1981; Terns: Bo, 1990, 1991")
-  made.entries[1].stint.player = "Ann\u{a0}Lee"
-  former = copy made.entries[each(0, 1)]
-  expect made.correct(former.stint, former.stint.to_typed().to_stint())
-  expect made.players().size == 1
 }

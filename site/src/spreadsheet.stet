@@ -2,7 +2,8 @@
 import csv
 import unicode
 import ./scene { Scene }
-import ./stints { Instrument, Typed, tidy }
+import ./spelling { tidy }
+import ./stints { Instrument, Typed }
 import ./words { listed }
 
 const headings: List<Text> = ["Player", "Band", "Instrument", "From", "To"]

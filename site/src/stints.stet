@@ -1,8 +1,7 @@
 // A stint is the one thing that the keeper enters: who played in which band, and when.
 import json { Json }
-import unicode
 import ./dates { Month, When }
-import ./words { is_name }
+import ./spelling { is_name, tidy }
 
 pub table Instrument | label: Str {
   vocals             | "Vocals"
@@ -84,23 +83,4 @@ pub fn Typed.to_stint(self) -> Stint {
 pub fn Stint.to_typed(self) -> Typed {
   to = @to?.label() else ""
   Typed { player: @player, band: @band, instrument: @instrument, from: @from.label(), to }
-}
-
-// Stray spaces can't be seen on the page, so they mustn't make two people of one. An unseen mark is
-// dropped where it would be an initial, and kept elsewhere, since some scripts and emoji need them.
-pub fn tidy(name: Str) -> Text {
-  claim result.is_empty() or is_name(result)
-
-  var tidied = "", is_in_word = false
-  for letter in unicode.trim(name).chars {
-    if letter.is_space() {
-      is_in_word = false
-    } else if is_in_word or not unicode.is_default_ignorable(letter) {
-      if not is_in_word and not tidied.is_empty() { tidied.push(' ') }
-      tidied.push_char(letter)
-      is_in_word = true
-    }
-  }
-
-  tidied
 }

@@ -1,4 +1,5 @@
 // Small pieces of English that the page's sentences share.
+import ./spelling { is_name, uncurled }
 
 pub fn listed(names: [Text]) -> Text {
   if names.size < 2 { return names.join("") }
@@ -11,14 +12,6 @@ expect listed(["Ann", "Bo", "Cy"]) == "Ann, Bo and Cy"
 pub fn possessive(name: Str) -> Text {
   if name.ends_with("s") { "{name}'" } else { "{name}'s" }
 }
-
-// A phone types curly quotation marks where a laptop types straight ones.
-pub fn straightened(name: Str) -> Text {
-  name.replace("‘", "'").replace("’", "'").replace("“", `"`).replace("”", `"`)
-}
-
-// It isn't empty, and doesn't begin with a space.
-pub spec fn is_name(text: [u8]) -> Bool { text.size > 0 and not text[0].is_space() }
 
 pub spec fn is_first_name_of(text: [u8], name: [u8]) -> Bool {
   not text.has(' ') and (text == name or (text + " ").is_prefix_of(name))
@@ -67,8 +60,8 @@ expect shortened("Motörhead", 5) == "Motö…"
 
 // A name that fits under a figure, and tells apart two bandmates with the same first name.
 pub fn stage_name(name: Str, lineup: [Text]) -> Text {
-  first = straightened(first_name(name))
-  is_shared = lineup.any(other => other != name and straightened(first_name(other)) == first)
+  first = uncurled(first_name(name))
+  is_shared = lineup.any(other => other != name and uncurled(first_name(other)) == first)
   shortened(if is_shared { name.cut_last(' ').1 else name } else { first_name(name) }, 8)
 }
 

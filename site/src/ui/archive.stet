@@ -6,9 +6,10 @@ import extra/undo
 import ../dates { Month }
 import ../lineups
 import ../scene { Entry, Renaming, Scene }
+import ../spelling { tidy }
 import ../spreadsheet
 import ../story
-import ../stints { Stint, tidy }
+import ../stints { Stint }
 import ./correcting
 import ./lens
 

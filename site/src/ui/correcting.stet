@@ -2,7 +2,8 @@
 import widgets/dialog
 import widgets/toasts
 import ../scene
-import ../stints { Mistake, Stint, tidy }
+import ../spelling { is_same_name, tidy }
+import ../stints { Mistake, Stint }
 import ./archive
 import ./stint_fields { StintFields }
 
@@ -68,7 +69,7 @@ pub view Correction(former: Stint) {
 }
 
 view Everywhere(former: Str, typed: Str, edit is_on: Bool) {
-  if not scene.is_same_name(former, tidy(typed)) {
+  if not is_same_name(former, tidy(typed)) {
     <label><input type="checkbox" checked={edit @is_on}/>"Rename {former} in every stint"</label>
   }
 }

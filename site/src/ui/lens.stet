@@ -2,6 +2,7 @@
 import ../narrowing { Narrowing }
 import ../posing { Scope }
 import ../scene { Renaming }
+import ../spelling
 import ../stints { Stint }
 import ./archive
 import ./pose
@@ -25,7 +26,7 @@ pub fn hides(player: Text) -> Bool {
 
 // Whether any month of a stint that's in the scene is on the chart, however its band was typed.
 pub fn shows(stint: Stint) -> Bool {
-  scene.find_name(stint.band, @bands) is not none
+  spelling.find_name(stint.band, @bands) is not none
     and @periods.any(period => not period.is_margin and stint.overlaps(period.first, period.last))
 }
 

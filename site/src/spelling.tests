@@ -1,10 +1,10 @@
-// Straight or curly quotation marks never change who is who, or what the story says.
-import ./scene { Renaming, Scene, is_same_name }
+import ./scene { Renaming, Scene }
 import ./shorthand { Sketch, scene_of, sketched, stints_of }
 import ./stints { Stint }
 import ./story
 import ./words
 
+// Straight or curly quotation marks never change who is who, or what the story says.
 const singles: List<Text> = ["'", "‘", "’"]
 const doubles: List<Text> = [`"`, "“", "”"]
 
@@ -106,4 +106,45 @@ test "renaming in every stint reaches all the saved spellings, and no other name
   renaming = Renaming { player: true, band: true }
   expect made.correct(former.stint, Stint { ..former.stint, player: "Bo", band: "Auks" }, renaming)
   expect made.players() == ["Bo", "OBrien"] and made.bands() == ["Auks", "OBrien"]
+}
+
+test "a dotted capital or a missing space makes another person" {
+  expect scene_of("Gulls: İpek ipek J.J._Cale J._J._Cale, 1980, 1981").players().size == 4
+}
+
+test "a name that was pasted with odd spaces or unseen marks is the same name" {
+  pasted =
+    each("Ann\u{a0}Lee", "Ann\u{2009} Lee", "\u{200e}Ann Lee", "Ann Lee\u{200b}", "An\u{ad}n Lee")
+  var made = scene_of("Gulls: Ann_Lee, 1980, 1981")
+  _ = made.add(stints.Typed { player: pasted, band: "Gulls", from: "1990" }.to_stint())
+  expect made.players() == ["Ann Lee"]
+}
+
+test "nothing that can't be seen makes a new player or band, or hides their initials" {
+  for code in 0..0xe1000 {
+    mark = Char.of(code) else continue
+    if not mark.is_space() and not unicode.is_default_ignorable(mark) { continue }
+    between = if mark.is_space() { "Ann{mark}Lee" } else { "An{mark}n Lee" }
+    for name in ["{mark}Ann Lee", "Ann {mark}Lee", "Ann {mark} Lee", "Ann Lee{mark}", between] {
+      pasted = stints.Typed { player: name, band: name, from: "1990" }.to_stint()
+      expect words.initials(pasted.player) == "AL"
+
+      // Either spelling may be the one that's entered first.
+      plain = stints_of("Ann Lee: Ann_Lee, 1990,")[0]
+      for (first, second) in [(plain, pasted), (pasted, plain)] {
+        var made = Scene {}
+        expect made.add(first) and not made.add(second)
+      }
+    }
+
+    expect tidy("{mark} {mark}") == ""
+  }
+}
+
+test "two spellings that are already saved are joined by correcting either" {
+  var made = scene_of("Gulls: Ann_Lee, 1980, 1981; Terns: Bo, 1990, 1991")
+  made.entries[1].stint.player = "Ann\u{a0}Lee"
+  former = copy made.entries[each(0, 1)]
+  expect made.correct(former.stint, former.stint.to_typed().to_stint())
+  expect made.players().size == 1
 }
