@@ -1,6 +1,7 @@
 // The form for new stints. It sits above the chart, so each one can be seen joining the braid.
 import ../stints { Mistake, Typed }
 import ./archive
+import ./editing
 import ./lens
 import ./spotlight
 import ./stint_fields { StintFields }
@@ -30,7 +31,7 @@ pub view AddingForm() {
       return
     }
 
-    is_new = archive.add(stint)
+    is_new = editing.add(stint)
     is_shown = lens.shows(stint)
     but = if is_shown { "" } else { ", but it's hidden while the chart is narrowed" }
     @news = if is_new {

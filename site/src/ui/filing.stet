@@ -9,6 +9,8 @@ import ../scene { Scene }
 import ../spreadsheet
 import ./adding
 import ./archive
+import ./editing
+import ./unreadable
 
 pub live is_example = archive.kept == spreadsheet.example()
 
@@ -30,7 +32,7 @@ fn replace_scene(next: Scene) -> Bool {
     if not agreed { return false }
   }
 
-  archive.replace_with(next)
+  editing.replace_with(next)
   adding.put_away()
   @notice = none
   true
@@ -131,7 +133,7 @@ pub view SceneMenu() {
 
 // This is drawn afresh each time that the menu opens, so it also finds what other tabs set aside.
 view UnreadableSaves() {
-  var saves = archive.unreadable_saves()
+  var saves = unreadable.texts()
 
   for i, save in @saves key i {
     name = if @saves.size == 1 { "unreadable save" } else { "unreadable save {i + 1}" }

@@ -1,6 +1,6 @@
 // The keyboard's shortcuts.
 import widgets/shortcuts
-import ./archive
+import ./editing
 import ./pose
 
 type Order = undo | redo | let_go
@@ -16,8 +16,8 @@ var listener = shortcuts.Listener()
 pub fn press(key: KeyEvent) {
   order = @listener.press(key, commands) else return
   match order {
-    :undo => archive.step_back()
-    :redo => archive.step_forward()
+    :undo => editing.undo()
+    :redo => editing.redo()
     :let_go => if pose.chosen is not none { pose.choose(none) }
   }
 }

@@ -6,7 +6,9 @@ import widgets/toasts
 import ../dates { Month }
 import ../scene { Entry }
 import ./archive
-import ./correcting { Correction }
+import ./correcting
+import ./correction { Correction }
+import ./editing
 
 // The dates are here as months, so that they sort by time and not by spelling.
 data Row { id: Int, player: Text, band: Text, instrument: Text, from: Month, to: Month? }
@@ -36,20 +38,20 @@ live columns = [
 action remove(entry: Entry) {
   overlap if running
 
-  if not archive.remove(entry) { return }
-  era = archive.era
+  if not editing.remove(entry) { return }
+  era = editing.era
   news = "Removed {entry.stint.player} from {entry.stint.band}."
 
   // The toast goes if it loses the race.
   is_pressed = await race(
     () => toasts.show_with_button(news, "Put back"),
     () => {
-      await until archive.era != era
+      await until editing.era != era
       false
     },
   )
 
-  if is_pressed { archive.put_back(entry.stint, era) }
+  if is_pressed { editing.put_back(entry.stint, era) }
 }
 
 pub view Ledger() {

@@ -1,5 +1,5 @@
 // How this tab's chart is narrowed, and what that leaves of the scene. None of it is saved.
-import ../narrowing { Narrowing }
+import ../narrowing { Narrowing, Subject }
 import ../posing { Scope }
 import ../scene { Renaming }
 import ../spelling
@@ -37,16 +37,17 @@ pub fn set(next: Narrowing) {
   spotlight.leave_silent_year()
 }
 
-// Call this after every change to the scene. Once all is shown, it stays so if the name comes back.
-pub fn follow_scene() {
-  subject = @asked.subject.found_in(archive.kept) else return show_all()
-  @asked.subject = subject
-  pose.let_go_if_hidden()
+pub fn follow_scene() { keep_to(@asked.subject) }
+
+pub fn follow_correction(former: Stint, typed: Stint, renaming: Renaming) {
+  keep_to(@asked.subject.renamed(former, typed, renaming))
 }
 
-// Call this before the correction is saved, or the old name would be found to have left the scene.
-pub fn follow_renaming(former: Stint, typed: Stint, renaming: Renaming) {
-  @asked.subject = @asked.subject.renamed(former, typed, renaming)
+// If its name has left the scene, all is shown, and stays so even if the name comes back.
+fn keep_to(subject: Subject) {
+  found = subject.found_in(archive.kept) else return show_all()
+  @asked.subject = found
+  pose.let_go_if_hidden()
 }
 
 pub fn show_family(band: Text) { set(Narrowing { ..@asked, subject: :family(band) }) }

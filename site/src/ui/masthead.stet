@@ -3,7 +3,11 @@ import icons { Icon }
 import ../lineups
 import ./adding
 import ./archive
+import ./calendar
+import ./editing
 import ./filing { SceneMenu }
+import ./title
+import ./undoing
 
 pub view Masthead() {
   <header class="row">
@@ -14,9 +18,9 @@ pub view Masthead() {
         placeholder="Your town"
         autocomplete="off"
         value={archive.kept.title}
-        on.input={archive.retitle(value)}
-        on.keydown.enter={archive.finish_title()}
-        on.blur={archive.finish_title()}
+        on.input={title.retype(value)}
+        on.keydown.enter={title.finish()}
+        on.blur={title.finish()}
       />
     </div>
     if not archive.stints.is_empty() { <Census/> }
@@ -31,8 +35,8 @@ pub view Masthead() {
         class="ghost icon"
         aria-label="Undo"
         data-tip="Undo"
-        disabled={not archive.can_undo}
-        on.click={archive.step_back()}
+        disabled={not undoing.can_undo}
+        on.click={editing.undo()}
       >
         <Icon name={icons.undo_2}/>
       </button>
@@ -40,8 +44,8 @@ pub view Masthead() {
         class="ghost icon"
         aria-label="Redo"
         data-tip="Redo"
-        disabled={not archive.can_redo}
-        on.click={archive.step_forward()}
+        disabled={not undoing.can_redo}
+        on.click={editing.redo()}
       >
         <Icon name={icons.redo_2}/>
       </button>
@@ -54,7 +58,7 @@ pub view Masthead() {
 }
 
 view Census() {
-  (first_year, last_year) = lineups.years_of(archive.periods, archive.today)
+  (first_year, last_year) = lineups.years_of(archive.periods, calendar.today)
 
   <p id="census" class="muted wide-only">
     "{archive.players.size.with_noun("player", "players")} · "

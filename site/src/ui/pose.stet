@@ -6,6 +6,7 @@ import ../layout
 import ../posing { Pose }
 import ../tangles
 import ./archive
+import ./calendar
 import ./lens
 import ./scrolling
 import ./spotlight
@@ -27,7 +28,7 @@ var progress = 1.0
 pub live chosen: Text? = archive.players.first_where(player => @picked == player)
 
 pub live bandmates = match @chosen {
-  some(player) => career.bandmates(archive.periods, player, archive.today)
+  some(player) => career.bandmates(archive.periods, player, calendar.today)
   none => []
 }
 
@@ -78,7 +79,7 @@ pub fn set_shows_long_gaps(is_on: Bool) {
   spotlight.leave_silent_year()
 }
 
-// Call this before a change, so that it sets out from whatever is on the screen.
+// Sets out from whatever is on the screen now, toward the pose that its caller goes on to set.
 action glide() {
   restart if running
 

@@ -1,7 +1,7 @@
 // The year whose lineups are on the stages.
 import ../dates
 import ../lineups
-import ./archive
+import ./calendar
 import ./lens
 import ./scrolling
 
@@ -9,9 +9,9 @@ const year_on_show = 1.2s
 
 var pointed: Int? = none
 
-pub live (first_year, last_year) = lineups.years_of(lens.periods, archive.today)
+pub live (first_year, last_year) = lineups.years_of(lens.periods, calendar.today)
 
-live busiest_month = lens.periods.min_by(period => -period.lineups.size)?.first else archive.today
+live busiest_month = lens.periods.min_by(period => -period.lineups.size)?.first else calendar.today
 
 // A year stays lit when the pointer leaves, so that its stages can be reached and clicked.
 pub live year = (@pointed else dates.year_of(@busiest_month)).clamp(@first_year, @last_year)
