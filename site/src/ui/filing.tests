@@ -1,6 +1,6 @@
 import test_tabs { css, open_tab }
-import ./reading { bundles_in, picture }
-import ./steps { open_csv, open_scene }
+import ./reading { bundles_in, is_straight, picture, x_of }
+import ./steps { chooser, open_csv, open_scene, press_at }
 
 with test_tabs
 
@@ -59,6 +59,19 @@ const st_ives = """
   Ann,Gulls,1995,1996
   Bo,Gulls,1995,1996
   """
+
+test "the small town is charted as README.md says" {
+  tab = open_tab("/")
+  open_csv(tab, "St. Ives.csv", st_ives.bytes)
+  tab.hover(css(".tick", text: "1986"))
+  expect tab.texts(css("figcaption")) == ["Auks", "Terns"]
+  x = x_of(tab, 1986)
+  press_at(tab, css("#braid"), x, picture(tab).heights("Ann", x)[0])
+  expect is_straight(tab, "Ann", [1980, 1986, 1990, 1996])
+  expect tab.texts(css(".bandmates li")) == ["Bo 7 years in Gulls", "Cy 5 years in Gulls"]
+  tab.press("escape")
+  expect tab.value(chooser) == ""
+}
 
 test "a file gives its name to the scene, which gives it to the download" {
   tab = open_tab("/")
